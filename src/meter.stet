@@ -1,0 +1,80 @@
+// The flow meter's history, which says how much had flowed at a time, and when a volume is due.
+
+// What a meter's counter may show, which is up to 10^12 cubic meters.
+pub type Counter = Int where 0 <= it <= 1_000_000_000_000_000
+
+pub data Reading { at: Moment, liters: Counter }
+
+// `volume` is the liters that have flowed since the first reading. Unlike the counter, it carries
+// on after the meter is reset, so it can outgrow a Counter.
+pub data Sample { at: Moment, volume: i128 }
+
+// A flow of `liters` in each `period`.
+pub data Flow { liters: i128, period: Duration }
+
+// The flow is averaged over this long, since a coarse counter may not move between two readings.
+const averaging_period = 5m
+
+// `samples` rises in time and never falls in volume. `counter` is what the latest reading showed.
+pub type Meter { pub readonly samples: List<Sample> = [], counter: Counter = 0 }
+
+pub fn Meter.new() -> Meter { Meter {} }
+
+// Adds a reading, unless it's no newer than the latest one.
+pub fn Meter.record(edit self, reading: Reading) {
+  var volume: i128 = 0
+  if @samples.last() is some(latest) {
+    if reading.at <= latest.at { return }
+
+    // A counter that falls was reset or has rolled over, and what flowed meanwhile is unknown.
+    is_reset = reading.liters < @counter
+    volume = if is_reset { latest.volume } else { latest.volume + (reading.liters - @counter) }
+  }
+
+  @samples.push(Sample { at: reading.at, volume })
+  @counter = reading.liters
+}
+
+// Returns the volume at a time, supposing an even flow between readings. Returns none if the meter
+// hasn't been read that late yet. Flow from before the first reading isn't counted.
+pub fn Meter.volume_at(self, at: Moment) -> i128? {
+  index = @samples.partition_point(sample => sample.at < at)
+  after = try @samples.get(index)
+  before = @samples.get(index - 1) else return after.volume
+  flowed = (after.volume - before.volume) * (at - before.at).micros()
+  before.volume + flowed / (after.at - before.at).micros()
+}
+
+// Returns the liters that are known to have flowed since a time.
+pub fn Meter.volume_since(self, at: Moment) -> i128 {
+  start = @volume_at(at) else return 0
+  @samples[@samples.size - 1].volume - start
+}
+
+// Returns the time of the first reading that showed this volume, or none if none has yet.
+pub fn Meter.reached_at(self, volume: i128) -> Moment? {
+  claim if result is some(at) {
+    any sample in @samples { sample.at == at and sample.volume >= volume }
+  }
+
+  @samples.get(@samples.partition_point(sample => sample.volume < volume))?.at
+}
+
+// Returns the flow up to the latest reading, or none until there are two readings.
+pub fn Meter.recent_flow(self) -> Flow? {
+  if @samples.size < 2 { return none }
+  latest = @samples[@samples.size - 1]
+  start = max(@samples[0].at, latest.at - averaging_period)
+  Flow { liters: @volume_since(start), period: latest.at - start }
+}
+
+// Returns when the meter showed this volume, or else when it will if the flow keeps up. Returns
+// none if the flow is unknown, has stopped, or is too slow for the answer to be a date.
+pub fn Meter.due_at(self, volume: i128) -> Moment? {
+  if @reached_at(volume) is some(at) { return at }
+  flow = try @recent_flow()
+  if flow.liters == 0 { return none }
+  latest = @samples[@samples.size - 1]
+  micros_left = (volume - latest.volume) * flow.period.micros() / flow.liters
+  Moment.checked_from_micros(try Int.of(micros_left + latest.at.micros()))
+}
