@@ -1,11 +1,4 @@
-fn second(n: Int) -> Moment { Moment.epoch() + 1s * n }
-
-// Each reading is a time in seconds and a counter.
-fn meter_of(readings: [(Int, Int)]) -> Meter {
-  var meter = Meter.new()
-  for (at, liters) in readings { meter.record(Reading { at: second(at), liters }) }
-  meter
-}
+import ./samples { meter_of, second }
 
 test "the volume between two readings is interpolated" {
   meter = meter_of([(100, 5_000), (200, 6_000), (300, 6_100)])

@@ -1,0 +1,96 @@
+// One pig's run: what the signalers have said of it, and where it's estimated to be.
+import ./meter { Meter }
+import ./route { Millimeters, Point, Route }
+
+pub type MillimetersPerSecond = Int where 1 <= it <= 100_000
+
+pub data Launch { id: Text, at: Moment, planned_speed: MillimetersPerSecond }
+
+// What a point has said of the pig. `not_yet` holds when the latest answered poll was sent.
+pub type Sighting = unheard | not_yet(Moment) | passed(Moment)
+
+// `sightings` has an entry for each of the route's points, and `last` is the farthest of them that
+// has reported the pig.
+pub type Pig {
+  pub readonly launch: Launch,
+  pub readonly route: Route,
+  pub readonly sightings: List<Sighting>,
+  pub readonly last: Size,
+  pub readonly position: Millimeters,
+}
+  claim @sightings.size == @route.points.size and @last < @sightings.size
+  claim @sightings[@last] is :passed(_)
+  claim every i in @last + 1..@sightings.size { @sightings[i] is not :passed(_) }
+
+  // The estimate lies between the farthest report and the next signaler, or is at the receiver.
+  claim @position >= @route.points[@last].chainage
+  claim @position <= @route.points[min(@last + 1, @sightings.size - 1)].chainage
+
+  // The estimate never moves backward.
+  claim every method { @position >= old @position }
+
+pub fn Pig.new(launch: Launch, route: Route) -> Pig {
+  var sightings = List.filled(route.points.size, Sighting.unheard)
+  sightings[0] = :passed(launch.at)
+  Pig { launch, route, sightings, last: 0, position: route.points[0].chainage }
+}
+
+pub fn Pig.last_point(self) -> read Point { @route.points[@last] }
+
+// Returns the signaler that the pig is heading for, or none once it has been received.
+pub fn Pig.next_point(self) -> read Point? { @route.points.get(@last + 1) }
+
+pub fn Pig.last_seen_at(self) -> Moment {
+  claim @sightings[@last] == :passed(result)
+
+  :passed(at) = @sightings[@last] else panic("the last point has reported the pig")
+  at
+}
+
+// Takes a signaler's report of a passage. Only its first report counts, and one that comes after a
+// later signaler's doesn't pull the estimate back.
+pub fn Pig.record_passage(edit self, point: Size, at: Moment) {
+  require point < @sightings.size
+  claim if point > old @last {
+    @last == point and @position == @route.points[point].chainage
+  }
+
+  claim if point <= old @last { @last == old @last and @position == old @position }
+  claim @sightings[point] is :passed(_)
+  claim every i in 0..@sightings.size { i == point or @sightings[i] == (old @sightings)[i] }
+
+  if @sightings[point] is :passed(_) { return }
+  @sightings[point] = :passed(at)
+  if point > @last {
+    @last = point
+    @position = @route.points[point].chainage
+  }
+}
+
+// Notes that a signaler, when it was asked at this time, hadn't seen the pig.
+pub fn Pig.record_absence(edit self, point: Size, asked_at: Moment) {
+  require point < @sightings.size
+  claim @last == old @last and @position == old @position
+
+  if @sightings[point] is not :passed(_) { @sightings[point] = :not_yet(asked_at) }
+}
+
+// Moves the estimate on by what has flowed since the last report, as far as the next signaler.
+pub fn Pig.advance(edit self, meter: Meter) {
+  claim @sightings == old @sightings
+
+  next = @next_point() else return
+  traveled = @route.distance_for(meter.volume_since(@last_seen_at()))
+  estimate = min(traveled + @last_point().chainage, i128(next.chainage))
+  if estimate > @position { @position = Int(estimate) }
+}
+
+// Returns the signalers behind the pig that haven't reported it.
+pub fn Pig.skipped_points(self) -> List<Point> {
+  var skipped = List<Point>()
+  for i in 0..@last {
+    if @sightings[i] is not :passed(_) { skipped.push(@route.points[i]) }
+  }
+
+  skipped
+}

@@ -1,0 +1,26 @@
+// The pipe's geometry. Lengths are whole millimeters, so that chainages are exact.
+
+pub type Millimeters = Int where 0 <= it <= 10_000_000_000    // up to 10,000 km
+pub type SquareMillimeters = Int where 1 <= it <= 20_000_000  // up to a bore of 5 m
+
+const cubic_millimeters_per_liter = 1_000_000
+
+// A place where a pig's presence is known: the launcher or a signaler.
+pub data Point { name: Text, chainage: Millimeters }
+
+// `points` has the launcher and then the signalers, of which the last is at the receiver.
+pub data Route { points: List<Point>, cross_section: SquareMillimeters }
+  where points.size >= 2
+    and every i in 1..points.size { points[i - 1].chainage < points[i].chainage }
+
+// Returns how far this many liters push a pig, in millimeters, rounded down.
+pub fn Route.distance_for(self, liters: i128) -> i128 {
+  liters * cubic_millimeters_per_liter / @cross_section
+}
+
+// Returns the fewest liters that push a pig this many millimeters.
+pub fn Route.volume_for(self, distance: Size) -> i128 {
+  claim (result - 1) * 1_000_000 < distance * @cross_section <= result * 1_000_000
+
+  (i128(distance) * @cross_section + cubic_millimeters_per_liter - 1) / cubic_millimeters_per_liter
+}
