@@ -22,4 +22,4 @@
    reported.
 5. A station that can't be reached raises its own alarm, and never makes a pig look stuck.
 6. No station gets more requests than its allowance.
-7. A pig that has lodged never goes without an alarm.
+7. A pig that is past either of its windows never goes without an alarm.

@@ -1,0 +1,138 @@
+// Predicts when a pig will reach its next signaler, and decides whether it's stuck.
+import ./meter { Meter }
+import ./pig { Pig }
+import ./route { Millimeters }
+
+// How far a window reaches to each side of the prediction, as a percentage of the segment.
+pub type Tolerance = Int where 0 <= it <= 100
+
+pub data Window { opens: Moment, expected: Moment, closes: Moment }
+
+// A speed, kept as a ratio so that nothing is rounded.
+data Pace { distance: Millimeters, time: Duration } where distance > 0
+
+// Why a pig that's past one of its windows isn't called stuck.
+pub type Doubt = flow_window_open | speed_window_open | signaler_not_heard
+
+pub type Progress = awaiting_launch | on_time | overdue(Doubt) | stuck | received
+
+// Returns the length of the segment that the pig is in, or none once it has been received.
+fn segment_length(pig: Pig) -> Millimeters? {
+  next = try pig.next_point()
+  next.chainage - pig.last_point().chainage
+}
+
+// Returns the speed between the last two points that reported the pig. The planned speed stands in
+// during the first segment, and if the two reports' times are out of order.
+fn last_pace(pig: Pig) -> Pace {
+  for i in reverse 0..pig.last {
+    :passed(at) = pig.sightings[i] else continue
+    if at >= pig.last_seen_at() { break }
+    distance = pig.last_point().chainage - pig.route.points[i].chainage
+    return Pace { distance, time: pig.last_seen_at() - at }
+  }
+
+  Pace { distance: pig.launch.planned_speed, time: 1s }
+}
+
+// Returns when the pig will have covered a percentage of its segment at its last speed.
+fn due_by_speed(pig: Pig, percent: u8) -> Moment? {
+  pace = last_pace(pig)
+  scaled_distance = i128(try segment_length(pig)) * percent
+  micros = scaled_distance * pace.time.micros() / (pace.distance * 100)
+  Moment.checked_from_micros(try Int.of(micros + pig.last_seen_at().micros()))
+}
+
+// Returns the meter's volume at which the flow will have covered a percentage of the pig's segment.
+fn volume_due(pig: Pig, meter: Meter, percent: u8) -> i128? {
+  distance = ((try segment_length(pig)) * percent).ceil_div(100)
+  (try meter.volume_at(pig.last_seen_at())) + pig.route.volume_for(distance)
+}
+
+// Returns none if the pig has been received, or is too slow for the answer to be a date.
+pub fn window_by_speed(pig: Pig, tolerance: Tolerance) -> Window? {
+  Window {
+    opens: try due_by_speed(pig, u8(100 - tolerance)),
+    expected: try due_by_speed(pig, 100),
+    closes: try due_by_speed(pig, u8(100 + tolerance)),
+  }
+}
+
+// Returns none if the pig has been received, or the flow since its last report is unknown or has
+// stopped short.
+pub fn window_by_flow(pig: Pig, meter: Meter, tolerance: Tolerance) -> Window? {
+  opens = try meter.due_at(try volume_due(pig, meter, u8(100 - tolerance)))
+  Window {
+    opens: max(opens, pig.last_seen_at()),
+    expected: try meter.due_at(try volume_due(pig, meter, 100)),
+    closes: try meter.due_at(try volume_due(pig, meter, u8(100 + tolerance))),
+  }
+}
+
+// This window lapses only once its volume has been metered. A prediction isn't enough, since the
+// flow may have slowed or stopped after the latest reading.
+fn has_lapsed_by_flow(pig: Pig, meter: Meter, tolerance: Tolerance, by: Moment) -> Bool {
+  volume = volume_due(pig, meter, u8(100 + tolerance)) else return false
+  meter.reached_at(volume) is some(closed) and closed < by
+}
+
+fn has_lapsed_by_speed(pig: Pig, tolerance: Tolerance, by: Moment) -> Bool {
+  due_by_speed(pig, u8(100 + tolerance)) is some(closes) and closes < by
+}
+
+// Returns true if, before this time, the meter had counted enough since the pig's last report to
+// fill its whole segment and the tolerance.
+spec fn was_segment_swept(pig: Pig, meter: Meter, tolerance: Int, by: Moment) -> Bool {
+  start = meter.volume_at(pig.last_seen_at()) else return false
+  length = pig.route.points[pig.last + 1].chainage - pig.route.points[pig.last].chainage
+  any sample in meter.samples {
+    sample.at < by
+      and (sample.volume - start) * 1_000_000 * 100
+        >= length * (100 + tolerance) * pig.route.cross_section
+  }
+}
+
+pub fn progress(pig: Pig, meter: Meter, tolerance: Tolerance, now: Moment) -> Progress {
+  // A pig is stuck just when its next signaler was asked after both windows had lapsed, and still
+  // hadn't seen it.
+  claim (result is :stuck)
+    == (now >= pig.launch.at
+      and pig.sightings.get(pig.last + 1) is some(:not_yet(asked_at))
+      and has_lapsed_by_flow(pig, meter, tolerance, min(asked_at, now))
+      and has_lapsed_by_speed(pig, tolerance, min(asked_at, now)))
+
+  // No crew is sent after a pig that the flow couldn't have delivered yet, or that a silent
+  // signaler may have seen.
+  claim if result is :stuck {
+    pig.sightings[pig.last + 1] is :not_yet(asked_at)
+      and was_segment_swept(pig, meter, tolerance, asked_at)
+  }
+
+  // A pig that's past either window is never passed off as on time.
+  claim if result is :on_time {
+    not has_lapsed_by_flow(pig, meter, tolerance, now)
+      and not has_lapsed_by_speed(pig, tolerance, now)
+  }
+
+  next = pig.sightings.get(pig.last + 1) else return :received
+  if now < pig.launch.at { return :awaiting_launch }
+
+  // Only the signaler's word shows that there was no passage, and only up to when it was asked.
+  if next is :not_yet(asked_at)
+      and has_lapsed_by_flow(pig, meter, tolerance, min(asked_at, now))
+      and has_lapsed_by_speed(pig, tolerance, min(asked_at, now)) {
+    return :stuck
+  }
+
+  unconfirmed_progress(
+    has_lapsed_by_flow(pig, meter, tolerance, now),
+    has_lapsed_by_speed(pig, tolerance, now),
+  )
+}
+
+table unconfirmed_progress(is_flow_lapsed: Bool, is_speed_lapsed: Bool) -> Progress {
+  false | false => :on_time
+  false | true  => :overdue(:flow_window_open)
+  true  | false => :overdue(:speed_window_open)
+  true  | true  => :overdue(:signaler_not_heard)
+}
