@@ -1,0 +1,84 @@
+// Polls a station over HTTP, within its request allowance.
+import json { Json }
+import rate_limit
+import tasks
+import web
+import ./report { Report }
+
+const request_timeout = 10s
+
+type RequestCount = Int where 1 <= it <= 1_000_000
+type PeriodSeconds = Int where 1 <= it <= 86_400
+
+// A station takes at most `requests` in any period of `per_seconds`.
+pub data Allowance is Json { requests: RequestCount, per_seconds: PeriodSeconds }
+
+pub data Station {
+  name: Text,
+  site: web.Site,
+  allowance: Allowance,
+  signalers: List<Size>,  // Each is an index into the route's points.
+  has_meter: Bool,
+}
+
+// Each case holds the reason, for the controller to read.
+pub type Trouble = unreachable(Text) | faulty(Text)
+
+pub type Outcome = answered(Report) | failed(Trouble)
+
+shared port Turns = rate_limit.Limiter
+
+// Returns the time to leave between polls. They're spread evenly, since a burst would leave the
+// watch blind for the rest of the period.
+fn Allowance.spacing(self) -> Duration {
+  // One poll more than the allowance takes longer than the period to arrive, even if the first was
+  // held up on its way until it timed out.
+  claim result.micros() * @requests > @per_seconds * 1_000_000 + request_timeout.micros()
+
+  (1s * @per_seconds + request_timeout) / @requests + 1ms
+}
+
+// Waits for a turn, and asks for the passages, and for the meter's readings from `meter_since` on.
+fn Station.poll(self, meter_since: Moment) -> Outcome {
+  claim before web.Client.send(_, _, _) { rate_limit.wait_for_turn returned _ }
+  claim web.Client.send.calls.size <= 1
+
+  // A request that's lost on a reused connection is sent again at once, without taking a turn.
+  network = web.Network { reuse: :never }
+  api = web.Client { site: @site, timeout: request_timeout, network }
+  path: Url = if @has_meter { "/status?meter_since={meter_since}" } else { "/status" }
+
+  rate_limit.wait_for_turn(Turns)
+  asked_at = Clock.now()
+  sent = api.send(path, web.Request { headers: [("cache-control", "no-cache")] })
+  :response(response) = sent else return :failed(:unreachable(sent.describe()))
+  answered_at = Clock.now()
+  if response.status != 200 {
+    if response.retry_after(answered_at) is some(delay) { Turns.pause(delay) }
+    return :failed(:unreachable("it answered with status {response.status}"))
+  }
+
+  :answered(Report.parse(response.body, asked_at, answered_at) catch e {
+    return :failed(:faulty("its answer can't be read: {e}"))
+  })
+}
+
+// Polls until the task is canceled, and passes on each outcome. The meter's history is fetched from
+// `start` on.
+pub fn Station.keep_polling(self, start: Moment, deliver: fn(take Outcome)) {
+  spacing = @allowance.spacing()
+  with Turns = rate_limit.Limiter.new(rate_limit.WindowLimit { n: 1, per: spacing }, margin: 0s) {
+    // An earlier run of the watch may have polled just now.
+    Turns.pause(spacing)
+
+    var meter_since = start
+    loop {
+      outcome = @poll(meter_since) catch tasks.CancelReason(_) { return }
+      if outcome is :answered(report) and report.readings.last() is some(latest) {
+        meter_since = latest.at
+      }
+
+      deliver(outcome)
+    }
+  }
+}

@@ -1,0 +1,127 @@
+// These tests poll a scripted station, on a simulated network and clock.
+import client
+import fake_net
+import test_peers { Step, response_steps, with_peers }
+
+with fake_net, Http = client.new_pool(quiet: true)
+
+const quiet_answer = `{"signalers":{"A":[]}}`
+
+// What the station received, and what the poller made of its answers.
+data Exchange {
+  arrivals_ms: List<Int> = [],
+  requests: List<Text> = [],
+  outcomes: List<Outcome> = [],
+}
+
+// Polls for a while. `answer` is given the number of the request, counting from 0.
+fn exchange(
+  length: Duration,
+  answer: fn(Int) -> List<Step>,
+  allowance: Allowance = Allowance { requests: 5, per_seconds: 50 },
+  dials: List<fake_net.ConnectOutcome> = [],
+) -> Exchange {
+  site = web.site("http://north:80")
+  station = Station { name: "North", site, allowance, signalers: [1], has_meter: true }
+  var seen = Exchange {}
+  run = with_peers(
+    length + 1m,
+    [test_peers.Server { port: 80, dials }],
+    [],
+    (event, received) => {
+      request = test_peers.read_http_message(edit received) else return []
+      seen.arrivals_ms.push(event.at_ms)
+      seen.requests.push(request)
+      answer(seen.requests.size - 1)
+    },
+    () => {
+      var outcomes = List<Outcome>()
+      tasks.limit_waits(length, () => {
+        station.keep_polling(Moment.epoch(), outcome => outcomes.push(outcome))
+      })
+
+      outcomes
+    },
+  )
+  seen.outcomes = run.result else panic("polling stops when it's canceled")
+  seen
+}
+
+fn answer_quietly(_request: Int) -> List<Step> { response_steps(30, 200, quiet_answer) }
+
+test "polls are spread evenly, and the first waits too, in case of a restart" {
+  seen = exchange(65s, answer_quietly)
+  expect seen.arrivals_ms.map(ms => ms / 1_000) == [12, 24, 36, 48, 60]
+  expect seen.outcomes.size == 5 and seen.outcomes.all(outcome => outcome is :answered(_))
+}
+
+test "each poll asks for the readings since the latest one" {
+  body = `{"meter":[{"at":"1970-01-01T00:00:07Z","total_m3":1}]}`
+  seen = exchange(30s, _ => response_steps(30, 200, body))
+  expect seen.requests.map(request => request.lines()[0].percent_decode()) == [
+    "GET /status?meter_since=1970-01-01T00:00:00.000Z HTTP/1.1",
+    "GET /status?meter_since=1970-01-01T00:00:07.000Z HTTP/1.1",
+  ]
+}
+
+test "a slow answer vouches only for the time until it was asked" {
+  seen = exchange(21s, _ => response_steps(8_000, 200, quiet_answer))
+  expect seen.outcomes is [:answered(report)] and report.answered_at - report.asked_at >= 8s
+}
+
+test "a station that goes silent is unreachable, until it answers again" {
+  seen = exchange(40s, request => if request == 1 { [] } else { answer_quietly(request) })
+  expect seen.outcomes is [:answered(_), :failed(:unreachable(_)), :answered(_)]
+}
+
+test "an error status is unreachable, and a garbled answer is faulty" {
+  expect exchange(20s, _ => response_steps(30, 503, "")).outcomes
+    == [:failed(:unreachable("it answered with status 503"))]
+  expect exchange(20s, _ => response_steps(30, 200, "<html>")).outcomes is [:failed(:faulty(_))]
+}
+
+test "a station that asks for a wait gets it" {
+  busy = "HTTP/1.1 429 Too Many Requests\r\nretry-after: 100\r\ncontent-length: 0\r\n\r\n"
+  seen = exchange(130s, request => {
+    if request == 0 { [test_peers.send(30, busy)] } else { answer_quietly(request) }
+  })
+
+  expect seen.arrivals_ms.map(ms => ms / 1_000) == [12, 112, 124]
+}
+
+type Behavior = quick | slow | silent | hangs_up | keeps_connection | overloaded | redirects
+type FewRequests = Int where 1 <= it <= 8
+type ShortPeriod = Int where 1 <= it <= 60
+type DialDelay = Int where 0 <= it <= 9_999
+
+fn Behavior.steps(self) -> List<Step> {
+  match self {
+    :quick => response_steps(0, 200, quiet_answer)
+    :slow => response_steps(9_000, 200, quiet_answer)
+    :silent => []
+    :hangs_up => [Step { action: :close }]
+    :keeps_connection => [test_peers.send(0, "HTTP/1.1 200 OK\r\ncontent-length: 2\r\n\r\n\{\}")]
+    :overloaded => response_steps(0, 503, "")
+    :redirects => {
+      [test_peers.send(0, "HTTP/1.1 302 Found\r\nlocation: /status\r\ncontent-length: 0\r\n\r\n")]
+    }
+  }
+}
+
+test "however it answers and however polls are delayed, a station gets only its allowance" (
+  requests: FewRequests,
+  per_seconds: ShortPeriod,
+  behaviors: List<Behavior>,
+  delays: List<DialDelay>,
+) {
+  seen = exchange(
+    4m,
+    request => (behaviors.get(request) else Behavior.quick).steps(),
+    Allowance { requests, per_seconds },
+    delays.map(ms => fake_net.ConnectOutcome.delay(ms)),
+  )
+  expect seen.arrivals_ms.size > requests
+  for i in requests..seen.arrivals_ms.size {
+    expect seen.arrivals_ms[i] - seen.arrivals_ms[i - requests] > per_seconds * 1_000
+  }
+}
