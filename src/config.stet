@@ -1,0 +1,119 @@
+// Reads the line's file, which describes the pipe, its stations and the pigs to follow.
+import json { Json }
+import math { pi }
+import settings
+import system
+import web
+import ./arrival { Tolerance }
+import ./pig { Launch }
+import ./route { Point, Route }
+import ./station { Allowance, Station }
+
+pub data Config {
+  route: Route,
+  tolerance: Tolerance,
+  stations: List<Station>,
+  launches: List<Launch>,
+}
+
+type Name = Text
+  where not it.is_blank() and not it.chars.any(c => c.is_unsafe_to_print()),
+    "must be printable, and not blank"
+
+type Thousandths = Decimal(3)
+type Chainage = Thousandths where 0 <= it <= 10_000_000
+type Bore = Thousandths where 10 <= it <= 5_000
+type Speed = Thousandths where 0.001 <= it <= 100
+
+data SignalerEntry is Json { name: Name, chainage_m: Chainage }
+data PigEntry is Json { id: Name, launched_at: Moment, planned_speed_m_s: Speed }
+
+data StationEntry is Json {
+  name: Name,
+  url: system.Setting,
+  allowance: Allowance,
+  signalers: List<SignalerEntry> = [],
+  has_meter: Bool = false,
+}
+
+data LineFile is Json {
+  bore_mm: Bore,
+  launcher_chainage_m: Chainage = 0,
+  window_percent: Tolerance = 20,
+  stations: List<StationEntry>,
+  pigs: List<PigEntry>,
+}
+
+pub type Invalid { reason: Text }
+
+pub Invalid is Shown {
+  fn text(self) -> LogLine { system.unquoted_line(@reason) }
+}
+
+fn refuse_repeats(what: Str, names: [Text]) {
+  var seen = Set<Text>()
+  for name in names {
+    if not seen.add(name) { fail Invalid { reason: "the {what} {name} is listed twice" } }
+  }
+}
+
+fn LineFile.route(self) -> Route {
+  signalers = @stations.flat_map(station => station.signalers)
+  if signalers.is_empty() {
+    fail Invalid { reason: "there has to be at least one signaler" }
+  }
+
+  refuse_repeats("signaler", signalers.map(signaler => signaler.name))
+
+  var points: List<Point> = [Point { name: "the launcher", chainage: @launcher_chainage_m.units }]
+  for signaler in signalers.sorted_by(signaler => signaler.chainage_m.units) {
+    previous = points[points.size - 1]
+    if signaler.chainage_m.units <= previous.chainage {
+      fail Invalid { reason: "the signaler {signaler.name} has to be beyond {previous.name}" }
+    }
+
+    points.push(Point { name: signaler.name, chainage: signaler.chainage_m.units })
+  }
+
+  radius = F64(@bore_mm.units) / 2_000.0
+  Route {
+    points,
+    cross_section: (pi * radius * radius).round().to_int() else panic("it's in range"),
+  }
+}
+
+fn StationEntry.station(self, route: Route) -> Station {
+  bad_url = Invalid { reason: "the station {@name} needs a plain http:// or https:// URL" }
+  url = settings.parse_url(@url) else fail bad_url
+  site = web.site(url) catch _ { fail bad_url }
+  signalers: List<Size> = @signalers.map(signaler => {
+    route.points.find_where(point => point.chainage == signaler.chainage_m.units)
+      else panic("the route has every signaler")
+  })
+
+  Station { name: @name, site, allowance: @allowance, signalers, has_meter: @has_meter }
+}
+
+fn PigEntry.launch(self) -> Launch {
+  Launch { id: @id, at: @launched_at, planned_speed: @planned_speed_m_s.units }
+}
+
+fn LineFile.config(self) -> Config {
+  if @pigs.is_empty() { fail Invalid { reason: "there has to be at least one pig" } }
+  if @stations.count(station => station.has_meter) != 1 {
+    fail Invalid { reason: "exactly one station has to have has_meter set" }
+  }
+
+  refuse_repeats("pig", @pigs.map(pig => pig.id))
+  refuse_repeats("station", @stations.map(station => station.name))
+
+  // A station that's listed under two names would get twice its allowance.
+  refuse_repeats("URL", @stations.map(station => station.url.lower_ascii().trim_suffix("/")))
+
+  route = @route()
+  stations = @stations.map(entry => entry.station(route))
+  Config { route, tolerance: @window_percent, stations, launches: @pigs.map(pig => pig.launch()) }
+}
+
+// Call this inside `settings.load`, which is what lets the file name hosts.
+pub fn read(file: Path) -> Config { settings.read_json<LineFile>(file).config() }

@@ -1,0 +1,76 @@
+import io
+import system { FakeDisk }
+
+with Fs, Disk, FileInfo, FileControl = FakeDisk.new()
+
+const sample = """
+  \{"bore_mm": 500,
+   "stations": [
+     \{"name": "South", "url": "http://south", "allowance": \{"requests": 6, "per_seconds": 60\},
+      "signalers": [\{"name": "C", "chainage_m": 4000.125\}, \{"name": "B", "chainage_m": 3000\}]\},
+     \{"name": "North", "url": "http://north", "allowance": \{"requests": 2, "per_seconds": 30\},
+      "has_meter": true, "signalers": [\{"name": "A", "chainage_m": 1000\}]\}],
+   "pigs": [\{"id": "P1", "launched_at": "2027-01-15T08:00:00Z", "planned_speed_m_s": 1.5\}]\}
+  """
+
+fn loaded(text: Str) -> Config {
+  io.save("line.json", text)
+  settings.load(() => read("line.json"))
+}
+
+// Returns the message with which the sample is refused after an edit.
+fn refusal(from: Str, to: Str) -> Text {
+  expect sample.contains(from)
+  _ = loaded(sample.replace(from, to)) catch e { return "{e}" }
+  "it was accepted"
+}
+
+test "signalers are put in order along the line, whatever their order in the file" {
+  config = loaded(sample)
+  expect config.route.points.map(point => "{point.name} {point.chainage}")
+    == ["the launcher 0", "A 1000000", "B 3000000", "C 4000125"]
+  expect config.stations.map(station => station.signalers) == [[3, 2], [1]]
+  expect config.route.cross_section == 196_350 and config.tolerance == 20
+  expect config.launches[0].planned_speed == 1_500
+}
+
+test "the narrowest and widest bores have a cross-section" {
+  expect loaded(sample.replace("500,", "10,")).route.cross_section == 79
+  expect loaded(sample.replace("500,", "5000,")).route.cross_section == 19_634_954
+}
+
+test "a line that makes no sense is refused" {
+  expect refusal("3000", "1000") == "the signaler A has to be beyond B"
+  expect refusal("500,", `500, "launcher_chainage_m": 1000,`)
+    == "the signaler A has to be beyond the launcher"
+  expect refusal(`"B"`, `"A"`) == "the signaler A is listed twice"
+  expect refusal(`"North"`, `"South"`) == "the station South is listed twice"
+  expect refusal("//north", "//SOUTH/") == "the URL http://south is listed twice"
+  expect refusal("http://north", "ftp://north")
+    == "the station North needs a plain http:// or https:// URL"
+  expect refusal("true", "false") == "exactly one station has to have has_meter set"
+  expect refusal(
+    "1.5}",
+    `1.5}, {"id": "P1", "launched_at": "2027-01-15T09:00:00Z", "planned_speed_m_s": 1}`,
+  ) == "the pig P1 is listed twice"
+}
+
+test "a line needs a signaler and a pig" {
+  expect loaded("{sample.cut_text(`"pigs"`).0} \"pigs\": []\}") fails Invalid {
+    reason: "there has to be at least one pig",
+  }
+
+  expect loaded(
+    sample
+      .replace(`{"name": "A", "chainage_m": 1000}`, "")
+      .replace(`{"name": "C", "chainage_m": 4000.125}, {"name": "B", "chainage_m": 3000}`, "")
+  ) fails Invalid { reason: "there has to be at least one signaler" }
+}
+
+test "a value that's out of range or misspelled is refused by name" {
+  expect refusal(`"requests": 6`, `"requests": 0`).contains(":3: requests must be 1 to")
+  expect refusal("1.5", "0").contains(":7: planned_speed_m_s")
+  expect refusal("3000", "-1").contains(":4: chainage_m")
+  expect refusal(`"P1"`, `"P\n1"`).contains(":7: id: must be printable")
+  expect refusal("has_meter", "has_metre").contains("has_metre")
+}
