@@ -1,8 +1,12 @@
 // A small line for the tests to share. Each meter of it holds 100 liters, so a flow of 100 liters a
 // second moves a pig at 1 m/s.
+import web
+import ./config { Config }
 import ./meter { Meter, Reading }
 import ./pig { Launch, Pig }
+import ./report { Passage, Report }
 import ./route { Point, Route }
+import ./station { Allowance, Outcome, Station }
 
 // Returns a time, counted from the launch.
 pub fn second(n: Int) -> Moment { Moment.from_seconds(1_800_000_000) + 1s * n }
@@ -28,4 +32,35 @@ pub fn meter_of(readings: [(Int, Int)]) -> Meter {
   var meter = Meter.new()
   for (at, liters) in readings { meter.record(Reading { at: second(at), liters }) }
   meter
+}
+
+pub const north = 0  // This station has the meter and A.
+pub const south = 1  // This station has B and C.
+
+pub fn sample_config(launches: List<Launch> = [sample_launch()]) -> Config {
+  site = web.site("http://station")
+  allowance = Allowance { requests: 5, per_seconds: 50 }
+  stations: List<Station> = [
+    Station { name: "North", site, allowance, signalers: [1], has_meter: true },
+    Station { name: "South", site, allowance, signalers: [2, 3], has_meter: false },
+  ]
+  Config { route: sample_route(), tolerance: 20, stations, launches }
+}
+
+// Returns an answer at a time in seconds, which suits either station. Each passage is a signaler, a
+// pig and a time, and each reading is a time and a counter.
+pub fn answer(at: Int, passages: [(Str, Str, Int)] = [], readings: [(Int, Int)] = []) -> Outcome {
+  var signalers = Map<Text, List<Passage>>()
+  for name in ["A", "B", "C"] { signalers[name] = [] }
+  for (name, pig, passed_at) in passages {
+    signalers.get_or_insert(name, []).push(Passage { pig, at: second(passed_at) })
+  }
+
+  :answered(Report {
+    asked_at: second(at),
+    answered_at: second(at),
+    signalers,
+    readings: readings.map(((read_at, liters)) => Reading { at: second(read_at), liters }),
+    is_meter_sound: true,
+  })
 }

@@ -1,0 +1,82 @@
+import ./pig { Launch }
+import ./samples { answer, north, sample_config, sample_launch, second, south }
+
+// Returns a watch whose pig passed A at 1,000 s. Both of its windows for B have lapsed by 3,500 s.
+fn watch_past_a() -> Watch {
+  var watch = Watch.new(sample_config())
+  watch.hear(north, answer(3_500, [("A", "P1", 1_000)], [(0, 0), (3_500, 350_000)]))
+  watch
+}
+
+test "a passage leaves the pig at its signaler, even if flow came in the same report" {
+  var watch = Watch.new(sample_config())
+  watch.hear(north, answer(1_010, [("A", "P1", 1_000)], [(0, 0), (1_010, 101_000)]))
+  expect watch.pigs[0].position == 1_000_000
+
+  watch.hear(north, answer(1_020, [("A", "P1", 1_000)], [(1_020, 102_000)]))
+  expect watch.pigs[0].position == 1_020_000
+}
+
+test "each pig takes only its own passages, from this run and from the signaler's own station" {
+  second_pig = Launch { ..sample_launch(), id: "P2", at: second(600) }
+  var watch = Watch.new(sample_config([sample_launch(), second_pig]))
+  passages = [("A", "P1", 1_000), ("A", "P2", 599), ("A", "P9", 900), ("B", "P2", 900)]
+  watch.hear(north, answer(1_000, passages, [(0, 0), (1_000, 100_000)]))
+  expect watch.pigs.map(pig => (pig.last, pig.position)) == [(1, 1_000_000), (0, 400_000)]
+}
+
+test "an unreachable station raises its own alarm, and the pig is stuck only once it answers" {
+  var watch = watch_past_a()
+  watch.hear(south, answer(3_000))
+  watch.hear(south, :failed(:unreachable("timed out")))
+  expect watch.alarms(second(9_000))
+    == [:overdue(0, :signaler_not_heard), :station(south, :unreachable("timed out"))]
+
+  watch.hear(south, answer(9_000))
+  expect watch.alarms(second(9_000)) == [:stuck(0)]
+}
+
+test "a stuck pig's alarm outlasts an outage" {
+  var watch = watch_past_a()
+  watch.hear(south, answer(3_600))
+  watch.hear(south, :failed(:unreachable("timed out")))
+  expect watch.alarms(second(3_700)) == [:stuck(0), :station(south, :unreachable("timed out"))]
+}
+
+test "a signaler that's left out of an answer hasn't denied the passage" {
+  var watch = watch_past_a()
+  :answered(whole) = answer(3_600) else panic("it's an answer")
+  var report = whole
+  _ = report.signalers.swap_remove("B")
+  watch.hear(south, :answered(report))
+  expect watch.alarms(second(3_600))
+    == [:overdue(0, :signaler_not_heard), :station(south, :faulty("it left out the signaler B"))]
+}
+
+test "a passage in the future is neither believed nor taken for a denial" {
+  var watch = watch_past_a()
+  watch.hear(south, answer(3_600, [("B", "P1", 999_999), ("C", "P9", 999_999)]))
+  fault = Trouble.faulty("B gives P1 a passage in the future")
+  expect watch.alarms(second(3_600)) == [:overdue(0, :signaler_not_heard), :station(south, fault)]
+}
+
+test "a meter that's left out is a fault, and the station's signalers still count" {
+  var watch = Watch.new(sample_config())
+  :answered(report) = answer(900, [("A", "P1", 900)]) else panic("it's an answer")
+  watch.hear(north, :answered(Report { ..report, is_meter_sound: false }))
+  expect watch.pigs[0].last == 1
+  expect watch.alarms(second(900))
+    == [:station(north, :faulty("its meter's readings are missing or impossible"))]
+}
+
+test "a flow that stops raises an alarm while a pig is in the line, but never a stuck pig" {
+  var watch = Watch.new(sample_config())
+  watch.hear(north, answer(400, readings: [(0, 0), (100, 10_000), (400, 10_000)]))
+  expect watch.alarms(second(400)) == [:no_flow]
+
+  watch.hear(north, answer(9_000, readings: [(9_000, 10_000)]))
+  expect watch.alarms(second(9_000)) == [:overdue(0, :flow_window_open), :no_flow]
+
+  watch.hear(south, answer(9_100, [("C", "P1", 9_050)]))
+  expect watch.alarms(second(9_100)).is_empty() and watch.has_received_all()
+}
