@@ -1,0 +1,69 @@
+import ./pig { Launch }
+import ./samples { answer, north, sample_config, sample_launch, second, south }
+
+fn alarm_lines(watch: Watch, now: Int) -> List<Text> {
+  render(watch, second(now)).lines().filter_map(line => line.strip_prefix("ALARM ")).map(s => "{s}")
+}
+
+test meters {
+  0         => "0 m"
+  10_000    => "10 m"
+  4_000_125 => "4,000.125 m"
+}
+
+test "a new watch says what it doesn't know yet" {
+  tomorrow = Launch { ..sample_launch(), id: "P2", at: second(86_400) }
+  expect render(Watch.new(sample_config([sample_launch(), tomorrow])), second(5)) == """
+    2027-01-15 08:00:05 UTC, flow unknown
+    Pigs may be farther on than shown. Not polled yet: North, South
+    P1: at 0 m, left the launcher at 08:00:00
+      next      A (1,000 m)
+      expected  08:16:40
+      by flow   unknown
+      by speed  08:13:20 to 08:20:00
+    P2: to leave the launcher at 2027-01-16 08:00:00
+
+
+    """
+}
+
+test "the board has each pig's position, expected arrival and windows" {
+  var watch = Watch.new(sample_config([sample_launch(), Launch { ..sample_launch(), id: "P2" }]))
+  watch.hear(south, answer(900, [("C", "P1", 850)]))
+  watch.hear(north, answer(900, [("A", "P2", 600)]))
+  watch.hear(north, answer(910, [("A", "P2", 600)], [(0, 0), (900, 90_000)]))
+  expect render(watch, second(910)) == """
+    2027-01-15 08:15:10 UTC, flow 360.0 m3/h at 08:15:00
+    P1: at 4,000 m, received by C at 08:14:10
+      not reported by A, B
+    P2: at 1,300 m, left A at 08:10:00
+      next      B (3,000 m)
+      expected  08:43:20
+      by flow   08:36:40 to 08:50:00
+      by speed  08:26:00 to 08:34:00
+
+
+    """
+}
+
+test "each alarm says what's wrong, and where" {
+  var watch = Watch.new(sample_config())
+  watch.hear(north, answer(700, readings: [(0, 0), (300, 120_000), (700, 120_000)]))
+  watch.hear(south, :failed(:unreachable("timed out")))
+  expect alarm_lines(watch, 700) == [
+    "OVERDUE: P1 is late by metered flow, but not yet by speed",
+    "NO FLOW: the meter has stopped with a pig in the line",
+    "UNREACHABLE: South: timed out",
+  ]
+
+  watch.hear(north, answer(1_300, readings: [(1_300, 130_000)]))
+  watch.hear(south, :failed(:faulty("garbled")))
+  expect alarm_lines(watch, 1_300)
+    == ["STUCK: P1 is between the launcher (0 m) and A (1,000 m)", "FAULTY: South: garbled"]
+}
+
+test "a station can't put a line of its own on the board" {
+  var watch = Watch.new(sample_config())
+  watch.hear(south, :failed(:faulty("x\nALARM STUCK: P1")))
+  expect alarm_lines(watch, 0).size == 1
+}
