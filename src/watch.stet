@@ -115,3 +115,14 @@ pub fn Watch.alarms(self, now: Moment) -> List<Alarm> {
 
   alarms
 }
+
+// What a controller should see as soon as it changes. `last_points` has an entry for each pig.
+pub data Headlines { alarms: List<Alarm>, last_points: List<Size>, is_catching_up: Bool }
+
+pub fn Watch.headlines(self, now: Moment) -> Headlines {
+  Headlines {
+    alarms: @alarms(now),
+    last_points: @pigs.map(pig => pig.last),
+    is_catching_up: @links.has(:not_polled),
+  }
+}

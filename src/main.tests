@@ -1,0 +1,177 @@
+// These tests run the real main against a simulated pipeline, whose pig is launched as each test
+// begins, at 09:00. The flow moves it at 1 m/s, past signalers at 100, 300 and 400 m.
+import time
+import server/scenarios {
+  CommandResult, FakeResponse, HostProcess, PeerRequest, Peers, peer_address, run_command, set_peer,
+  start_command, wait,
+}
+
+with scenarios
+
+// ## The pipeline
+
+const launch_text = "2027-03-01T09:00:00Z"
+const allowed_requests = 5  // Each station allows this many in any `allowance_period`.
+const allowance_period = 50s
+
+fn launched_at() -> Moment { time.parse(launch_text) else panic("that's a time") }
+
+// `lodges_at` is the chainage in meters beyond which the pig doesn't go.
+shared type Pipeline { lodges_at: Int = 1_000, arrivals: Map<Text, List<Moment>> = Map() }
+
+fn Pipeline.passages(self, chainage: Int, now: Moment) -> Text {
+  at = launched_at() + 1s * chainage
+  if chainage <= @lodges_at and at <= now { "[\{\"pig\":\"P1\",\"at\":\"{at}\"\}]" } else { "[]" }
+}
+
+// The meter logs every 5 s. Each meter of a 500 mm bore holds 0.19635 cubic meters.
+fn meter_log(since: Moment, now: Moment) -> Text {
+  var totals = List<Text>()
+  for second in (since - launched_at()).seconds() / 5 * 5..=(now - launched_at()).seconds() by 5 {
+    at = launched_at() + 1s * second
+    totals.push("\{\"at\":\"{at}\",\"total_m3\":{7_000.0 + 0.19635 * F64(second)}\}")
+  }
+
+  "[{totals.join(",")}]"
+}
+
+Pipeline is Peers {
+  fn respond(edit self, request: PeerRequest) -> FakeResponse {
+    expect request.route == ["GET", "status"]
+    @arrivals.get_or_insert(request.peer, []).push(request.at)
+    if request.peer == "south" {
+      (b, c) = (@passages(300, request.at), @passages(400, request.at))
+      return FakeResponse { body: "\{\"signalers\":\{\"B\":{b},\"C\":{c}\}\}" }
+    }
+
+    since = time.parse(request.query.get("meter_since") else "") else panic("it's asked for")
+    (a, meter) = (@passages(100, request.at), meter_log(since, request.at))
+    FakeResponse { body: "\{\"signalers\":\{\"A\":{a}\},\"meter\":{meter}\}" }
+  }
+}
+
+with Peers = Pipeline {}
+
+fn expect_allowances_kept() {
+  expect Peers.arrivals.size == 2
+  for _, times in Peers.arrivals {
+    for i in allowed_requests..times.size {
+      expect times[i] - times[i - allowed_requests] > allowance_period
+    }
+  }
+}
+
+// ## Running the watch
+
+fn with_line(scene: fn()) {
+  allowance = "\{\"requests\":{allowed_requests},\"per_seconds\":{allowance_period.seconds()}\}"
+  line = """
+    \{"bore_mm": 500,
+     "stations": [
+       \{"name": "North", "url": "{peer_address("north")}", "allowance": {allowance},
+        "has_meter": true, "signalers": [\{"name": "A", "chainage_m": 100\}]\},
+       \{"name": "South", "url": "{peer_address("south")}", "allowance": {allowance},
+        "signalers": [\{"name": "B", "chainage_m": 300\}, \{"name": "C", "chainage_m": 400\}]\}],
+     "pigs": [\{"id": "P1", "launched_at": "{launch_text}", "planned_speed_m_s": 1\}]\}
+    """
+  scenarios.run(main, autostart: false, files: [("line.json", line), ("empty.json", "\{\}")], scene)
+}
+
+fn latest_board(watch: HostProcess) -> Text {
+  output = watch.stdout()
+  output.trim().split_text("\n\n").last() else panic("a board has been printed")
+}
+
+// Returns each position that was shown, in meters.
+fn positions(output: Str) -> List<F64> {
+  output.lines().filter_map(line => (try line.strip_prefix("P1: at ")).cut(' ').0.to_float())
+}
+
+// ## Tests
+
+test "a pig is followed from the launcher to the receiver" {
+  with_line(() => {
+    run = run_command("line.json --refresh 5s")
+    expect run.exit_code == 0 and run.stderr == "" and not run.stdout.contains("ALARM")
+    expect run.stdout.contains("P1: at 100 m, left A at 09:01:40")
+    expect run.stdout.contains("P1: at 300 m, left B at 09:05:00")
+    expect run.stdout.ends_with("P1: at 400 m, received by C at 09:06:40\n\n")
+
+    shown = positions(run.stdout)
+    expect shown.size > 80 and shown.is_sorted() and shown.any(meters => 190.0 < meters < 210.0)
+    expect_allowances_kept()
+  })
+}
+
+test "a lodged pig is declared stuck once both windows have lapsed, whatever the refresh"
+    with Peers = Pipeline { lodges_at: 150 } {
+  with_line(() => {
+    watch = start_command("line.json --refresh 1h")
+    wait(340s)
+    expect not watch.stdout().contains("ALARM")
+
+    wait(25s)
+    expect latest_board(watch).ends_with("ALARM STUCK: P1 is between A (100 m) and B (300 m)")
+    expect positions(watch.stdout()).max() == 300.0
+  })
+}
+
+test "a station that's down raises its own alarm, and the pig is found when it's back" {
+  with_line(() => {
+    watch = start_command("line.json")
+    wait(200s)
+    set_peer("south", each(:down, :stall, :drop, :status(500)))
+    wait(20m)
+    expect latest_board(watch).contains("P1: at 300 m, left A")
+    expect latest_board(watch).contains("ALARM UNREACHABLE: South")
+
+    set_peer("south", :ok)
+    expect watch.wait_for_exit(1m) == 0
+    expect not watch.stdout().contains("STUCK") and not latest_board(watch).contains("ALARM")
+  })
+}
+
+test "a restarted watch catches up, and restarts don't use up the allowance" {
+  with_line(() => {
+    for seconds in [150, 1, 1, 1, 1, 1, 13, 13, 13] {
+      earlier = start_command("line.json")
+      wait(1s * seconds)
+      earlier.signal(:kill)
+    }
+
+    watch = start_command("line.json --refresh 1s")
+    wait(30s)
+    expect positions(watch.stdout()).last() is some(meters) and 210.0 < meters < 224.0
+    expect not watch.stdout().contains("STUCK")
+    expect_allowances_kept()
+  })
+}
+
+test "whatever fails, a moving pig is never called stuck, and never goes backward" {
+  with_line(() => {
+    watch = start_command("line.json")
+    wait(80s)
+    simulate(() => wait(60s))
+    _ = watch.wait_for_exit(30m)
+    expect not watch.stdout().contains("STUCK") and positions(watch.stdout()).is_sorted()
+    expect run_command("line.json").stdout.contains("received by C")
+  })
+}
+
+test "a bad command line or file ends with 2" {
+  with_line(() => {
+    expect run_command("").exit_code == 2
+    expect run_command("line.json --refresh 0s").stderr.contains("must be at least 1s")
+    expect run_command("missing.json").exit_code == 2
+    expect run_command("empty.json")
+      == CommandResult { exit_code: 2, stderr: "pigwatch: \"empty.json\":1: bore_mm is needed\n" }
+  })
+}
+
+test "a board that can't be printed ends with 3" {
+  with_line(() => {
+    watch = start_command("line.json")
+    watch.close_output()
+    expect watch.wait_for_exit(1m) == 3
+  })
+}
