@@ -108,11 +108,12 @@ pub fn progress(pig: Pig, meter: Meter, tolerance: Tolerance, now: Moment) -> Pr
       and was_segment_swept(pig, meter, tolerance, asked_at)
   }
 
-  // A pig that's past either window is never passed off as on time.
-  claim if result is :on_time {
-    not has_lapsed_by_flow(pig, meter, tolerance, now)
-      and not has_lapsed_by_speed(pig, tolerance, now)
-  }
+  // A pig in the line is stuck or overdue just when it's past either window.
+  claim (result is :stuck | :overdue(_))
+    == (now >= pig.launch.at
+      and pig.last + 1 < pig.sightings.size
+      and (has_lapsed_by_flow(pig, meter, tolerance, now)
+        or has_lapsed_by_speed(pig, tolerance, now)))
 
   next = pig.sightings.get(pig.last + 1) else return :received
   if now < pig.launch.at { return :awaiting_launch }

@@ -40,6 +40,10 @@ pub fn Watch.hear(edit self, station: Size, outcome: Outcome) {
     @pigs == old @pigs and @meter == old @meter and @links[station] == :troubled(trouble)
   }
 
+  // Whatever a station says, no pig is dropped or moved backward.
+  claim @pigs.size == (old @pigs).size
+  claim every i in 0..@pigs.size { @pigs[i].position >= (old @pigs)[i].position }
+
   @links[station] = match outcome {
     :failed(trouble) => :troubled(trouble)
     :answered(report) => {
