@@ -23,3 +23,24 @@
 5. A station that can't be reached raises its own alarm, and never makes a pig look stuck.
 6. No station gets more requests than its allowance.
 7. A pig that is past either of its windows never goes without an alarm.
+
+## Other rules
+- Polls are spread evenly, one each (`per_seconds` + 10 s) / `requests`. The first waits that long
+  too, so that restarts stay within the allowance. Two watches at once don't share an allowance.
+- A station that sends Retry-After with an error isn't polled until then, or for a day at most.
+- A restarted watch begins at the launcher and catches up from the stations' logs, so rule 1 holds
+  within a run. Its board warns of that until every station has been polled.
+- The window by flow lapses only on metered volume, never on a prediction. It shows as unknown while
+  the flow is stopped, or the meter hasn't been read since the last passage.
+- The expected arrival is by flow, or by speed while that's unknown.
+- A STUCK alarm stays through a later outage of the station, and clears at the pig's next passage.
+- Only a signaler's first report of a pig counts. One that arrives after a later signaler's doesn't
+  move the estimate. A passage before `launched_at` belongs to an earlier run, and is ignored.
+- Speed is taken across a skipped signaler. If two reports' times are equal or out of order, the
+  planned speed stands in.
+- A passage or reading more than a minute in the future is ignored, and makes its station FAULTY. So
+  does a signaler or meter that's left out. The rest of that answer still counts.
+- The meter counts forward flow only. A total that falls is taken for a reset, and adds no volume.
+  Flow between readings is taken to be even, and flow before the first isn't counted.
+- The line has one bore, of 10 to 5,000 mm, and no branches. Chainages go up to 10,000 km, to the
+  millimeter. An allowance's period is at most a day.
