@@ -74,6 +74,12 @@ test "a station that goes silent is unreachable, until it answers again" {
   expect seen.outcomes is [:answered(_), :failed(:unreachable(_)), :answered(_)]
 }
 
+test "a station that takes the whole timeout to connect is unreachable, and is still polled" {
+  seen = exchange(4m, answer_quietly, Allowance { requests: 7, per_seconds: 1 }, [:delay(9_999)])
+  expect seen.outcomes.size == 24
+  expect seen.outcomes.all(outcome => outcome is :failed(:unreachable(_)))
+}
+
 test "an error status is unreachable, and a garbled answer is faulty" {
   expect exchange(20s, _ => response_steps(30, 503, "")).outcomes
     == [:failed(:unreachable("it answered with status 503"))]
@@ -120,7 +126,7 @@ test "however it answers and however polls are delayed, a station gets only its 
     Allowance { requests, per_seconds },
     delays.map(ms => fake_net.ConnectOutcome.delay(ms)),
   )
-  expect seen.arrivals_ms.size > requests
+  expect seen.outcomes.size > requests
   for i in requests..seen.arrivals_ms.size {
     expect seen.arrivals_ms[i] - seen.arrivals_ms[i - requests] > per_seconds * 1_000
   }
