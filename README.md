@@ -86,8 +86,8 @@ Proved, for every input:
   no passage. By then, the meter has counted enough to fill the whole segment and the window's margin.
 - A pig in the line is judged stuck or overdue just when it's past either window.
 - A failed poll changes nothing that's known of any pig or of the flow, and marks its station.
-- Each poll waits for a turn and makes at most one call, and the interval between turns is long
-  enough for the allowance.
+- Each poll waits for a turn and makes at most one call, and the interval that's worked out for
+  turns is long enough for the allowance.
 
 Only tested:
 - The arithmetic behind those judgments: the volume since a passage, the distance that it gives, the
