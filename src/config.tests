@@ -34,6 +34,23 @@ test "signalers are put in order along the line, whatever their order in the fil
   expect config.launches[0].planned_speed == 1_500
 }
 
+test "the file's own settings take the place of the defaults" {
+  percent = each(0, 35, 100)
+  given = "500, \"window_percent\": {percent}, \"launcher_chainage_m\": 12.5,"
+  config = loaded(sample.replace("500,", given))
+  expect config.tolerance == percent and config.route.points[0].chainage == 12_500
+}
+
+test "each station keeps its own allowance and meter, and each pig its launch" {
+  config = loaded(sample)
+  expect config.stations.map(station => (station.name, station.allowance, station.has_meter)) == [
+    ("South", Allowance { requests: 6, per_seconds: 60 }, false),
+    ("North", Allowance { requests: 2, per_seconds: 30 }, true),
+  ]
+  expect config.launches
+    == [Launch { id: "P1", at: Moment.from_seconds(1_800_000_000), planned_speed: 1_500 }]
+}
+
 test "the narrowest and widest bores have a cross-section" {
   expect loaded(sample.replace("500,", "10,")).route.cross_section == 79
   expect loaded(sample.replace("500,", "5000,")).route.cross_section == 19_634_954

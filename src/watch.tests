@@ -80,3 +80,31 @@ test "a flow that stops raises an alarm while a pig is in the line, but never a 
   watch.hear(south, answer(9_100, [("C", "P1", 9_050)]))
   expect watch.alarms(second(9_100)).is_empty() and watch.has_received_all()
 }
+
+test "a slow answer denies a passage only up to when it was asked" {
+  var watch = watch_past_a()
+  :answered(report) = answer(3_495) else panic("it's an answer")
+  watch.hear(south, :answered(Report { ..report, answered_at: second(3_504) }))
+  expect watch.alarms(second(3_504)) == [:overdue(0, :signaler_not_heard)]
+}
+
+test "a signaler that trips again has still seen the pig at its earliest time" {
+  var watch = Watch.new(sample_config())
+  watch.hear(north, answer(1_100, [950, 900, 999_999, 1_000].map(at => ("A"[..], "P1"[..], at))))
+  expect watch.pigs[0].last_seen_at() == second(900) and watch.links[north] == :working
+}
+
+test "each alarm names its own pig, and the watch goes on until the last is received" {
+  launches = [("P1"[..], 0), ("P2", 0), ("P3", 2_000)].map(((id, at)) => {
+    Launch { ..sample_launch(), id, at: second(at) }
+  })
+
+  var watch = Watch.new(sample_config(launches))
+  watch.hear(south, answer(3_100, [("C", "P1", 3_050)]))
+  watch.hear(north, answer(3_100, readings: [(0, 0), (2_000, 200_000), (3_000, 350_000)]))
+  expect watch.alarms(second(3_100)) == [:stuck(1), :overdue(2, :speed_window_open)]
+  expect not watch.has_received_all()
+
+  watch.hear(south, answer(5_000, [("C", "P1", 3_050), ("C", "P2", 4_900), ("C", "P3", 4_950)]))
+  expect watch.has_received_all()
+}
