@@ -1,5 +1,5 @@
-// These tests run the real main against a simulated pipeline, whose pig is launched as each test
-// begins, at 09:00. The flow moves it at 1 m/s, past signalers at 100, 300 and 400 m.
+// These tests run the real main against a simulated pipeline. Each begins at 09:00, and times are
+// in seconds from then. The flow moves pigs at 1 m/s, past signalers at 100, 300 and 400 m.
 import time
 import server/scenarios {
   CommandResult, FakeResponse, HostProcess, PeerRequest, Peers, peer_address, run_command, set_peer,
@@ -10,26 +10,37 @@ with scenarios
 
 // ## The pipeline
 
-const launch_text = "2027-03-01T09:00:00Z"
 const allowed_requests = 5  // Each station allows this many in any `allowance_period`.
 const allowance_period = 50s
 
-fn launched_at() -> Moment { time.parse(launch_text) else panic("that's a time") }
+fn moment(second: Int) -> Moment {
+  (time.parse("2027-03-01T09:00:00Z") else panic("that's a time")) + 1s * second
+}
 
 // `lodges_at` is the chainage in meters beyond which the pig doesn't go.
-shared type Pipeline { lodges_at: Int = 1_000, arrivals: Map<Text, List<Moment>> = Map() }
+data RealPig { id: Text = "P1", launch: Int = 0, lodges_at: Int = 1_000 }
+
+shared type Pipeline {
+  pigs: List<RealPig> = [RealPig {}],
+  arrivals: Map<Text, List<Moment>> = Map(),
+}
 
 fn Pipeline.passages(self, chainage: Int, now: Moment) -> Text {
-  at = launched_at() + 1s * chainage
-  if chainage <= @lodges_at and at <= now { "[\{\"pig\":\"P1\",\"at\":\"{at}\"\}]" } else { "[]" }
+  var passages = List<Text>()
+  for pig in @pigs {
+    at = moment(pig.launch + chainage)
+    if chainage > pig.lodges_at or at > now { continue }
+    passages.push("\{\"pig\":\"{pig.id}\",\"at\":\"{at}\"\}")
+  }
+
+  "[{passages.join(",")}]"
 }
 
 // The meter logs every 5 s. Each meter of a 500 mm bore holds 0.19635 cubic meters.
 fn meter_log(since: Moment, now: Moment) -> Text {
   var totals = List<Text>()
-  for second in (since - launched_at()).seconds() / 5 * 5..=(now - launched_at()).seconds() by 5 {
-    at = launched_at() + 1s * second
-    totals.push("\{\"at\":\"{at}\",\"total_m3\":{7_000.0 + 0.19635 * F64(second)}\}")
+  for second in (since - moment(0)).seconds() / 5 * 5..=(now - moment(0)).seconds() by 5 {
+    totals.push("\{\"at\":\"{moment(second)}\",\"total_m3\":{7_000.0 + 0.19635 * F64(second)}\}")
   }
 
   "[{totals.join(",")}]"
@@ -65,6 +76,10 @@ fn expect_allowances_kept() {
 
 fn with_line(scene: fn()) {
   allowance = "\{\"requests\":{allowed_requests},\"per_seconds\":{allowance_period.seconds()}\}"
+  pigs = Peers.pigs.map(pig => {
+    "\{\"id\": \"{pig.id}\", \"launched_at\": \"{moment(pig.launch)}\", \"planned_speed_m_s\": 1\}"
+  })
+
   line = """
     \{"bore_mm": 500,
      "stations": [
@@ -72,7 +87,7 @@ fn with_line(scene: fn()) {
         "has_meter": true, "signalers": [\{"name": "A", "chainage_m": 100\}]\},
        \{"name": "South", "url": "{peer_address("south")}", "allowance": {allowance},
         "signalers": [\{"name": "B", "chainage_m": 300\}, \{"name": "C", "chainage_m": 400\}]\}],
-     "pigs": [\{"id": "P1", "launched_at": "{launch_text}", "planned_speed_m_s": 1\}]\}
+     "pigs": [{pigs.join(", ")}]\}
     """
   scenarios.run(main, autostart: false, files: [("line.json", line), ("empty.json", "\{\}")], scene)
 }
@@ -83,8 +98,8 @@ fn latest_board(watch: HostProcess) -> Text {
 }
 
 // Returns each position that was shown, in meters.
-fn positions(output: Str) -> List<F64> {
-  output.lines().filter_map(line => (try line.strip_prefix("P1: at ")).cut(' ').0.to_float())
+fn positions(output: Str, pig: Str = "P1") -> List<F64> {
+  output.lines().filter_map(line => (try line.strip_prefix("{pig}: at ")).cut(' ').0.to_float())
 }
 
 // ## Tests
@@ -104,7 +119,7 @@ test "a pig is followed from the launcher to the receiver" {
 }
 
 test "a lodged pig is declared stuck once both windows have lapsed, whatever the refresh"
-    with Peers = Pipeline { lodges_at: 150 } {
+    with Peers = Pipeline { pigs: [RealPig { lodges_at: 150 }] } {
   with_line(() => {
     watch = start_command("line.json --refresh 1h")
     wait(340s)
@@ -113,6 +128,44 @@ test "a lodged pig is declared stuck once both windows have lapsed, whatever the
     wait(25s)
     expect latest_board(watch).ends_with("ALARM STUCK: P1 is between A (100 m) and B (300 m)")
     expect positions(watch.stdout()).max() == 300.0
+  })
+}
+
+// The first to be launched is neither first nor last in the file.
+const three_pigs: List<RealPig> = [
+  RealPig { id: "P2", launch: 150 },
+  RealPig {},
+  RealPig { id: "P3", launch: 420 },
+]
+
+test "several pigs are each shown where they are, until the last is received"
+    with Peers = Pipeline { pigs: three_pigs } {
+  with_line(() => {
+    watch = start_command("line.json --refresh 1s")
+    for second in 50..800 by 50 {
+      wait(moment(second) - Clock.now())
+      for pig in three_pigs.filter(pig => 0 < second - pig.launch < 400) {
+        // The estimate can be two polls and a reading behind, and is never ahead.
+        shown = positions(latest_board(watch), pig.id)
+        expect shown is [meters] and 0.0 <= F64(second - pig.launch) - meters < 30.0
+      }
+    }
+
+    expect watch.wait_for_exit(2m) == 0 and not watch.stdout().contains("ALARM")
+    expect latest_board(watch).count("received by C") == 3
+    expect three_pigs.all(pig => positions(watch.stdout(), pig.id).is_sorted())
+    expect_allowances_kept()
+  })
+}
+
+test "only the pig that lodged is called stuck, and the watch stays on it"
+    with Peers = Pipeline { pigs: [RealPig {}, RealPig { id: "P2", launch: 60, lodges_at: 350 }] } {
+  with_line(() => {
+    watch = start_command("line.json")
+    wait(20m)
+    expect latest_board(watch).contains("P1: at 400 m, received by C")
+    expect latest_board(watch).ends_with("ALARM STUCK: P2 is between B (300 m) and C (400 m)")
+    expect not watch.stdout().contains("STUCK: P1") and watch.wait_for_exit(1m) is none
   })
 }
 
@@ -147,13 +200,15 @@ test "a restarted watch catches up, and restarts don't use up the allowance" {
   })
 }
 
-test "whatever fails, a moving pig is never called stuck, and never goes backward" {
+test "whatever fails, a moving pig is never called stuck, and never goes backward"
+    with Peers = Pipeline { pigs: [RealPig {}, RealPig { id: "P2", launch: 30 }] } {
   with_line(() => {
     watch = start_command("line.json")
     wait(80s)
     simulate(() => wait(60s))
     _ = watch.wait_for_exit(30m)
     expect not watch.stdout().contains("STUCK") and positions(watch.stdout()).is_sorted()
+    expect positions(watch.stdout(), "P2").is_sorted()
     expect run_command("line.json").stdout.contains("received by C")
   })
 }
