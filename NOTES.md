@@ -7,6 +7,9 @@
   The board names the signaler that was skipped. Flow alone never carries the estimate past one.
 - **What if a lodged pig blocks the flow?** The window by flow then never lapses, so by the spec the
   pig isn't stuck. It gets an OVERDUE alarm instead, once its window by speed has lapsed.
+- **How fast can the line flow?** The file gives no limit, so a total that wrongly leaps *up* can't
+  be told from flow, and is believed. It can run the estimate on to the next signaler, and close
+  the window by flow early. A total that dips and comes back does neither.
 - **What is the speed in the first segment,** when none has been completed? The pig's planned speed,
   which the controller has to give.
 - **How wide is a window?** The spec doesn't say. It's 20% either way, unless the line's file says
@@ -40,7 +43,9 @@
   planned speed stands in.
 - A passage or reading more than a minute in the future is ignored, and makes its station FAULTY. So
   does a signaler or meter that's left out. The rest of that answer still counts.
-- The meter counts forward flow only. A total that falls is taken for a reset, and adds no volume.
-  Flow between readings is taken to be even, and flow before the first isn't counted.
+- A total that falls adds no volume until it's back where it was. If it falls below half, or stays
+  low for over 5 minutes, it's taken for a reset, and counting carries on from there. A total that
+  then gets halfway back or more in one reading has come back, and only its net rise counts.
+- Flow between readings is taken to be even, and flow before the first isn't counted.
 - The line has one bore, of 10 to 5,000 mm, and no branches. Chainages go up to 10,000 km, to the
   millimeter. An allowance's period is at most a day.

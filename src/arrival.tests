@@ -1,5 +1,5 @@
-import ./meter { Reading }
 import ./samples { meter_of, sample_pig, second }
+import ./totalizer { Reading }
 
 fn window(opens: Int, expected: Int, closes: Int) -> Window {
   Window { opens: second(opens), expected: second(expected), closes: second(closes) }

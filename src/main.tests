@@ -18,12 +18,18 @@ fn moment(second: Int) -> Moment {
 }
 
 // `lodges_at` is the chainage in meters beyond which the pig doesn't go.
-data RealPig { id: Text = "P1", launch: Int = 0, lodges_at: Int = 1_000 }
+data RealPig { id: Text = "P1", launch: Int = 0, planned_speed: Int = 1, lodges_at: Int = 1_000 }
+
+// From the time `from` until the time `to`, the meter's total is too low by `cubic_meters`.
+data Dip { from: Int, to: Int, cubic_meters: Int }
 
 shared type Pipeline {
   pigs: List<RealPig> = [RealPig {}],
+  dip: Dip? = none,
   arrivals: Map<Text, List<Moment>> = Map(),
 }
+
+fn Pipeline.set_dip(edit self, dip: Dip) { @dip = dip }
 
 fn Pipeline.passages(self, chainage: Int, now: Moment) -> Text {
   var passages = List<Text>()
@@ -37,10 +43,12 @@ fn Pipeline.passages(self, chainage: Int, now: Moment) -> Text {
 }
 
 // The meter logs every 5 s. Each meter of a 500 mm bore holds 0.19635 cubic meters.
-fn meter_log(since: Moment, now: Moment) -> Text {
+fn Pipeline.meter_log(self, since: Moment, now: Moment) -> Text {
   var totals = List<Text>()
   for second in (since - moment(0)).seconds() / 5 * 5..=(now - moment(0)).seconds() by 5 {
-    totals.push("\{\"at\":\"{moment(second)}\",\"total_m3\":{7_000.0 + 0.19635 * F64(second)}\}")
+    shortfall = if @dip is some(dip) and dip.from <= second < dip.to { dip.cubic_meters } else { 0 }
+    total = F64(7_000 - shortfall) + 0.19635 * F64(second)
+    totals.push("\{\"at\":\"{moment(second)}\",\"total_m3\":{total}\}")
   }
 
   "[{totals.join(",")}]"
@@ -56,7 +64,7 @@ Pipeline is Peers {
     }
 
     since = time.parse(request.query.get("meter_since") else "") else panic("it's asked for")
-    (a, meter) = (@passages(100, request.at), meter_log(since, request.at))
+    (a, meter) = (@passages(100, request.at), @meter_log(since, request.at))
     FakeResponse { body: "\{\"signalers\":\{\"A\":{a}\},\"meter\":{meter}\}" }
   }
 }
@@ -77,7 +85,8 @@ fn expect_allowances_kept() {
 fn with_line(scene: fn()) {
   allowance = "\{\"requests\":{allowed_requests},\"per_seconds\":{allowance_period.seconds()}\}"
   pigs = Peers.pigs.map(pig => {
-    "\{\"id\": \"{pig.id}\", \"launched_at\": \"{moment(pig.launch)}\", \"planned_speed_m_s\": 1\}"
+    speed = "\"planned_speed_m_s\": {pig.planned_speed}"
+    "\{\"id\": \"{pig.id}\", \"launched_at\": \"{moment(pig.launch)}\", {speed}\}"
   })
 
   line = """
@@ -166,6 +175,28 @@ test "only the pig that lodged is called stuck, and the watch stays on it"
     expect latest_board(watch).contains("P1: at 400 m, received by C")
     expect latest_board(watch).ends_with("ALARM STUCK: P2 is between B (300 m) and C (400 m)")
     expect not watch.stdout().contains("STUCK: P1") and watch.wait_for_exit(1m) is none
+  })
+}
+
+// This pig is slower than planned, so only its window by flow keeps it from being called stuck.
+test "a meter's total that dips and comes back neither moves a pig on nor makes it stuck"
+    with Peers = Pipeline { pigs: [RealPig { planned_speed: 2 }] } {
+  Peers.set_dip(Dip { from: 20, to: each(25, 45), cubic_meters: each(30, 7_000) })
+  with_line(() => {
+    watch = start_command("line.json --refresh 1s")
+    wait(62s)
+    expect positions(watch.stdout()).last() == 60.0
+    expect watch.wait_for_exit(10m) == 0 and not watch.stdout().contains("STUCK")
+  })
+}
+
+test "a lodged pig is still found after the meter is reset"
+    with Peers = Pipeline { pigs: [RealPig { lodges_at: 150 }] } {
+  Peers.set_dip(Dip { from: 160, to: 9_999, cubic_meters: 7_030 })
+  with_line(() => {
+    watch = start_command("line.json")
+    wait(380s)
+    expect latest_board(watch).ends_with("ALARM STUCK: P1 is between A (100 m) and B (300 m)")
   })
 }
 

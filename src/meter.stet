@@ -1,9 +1,5 @@
 // The flow meter's history, which says how much had flowed at a time, and when a volume is due.
-
-// What a meter's counter may show, which is up to 10^12 cubic meters.
-pub type Counter = Int where 0 <= it <= 1_000_000_000_000_000
-
-pub data Reading { at: Moment, liters: Counter }
+import ./totalizer { Reading, Totalizer }
 
 // `volume` is the liters that have flowed since the first reading. Unlike the counter, it carries
 // on after the meter is reset, so it can outgrow a Counter.
@@ -15,24 +11,26 @@ pub data Flow { liters: i128, period: Duration }
 // The flow is averaged over this long, since a coarse counter may not move between two readings.
 const averaging_period = 5m
 
-// `samples` rises in time and never falls in volume. `counter` is what the latest reading showed.
-pub type Meter { pub readonly samples: List<Sample> = [], counter: Counter = 0 }
+// `samples` rises in time and never falls in volume. `totalizer` is none until the first reading.
+pub type Meter { pub readonly samples: List<Sample> = [], totalizer: Totalizer? = none }
 
 pub fn Meter.new() -> Meter { Meter {} }
 
 // Adds a reading, unless it's no newer than the latest one.
 pub fn Meter.record(edit self, reading: Reading) {
-  var volume: i128 = 0
-  if @samples.last() is some(latest) {
-    if reading.at <= latest.at { return }
+  if @samples.last() is some(latest) and reading.at <= latest.at { return }
+  var totalizer = @totalizer.take() else Totalizer.new(reading)
+  stalled_since = totalizer.stalled_since
+  totalizer.count(reading)
 
-    // A counter that falls was reset or has rolled over, and what flowed meanwhile is unknown.
-    is_reset = reading.liters < @counter
-    volume = if is_reset { latest.volume } else { latest.volume + (reading.liters - @counter) }
+  // What flowed during a dip is spread over it. If it all came at the end, a pig that had passed a
+  // signaler meanwhile would be moved on by flow from before its passage.
+  if stalled_since is some(since) and totalizer.stalled_since is none {
+    @samples.truncate(@samples.partition_point(sample => sample.at <= since))
   }
 
-  @samples.push(Sample { at: reading.at, volume })
-  @counter = reading.liters
+  @samples.push(Sample { at: reading.at, volume: totalizer.volume })
+  @totalizer = totalizer
 }
 
 // Returns the volume at a time, supposing an even flow between readings. Returns none if the meter

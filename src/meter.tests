@@ -24,6 +24,17 @@ test "counting carries on after the counter is reset" {
   expect meter_of([(0, 9_000), (10, 9_100), (20, 40), (30, 140)]).volume_since(second(0)) == 200
 }
 
+test "what flowed during a dip is spread over it, once the total is back" {
+  low = each(0, 8_000)
+  meter = meter_of([(0, 9_000), (10, 9_100), (20, low), (30, low), (40, low), (50, 9_500)])
+  expect meter.volume_since(second(0)) == 500 and meter.volume_since(second(40)) == 100
+}
+
+test "a line that runs backward has no flow" {
+  meter = meter_of([(0, 9_000), (100, 9_100), (200, 9_050), (300, 9_000), (400, 8_950)])
+  expect meter.recent_flow() == Flow { liters: 0, period: 5m }
+}
+
 test "a volume is due when it was read, or else when the recent flow will bring it" {
   meter = meter_of([(0, 0), (600, 60_000), (900, 63_000)])
   expect meter.recent_flow() == Flow { liters: 3_000, period: 5m }

@@ -1,5 +1,5 @@
-import ./meter { Reading }
 import ./samples { meter_of, sample_pig, second }
+import ./totalizer { Reading }
 
 test "the estimate is the volume since the launch, divided by the cross-section" {
   var pig = sample_pig()

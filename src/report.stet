@@ -1,6 +1,6 @@
 // Reads a station's answer to a poll. README.md describes the format.
 import json { Json }
-import ./meter { Counter, Reading }
+import ./totalizer { Counter, Reading }
 
 // How far a station's clock may be ahead of ours. A time beyond that can't be right, and believing
 // it would hold a pig's windows open.

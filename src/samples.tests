@@ -2,11 +2,12 @@
 // second moves a pig at 1 m/s.
 import web
 import ./config { Config }
-import ./meter { Meter, Reading }
+import ./meter { Meter }
 import ./pig { Launch, Pig }
 import ./report { Passage, Report }
 import ./route { Point, Route }
 import ./station { Allowance, Outcome, Station }
+import ./totalizer { Reading }
 
 // Returns a time, counted from the launch.
 pub fn second(n: Int) -> Moment { Moment.from_seconds(1_800_000_000) + 1s * n }

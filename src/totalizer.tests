@@ -1,0 +1,65 @@
+import ./samples { second }
+
+// Returns the volume after each of these totals, which are read a minute apart.
+fn volumes(totals: [Int]) -> List<i128> {
+  var totalizer = Totalizer.new(Reading { at: second(0), liters: totals[0] }), found = List<i128>()
+  for minute, liters in totals {
+    totalizer.count(Reading { at: second(60 * minute), liters })
+    found.push(totalizer.volume)
+  }
+
+  found
+}
+
+test "a total that dips and comes back adds only its net rise" {
+  expect volumes([7_000, 7_010, 0, 7_030]) == [0, 10, 10, 30]
+  expect volumes([7_000, 6_999, 7_000, 6_999, 7_000]) == [0, 0, 0, 0, 0]
+  expect volumes([7_000, 100, 110, 120, 7_040]) == [0, 0, 10, 20, 40]
+  expect volumes([7_000, 3_000, 3_010, 0, 7_040]) == [0, 0, 10, 10, 40]
+  expect volumes([7_000, 0, 5_000, 6_000, 7_040]) == [0, 0, 0, 0, 40]
+}
+
+test "backflow has to be made up before more flow counts" {
+  expect volumes([7_000, 6_900, 6_800, 6_900, 7_000, 7_100]) == [0, 0, 0, 0, 0, 100]
+}
+
+test "a total that falls below half, or stays low for over 5 minutes, was reset" {
+  expect volumes([7_000, 3_499, 3_509]) == [0, 0, 10]
+  expect volumes([7_000, 3_500, 3_510]) == [0, 0, 0]
+  expect volumes([7_000, 6_000, 6_010, 6_020, 6_030, 6_040, 6_050, 6_060])
+    == [0, 0, 0, 0, 0, 0, 0, 10]
+}
+
+test "a dip is still undone after a real reset, or after it has lasted long" {
+  expect volumes([8_000, 3_000, 3_010, 0, 3_030]) == [0, 0, 10, 10, 30]
+  expect volumes([7_000, 6_000, 6_010, 6_020, 6_030, 6_040, 6_050, 6_060, 7_080]).last() == 80
+}
+
+test "a total that climbs past its old level after a reset loses less than two steps" {
+  expect volumes([350, 0, 100, 200, 300, 400, 500]) == [0, 0, 100, 200, 200, 250, 350]
+}
+
+type Liters = Int where 0 <= it <= 1_000
+type Depth = Int where 0 <= it <= 1_000_000
+type FewSteps = List<Liters> where it.size <= 20
+
+// The meter reads too low by `depth` while each of `during` flows, and right again after `after`.
+data Glitch { depth: Depth, during: FewSteps, after: Liters }
+
+test "no dips make up flow, and none is lost once they're over" (glitches: List<Glitch>) {
+  var now = second(0), flowed = 0
+  var totalizer = Totalizer.new(Reading { at: now, liters: 1_000_000 })
+  for glitch in glitches {
+    for liters in glitch.during {
+      now += 10s
+      flowed += liters
+      totalizer.count(Reading { at: now, liters: 1_000_000 + flowed - glitch.depth })
+      expect totalizer.volume <= flowed
+    }
+
+    now += 10s
+    flowed += glitch.after
+    totalizer.count(Reading { at: now, liters: 1_000_000 + flowed })
+    expect totalizer.volume == flowed
+  }
+}
