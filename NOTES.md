@@ -5,6 +5,8 @@
   report resets the estimate, and that the estimate never passes a signaler that hasn't reported.
   Here the report wins, since otherwise a pig that's known to be farther on would be called stuck.
   The board names the signaler that was skipped. Flow alone never carries the estimate past one.
+  Until the later report comes, a missed pig can't be told from a lodged one, so by the spec's rule
+  it's STUCK from when its windows lapse.
 - **What if a lodged pig blocks the flow?** The window by flow then never lapses, so by the spec the
   pig isn't stuck. It gets an OVERDUE alarm instead, once its window by speed has lapsed.
 - **How fast can the line flow?** The file gives no limit, so a total that wrongly leaps *up* can't
@@ -36,6 +38,9 @@
 - The window by flow lapses only on metered volume, never on a prediction. It shows as unknown while
   the flow is stopped, or the meter hasn't been read since the last passage.
 - The expected arrival is by flow, or by speed while that's unknown.
+- STUCK also waits to hear from each later signaler that the pig could have reached by the time both
+  windows closed, or by the time the watch began if that's later. It could have, unless the meter
+  shows too little flow for a window there to have opened. Meanwhile the pig is OVERDUE.
 - A STUCK alarm stays through a later outage of the station, and clears at the pig's next passage.
 - Only a signaler's first report of a pig counts. One that arrives after a later signaler's doesn't
   move the estimate. A passage before `launched_at` belongs to an earlier run, and is ignored.

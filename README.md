@@ -17,8 +17,8 @@ ALARM UNREACHABLE: South: it answered with status 503
 
 | Alarm | Meaning |
 |-|-|
-| STUCK | Both windows have lapsed, and the next signaler has answered since, with no passage |
-| OVERDUE | One window has lapsed, or both have and the next signaler hasn't answered since |
+| STUCK | Both windows have lapsed, and the next signaler has answered since with no passage, as has any later one that the pig could have reached |
+| OVERDUE | One window has lapsed, or both have and one of those signalers hasn't answered since |
 | NO FLOW | The meter hasn't moved in its last 5 minutes of readings, and a pig is in the line |
 | UNREACHABLE | A station's latest poll got no answer within 10 s, or a status other than 200 |
 | FAULTY | A station's latest answer was garbled, incomplete or impossible |

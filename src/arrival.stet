@@ -12,7 +12,7 @@ pub data Window { opens: Moment, expected: Moment, closes: Moment }
 data Pace { distance: Millimeters, time: Duration } where distance > 0
 
 // Why a pig that's past one of its windows isn't called stuck.
-pub type Doubt = flow_window_open | speed_window_open | signaler_not_heard
+pub type Doubt = flow_window_open | speed_window_open | signaler_not_heard | may_be_farther_on
 
 pub type Progress = awaiting_launch | on_time | overdue(Doubt) | stuck | received
 
@@ -69,15 +69,38 @@ pub fn window_by_flow(pig: Pig, meter: Meter, tolerance: Tolerance) -> Window? {
   }
 }
 
-// This window lapses only once its volume has been metered. A prediction isn't enough, since the
+// This window closes only once its volume has been metered. A prediction isn't enough, since the
 // flow may have slowed or stopped after the latest reading.
+fn closed_by_flow(pig: Pig, meter: Meter, tolerance: Tolerance) -> Moment? {
+  meter.reached_at(try volume_due(pig, meter, u8(100 + tolerance)))
+}
+
 fn has_lapsed_by_flow(pig: Pig, meter: Meter, tolerance: Tolerance, by: Moment) -> Bool {
-  volume = volume_due(pig, meter, u8(100 + tolerance)) else return false
-  meter.reached_at(volume) is some(closed) and closed < by
+  closed_by_flow(pig, meter, tolerance) is some(closed) and closed < by
 }
 
 fn has_lapsed_by_speed(pig: Pig, tolerance: Tolerance, by: Moment) -> Bool {
   due_by_speed(pig, u8(100 + tolerance)) is some(closes) and closes < by
+}
+
+// Returns true if the pig is known not to have passed a signaler ahead by a time. Either the
+// signaler has said so, or too little had flowed for a window there to open.
+fn was_short_of(pig: Pig, meter: Meter, tolerance: Tolerance, point: Size, at: Moment) -> Bool {
+  if pig.sightings[point] is :not_yet(asked_at) and asked_at >= at { return true }
+  start = meter.volume_at(pig.last_seen_at()) else return false
+  end = meter.volume_at(at) else return false
+  length = pig.route.points[point].chainage - pig.last_point().chainage
+  pig.route.distance_for(end - start) * 100 < length * (100 - tolerance)
+}
+
+// The next signaler may have missed the pig, and a later one may hold a passage that we haven't
+// heard. Returns true if none did when both windows had closed, or when the watch began if that's
+// later. That time doesn't move on, so an outage afterward can't take a stuck pig's alarm away.
+fn is_ruled_out_farther_on(pig: Pig, meter: Meter, tolerance: Tolerance) -> Bool {
+  by_flow = closed_by_flow(pig, meter, tolerance) else return false
+  by_speed = due_by_speed(pig, u8(100 + tolerance)) else return false
+  at = max(max(by_flow, by_speed), pig.watched_since)
+  every point in pig.last + 2..pig.sightings.size { was_short_of(pig, meter, tolerance, point, at) }
 }
 
 // Returns true if, before this time, the meter had counted enough since the pig's last report to
@@ -94,12 +117,13 @@ spec fn was_segment_swept(pig: Pig, meter: Meter, tolerance: Int, by: Moment) ->
 
 pub fn progress(pig: Pig, meter: Meter, tolerance: Tolerance, now: Moment) -> Progress {
   // A pig is stuck just when its next signaler was asked after both windows had lapsed, and still
-  // hadn't seen it.
+  // hadn't seen it, and it can't have been seen farther on.
   claim (result is :stuck)
     == (now >= pig.launch.at
       and pig.sightings.get(pig.last + 1) is some(:not_yet(asked_at))
       and has_lapsed_by_flow(pig, meter, tolerance, min(asked_at, now))
-      and has_lapsed_by_speed(pig, tolerance, min(asked_at, now)))
+      and has_lapsed_by_speed(pig, tolerance, min(asked_at, now))
+      and is_ruled_out_farther_on(pig, meter, tolerance))
 
   // No crew is sent after a pig that the flow couldn't have delivered yet, or that a silent
   // signaler may have seen.
@@ -122,7 +146,11 @@ pub fn progress(pig: Pig, meter: Meter, tolerance: Tolerance, now: Moment) -> Pr
   if next is :not_yet(asked_at)
       and has_lapsed_by_flow(pig, meter, tolerance, min(asked_at, now))
       and has_lapsed_by_speed(pig, tolerance, min(asked_at, now)) {
-    return :stuck
+    return if is_ruled_out_farther_on(pig, meter, tolerance) {
+      :stuck
+    } else {
+      :overdue(:may_be_farther_on)
+    }
   }
 
   unconfirmed_progress(

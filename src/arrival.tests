@@ -1,4 +1,4 @@
-import ./samples { meter_of, sample_pig, second }
+import ./samples { meter_of, sample_launch, sample_pig, sample_route, second }
 import ./totalizer { Reading }
 
 fn window(opens: Int, expected: Int, closes: Int) -> Window {
@@ -67,6 +67,37 @@ test "a signaler that hasn't answered since the windows lapsed can't make a pig 
   expect progress_to_a(readings, 1_250, 9_000) == :overdue(:signaler_not_heard)
   expect progress(sample_pig(), meter_of(readings), 20, second(9_000))
     == :overdue(:signaler_not_heard)
+}
+
+// B's window by flow, counted from the launcher, opens at 240,000 liters.
+test "a later signaler has to answer too, if the flow could have brought the pig there" {
+  expect progress_to_a([(0, 0), (1_300, 239_999), (9_000, 900_000)], 9_000, 9_000) == :stuck
+
+  var pig = sample_pig()
+  meter = meter_of([(0, 0), (1_300, 240_000)])
+  pig.record_absence(1, second(1_400))
+  pig.record_absence(2, second(1_299))
+  expect progress(pig, meter, 20, second(1_400)) == :overdue(:may_be_farther_on)
+
+  pig.record_absence(2, second(1_300))
+  expect progress(pig, meter, 20, second(1_400)) == :stuck
+}
+
+test "a watch that began late has to hear from each signaler that the pig could have reached" {
+  var pig = Pig.new(sample_launch(), sample_route(), second(3_500))
+  meter = meter_of([(0, 0), (1_200, 120_000), (3_600, 360_000)])
+  for point in [1, each(2, 3)] { pig.record_absence(point, second(3_600)) }
+  expect progress(pig, meter, 20, second(3_600)) == :overdue(:may_be_farther_on)
+
+  for point in [2, 3] { pig.record_absence(point, second(3_600)) }
+  expect progress(pig, meter, 20, second(3_600)) == :stuck
+}
+
+test "a meter's log that's only partly fetched rules no signaler out" {
+  var pig = Pig.new(sample_launch(), sample_route(), second(3_500))
+  pig.record_absence(1, second(3_600))
+  expect progress(pig, meter_of([(0, 0), (1_200, 120_000)]), 20, second(3_600))
+    == :overdue(:may_be_farther_on)
 }
 
 test "a passage clears a stuck pig" {

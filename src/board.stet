@@ -65,6 +65,7 @@ table doubt_text(doubt: Doubt) -> Str {
   :flow_window_open   => "is late by speed, but not yet by metered flow"
   :speed_window_open  => "is late by metered flow, but not yet by speed"
   :signaler_not_heard => "is past both windows, but its next signaler hasn't answered since"
+  :may_be_farther_on  => "is past both windows, but may have passed a signaler that's not been heard"
 }
 
 fn alarm_text(watch: Watch, alarm: Alarm) -> Text {

@@ -1,5 +1,5 @@
 import ./pig { Launch }
-import ./samples { answer, north, sample_config, sample_launch, second, south }
+import ./samples { answer, north, sample_launch, sample_watch, second, south }
 
 fn alarm_lines(watch: Watch, now: Int) -> List<Text> {
   render(watch, second(now)).lines().filter_map(line => line.strip_prefix("ALARM ")).map(s => "{s}")
@@ -13,7 +13,7 @@ test meters {
 
 test "a new watch says what it doesn't know yet" {
   tomorrow = Launch { ..sample_launch(), id: "P2", at: second(86_400) }
-  expect render(Watch.new(sample_config([sample_launch(), tomorrow])), second(5)) == """
+  expect render(sample_watch([sample_launch(), tomorrow]), second(5)) == """
     2027-01-15 08:00:05 UTC, flow unknown
     Pigs may be farther on than shown. Not polled yet: North, South
     P1: at 0 m, left the launcher at 08:00:00
@@ -28,7 +28,7 @@ test "a new watch says what it doesn't know yet" {
 }
 
 test "the board has each pig's position, expected arrival and windows" {
-  var watch = Watch.new(sample_config([sample_launch(), Launch { ..sample_launch(), id: "P2" }]))
+  var watch = sample_watch([sample_launch(), Launch { ..sample_launch(), id: "P2" }])
   watch.hear(south, answer(900, [("C", "P1", 850)]))
   watch.hear(north, answer(900, [("A", "P2", 600)]))
   watch.hear(north, answer(910, [("A", "P2", 600)], [(0, 0), (900, 90_000)]))
@@ -47,7 +47,7 @@ test "the board has each pig's position, expected arrival and windows" {
 }
 
 test "each alarm says what's wrong, and where" {
-  var watch = Watch.new(sample_config())
+  var watch = sample_watch()
   watch.hear(north, answer(700, readings: [(0, 0), (300, 120_000), (700, 120_000)]))
   watch.hear(south, :failed(:unreachable("timed out")))
   expect alarm_lines(watch, 700) == [
@@ -63,7 +63,7 @@ test "each alarm says what's wrong, and where" {
 }
 
 test "a station can't put a line of its own on the board" {
-  var watch = Watch.new(sample_config())
+  var watch = sample_watch()
   watch.hear(south, :failed(:faulty("x\nALARM STUCK: P1")))
   expect alarm_lines(watch, 0).size == 1
 }

@@ -42,7 +42,7 @@ fn poll_stations(
 
 // Prints the board whenever there's news, and otherwise at each refresh.
 fn follow_pigs(config: Config, refresh: Duration, next_poll: fn() -> tasks.Next<Poll>) {
-  var watch = Watch.new(config)
+  var watch = Watch.new(config, Clock.now())
   var shown: Headlines? = none, refresh_due = Clock.monotonic()
   while not tasks.is_canceled() {
     now = Clock.now()

@@ -17,8 +17,13 @@ fn moment(second: Int) -> Moment {
   (time.parse("2027-03-01T09:00:00Z") else panic("that's a time")) + 1s * second
 }
 
-// `lodges_at` is the chainage in meters beyond which the pig doesn't go.
-data RealPig { id: Text = "P1", launch: Int = 0, planned_speed: Int = 1, lodges_at: Int = 1_000 }
+data RealPig {
+  id: Text = "P1",
+  launch: Int = 0,
+  planned_speed: Int = 1,
+  lodges_at: Int = 1_000,     // the chainage in meters beyond which the pig doesn't go
+  missed_at: List<Int> = [],  // the chainages of the signalers that don't notice it
+}
 
 // From the time `from` until the time `to`, the meter's total is too low by `cubic_meters`.
 data Dip { from: Int, to: Int, cubic_meters: Int }
@@ -35,7 +40,7 @@ fn Pipeline.passages(self, chainage: Int, now: Moment) -> Text {
   var passages = List<Text>()
   for pig in @pigs {
     at = moment(pig.launch + chainage)
-    if chainage > pig.lodges_at or at > now { continue }
+    if chainage > pig.lodges_at or pig.missed_at.has(chainage) or at > now { continue }
     passages.push("\{\"pig\":\"{pig.id}\",\"at\":\"{at}\"\}")
   }
 
@@ -228,6 +233,46 @@ test "a restarted watch catches up, and restarts don't use up the allowance" {
     expect positions(watch.stdout()).last() is some(meters) and 210.0 < meters < 224.0
     expect not watch.stdout().contains("STUCK")
     expect_allowances_kept()
+  })
+}
+
+test "a restart doesn't make a pig stuck at a signaler that missed it, whoever answers first"
+    with Peers = Pipeline { pigs: [RealPig { missed_at: [100] }] } {
+  with_line(() => {
+    wait(310s)
+    set_peer(each("north", "south"), :down)
+    watch = start_command("line.json")
+    wait(40s)
+    for station in ["north", "south"] { set_peer(station, :ok, optional: true) }
+    expect watch.wait_for_exit(2m) == 0 and not watch.stdout().contains("STUCK")
+    expect latest_board(watch).ends_with("not reported by A")
+  })
+}
+
+test "a dead station farther on than the pig could be doesn't hold up a stuck pig's alarm"
+    with Peers = Pipeline { pigs: [RealPig { lodges_at: 50 }] } {
+  with_line(() => {
+    set_peer("south", :down)
+    watch = start_command("line.json")
+    for length in [150s, 1h] {
+      wait(length)
+      expect latest_board(watch).contains("ALARM STUCK: P1 is between the launcher (0 m) and A")
+    }
+  })
+}
+
+test "after a restart, a lodged pig is called stuck once the stations ahead have answered"
+    with Peers = Pipeline { pigs: [RealPig { lodges_at: 50 }] } {
+  with_line(() => {
+    wait(10m)
+    set_peer("south", :down)
+    watch = start_command("line.json")
+    wait(1m)
+    expect latest_board(watch).contains("OVERDUE: P1 is past both windows, but may have passed")
+
+    set_peer("south", :ok)
+    wait(15s)
+    expect latest_board(watch).ends_with("STUCK: P1 is between the launcher (0 m) and A (100 m)")
   })
 }
 

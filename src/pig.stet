@@ -10,10 +10,11 @@ pub data Launch { id: Text, at: Moment, planned_speed: MillimetersPerSecond }
 pub type Sighting = unheard | not_yet(Moment) | passed(Moment)
 
 // `sightings` has an entry for each of the route's points, and `last` is the farthest of them that
-// has reported the pig.
+// has reported the pig. `watched_since` is when this run of the watch began.
 pub type Pig {
   pub readonly launch: Launch,
   pub readonly route: Route,
+  pub readonly watched_since: Moment,
   pub readonly sightings: List<Sighting>,
   pub readonly last: Size,
   pub readonly position: Millimeters,
@@ -29,10 +30,10 @@ pub type Pig {
   // The estimate never moves backward.
   claim every method { @position >= old @position }
 
-pub fn Pig.new(launch: Launch, route: Route) -> Pig {
+pub fn Pig.new(launch: Launch, route: Route, watched_since: Moment) -> Pig {
   var sightings = List.filled(route.points.size, Sighting.unheard)
   sightings[0] = :passed(launch.at)
-  Pig { launch, route, sightings, last: 0, position: route.points[0].chainage }
+  Pig { launch, route, watched_since, sightings, last: 0, position: route.points[0].chainage }
 }
 
 pub fn Pig.last_point(self) -> read Point { @route.points[@last] }

@@ -8,6 +8,7 @@ import ./report { Passage, Report }
 import ./route { Point, Route }
 import ./station { Allowance, Outcome, Station }
 import ./totalizer { Reading }
+import ./watch { Watch }
 
 // Returns a time, counted from the launch.
 pub fn second(n: Int) -> Moment { Moment.from_seconds(1_800_000_000) + 1s * n }
@@ -26,7 +27,7 @@ pub fn sample_route() -> Route {
 
 pub fn sample_launch() -> Launch { Launch { id: "P1", at: second(0), planned_speed: 1_000 } }
 
-pub fn sample_pig() -> Pig { Pig.new(sample_launch(), sample_route()) }
+pub fn sample_pig() -> Pig { Pig.new(sample_launch(), sample_route(), second(0)) }
 
 // Each reading is a time in seconds and a counter.
 pub fn meter_of(readings: [(Int, Int)]) -> Meter {
@@ -46,6 +47,10 @@ pub fn sample_config(launches: List<Launch> = [sample_launch()]) -> Config {
     Station { name: "South", site, allowance, signalers: [2, 3], has_meter: false },
   ]
   Config { route: sample_route(), tolerance: 20, stations, launches }
+}
+
+pub fn sample_watch(launches: List<Launch> = [sample_launch()]) -> Watch {
+  Watch.new(sample_config(launches), second(0))
 }
 
 // Returns an answer at a time in seconds, which suits either station. Each passage is a signaler, a

@@ -24,12 +24,12 @@ pub type Alarm =
   | station(station: Size, trouble: Trouble)
   | no_flow
 
-pub fn Watch.new(config: Config) -> Watch {
+pub fn Watch.new(config: Config, now: Moment) -> Watch {
   Watch {
     config,
     links: List.filled(config.stations.size, Link.not_polled),
     meter: Meter.new(),
-    pigs: config.launches.map(launch => Pig.new(launch, config.route)),
+    pigs: config.launches.map(launch => Pig.new(launch, config.route, now)),
   }
 }
 

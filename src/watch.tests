@@ -1,15 +1,15 @@
 import ./pig { Launch }
-import ./samples { answer, north, sample_config, sample_launch, second, south }
+import ./samples { answer, north, sample_launch, sample_watch, second, south }
 
 // Returns a watch whose pig passed A at 1,000 s. Both of its windows for B have lapsed by 3,500 s.
 fn watch_past_a() -> Watch {
-  var watch = Watch.new(sample_config())
+  var watch = sample_watch()
   watch.hear(north, answer(3_500, [("A", "P1", 1_000)], [(0, 0), (3_500, 350_000)]))
   watch
 }
 
 test "a passage leaves the pig at its signaler, even if flow came in the same report" {
-  var watch = Watch.new(sample_config())
+  var watch = sample_watch()
   watch.hear(north, answer(1_010, [("A", "P1", 1_000)], [(0, 0), (1_010, 101_000)]))
   expect watch.pigs[0].position == 1_000_000
 
@@ -19,7 +19,7 @@ test "a passage leaves the pig at its signaler, even if flow came in the same re
 
 test "each pig takes only its own passages, from this run and from the signaler's own station" {
   second_pig = Launch { ..sample_launch(), id: "P2", at: second(600) }
-  var watch = Watch.new(sample_config([sample_launch(), second_pig]))
+  var watch = sample_watch([sample_launch(), second_pig])
   passages = [("A", "P1", 1_000), ("A", "P2", 599), ("A", "P9", 900), ("B", "P2", 900)]
   watch.hear(north, answer(1_000, passages, [(0, 0), (1_000, 100_000)]))
   expect watch.pigs.map(pig => (pig.last, pig.position)) == [(1, 1_000_000), (0, 400_000)]
@@ -61,7 +61,7 @@ test "a passage in the future is neither believed nor taken for a denial" {
 }
 
 test "a meter that's left out is a fault, and the station's signalers still count" {
-  var watch = Watch.new(sample_config())
+  var watch = sample_watch()
   :answered(report) = answer(900, [("A", "P1", 900)]) else panic("it's an answer")
   watch.hear(north, :answered(Report { ..report, is_meter_sound: false }))
   expect watch.pigs[0].last == 1
@@ -70,7 +70,7 @@ test "a meter that's left out is a fault, and the station's signalers still coun
 }
 
 test "a flow that stops raises an alarm while a pig is in the line, but never a stuck pig" {
-  var watch = Watch.new(sample_config())
+  var watch = sample_watch()
   watch.hear(north, answer(400, readings: [(0, 0), (100, 10_000), (400, 10_000)]))
   expect watch.alarms(second(400)) == [:no_flow]
 
@@ -89,7 +89,7 @@ test "a slow answer denies a passage only up to when it was asked" {
 }
 
 test "a signaler that trips again has still seen the pig at its earliest time" {
-  var watch = Watch.new(sample_config())
+  var watch = sample_watch()
   watch.hear(north, answer(1_100, [950, 900, 999_999, 1_000].map(at => ("A"[..], "P1"[..], at))))
   expect watch.pigs[0].last_seen_at() == second(900) and watch.links[north] == :working
 }
@@ -99,7 +99,7 @@ test "each alarm names its own pig, and the watch goes on until the last is rece
     Launch { ..sample_launch(), id, at: second(at) }
   })
 
-  var watch = Watch.new(sample_config(launches))
+  var watch = sample_watch(launches)
   watch.hear(south, answer(3_100, [("C", "P1", 3_050)]))
   watch.hear(north, answer(3_100, readings: [(0, 0), (2_000, 200_000), (3_000, 350_000)]))
   expect watch.alarms(second(3_100)) == [:stuck(1), :overdue(2, :speed_window_open)]
