@@ -11,13 +11,25 @@ pub data Flow { liters: i128, period: Duration }
 // The flow is averaged over this long, since a coarse counter may not move between two readings.
 const averaging_period = 5m
 
-// `samples` rises in time and never falls in volume. `totalizer` is none until the first reading.
+// `totalizer` is none until the first reading.
 pub type Meter { pub readonly samples: List<Sample> = [], totalizer: Totalizer? = none }
+  // The searches below rely on this: the samples rise in time, and never fall in volume.
+  claim every j in 0..@samples.size, i in 0..j {
+    @samples[i].at < @samples[j].at and @samples[i].volume <= @samples[j].volume
+  }
+
+  claim @samples.last()?.volume == @totalizer?.volume
 
 pub fn Meter.new() -> Meter { Meter {} }
 
 // Adds a reading, unless it's no newer than the latest one.
 pub fn Meter.record(edit self, reading: Reading) {
+  claim if (old @samples).last() is some(latest) and reading.at <= latest.at {
+    @samples == old @samples
+  } else {
+    @samples.last()?.at == reading.at
+  }
+
   if @samples.last() is some(latest) and reading.at <= latest.at { return }
   var totalizer = @totalizer.take() else Totalizer.new(reading)
   stalled_since = totalizer.stalled_since
@@ -33,9 +45,31 @@ pub fn Meter.record(edit self, reading: Reading) {
   @totalizer = totalizer
 }
 
+// Returns the volume on a straight line between two samples, rounded down.
+spec fn volume_between(before: Sample, after: Sample, at: Moment) -> Int {
+  length = after.at.micros() - before.at.micros()
+  if length <= 0 { return before.volume }
+  before.volume + (after.volume - before.volume) * (at.micros() - before.at.micros()) / length
+}
+
 // Returns the volume at a time, supposing an even flow between readings. Returns none if the meter
 // hasn't been read that late yet. Flow from before the first reading isn't counted.
 pub fn Meter.volume_at(self, at: Moment) -> i128? {
+  claim (result is none) == every sample in @samples { sample.at < at }
+  claim if @samples.first() is some(first) and at <= first.at { result == first.volume }
+  claim every i in 1..@samples.size {
+    if @samples[i - 1].at < at <= @samples[i].at {
+      result is some(volume) and volume == volume_between(@samples[i - 1], @samples[i], at)
+    }
+  }
+
+  // No flow is put on the wrong side of a reading.
+  claim if result is some(volume) {
+    every sample in @samples {
+      (sample.at > at or sample.volume <= volume) and (sample.at < at or volume <= sample.volume)
+    }
+  }
+
   index = @samples.partition_point(sample => sample.at < at)
   after = try @samples.get(index)
   before = @samples.get(index - 1) else return after.volume
@@ -45,6 +79,10 @@ pub fn Meter.volume_at(self, at: Moment) -> i128? {
 
 // Returns the liters that are known to have flowed since a time.
 pub fn Meter.volume_since(self, at: Moment) -> i128 {
+  claim result >= 0
+  claim result
+    == if @volume_at(at) is some(start) { @samples[@samples.size - 1].volume - start } else { 0 }
+
   start = @volume_at(at) else return 0
   @samples[@samples.size - 1].volume - start
 }
@@ -53,6 +91,10 @@ pub fn Meter.volume_since(self, at: Moment) -> i128 {
 pub fn Meter.reached_at(self, volume: i128) -> Moment? {
   claim if result is some(at) {
     any sample in @samples { sample.at == at and sample.volume >= volume }
+  }
+
+  claim every sample in @samples {
+    if sample.volume >= volume { result is some(at) and at <= sample.at }
   }
 
   @samples.get(@samples.partition_point(sample => sample.volume < volume))?.at

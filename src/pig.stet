@@ -78,7 +78,15 @@ pub fn Pig.record_absence(edit self, point: Size, asked_at: Moment) {
 
 // Moves the estimate on by what has flowed since the last report, as far as the next signaler.
 pub fn Pig.advance(edit self, meter: Meter) {
-  claim @sightings == old @sightings
+  claim @sightings == old @sightings and @last == old @last
+
+  // The estimate is the volume since the last report divided by the cross-section, unless that's
+  // behind where it was, or beyond the next signaler.
+  claim if @last + 1 < @sightings.size {
+    traveled = meter.volume_since(@last_seen_at()) * 1_000_000 / @route.cross_section
+    estimate = @route.points[@last].chainage + traveled
+    @position == max(old @position, min(estimate, @route.points[@last + 1].chainage))
+  }
 
   next = @next_point() else return
   traveled = @route.distance_for(meter.volume_since(@last_seen_at()))

@@ -15,6 +15,10 @@ pub data Route { points: List<Point>, cross_section: SquareMillimeters }
 
 // Returns how far this many liters push a pig, in millimeters, rounded down.
 pub fn Route.distance_for(self, liters: i128) -> i128 {
+  claim if liters >= 0 {
+    result * @cross_section <= liters * 1_000_000 < (result + 1) * @cross_section
+  }
+
   liters * cubic_millimeters_per_liter / @cross_section
 }
 

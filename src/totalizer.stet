@@ -22,11 +22,35 @@ pub type Totalizer {
   // The levels that the total was reset from, latest last. A reset may yet prove to be a glitch.
   before_resets: List<Level> = [],
 }
+  claim every level in @before_resets { level.volume <= @volume and level.liters > @peak.liters }
+  claim every i in 0..@before_resets.size, j in 0..i {
+    @before_resets[j].liters > @before_resets[i].liters
+      and @before_resets[j].volume <= @before_resets[i].volume
+  }
 
 pub fn Totalizer.new(first: Reading) -> Totalizer { Totalizer { peak: first } }
 
 // Takes the meter's next reading.
 pub fn Totalizer.count(edit self, reading: Reading) {
+  // No more is counted than the total has risen by, and none of that is lost until there's a reset.
+  claim old @volume <= @volume <= old @volume + max(reading.liters - old @peak.liters, 0)
+  claim if (old @before_resets).is_empty() and reading.liters >= old @peak.liters {
+    @volume == old @volume + (reading.liters - old @peak.liters) and @peak == reading
+  }
+
+  // A total that falls doesn't lose track of where it was.
+  claim if reading.liters < old @peak.liters {
+    @peak == old @peak
+      or @before_resets.last() == Level { liters: old @peak.liters, volume: old @volume }
+  }
+
+  // Once the total is back at a level that it fell from, its climb there doesn't count.
+  claim every level in old @before_resets {
+    if reading.liters >= level.liters {
+      @volume <= max(old @volume, level.volume + (reading.liters - level.liters))
+    }
+  }
+
   if reading.liters < @peak.liters {
     @stalled_since = @stalled_since else @peak.at
     is_reset = reading.liters * 2 < @peak.liters or reading.at - @peak.at > longest_dip
@@ -51,4 +75,15 @@ pub fn Totalizer.count(edit self, reading: Reading) {
     @volume = volume
     @stalled_since = none
   }
+}
+
+// However far the total dips in one reading, its coming back adds no more than its net rise.
+pub fn dip_adds_no_flow(before: Totalizer, dip: Reading, back: Reading) -> Bool {
+  require dip.liters < before.peak.liters <= back.liters
+  claim result
+
+  var after = before
+  after.count(dip)
+  after.count(back)
+  after.volume <= before.volume + (back.liters - before.peak.liters)
 }
