@@ -1,5 +1,5 @@
 // Predicts when a pig will reach its next signaler, and decides whether it's stuck.
-import ./meter { Meter }
+import ./meter { Meter, Sample }
 import ./pig { Pig }
 import ./route { Millimeters }
 
@@ -22,9 +22,28 @@ fn segment_length(pig: Pig) -> Millimeters? {
   next.chainage - pig.last_point().chainage
 }
 
+spec fn distance_to(pig: Pig, point: Int) -> Int {
+  (pig.route.points.get(point)?.chainage else 0) - pig.route.points[pig.last].chainage
+}
+
 // Returns the speed between the last two points that reported the pig. The planned speed stands in
 // during the first segment, and if the two reports' times are out of order.
 fn last_pace(pig: Pig) -> Pace {
+  spec planned = Pace { distance: pig.launch.planned_speed, time: 1s }
+  claim result.time > 0s
+  claim if pig.last == 0 { result == planned }
+  claim every i in 0..pig.last {
+    if pig.sightings[i] is :passed(at)
+        and every j in i + 1..pig.last { pig.sightings[j] is not :passed(_) } {
+      if at < pig.last_seen_at() {
+        result.distance == pig.route.points[pig.last].chainage - pig.route.points[i].chainage
+          and result.time == pig.last_seen_at() - at
+      } else {
+        result == planned
+      }
+    }
+  }
+
   for i in reverse 0..pig.last {
     :passed(at) = pig.sightings[i] else continue
     if at >= pig.last_seen_at() { break }
@@ -35,11 +54,31 @@ fn last_pace(pig: Pig) -> Pace {
   Pace { distance: pig.launch.planned_speed, time: 1s }
 }
 
+// Returns true if, at its last speed, the pig would have gone more than this percentage of its
+// segment by a time.
+spec fn has_speed_exceeded(pig: Pig, by: Moment, percent: Int) -> Bool {
+  pace = last_pace(pig)
+  (by.micros() - pig.last_seen_at().micros()) * pace.distance * 100
+    > distance_to(pig, pig.last + 1) * percent * pace.time.micros()
+}
+
 // Returns when the pig will have covered a percentage of its segment at its last speed.
 fn due_by_speed(pig: Pig, percent: u8) -> Moment? {
+  claim every by: Moment {
+    (result is some(due) and due < by)
+      == (pig.last + 1 < pig.sightings.size and has_speed_exceeded(pig, by, percent))
+  }
+
   pace = last_pace(pig)
   scaled_distance = i128(try segment_length(pig)) * percent
   micros = scaled_distance * pace.time.micros() / (pace.distance * 100)
+  prove scaled_distance == distance_to(pig, pig.last + 1) * percent
+  prove scaled_distance >= 0 and pace.time.micros() > 0
+  prove micros >= 0
+  prove every elapsed: Int {
+    (micros < elapsed) == (elapsed * pace.distance * 100 > scaled_distance * pace.time.micros())
+  }
+
   Moment.checked_from_micros(try Int.of(micros + pig.last_seen_at().micros()))
 }
 
@@ -69,6 +108,14 @@ pub fn window_by_flow(pig: Pig, meter: Meter, tolerance: Tolerance) -> Window? {
   }
 }
 
+// Returns true if what flowed between the pig's last report and a sample fills this percentage of
+// the pipe up to a point ahead.
+spec fn has_flow_covered(pig: Pig, meter: Meter, sample: Sample, point: Int, percent: Int) -> Bool {
+  start = meter.volume_at(pig.last_seen_at()) else return false
+  millimeters = (sample.volume - start) * 1_000_000 / pig.route.cross_section
+  sample.volume >= start and millimeters * 100 >= distance_to(pig, point) * percent
+}
+
 // This window closes only once its volume has been metered. A prediction isn't enough, since the
 // flow may have slowed or stopped after the latest reading.
 fn closed_by_flow(pig: Pig, meter: Meter, tolerance: Tolerance) -> Moment? {
@@ -76,10 +123,18 @@ fn closed_by_flow(pig: Pig, meter: Meter, tolerance: Tolerance) -> Moment? {
 }
 
 fn has_lapsed_by_flow(pig: Pig, meter: Meter, tolerance: Tolerance, by: Moment) -> Bool {
+  claim result
+    == (pig.last + 1 < pig.sightings.size and any sample in meter.samples {
+      sample.at < by and has_flow_covered(pig, meter, sample, pig.last + 1, 100 + tolerance)
+    })
+
   closed_by_flow(pig, meter, tolerance) is some(closed) and closed < by
 }
 
 fn has_lapsed_by_speed(pig: Pig, tolerance: Tolerance, by: Moment) -> Bool {
+  claim result
+    == (pig.last + 1 < pig.sightings.size and has_speed_exceeded(pig, by, 100 + tolerance))
+
   due_by_speed(pig, u8(100 + tolerance)) is some(closes) and closes < by
 }
 
@@ -130,6 +185,31 @@ pub fn progress(pig: Pig, meter: Meter, tolerance: Tolerance, now: Moment) -> Pr
   claim if result is :stuck {
     pig.sightings[pig.last + 1] is :not_yet(asked_at)
       and was_segment_swept(pig, meter, tolerance, asked_at)
+  }
+
+  // Nor is one sent after a pig that may have passed a later signaler before the watch began.
+  claim if result is :stuck {
+    every point in pig.last + 2..pig.sightings.size {
+      (pig.sightings[point] is :not_yet(asked_at) and asked_at >= pig.watched_since)
+        or (meter.samples.any(sample => sample.at >= pig.watched_since)
+          and every sample in meter.samples {
+            sample.at > pig.watched_since
+              or not has_flow_covered(pig, meter, sample, point, 100 - tolerance)
+          })
+    }
+  }
+
+  // Once both windows have lapsed, a denial from every signaler ahead is always enough.
+  claim every lapsed: Moment {
+    if pig.launch.at <= now
+        and pig.watched_since <= lapsed <= now
+        and has_lapsed_by_flow(pig, meter, tolerance, lapsed)
+        and has_lapsed_by_speed(pig, tolerance, lapsed)
+        and every point in pig.last + 1..pig.sightings.size {
+          pig.sightings[point] is :not_yet(asked_at) and asked_at >= lapsed
+        } {
+      result is :stuck
+    }
   }
 
   // A pig in the line is stuck or overdue just when it's past either window.

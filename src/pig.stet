@@ -20,6 +20,7 @@ pub type Pig {
   pub readonly position: Millimeters,
 }
   claim @sightings.size == @route.points.size and @last < @sightings.size
+  claim @sightings[0] == :passed(@launch.at)
   claim @sightings[@last] is :passed(_)
   claim every i in @last + 1..@sightings.size { @sightings[i] is not :passed(_) }
 
