@@ -30,6 +30,9 @@ pub type Pig {
 
   // The estimate never moves backward.
   claim every method { @position >= old @position }
+  claim every method {
+    @launch == old @launch and @route == old @route and @watched_since == old @watched_since
+  }
 
 pub fn Pig.new(launch: Launch, route: Route, watched_since: Moment) -> Pig {
   var sightings = List.filled(route.points.size, Sighting.unheard)
@@ -58,7 +61,8 @@ pub fn Pig.record_passage(edit self, point: Size, at: Moment) {
   }
 
   claim if point <= old @last { @last == old @last and @position == old @position }
-  claim @sightings[point] is :passed(_)
+  claim @sightings[point]
+    == if (old @sightings)[point] is :passed(first) { :passed(first) } else { :passed(at) }
   claim every i in 0..@sightings.size { i == point or @sightings[i] == (old @sightings)[i] }
 
   if @sightings[point] is :passed(_) { return }
@@ -73,21 +77,25 @@ pub fn Pig.record_passage(edit self, point: Size, at: Moment) {
 pub fn Pig.record_absence(edit self, point: Size, asked_at: Moment) {
   require point < @sightings.size
   claim @last == old @last and @position == old @position
+  claim @sightings[point]
+    == if (old @sightings)[point] is :passed(at) { :passed(at) } else { :not_yet(asked_at) }
+  claim every i in 0..@sightings.size { i == point or @sightings[i] == (old @sightings)[i] }
 
   if @sightings[point] is not :passed(_) { @sightings[point] = :not_yet(asked_at) }
+}
+
+// Returns the last report's chainage plus the volume since then divided by the cross-section,
+// unless that's behind the pig's position, or beyond the next signaler.
+pub spec fn Pig.estimate(self, meter: Meter) -> Int {
+  next = @route.points.get(@last + 1) else return @position
+  traveled = meter.volume_since(@last_seen_at()) * 1_000_000 / @route.cross_section
+  max(@position, min(@route.points[@last].chainage + traveled, next.chainage))
 }
 
 // Moves the estimate on by what has flowed since the last report, as far as the next signaler.
 pub fn Pig.advance(edit self, meter: Meter) {
   claim @sightings == old @sightings and @last == old @last
-
-  // The estimate is the volume since the last report divided by the cross-section, unless that's
-  // behind where it was, or beyond the next signaler.
-  claim if @last + 1 < @sightings.size {
-    traveled = meter.volume_since(@last_seen_at()) * 1_000_000 / @route.cross_section
-    estimate = @route.points[@last].chainage + traveled
-    @position == max(old @position, min(estimate, @route.points[@last + 1].chainage))
-  }
+  claim @position == (old self).estimate(meter)
 
   next = @next_point() else return
   traveled = @route.distance_for(meter.volume_since(@last_seen_at()))

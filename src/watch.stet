@@ -2,8 +2,8 @@
 import ./arrival { Doubt, Progress }
 import ./config { Config }
 import ./meter { Meter }
-import ./pig { Pig }
-import ./report { Report }
+import ./pig { Launch, Pig, Sighting }
+import ./report { Passage, Report }
 import ./station { Outcome, Station, Trouble }
 
 // How a station's latest poll went.
@@ -16,6 +16,10 @@ pub type Watch {
   pub readonly meter: Meter,
   pub readonly pigs: List<Pig>,
 }
+  claim @links.size == @config.stations.size and @pigs.size == @config.launches.size
+  claim every i in 0..@pigs.size {
+    @pigs[i].launch == @config.launches[i] and @pigs[i].route == @config.route
+  }
 
 // `pig` and `station` are indexes into the watch's lists.
 pub type Alarm =
@@ -33,6 +37,55 @@ pub fn Watch.new(config: Config, now: Moment) -> Watch {
   }
 }
 
+// A passage from before the launch belongs to an earlier run of the same pig.
+spec fn is_own(passage: Passage, launch: Launch) -> Bool {
+  passage.pig == launch.id and passage.at >= launch.at
+}
+
+fn first_passage(passages: [Passage], launch: Launch) -> Moment? {
+  claim if result is some(at) {
+    any passage in passages { is_own(passage, launch) and passage.at == at }
+  }
+
+  claim every passage in passages {
+    if is_own(passage, launch) { result is some(at) and at <= passage.at }
+  }
+
+  passages
+    .filter(passage => passage.pig == launch.id and passage.at >= launch.at)
+    .map(passage => passage.at)
+    .min()
+}
+
+// Returns what's known of a pig at a point, once the point's own station has given this report.
+spec fn sighting_after(report: Report, pig: Pig, point: Int) -> Sighting {
+  known = pig.sightings.get(point) else return :unheard
+  if known is :passed(_) { return known }
+  passages = report.signalers.get(pig.route.points[point].name) else return known
+  at = first_passage(passages, pig.launch) else return :not_yet(report.asked_at)
+  if at.micros() > report.answered_at.micros() + 60_000_000 { known } else { :passed(at) }
+}
+
+// Returns true if `pig` knows what `before` did, and what a report says of these points.
+spec fn has_heard(pig: Pig, before: Pig, report: Report, points: [Size]) -> Bool {
+  pig.sightings.size == before.sightings.size and every point in 0..pig.sightings.size {
+    pig.sightings[point]
+      == if points.has(point) {
+        sighting_after(report, before, point)
+      } else {
+        before.sightings[point]
+      }
+  }
+}
+
+spec fn is_placed(pig: Pig, before: Pig, meter: Meter, is_meter_read: Bool) -> Bool {
+  if pig.last != before.last {
+    return pig.last > before.last and pig.position == pig.route.points[pig.last].chainage
+  }
+
+  pig.position == if is_meter_read { before.estimate(meter) } else { before.position }
+}
+
 // Takes in the outcome of a poll.
 pub fn Watch.hear(edit self, station: Size, outcome: Outcome) {
   // A poll that failed says nothing about any pig.
@@ -43,6 +96,29 @@ pub fn Watch.hear(edit self, station: Size, outcome: Outcome) {
   // Whatever a station says, no pig is dropped or moved backward.
   claim @pigs.size == (old @pigs).size
   claim every i in 0..@pigs.size { @pigs[i].position >= (old @pigs)[i].position }
+
+  // An answer speaks for its station's own signalers, and for no others. A pig that it reports
+  // farther on is put exactly there, and otherwise only the meter moves a pig.
+  claim if outcome is :answered(report) {
+    polled = @config.stations[station]
+    every i in 0..@pigs.size {
+      has_heard(@pigs[i], (old @pigs)[i], report, polled.signalers)
+        and is_placed(@pigs[i], (old @pigs)[i], @meter, polled.has_meter)
+    }
+  }
+
+  // The meter takes every reading from its own station, and none from any other.
+  claim if outcome is :answered(report) and @config.stations[station].has_meter {
+    every reading in report.readings {
+      @meter.samples.last() is some(latest) and latest.at >= reading.at
+    }
+  } else {
+    @meter == old @meter
+  }
+
+  // A station that answers is no longer unreachable, and no other station's alarm changes.
+  claim if outcome is :answered(_) { @links[station] is :working | :troubled(:faulty(_)) }
+  claim every other in 0..@links.size { other == station or @links[other] == (old @links)[other] }
 
   @links[station] = match outcome {
     :failed(trouble) => :troubled(trouble)
@@ -55,6 +131,20 @@ pub fn Watch.hear(edit self, station: Size, outcome: Outcome) {
 
 // Uses the parts of a report that are sound, and returns what was wrong with the rest.
 fn Watch.apply_report(edit self, station: Station, report: Report) -> List<Text> {
+  claim @config == old @config and @links == old @links
+  claim if station.has_meter {
+    every reading in report.readings {
+      @meter.samples.last() is some(latest) and latest.at >= reading.at
+    }
+  } else {
+    @meter == old @meter
+  }
+
+  claim every i in 0..@pigs.size {
+    has_heard(@pigs[i], (old @pigs)[i], report, station.signalers)
+      and is_placed(@pigs[i], (old @pigs)[i], @meter, station.has_meter)
+  }
+
   var faults = List<Text>()
 
   // The flow comes first, so that a passage in the same report leaves the pig at its signaler.
@@ -67,39 +157,112 @@ fn Watch.apply_report(edit self, station: Station, report: Report) -> List<Text>
     for edit pig in @pigs { pig.advance(@meter) }
   }
 
-  for point in station.signalers {
+  for done, point in station.signalers {
+    invariant @pigs.size == (old @pigs).size
+    invariant every i in 0..@pigs.size {
+      @pigs[i].launch == (old @pigs)[i].launch and @pigs[i].route == (old @pigs)[i].route
+    }
+
+    invariant every i in 0..@pigs.size {
+      has_heard(@pigs[i], (old @pigs)[i], report, station.signalers[..done])
+    }
+
+    invariant every i in 0..@pigs.size {
+      is_placed(@pigs[i], (old @pigs)[i], @meter, station.has_meter)
+    }
+
+    prove every other: Size {
+      station.signalers[..done + 1].has(other)
+        == (other == point or station.signalers[..done].has(other))
+    }
+
     name = @config.route.points[point].name
     passages = report.signalers.get(name) else {
       faults.push("it left out the signaler {name}")
       continue
     }
 
+    spec before = @pigs
     for edit pig in @pigs {
-      // A passage from before the launch belongs to an earlier run of the same pig.
-      times = passages
-        .filter(passage => passage.pig == pig.launch.id and passage.at >= pig.launch.at)
-        .map(passage => passage.at)
-      match times.min() {
-        none => pig.record_absence(point, report.asked_at)
-        some(at) if report.is_in_future(at) => {
-          faults.push("{name} gives {pig.launch.id} a passage in the future")
-        }
-        some(at) => pig.record_passage(point, at)
+      if not hear_signaler(edit pig, point, passages, report) {
+        faults.push("{name} gives {pig.launch.id} a passage in the future")
       }
+    }
+
+    prove every i in 0..@pigs.size {
+      @pigs[i].sightings[point] == sighting_after(report, before[i], point)
+    }
+
+    prove every i in 0..@pigs.size {
+      @pigs[i].sightings[point] == sighting_after(report, (old @pigs)[i], point)
+    }
+
+    prove every i in 0..@pigs.size, other in 0..@pigs[i].sightings.size {
+      other == point or @pigs[i].sightings[other] == before[i].sightings[other]
     }
   }
 
   faults
 }
 
+// Tells a pig what one signaler has said. Returns false if its passage is in the future.
+fn hear_signaler(edit pig: Pig, point: Size, passages: [Passage], report: Report) -> Bool {
+  require point < pig.sightings.size
+  claim pig.launch == old pig.launch and pig.route == old pig.route
+  claim if report.signalers.get(pig.route.points[point].name) is some(listed)
+      and listed == passages {
+    pig.sightings[point] == sighting_after(report, old pig, point)
+  }
+
+  claim every i in 0..pig.sightings.size {
+    i == point or pig.sightings[i] == (old pig.sightings)[i]
+  }
+
+  claim if pig.last == old pig.last {
+    pig.position == old pig.position
+  } else {
+    pig.last > old pig.last and pig.position == pig.route.points[pig.last].chainage
+  }
+
+  match first_passage(passages, pig.launch) {
+    none => pig.record_absence(point, report.asked_at)
+    some(at) if report.is_in_future(at) => return false
+    some(at) => pig.record_passage(point, at)
+  }
+
+  true
+}
+
 pub fn Watch.progress(self, pig: Pig, now: Moment) -> Progress {
   arrival.progress(pig, @meter, @config.tolerance, now)
 }
 
-pub fn Watch.has_received_all(self) -> Bool { @pigs.all(pig => pig.next_point() is none) }
+pub fn Watch.has_received_all(self) -> Bool {
+  claim result == every pig in @pigs { pig.sightings.last() is some(:passed(_)) }
+
+  @pigs.all(pig => pig.next_point() is none)
+}
 
 // Returns the alarms that stand at this time, with those about pigs first.
 pub fn Watch.alarms(self, now: Moment) -> List<Alarm> {
+  // Each pig that's judged stuck or overdue is named in that alarm, and no other pig is.
+  claim every index: Size {
+    result.has(:stuck(index))
+      == (index < @pigs.size
+        and arrival.progress(@pigs[index], @meter, @config.tolerance, now) is :stuck)
+  }
+
+  claim every index: Size, doubt: Doubt {
+    result.has(:overdue(index, doubt))
+      == (index < @pigs.size
+        and arrival.progress(@pigs[index], @meter, @config.tolerance, now) == :overdue(doubt))
+  }
+
+  // Each station whose latest poll went wrong has its own alarm, and no other does.
+  claim every index: Size, trouble: Trouble {
+    result.has(:station(index, trouble)) == (@links.get(index) == :troubled(trouble))
+  }
+
   var alarms = List<Alarm>()
   for index, pig in @pigs {
     match @progress(pig, now) {
