@@ -34,6 +34,8 @@ shared type Pipeline {
   arrivals: Map<Text, List<Moment>> = Map(),
 }
 
+fn Pipeline.set_pigs(edit self, take pigs: List<RealPig>) { @pigs = pigs }
+
 fn Pipeline.set_dip(edit self, dip: Dip) { @dip = dip }
 
 fn Pipeline.passages(self, chainage: Int, now: Moment) -> Text {
@@ -304,5 +306,85 @@ test "a board that can't be printed ends with 3" {
     watch = start_command("line.json")
     watch.close_output()
     expect watch.wait_for_exit(1m) == 3
+  })
+}
+
+// ## Generated runs
+
+type LaunchTime = Int where 0 <= it <= 120
+type Length = Int where 1 <= it <= 90
+type PlannedSpeed = Int where 1 <= it <= 3
+type Chainage = Int where 0 <= it < 400
+type Peer = north | south
+type Mishap = calm | restart | down(Peer) | stall(Peer) | back(Peer)
+type Story = List<(Mishap, Length)> where it.size <= 8
+
+// A pig that's planned to go faster than 1 m/s is late by speed, though it keeps up with the flow.
+data Plan { launch: LaunchTime, planned_speed: PlannedSpeed, lodges_at: Chainage? }
+type Plans = List<Plan> where 1 <= it.size <= 3
+
+// Returns the points on each side of where a pig has lodged.
+table segment_at(chainage: Chainage) -> Str {
+  0..=99    => "the launcher (0 m) and A (100 m)"
+  100..=299 => "A (100 m) and B (300 m)"
+  else      => "B (300 m) and C (400 m)"
+}
+
+test "through outages, restarts and a dip, each lodged pig is found, and no other is called stuck" (
+  plans: Plans,
+  story: Story,
+  dip_begins: Chainage,
+  dip_length: Length,
+  is_dip_deep: Bool,
+) {
+  set_time_limit(120s)
+  Peers.set_pigs(List.filled_by(plans.size, i => {
+    Plan { launch, planned_speed, lodges_at } = plans[i]
+    RealPig { id: "P{i}", launch, planned_speed, lodges_at: lodges_at else 1_000 }
+  }))
+
+  // A log that begins in a dip looks like a total that leaps up, which is open in NOTES.md.
+  from = (plans.map(plan => plan.launch).min() else panic("there's a pig")) + 1 + dip_begins
+  Peers.set_dip(Dip {
+    from,
+    to: from + dip_length,
+    cubic_meters: if is_dip_deep { 7_000 } else { 30 },
+  })
+
+  with_line(() => {
+    var runs: List<HostProcess> = [start_command("line.json")]
+    for (mishap, length) in story {
+      match mishap {
+        :calm => {}
+        :restart => {
+          runs[runs.size - 1].signal(:kill)
+          runs.push(start_command("line.json"))
+        }
+        :down(peer) => set_peer(peer.name, :down, optional: true)
+        :stall(peer) => set_peer(peer.name, :stall, optional: true)
+        :back(peer) => set_peer(peer.name, :ok, optional: true)
+      }
+
+      wait(1s * length)
+    }
+
+    for peer in Peer.all { set_peer(peer.name, :ok, optional: true) }
+    exit_code = runs[runs.size - 1].wait_for_exit(12m)
+    expect exit_code == if plans.all(plan => plan.lodges_at is none) { 0 } else { none }
+
+    board = latest_board(runs[runs.size - 1])
+    for i, plan in plans {
+      expect runs.all(run => positions(run.stdout(), "P{i}").is_sorted())
+      if plan.lodges_at is some(chainage) {
+        alarm = "STUCK: P{i} is between {segment_at(chainage)}"
+        expect board.contains(alarm)
+        expect runs.all(run => run.stdout().count("STUCK: P{i}") == run.stdout().count(alarm))
+      } else {
+        expect board.contains("P{i}: at 400 m, received by C")
+        expect runs.all(run => not run.stdout().contains("STUCK: P{i}"))
+      }
+    }
+
+    expect_allowances_kept()
   })
 }
