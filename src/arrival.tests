@@ -83,6 +83,21 @@ test "a later signaler has to answer too, if the flow could have brought the pig
   expect progress(pig, meter, 20, second(1_400)) == :stuck
 }
 
+test "the flow that could have brought a pig farther on counts until both windows have closed" {
+  expect progress_to_a([(0, 0), (600, 120_000), (1_200, 240_000)], 1_300, 1_300)
+    == :overdue(:may_be_farther_on)
+}
+
+// With windows of 10%, C's opens 270,000 liters after A.
+test "that flow counts from the last passage, and by the line's own window width" {
+  var pig = pig_after([(1, 1_000)])
+  pig.record_absence(2, second(3_400))
+  for (liters, expected) in [(369_999, Progress.stuck), (370_000, :overdue(:may_be_farther_on))] {
+    meter = meter_of([(0, 0), (1_000, 100_000), (3_300, liters)])
+    expect progress(pig, meter, 10, second(3_400)) == expected
+  }
+}
+
 test "a watch that began late has to hear from each signaler that the pig could have reached" {
   var pig = Pig.new(sample_launch(), sample_route(), second(3_500))
   meter = meter_of([(0, 0), (1_200, 120_000), (3_600, 360_000)])

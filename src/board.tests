@@ -1,5 +1,8 @@
+import ./config { Config }
 import ./pig { Launch }
-import ./samples { answer, north, sample_launch, sample_watch, second, south }
+import ./report { Passage, Report }
+import ./samples { answer, north, sample_config, sample_launch, sample_watch, second, south }
+import ./totalizer { Reading }
 
 fn alarm_lines(watch: Watch, now: Int) -> List<Text> {
   render(watch, second(now)).lines().filter_map(line => line.strip_prefix("ALARM ")).map(s => "{s}")
@@ -66,4 +69,52 @@ test "a station can't put a line of its own on the board" {
   var watch = sample_watch()
   watch.hear(south, :failed(:faulty("x\nALARM STUCK: P1")))
   expect alarm_lines(watch, 0).size == 1
+}
+
+test "an alarm names its own pig or station" {
+  var watch = sample_watch([sample_launch(), Launch { ..sample_launch(), id: "P2" }])
+  watch.hear(south, answer(1_300, [("C", "P1", 1_250)]))
+  watch.hear(north, :failed(:unreachable("timed out")))
+  expect alarm_lines(watch, 1_300) == [
+    "OVERDUE: P2 is late by speed, but not yet by metered flow",
+    "UNREACHABLE: North: timed out",
+  ]
+}
+
+test "the line's own window width decides both the windows and the alarms" {
+  var watch = Watch.new(Config { ..sample_config(), tolerance: 50 }, second(0))
+  watch.hear(north, answer(1_400, readings: [(0, 0), (500, 50_000), (1_400, 140_000)]))
+  expect render(watch, second(1_400)).count("08:08:20 to 08:25:00") == 2
+  expect alarm_lines(watch, 1_500).is_empty()
+
+  watch.hear(north, answer(1_501, readings: [(1_500, 150_000)]))
+  watch.hear(south, answer(1_501))
+  expect alarm_lines(watch, 1_501) == ["STUCK: P1 is between the launcher (0 m) and A (1,000 m)"]
+}
+
+type Signaler = a | b | c
+data Heard { at: Moment, passages: List<(Signaler, Moment)>, readings: List<Reading> }
+
+test "whatever times and totals the stations give, there's a board" (
+  polls: List<Heard>,
+  now: Moment,
+) {
+  var watch = sample_watch()
+  for poll in polls {
+    var report = Report {
+      asked_at: poll.at,
+      answered_at: poll.at,
+      signalers: Map(),
+      readings: poll.readings,
+    }
+
+    for signaler in Signaler.all {
+      report.signalers[signaler.name.upper_ascii()] = poll.passages
+        .filter(passage => passage.0 == signaler)
+        .map(passage => Passage { pig: "P1", at: passage.1 })
+    }
+
+    for station in [north, south] { watch.hear(station, :answered(report)) }
+    expect render(watch, now).contains("P1: ")
+  }
 }

@@ -222,6 +222,19 @@ test "a station that's down raises its own alarm, and the pig is found when it's
   })
 }
 
+test "a window that lapses between polls raises its alarm within a second" {
+  with_line(() => {
+    for peer in ["north", "south"] { set_peer(peer, :down) }
+    wait(5s)  // The polls are then at 113 s and 125 s.
+    watch = start_command("line.json --refresh 1h")
+    wait(114s)
+    expect not watch.stdout().contains("OVERDUE")
+
+    wait(2.05s)
+    expect latest_board(watch).contains("ALARM OVERDUE: P1 is late by speed")
+  })
+}
+
 test "a restarted watch catches up, and restarts don't use up the allowance" {
   with_line(() => {
     for seconds in [150, 1, 1, 1, 1, 1, 13, 13, 13] {

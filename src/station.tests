@@ -56,7 +56,8 @@ test "polls are spread evenly, and the first waits too, in case of a restart" {
 }
 
 test "each poll asks for the readings since the latest one" {
-  body = `{"meter":[{"at":"1970-01-01T00:00:07Z","total_m3":1}]}`
+  totals = [7, 5].map(second => "\{\"at\":\"{Moment.from_seconds(second)}\",\"total_m3\":1\}")
+  body = "\{\"meter\":[{totals.join(",")}]\}"
   seen = exchange(30s, _ => response_steps(30, 200, body))
   expect seen.requests.map(request => request.lines()[0].percent_decode()) == [
     "GET /status?meter_since=1970-01-01T00:00:00.000Z HTTP/1.1",
@@ -66,7 +67,7 @@ test "each poll asks for the readings since the latest one" {
 
 test "a slow answer vouches only for the time until it was asked" {
   seen = exchange(21s, _ => response_steps(8_000, 200, quiet_answer))
-  expect seen.outcomes is [:answered(report)] and report.answered_at - report.asked_at >= 8s
+  expect seen.outcomes is [:answered(report)] and 8s <= report.answered_at - report.asked_at < 9s
 }
 
 test "a station that goes silent is unreachable, until it answers again" {
@@ -95,7 +96,16 @@ test "a station that asks for a wait gets it" {
   expect seen.arrivals_ms.map(ms => ms / 1_000) == [12, 112, 124]
 }
 
-type Behavior = quick | slow | silent | hangs_up | keeps_connection | overloaded | redirects
+type Behavior =
+  | quick
+  | slow
+  | silent
+  | hangs_up
+  | keeps_connection
+  | overloaded
+  | invites_retry
+  | redirects
+
 type FewRequests = Int where 1 <= it <= 8
 type ShortPeriod = Int where 1 <= it <= 60
 type DialDelay = Int where 0 <= it <= 9_999
@@ -108,6 +118,9 @@ fn Behavior.steps(self) -> List<Step> {
     :hangs_up => [Step { action: :close }]
     :keeps_connection => [test_peers.send(0, "HTTP/1.1 200 OK\r\ncontent-length: 2\r\n\r\n\{\}")]
     :overloaded => response_steps(0, 503, "")
+    :invites_retry => {
+      [test_peers.send(0, "HTTP/1.1 503 Busy\r\nretry-after: 0\r\ncontent-length: 0\r\n\r\n")]
+    }
     :redirects => {
       [test_peers.send(0, "HTTP/1.1 302 Found\r\nlocation: /status\r\ncontent-length: 0\r\n\r\n")]
     }

@@ -108,3 +108,27 @@ test "each alarm names its own pig, and the watch goes on until the last is rece
   watch.hear(south, answer(5_000, [("C", "P1", 3_050), ("C", "P2", 4_900), ("C", "P3", 4_950)]))
   expect watch.has_received_all()
 }
+
+test "a passage at the very time of the launch belongs to this run" {
+  var watch = sample_watch()
+  watch.hear(north, answer(10, [("A", "P1", 0)]))
+  expect watch.pigs[0].last == 1
+}
+
+test "a stopped flow is an alarm if any pig is in the line, and not before a launch" {
+  later = Launch { ..sample_launch(), id: "P2", at: second(1_000) }
+  var watch = sample_watch([sample_launch(), later])
+  watch.hear(north, answer(400, readings: [(0, 0), (400, 0)]))
+  expect watch.alarms(second(400)) == [:no_flow]
+
+  watch.hear(south, answer(500, [("C", "P1", 450)]))
+  expect watch.alarms(second(999)).is_empty() and watch.alarms(second(1_000)) == [:no_flow]
+}
+
+test "it's news when the last station has been polled" {
+  var watch = sample_watch()
+  watch.hear(north, answer(10))
+  before = watch.headlines(second(10))
+  watch.hear(south, answer(10))
+  expect watch.headlines(second(10)) != before
+}
