@@ -57,6 +57,15 @@ fn refuse_repeats(what: Str, names: [Text]) {
   }
 }
 
+// Returns a URL in lowercase, without a final slash or its scheme's usual port.
+fn plain_url(url: Str) -> Text {
+  lowercase = url.lower_ascii()
+  (scheme, some(rest)) = lowercase.cut_text("://") else return lowercase
+  (host, path) = rest.cut('/')
+  usual_port = if scheme == "https" { ":443" } else { ":80" }
+  "{scheme}://{host.trim_suffix(usual_port)}/{path else ""}".trim_suffix("/")
+}
+
 fn LineFile.route(self) -> Route {
   signalers = @stations.flat_map(station => station.signalers)
   if signalers.is_empty() {
@@ -108,7 +117,7 @@ fn LineFile.config(self) -> Config {
   refuse_repeats("station", @stations.map(station => station.name))
 
   // A station that's listed under two names would get twice its allowance.
-  refuse_repeats("URL", @stations.map(station => station.url.lower_ascii().trim_suffix("/")))
+  refuse_repeats("URL", @stations.map(station => plain_url(station.url)))
 
   route = @route()
   stations = @stations.map(entry => entry.station(route))

@@ -63,6 +63,8 @@ test "a line that makes no sense is refused" {
   expect refusal(`"B"`, `"A"`) == "the signaler A is listed twice"
   expect refusal(`"North"`, `"South"`) == "the station South is listed twice"
   expect refusal("//north", "//SOUTH/") == "the URL http://south is listed twice"
+  expect refusal("//north", "//south:80") == "the URL http://south is listed twice"
+  expect refusal("//north", "//south:8080") == "it was accepted"
   expect refusal("http://north", "ftp://north")
     == "the station North needs a plain http:// or https:// URL"
   expect refusal("true", "false") == "exactly one station has to have has_meter set"
@@ -70,6 +72,12 @@ test "a line that makes no sense is refused" {
     "1.5}",
     `1.5}, {"id": "P1", "launched_at": "2027-01-15T09:00:00Z", "planned_speed_m_s": 1}`,
   ) == "the pig P1 is listed twice"
+}
+
+test plain_url {
+  "https://Host:443/a/" => "https://host/a"
+  "http://host:443"     => "http://host:443"
+  "http://host/a:80"    => "http://host/a:80"
 }
 
 test "a line needs a signaler and a pig" {
