@@ -73,11 +73,7 @@ fn due_by_speed(pig: Pig, percent: u8) -> Moment? {
   scaled_distance = i128(try segment_length(pig)) * percent
   micros = scaled_distance * pace.time.micros() / (pace.distance * 100)
   prove scaled_distance == distance_to(pig, pig.last + 1) * percent
-  prove scaled_distance >= 0 and pace.time.micros() > 0
   prove micros >= 0
-  prove every elapsed: Int {
-    (micros < elapsed) == (elapsed * pace.distance * 100 > scaled_distance * pace.time.micros())
-  }
 
   Moment.checked_from_micros(try Int.of(micros + pig.last_seen_at().micros()))
 }

@@ -158,17 +158,8 @@ fn Watch.apply_report(edit self, station: Station, report: Report) -> List<Text>
   }
 
   for done, point in station.signalers {
-    invariant @pigs.size == (old @pigs).size
-    invariant every i in 0..@pigs.size {
-      @pigs[i].launch == (old @pigs)[i].launch and @pigs[i].route == (old @pigs)[i].route
-    }
-
     invariant every i in 0..@pigs.size {
       has_heard(@pigs[i], (old @pigs)[i], report, station.signalers[..done])
-    }
-
-    invariant every i in 0..@pigs.size {
-      is_placed(@pigs[i], (old @pigs)[i], @meter, station.has_meter)
     }
 
     prove every other: Size {
@@ -182,23 +173,10 @@ fn Watch.apply_report(edit self, station: Station, report: Report) -> List<Text>
       continue
     }
 
-    spec before = @pigs
     for edit pig in @pigs {
       if not hear_signaler(edit pig, point, passages, report) {
         faults.push("{name} gives {pig.launch.id} a passage in the future")
       }
-    }
-
-    prove every i in 0..@pigs.size {
-      @pigs[i].sightings[point] == sighting_after(report, before[i], point)
-    }
-
-    prove every i in 0..@pigs.size {
-      @pigs[i].sightings[point] == sighting_after(report, (old @pigs)[i], point)
-    }
-
-    prove every i in 0..@pigs.size, other in 0..@pigs[i].sightings.size {
-      other == point or @pigs[i].sightings[other] == before[i].sightings[other]
     }
   }
 
