@@ -11,7 +11,8 @@
   pig isn't stuck. It gets an OVERDUE alarm instead, once its window by speed has lapsed.
 - **How fast can the line flow?** The file gives no limit, so a total that wrongly leaps *up* can't
   be told from flow, and is believed. It can run the estimate on to the next signaler, and close
-  the window by flow early. A total that dips and comes back does neither.
+  the window by flow early. So can a log that begins in a dip, or a total that stays low for over 5
+  minutes and then creeps back.
 - **What is the speed in the first segment,** when none has been completed? The pig's planned speed,
   which the controller has to give.
 - **How wide is a window?** The spec doesn't say. It's 20% either way, unless the line's file says
@@ -46,8 +47,8 @@
 - A STUCK alarm stays through a later outage of the station, and clears at the pig's next passage.
 - Only a signaler's first report of a pig counts. One that arrives after a later signaler's doesn't
   move the estimate. A passage before `launched_at` belongs to an earlier run, and is ignored.
-- Speed is taken across a skipped signaler. If two reports' times are equal or out of order, the
-  planned speed stands in.
+- Speed is taken across a signaler that was skipped, or hasn't been heard yet. If two reports' times
+  are equal or out of order, the planned speed stands in.
 - A passage or reading more than a minute in the future is ignored, and makes its station FAULTY. So
   does a signaler or meter that's left out. The rest of that answer still counts.
 - A total that falls adds no volume until it's back where it was. If it falls below half, or stays

@@ -78,22 +78,44 @@ A poll is `GET URL/status`, and the meter's station also gets `?meter_since=TIME
 
 ## What's proved, and what's tested
 
-Proved, for every input:
-- While the watch runs, nothing that a station says moves a pig's estimate backward.
-- The estimate stays between the farthest signaler that has reported the pig and the next one.
-- Recording a passage at a signaler ahead sets the estimate to its chainage exactly.
-- A pig is judged stuck just when its next signaler was asked after both windows had lapsed, and had
-  no passage. By then, the meter has counted enough to fill the whole segment and the window's margin.
-- A pig in the line is judged stuck or overdue just when it's past either window.
+Proved, for every input, from a station's parsed answer to the list of alarms. A proof says nothing
+of a call that panics.
+- An answer speaks only for its station's own signalers. Each gives a pig its earliest passage since
+  the launch, or else denies one up to when the poll was sent. A signaler that's left out, or whose
+  passage is in the future, changes nothing.
 - A failed poll changes nothing that's known of any pig or of the flow, and marks its station.
+- An answer that reports a pig farther on sets its estimate to that signaler's chainage exactly.
+  Otherwise, each answer from the meter's station sets it to the last report's chainage plus the
+  volume since then over the cross-section, and nothing else moves it. That's cut off so that it
+  never moves backward while the watch runs, and never passes the next signaler.
+- The meter's history rises in time and never falls in volume, and is read along a straight line
+  between readings. Until the first reset, it counts just the total's rise. If the total dips for
+  one reading and comes back, no more than its net rise is counted.
+- The window by flow has lapsed just when the meter has counted enough to fill the segment and the
+  margin. The window by speed has lapsed just when the pig would have gone beyond both, at its speed
+  between its last two reports, or at the planned speed if those give none.
+- A pig is called stuck only if its next signaler was asked after both windows had lapsed, and had no
+  passage. Each later signaler has then also denied one since the watch began, unless too little had
+  flowed by that beginning to reach it. Denials from every signaler ahead, asked after both lapses
+  and that beginning, are always enough.
+- A pig in the line has a STUCK or an OVERDUE alarm of its own just when it's past either window. A
+  station has an alarm of its own just when it's marked.
+- The watch counts its work as done just when the receiver has reported every pig.
 - Each poll waits for a turn and makes at most one call, and the interval that's worked out for
   turns is long enough for the allowance.
 
 Only tested:
-- The arithmetic behind those judgments: the volume since a passage, the distance that it gives, the
-  last segment's speed and the windows' times.
-- Reading the file and the stations' answers, matching passages to pigs, turning judgments into
-  alarms, and the board.
+- Reading the file, and stamping and reading the stations' answers. That includes the cross-section,
+  the window's width and where the meter's log is fetched from.
+- Telling a reset from a dip, longer dips, and spreading a dip's flow over it.
+- Which later signalers STUCK waits for if the windows lapse while the watch is running, and that it
+  doesn't wait for one that's out of reach.
+- Which answers are FAULTY, NO FLOW, and the board, with the times that it shows for the windows.
 - That stations really get no more than their allowance, through delays, failures and restarts.
-- The whole program, against a simulated line with network faults, and over real sockets with up to
-  200 stations, 20 pigs and a month of readings.
+- The whole program, against a simulated line. In generated runs with up to three pigs, outages,
+  restarts and a dip, each lodged pig is found and no moving one is called stuck. Other runs have
+  network faults, a reset, or a restart after a missed signaler. Over real sockets, it's run with up
+  to 200 stations, 20 pigs and a month of readings.
+
+NOTES.md begins with two cases in which a moving pig can still be called stuck: a signaler that
+misses it, until a later one reports it, and a meter's total that wrongly leaps up.
