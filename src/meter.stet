@@ -22,12 +22,26 @@ pub type Meter { pub readonly samples: List<Sample> = [], totalizer: Totalizer? 
 
 pub fn Meter.new() -> Meter { Meter {} }
 
+// Lets a claim speak of a count, since it can't call a method that edits.
+fn counted(before: Totalizer, reading: Reading) -> Totalizer {
+  var after = before
+  after.count(reading)
+  after
+}
+
 // Adds a reading, unless it's no newer than the latest one.
 pub fn Meter.record(edit self, reading: Reading) {
   claim if (old @samples).last() is some(latest) and reading.at <= latest.at {
     @samples == old @samples
   } else {
     @samples.last()?.at == reading.at
+      and @totalizer == counted(old @totalizer else Totalizer.new(reading), reading)
+  }
+
+  // Only samples from during a dip are ever dropped, and none is changed.
+  claim every i, sample in old @samples {
+    @samples.get(i) == sample
+      or ((old @totalizer)?.stalled_since is some(since) and sample.at > since)
   }
 
   if @samples.last() is some(latest) and reading.at <= latest.at { return }

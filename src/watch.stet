@@ -107,7 +107,7 @@ pub fn Watch.hear(edit self, station: Size, outcome: Outcome) {
     }
   }
 
-  // The meter takes every reading from its own station, and none from any other.
+  // The meter is brought up to date by its own station's readings, and by nothing else.
   claim if outcome is :answered(report) and @config.stations[station].has_meter {
     every reading in report.readings {
       @meter.samples.last() is some(latest) and latest.at >= reading.at
