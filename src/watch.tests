@@ -60,6 +60,17 @@ test "a passage in the future is neither believed nor taken for a denial" {
   expect watch.alarms(second(3_600)) == [:overdue(0, :signaler_not_heard), :station(south, fault)]
 }
 
+test "a stuck pig that comes free is no longer stuck, though its signaler's clock is fast" {
+  var watch = watch_past_a()
+  watch.hear(south, answer(3_600))
+  expect watch.alarms(second(3_600)) == [:stuck(0)]
+
+  watch.hear(south, answer(3_700, [("B", "P1", 3_690 + each(120, 3_600))]))
+  fault = Trouble.faulty("B gives P1 a passage in the future")
+  expect watch.alarms(second(3_700)) == [:station(south, fault)]
+  expect watch.pigs[0].position == 3_000_000 and watch.pigs[0].last_seen_at() == second(3_700)
+}
+
 test "a meter that's left out is a fault, and the station's signalers still count" {
   var watch = sample_watch()
   :answered(report) = answer(900, [("A", "P1", 900)]) else panic("it's an answer")
