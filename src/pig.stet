@@ -52,6 +52,11 @@ pub fn Pig.last_seen_at(self) -> Moment {
   at
 }
 
+// Returns true if a point's latest word is that the pig, though launched, hadn't come.
+pub fn Pig.is_denied_at(self, point: Size) -> Bool {
+  @sightings.get(point) is some(:not_yet(asked_at)) and asked_at >= @launch.at
+}
+
 // Takes a signaler's report of a passage. Only its first report counts, and one that comes after a
 // later signaler's doesn't pull the estimate back.
 pub fn Pig.record_passage(edit self, point: Size, at: Moment) {

@@ -66,6 +66,12 @@ spec fn sighting_after(report: Report, pig: Pig, point: Int) -> Sighting {
   if at.micros() > report.answered_at.micros() + 60_000_000 { known } else { :passed(at) }
 }
 
+spec fn is_reported(report: Report, pig: Pig, point: Int) -> Bool {
+  name = pig.route.points.get(point)?.name else return false
+  passages = report.signalers.get(name) else return false
+  any passage in passages { is_own(passage, pig.launch) }
+}
+
 // Returns true if `pig` knows what `before` did, and what a report says of these points.
 spec fn has_heard(pig: Pig, before: Pig, report: Report, points: [Size]) -> Bool {
   pig.sightings.size == before.sightings.size and every point in 0..pig.sightings.size {
@@ -104,6 +110,13 @@ pub fn Watch.hear(edit self, station: Size, outcome: Outcome) {
     every i in 0..@pigs.size {
       has_heard(@pigs[i], (old @pigs)[i], report, polled.signalers)
         and is_placed(@pigs[i], (old @pigs)[i], @meter, polled.has_meter)
+    }
+  }
+
+  // Whatever time a signaler puts on a pig's passage, it's no longer taken to deny one.
+  claim if outcome is :answered(report) {
+    every pig in @pigs, point in @config.stations[station].signalers {
+      not (is_reported(report, pig, point) and pig.is_denied_at(point))
     }
   }
 
