@@ -49,8 +49,10 @@
   move the estimate. A passage before `launched_at` belongs to an earlier run, and is ignored.
 - Speed is taken across a signaler that was skipped, or hasn't been heard yet. If two reports' times
   are equal or out of order, the planned speed stands in.
-- A passage or reading more than a minute in the future is ignored, and makes its station FAULTY. So
-  does a signaler or meter that's left out. The rest of that answer still counts.
+- A passage or reading more than a minute in the future makes its station FAULTY. So does a signaler
+  or meter that's left out. The rest of that answer still counts.
+- A passage in the future counts, at the time of the answer, if the watch has heard that signaler
+  deny one since the launch. Otherwise it may be an earlier run's, and waits until its time comes.
 - A total that falls adds no volume until it's back where it was. If it falls below half, or stays
   low for over 5 minutes, it's taken for a reset, and counting carries on from there. A total that
   then gets halfway back or more in one reading has come back, and only its net rise counts.

@@ -81,8 +81,9 @@ A poll is `GET URL/status`, and the meter's station also gets `?meter_since=TIME
 Proved, for every input, from a station's parsed answer to the list of alarms. A proof says nothing
 of a call that panics.
 - An answer speaks only for its station's own signalers. Each gives a pig its earliest passage since
-  the launch, or else denies one up to when the poll was sent. A signaler that's left out, or whose
-  passage is in the future, changes nothing.
+  the launch, or else denies one up to when the poll was sent. A signaler that's left out changes
+  nothing. A passage in the future counts as of the answer if it follows a denial since the launch,
+  and otherwise changes nothing. So a signaler that reports a pig is never taken to deny it.
 - A failed poll changes nothing that's known of any pig or of the flow, and marks its station.
 - An answer that reports a pig farther on sets its estimate to that signaler's chainage exactly.
   Otherwise, each answer from the meter's station sets it to the last report's chainage plus the

@@ -63,7 +63,12 @@ spec fn sighting_after(report: Report, pig: Pig, point: Int) -> Sighting {
   if known is :passed(_) { return known }
   passages = report.signalers.get(pig.route.points[point].name) else return known
   at = first_passage(passages, pig.launch) else return :not_yet(report.asked_at)
-  if at.micros() > report.answered_at.micros() + 60_000_000 { known } else { :passed(at) }
+  if at.micros() <= report.answered_at.micros() + 60_000_000 { return :passed(at) }
+  if known is :not_yet(asked_at) and asked_at >= pig.launch.at {
+    :passed(report.answered_at)
+  } else {
+    known
+  }
 }
 
 spec fn is_reported(report: Report, pig: Pig, point: Int) -> Bool {
@@ -217,7 +222,12 @@ fn hear_signaler(edit pig: Pig, point: Size, passages: [Passage], report: Report
 
   match first_passage(passages, pig.launch) {
     none => pig.record_absence(point, report.asked_at)
-    some(at) if report.is_in_future(at) => return false
+    some(at) if report.is_in_future(at) => {
+      // After a denial the passage is a new one, and only its time is wrong. Without one, it may be
+      // from an earlier run.
+      if pig.is_denied_at(point) { pig.record_passage(point, report.answered_at) }
+      return false
+    }
     some(at) => pig.record_passage(point, at)
   }
 

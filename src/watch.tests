@@ -53,8 +53,9 @@ test "a signaler that's left out of an answer hasn't denied the passage" {
     == [:overdue(0, :signaler_not_heard), :station(south, :faulty("it left out the signaler B"))]
 }
 
-test "a passage in the future is neither believed nor taken for a denial" {
+test "a passage in the future that may be an earlier run's is neither believed nor a denial" {
   var watch = watch_past_a()
+  if each(false, true) { watch.hear(south, answer(-1)) }
   watch.hear(south, answer(3_600, [("B", "P1", 999_999), ("C", "P9", 999_999)]))
   fault = Trouble.faulty("B gives P1 a passage in the future")
   expect watch.alarms(second(3_600)) == [:overdue(0, :signaler_not_heard), :station(south, fault)]
