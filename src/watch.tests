@@ -93,6 +93,30 @@ test "a flow that stops raises an alarm while a pig is in the line, but never a 
   expect watch.alarms(second(9_100)).is_empty() and watch.has_received_all()
 }
 
+// Returns a reading for each 10 s until `end`, of a meter whose total would be 7,000 m3 at the
+// launch.
+fn meter_log(end: Int, liters_since_launch: fn(Int) -> Int) -> List<(Int, Int)> {
+  List.filled_by(end / 10 + 1, i => (i * 10, 7_000_000 + liters_since_launch(i * 10)))
+}
+
+test "a pig that's carried back for a quarter of an hour isn't stuck on its way forward again" {
+  readings = meter_log(2_500, at => 100 * (at - 2 * (at - 300).clamp(0, 900)))
+  var watch = sample_watch()
+  watch.hear(north, answer(2_500, readings: readings))
+  expect watch.alarms(second(2_500)) == [:overdue(0, :flow_window_open)]
+  expect watch.pigs[0].position == 700_000
+}
+
+test "a pig that passes a signaler during a long dip isn't moved on by flow from before that" {
+  readings = meter_log(1_500, at => 100 * at - if 600 < at < 1_100 { 1_000_000 } else { 0 })
+  var watch = sample_watch()
+  watch.hear(north, answer(1_500, [("A", "P1", 1_000)]))
+  watch.hear(north, answer(1_500, [("A", "P1", 1_000)], readings))
+
+  // It's at 1,500 m, give or take a reading.
+  expect 1_490_000 <= watch.pigs[0].position <= 1_510_000
+}
+
 test "a slow answer denies a passage only up to when it was asked" {
   var watch = watch_past_a()
   :answered(report) = answer(3_495) else panic("it's an answer")
