@@ -56,3 +56,20 @@ test "whatever is read, the volume never falls" (readings: List<Reading>, a: Mom
   expect meter.volume_since(min(a, b)) >= meter.volume_since(max(a, b)) >= 0
   if meter.due_at(1_000_000) is some(at) { expect at > meter.samples[0].at }
 }
+
+type LitersPerSecond = Int where -3_000 <= it <= 3_000  // up to 30 m/s, either way
+type Interval = Int where 1 <= it <= 900
+type Legs = List<(LitersPerSecond, Interval)> where it.size <= 30
+
+test "with a true meter, the volume is the most that has flowed net, whichever way the line runs" (
+  legs: Legs,
+) {
+  var readings: List<(Int, Int)> = [(0, 1_000_000_000)], now = 0, net = 0, most = 0
+  for (flow, interval) in legs {
+    now += interval
+    net += flow * interval
+    most = max(most, net)
+    readings.push((now, 1_000_000_000 + net))
+    expect meter_of(readings).volume_since(second(0)) == most
+  }
+}
