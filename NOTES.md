@@ -11,8 +11,7 @@
   pig isn't stuck. It gets an OVERDUE alarm instead, once its window by speed has lapsed.
 - **How fast can the line flow?** The file gives no limit, so a total that wrongly leaps *up* can't
   be told from flow, and is believed. It can run the estimate on to the next signaler, and close
-  the window by flow early. So can a log that begins in a dip, or a total that stays low for over 5
-  minutes and then creeps back.
+  the window by flow early. So can a log that begins in a dip.
 - **What is the speed in the first segment,** when none has been completed? The pig's planned speed,
   which the controller has to give.
 - **How wide is a window?** The spec doesn't say. It's 20% either way, unless the line's file says
@@ -53,9 +52,10 @@
   or meter that's left out. The rest of that answer still counts.
 - A passage in the future counts, at the time of the answer, if the watch has heard that signaler
   deny one since the launch. Otherwise it may be an earlier run's, and waits until its time comes.
-- A total that falls adds no volume until it's back where it was. If it falls below half, or stays
-  low for over 5 minutes, it's taken for a reset, and counting carries on from there. A total that
-  then gets halfway back or more in one reading has come back, and only its net rise counts.
+- A total that falls adds no volume until it's back where it was, however long that takes. If it
+  falls below half, or faster than the pipe would carry at 100 m/s, it's taken for a reset, and
+  counting carries on from there. A total that then gets halfway back or more in one reading has
+  come back, and only its net rise counts.
 - Flow between readings is taken to be even, and flow before the first isn't counted.
 - The line has one bore, of 10 to 5,000 mm, and no branches. Chainages go up to 10,000 km, to the
   millimeter. An allowance's period is at most a day.

@@ -134,7 +134,7 @@ test "whatever the times and readings, a window's times are in order" (
   readings: List<Reading>,
   tolerance: Tolerance,
 ) {
-  var pig = sample_pig(), meter = Meter.new()
+  var pig = sample_pig(), meter = meter_of([])
   pig.record_passage(1, at_a)
   if at_b is some(at) { pig.record_passage(2, at) }
   for reading in readings { meter.record(reading) }

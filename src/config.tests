@@ -56,6 +56,12 @@ test "the narrowest and widest bores have a cross-section" {
   expect loaded(sample.replace("500,", "5000,")).route.cross_section == 19_634_954
 }
 
+test "the most that a line could carry is its bore at 100 m/s" {
+  flows =
+    ["10,", "500,", "5000,"].map(bore => loaded(sample.replace("500,", bore)).route.max_flow())
+  expect flows == [8, 19_635, 1_963_496]
+}
+
 test "a line that makes no sense is refused" {
   expect refusal("3000", "1000") == "the signaler A has to be beyond B"
   expect refusal("500,", `500, "launcher_chainage_m": 1000,`)

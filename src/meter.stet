@@ -1,4 +1,5 @@
 // The flow meter's history, which says how much had flowed at a time, and when a volume is due.
+import ./route { LitersPerSecond }
 import ./totalizer { Reading, Totalizer }
 
 // `volume` is the liters that have flowed since the first reading. Unlike the counter, it carries
@@ -11,8 +12,11 @@ pub data Flow { liters: i128, period: Duration }
 // The flow is averaged over this long, since a coarse counter may not move between two readings.
 const averaging_period = 5m
 
-// `totalizer` is none until the first reading.
-pub type Meter { pub readonly samples: List<Sample> = [], totalizer: Totalizer? = none }
+pub type Meter {
+  pub readonly samples: List<Sample> = [],
+  max_flow: LitersPerSecond,
+  totalizer: Totalizer? = none,  // none until the first reading
+}
   // The searches below rely on this: the samples rise in time, and never fall in volume.
   claim every j in 0..@samples.size, i in 0..j {
     @samples[i].at < @samples[j].at and @samples[i].volume <= @samples[j].volume
@@ -20,7 +24,7 @@ pub type Meter { pub readonly samples: List<Sample> = [], totalizer: Totalizer? 
 
   claim @samples.last()?.volume == @totalizer?.volume
 
-pub fn Meter.new() -> Meter { Meter {} }
+pub fn Meter.new(max_flow: LitersPerSecond) -> Meter { Meter { max_flow } }
 
 // Lets a claim speak of a count, since it can't call a method that edits.
 fn counted(before: Totalizer, reading: Reading) -> Totalizer {
@@ -35,7 +39,7 @@ pub fn Meter.record(edit self, reading: Reading) {
     @samples == old @samples
   } else {
     @samples.last()?.at == reading.at
-      and @totalizer == counted(old @totalizer else Totalizer.new(reading), reading)
+      and @totalizer == counted(old @totalizer else Totalizer.new(reading, @max_flow), reading)
   }
 
   // Only samples from during a dip are ever dropped, and none is changed.
@@ -45,7 +49,7 @@ pub fn Meter.record(edit self, reading: Reading) {
   }
 
   if @samples.last() is some(latest) and reading.at <= latest.at { return }
-  var totalizer = @totalizer.take() else Totalizer.new(reading)
+  var totalizer = @totalizer.take() else Totalizer.new(reading, @max_flow)
   stalled_since = totalizer.stalled_since
   totalizer.count(reading)
 

@@ -12,7 +12,7 @@ test "no flow is made up outside the readings" {
   expect meter.volume_since(second(0)) == 1_000
   expect meter.volume_at(second(201)) is none
   expect meter.volume_since(second(201)) == 0
-  expect Meter.new().volume_since(second(0)) == 0
+  expect meter_of([]).volume_since(second(0)) == 0
 }
 
 test "a reading that's repeated or late is ignored" {
@@ -51,15 +51,15 @@ test "nothing is due while the flow is unknown, stopped or a mere trickle" {
 }
 
 test "whatever is read, the volume never falls" (readings: List<Reading>, a: Moment, b: Moment) {
-  var meter = Meter.new()
+  var meter = meter_of([])
   for reading in readings { meter.record(reading) }
   expect meter.volume_since(min(a, b)) >= meter.volume_since(max(a, b)) >= 0
   if meter.due_at(1_000_000) is some(at) { expect at > meter.samples[0].at }
 }
 
-type LitersPerSecond = Int where -3_000 <= it <= 3_000  // up to 30 m/s, either way
+type SignedFlow = Int where -3_000 <= it <= 3_000  // in liters a second, which is up to 30 m/s
 type Interval = Int where 1 <= it <= 900
-type Legs = List<(LitersPerSecond, Interval)> where it.size <= 30
+type Legs = List<(SignedFlow, Interval)> where it.size <= 30
 
 test "with a true meter, the volume is the most that has flowed net, whichever way the line runs" (
   legs: Legs,

@@ -1,8 +1,8 @@
 // One pig's run: what the signalers have said of it, and where it's estimated to be.
 import ./meter { Meter }
-import ./route { Millimeters, Point, Route }
+import ./route { Millimeters, Point, Route, top_speed }
 
-pub type MillimetersPerSecond = Int where 1 <= it <= 100_000
+pub type MillimetersPerSecond = Int where 1 <= it <= top_speed
 
 pub data Launch { id: Text, at: Moment, planned_speed: MillimetersPerSecond }
 

@@ -50,7 +50,7 @@ type Event = passage(Signaler, Moment) | absence(Signaler, Moment) | reading(Rea
 
 test "in any order of events, the estimate keeps to its rules" (events: List<Event>) {
   chainages = [0, 1_000_000, 3_000_000, 4_000_000, 4_000_000]
-  var pig = sample_pig(), meter = Meter.new(), farthest = 0
+  var pig = sample_pig(), meter = meter_of([]), farthest = 0
   for event in events {
     before = pig.position
     match event {

@@ -2,8 +2,12 @@
 
 pub type Millimeters = Int where 0 <= it <= 10_000_000_000    // up to 10,000 km
 pub type SquareMillimeters = Int where 1 <= it <= 20_000_000  // up to a bore of 5 m
+pub type LitersPerSecond = Int where 1 <= it <= 2_000_000
 
 const cubic_millimeters_per_liter = 1_000_000
+
+// In millimeters a second. No pig or product goes faster than this.
+pub const top_speed = 100_000
 
 // A place where a pig's presence is known: the launcher or a signaler.
 pub data Point { name: Text, chainage: Millimeters }
@@ -28,3 +32,6 @@ pub fn Route.volume_for(self, distance: Size) -> i128 {
 
   (i128(distance) * @cross_section + cubic_millimeters_per_liter - 1) / cubic_millimeters_per_liter
 }
+
+// Returns the flow that would move a pig at the top speed.
+pub fn Route.max_flow(self) -> LitersPerSecond { Int(@volume_for(top_speed)) }

@@ -31,7 +31,7 @@ pub fn sample_pig() -> Pig { Pig.new(sample_launch(), sample_route(), second(0))
 
 // Each reading is a time in seconds and a counter.
 pub fn meter_of(readings: [(Int, Int)]) -> Meter {
-  var meter = Meter.new()
+  var meter = Meter.new(sample_route().max_flow())
   for (at, liters) in readings { meter.record(Reading { at: second(at), liters }) }
   meter
 }

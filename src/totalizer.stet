@@ -1,5 +1,6 @@
 // Turns the totals that a meter shows into the volume that has flowed. A total can fall because of
 // backflow, a glitch or a reset, and its climb back to where it was isn't flow.
+import ./route { LitersPerSecond }
 
 // What a meter's counter may show, which is up to 10^12 cubic meters.
 pub type Counter = Int where 0 <= it <= 1_000_000_000_000_000
@@ -9,10 +10,9 @@ pub data Reading { at: Moment, liters: Counter }
 // A total, and the volume that had been counted when the meter showed it.
 data Level { liters: Counter, volume: i128 }
 
-// A total that stays low for longer than this was reset.
-const longest_dip = 5m
-
 pub type Totalizer {
+  // The most that the pipe could carry, in either direction.
+  max_flow: LitersPerSecond,
   // The liters that have flowed since the first reading.
   pub readonly volume: i128 = 0,
   // The time of the last reading before the total fell, if no flow has been counted since.
@@ -28,7 +28,13 @@ pub type Totalizer {
       and @before_resets[j].volume <= @before_resets[i].volume
   }
 
-pub fn Totalizer.new(first: Reading) -> Totalizer { Totalizer { peak: first } }
+pub fn Totalizer.new(first: Reading, max_flow: LitersPerSecond) -> Totalizer {
+  Totalizer { max_flow, peak: first }
+}
+
+fn Totalizer.could_flow(self, liters: i128, time: Duration) -> Bool {
+  liters * 1_000_000 <= i128(@max_flow) * time.micros()
+}
 
 // Takes the meter's next reading.
 pub fn Totalizer.count(edit self, reading: Reading) {
@@ -53,7 +59,10 @@ pub fn Totalizer.count(edit self, reading: Reading) {
 
   if reading.liters < @peak.liters {
     @stalled_since = @stalled_since else @peak.at
-    is_reset = reading.liters * 2 < @peak.liters or reading.at - @peak.at > longest_dip
+
+    // Any other fall may be backflow, which has to be made up however long that takes.
+    is_reset = reading.liters * 2 < @peak.liters
+      or not @could_flow(@peak.liters - reading.liters, reading.at - @peak.at)
     if is_reset {
       @before_resets.push(Level { liters: @peak.liters, volume: @volume })
       @peak = reading

@@ -1,8 +1,9 @@
 import ./samples { second }
 
 // Returns the volume after each of these totals, which are read a minute apart.
-fn volumes(totals: [Int]) -> List<i128> {
-  var totalizer = Totalizer.new(Reading { at: second(0), liters: totals[0] }), found = List<i128>()
+fn volumes(totals: [Int], max_flow: LitersPerSecond = 10_000) -> List<i128> {
+  var totalizer = Totalizer.new(Reading { at: second(0), liters: totals[0] }, max_flow)
+  var found = List<i128>()
   for minute, liters in totals {
     totalizer.count(Reading { at: second(60 * minute), liters })
     found.push(totalizer.volume)
@@ -21,18 +22,20 @@ test "a total that dips and comes back adds only its net rise" {
 
 test "backflow has to be made up before more flow counts" {
   expect volumes([7_000, 6_900, 6_800, 6_900, 7_000, 7_100]) == [0, 0, 0, 0, 0, 100]
+  expect volumes([7_000, 6_000, 6_010, 6_020, 6_030, 6_040, 6_050, 6_060]).last() == 0
 }
 
-test "a total that falls below half, or stays low for over 5 minutes, was reset" {
+test "a total that falls below half, or faster than the pipe could flow, was reset" {
   expect volumes([7_000, 3_499, 3_509]) == [0, 0, 10]
   expect volumes([7_000, 3_500, 3_510]) == [0, 0, 0]
-  expect volumes([7_000, 6_000, 6_010, 6_020, 6_030, 6_040, 6_050, 6_060])
-    == [0, 0, 0, 0, 0, 0, 0, 10]
+  expect volumes([7_000, 6_399, 6_409], max_flow: 10) == [0, 0, 10]
+  expect volumes([7_000, 6_400, 6_410], max_flow: 10) == [0, 0, 0]
 }
 
 test "a dip is still undone after a real reset, or after it has lasted long" {
   expect volumes([8_000, 3_000, 3_010, 0, 3_030]) == [0, 0, 10, 10, 30]
-  expect volumes([7_000, 6_000, 6_010, 6_020, 6_030, 6_040, 6_050, 6_060, 7_080]).last() == 80
+  long_dip = [7_000, 6_000, 6_010, 6_020, 6_030, 6_040, 6_050, 6_060, 7_080]
+  expect volumes(long_dip, max_flow: each(10, 10_000)).last() == 80
 }
 
 test "a total that climbs past its old level after a reset loses less than two steps" {
@@ -48,7 +51,7 @@ data Glitch { depth: Depth, during: FewSteps, after: Liters }
 
 test "no dips make up flow, and none is lost once they're over" (glitches: List<Glitch>) {
   var now = second(0), flowed = 0
-  var totalizer = Totalizer.new(Reading { at: now, liters: 1_000_000 })
+  var totalizer = Totalizer.new(Reading { at: now, liters: 1_000_000 }, 10_000)
   for glitch in glitches {
     for liters in glitch.during {
       now += 10s

@@ -32,7 +32,7 @@ pub fn Watch.new(config: Config, now: Moment) -> Watch {
   Watch {
     config,
     links: List.filled(config.stations.size, Link.not_polled),
-    meter: Meter.new(),
+    meter: Meter.new(config.route.max_flow()),
     pigs: config.launches.map(launch => Pig.new(launch, config.route, now)),
   }
 }
