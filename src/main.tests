@@ -197,6 +197,18 @@ test "a meter's total that dips and comes back neither moves a pig on nor makes 
   })
 }
 
+test "a meter's total that leaps faster than the pipe could flow doesn't make a pig stuck"
+    with Peers = Pipeline { pigs: [RealPig { planned_speed: 2 }] } {
+  spike = Dip { from: 20, to: each(25, 9_999), cubic_meters: each(-1_000, -4_000_000) }
+  Peers.set_dip(each(spike, Dip { from: 0, to: 5, cubic_meters: 7_000 }))
+  with_line(() => {
+    watch = start_command("line.json --refresh 1s")
+    wait(62s)
+    expect positions(watch.stdout()).last() is some(meters) and 49.0 < meters <= 60.0
+    expect watch.wait_for_exit(10m) == 0 and not watch.stdout().contains("STUCK")
+  })
+}
+
 test "a lodged pig is still found after the meter is reset"
     with Peers = Pipeline { pigs: [RealPig { lodges_at: 150 }] } {
   Peers.set_dip(Dip { from: 160, to: 9_999, cubic_meters: 7_030 })
