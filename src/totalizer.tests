@@ -66,3 +66,27 @@ test "no dips make up flow, and none is lost once they're over" (glitches: List<
     expect totalizer.volume == flowed
   }
 }
+
+type Blunder = Int where 0 <= it <= 4
+type WildSteps = List<(Liters, Blunder)> where it.size <= 40
+
+// Each blunder puts the total out by that many times 100,000 m3.
+test "wild totals make up no flow, and counting carries on once they hold steady" (
+  first: Blunder,
+  steps: WildSteps,
+) {
+  var now = second(0), flowed = 0, error = first * 100_000_000
+  var totalizer = Totalizer.new(Reading { at: now, liters: error }, 10_000)
+  for (liters, blunder) in steps {
+    now += 10s
+    flowed += liters
+    error = blunder * 100_000_000
+    totalizer.count(Reading { at: now, liters: flowed + error })
+    expect totalizer.volume <= flowed
+  }
+
+  totalizer.count(Reading { at: now + 10s, liters: flowed + error + 500 })
+  before = totalizer.volume
+  totalizer.count(Reading { at: now + 20s, liters: flowed + error + 1_000 })
+  expect totalizer.volume == before + 500
+}
