@@ -9,9 +9,10 @@
   it's STUCK from when its windows lapse.
 - **What if a lodged pig blocks the flow?** The window by flow then never lapses, so by the spec the
   pig isn't stuck. It gets an OVERDUE alarm instead, once its window by speed has lapsed.
-- **How fast can the line flow?** The file gives no limit, so a total that wrongly leaps *up* can't
-  be told from flow, and is believed. It can run the estimate on to the next signaler, and close
-  the window by flow early. So can a log that begins in a dip.
+- **How fast can the line flow?** The file gives no limit, so 100 m/s is supposed. A total that
+  wrongly leaps *up* by less than that allows is believed, which is 500 m between readings 5 s apart,
+  and more after a stop. It can run the estimate on, close the window by flow early, and so make a
+  pig that's late by speed STUCK. The line's own top flow in its file would narrow this.
 - **What is the speed in the first segment,** when none has been completed? The pig's planned speed,
   which the controller has to give.
 - **How wide is a window?** The spec doesn't say. It's 20% either way, unless the line's file says
@@ -56,6 +57,8 @@
   falls below half, or faster than the pipe would carry at 100 m/s, it's taken for a reset, and
   counting carries on from there. A total that then gets halfway back or more in one reading has
   come back, and only its net rise counts.
+- A rise that the pipe couldn't have carried at 100 m/s, since flow was last counted, adds no volume.
+  Counting carries on from the new total.
 - Flow between readings is taken to be even, and flow before the first isn't counted.
 - The line has one bore, of 10 to 5,000 mm, and no branches. Chainages go up to 10,000 km, to the
   millimeter. An allowance's period is at most a day.

@@ -1,5 +1,6 @@
 // Turns the totals that a meter shows into the volume that has flowed. A total can fall because of
-// backflow, a glitch or a reset, and its climb back to where it was isn't flow.
+// backflow, a glitch or a reset, and its climb back to where it was isn't flow. Nor is a leap that
+// the pipe couldn't have carried.
 import ./route { LitersPerSecond }
 
 // What a meter's counter may show, which is up to 10^12 cubic meters.
@@ -17,6 +18,9 @@ pub type Totalizer {
   pub readonly volume: i128 = 0,
   // The time of the last reading before the total fell, if no flow has been counted since.
   pub readonly stalled_since: Moment? = none,
+  // When flow was last counted, or the time of the first reading. A rise is judged from then, and
+  // not from the previous reading, since a coarse counter holds its flow back for several readings.
+  rose_at: Moment,
   // The highest total since the latest reset.
   peak: Reading,
   // The levels that the total was reset from, latest last. A reset may yet prove to be a glitch.
@@ -29,7 +33,7 @@ pub type Totalizer {
   }
 
 pub fn Totalizer.new(first: Reading, max_flow: LitersPerSecond) -> Totalizer {
-  Totalizer { max_flow, peak: first }
+  Totalizer { max_flow, rose_at: first.at, peak: first }
 }
 
 fn Totalizer.could_flow(self, liters: i128, time: Duration) -> Bool {
@@ -38,9 +42,15 @@ fn Totalizer.could_flow(self, liters: i128, time: Duration) -> Bool {
 
 // Takes the meter's next reading.
 pub fn Totalizer.count(edit self, reading: Reading) {
-  // No more is counted than the total has risen by, and none of that is lost until there's a reset.
+  // No more is counted than the pipe could carry since flow was last counted.
+  spec capacity = (old @max_flow) * (reading.at.micros() - (old @rose_at).micros()) / 1_000_000
+  claim @volume <= old @volume + max(capacity, 0)
+  claim @rose_at == if @volume > old @volume { reading.at } else { old @rose_at }
+
+  // No more is counted than the total has risen by, and no rise that the pipe could carry is lost
+  // until there's a reset.
   claim old @volume <= @volume <= old @volume + max(reading.liters - old @peak.liters, 0)
-  claim if (old @before_resets).is_empty() and reading.liters >= old @peak.liters {
+  claim if (old @before_resets).is_empty() and 0 <= reading.liters - old @peak.liters <= capacity {
     @volume == old @volume + (reading.liters - old @peak.liters) and @peak == reading
   }
 
@@ -80,8 +90,9 @@ pub fn Totalizer.count(edit self, reading: Reading) {
 
   @peak = Reading { at: reading.at, liters: max(reading.liters, base.liters) }
   volume = base.volume + (reading.liters - base.liters)
-  if volume > @volume {
+  if volume > @volume and @could_flow(volume - @volume, reading.at - @rose_at) {
     @volume = volume
+    @rose_at = reading.at
     @stalled_since = none
   }
 }

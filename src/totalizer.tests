@@ -32,6 +32,11 @@ test "a total that falls below half, or faster than the pipe could flow, was res
   expect volumes([7_000, 6_400, 6_410], max_flow: 10) == [0, 0, 0]
 }
 
+test "a rise is flow if the pipe could have carried it since the total last rose" {
+  expect volumes([7_000, 7_600, 8_201, 8_211], max_flow: 10) == [0, 600, 600, 610]
+  expect volumes([7_000, 7_000, 8_000, 8_000, 9_000], max_flow: 10) == [0, 0, 1_000, 1_000, 2_000]
+}
+
 test "a dip is still undone after a real reset, or after it has lasted long" {
   expect volumes([8_000, 3_000, 3_010, 0, 3_030]) == [0, 0, 10, 10, 30]
   long_dip = [7_000, 6_000, 6_010, 6_020, 6_030, 6_040, 6_050, 6_060, 7_080]
