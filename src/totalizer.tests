@@ -18,6 +18,7 @@ test "a total that dips and comes back adds only its net rise" {
   expect volumes([7_000, 100, 110, 120, 7_040]) == [0, 0, 10, 20, 40]
   expect volumes([7_000, 3_000, 3_010, 0, 7_040]) == [0, 0, 10, 10, 40]
   expect volumes([7_000, 0, 5_000, 6_000, 7_040]) == [0, 0, 0, 0, 40]
+  expect volumes([7_000, 100, 110, 120, 5_000, 7_040]) == [0, 0, 10, 20, 20, 40]
 }
 
 test "backflow has to be made up before more flow counts" {
