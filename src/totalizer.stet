@@ -60,6 +60,11 @@ pub fn Totalizer.count(edit self, reading: Reading) {
       or @before_resets.last() == Level { liters: old @peak.liters, volume: old @volume }
   }
 
+  // Nor is a level forgotten until the total is back there.
+  claim every level in old @before_resets {
+    reading.liters >= level.liters or @before_resets.has(level)
+  }
+
   // Once the total is back at a level that it fell from, its climb there doesn't count.
   claim every level in old @before_resets {
     if reading.liters >= level.liters {
