@@ -55,8 +55,9 @@
   deny one since the launch. Otherwise it may be an earlier run's, and waits until its time comes.
 - A total that falls adds no volume until it's back where it was, however long that takes. If it
   falls below half, or faster than the pipe would carry at 100 m/s, it's taken for a reset, and
-  counting carries on from there. A total that then gets halfway back or more in one reading has
-  come back, and only its net rise counts.
+  counting carries on from there. A step that then goes halfway back or more isn't flow, and once
+  the total is back, only its net rise counts. So a total that was really reset loses two readings'
+  flow as it climbs past its old level.
 - A rise that the pipe couldn't have carried at 100 m/s, since flow was last counted, adds no volume.
   Counting carries on from the new total.
 - Flow between readings is taken to be even, and flow before the first isn't counted.

@@ -86,14 +86,19 @@ pub fn Totalizer.count(edit self, reading: Reading) {
     return
   }
 
-  // A total that gets at least halfway back to an earlier level in one step has come back to it.
   var base = Level { liters: @peak.liters, volume: @volume }
-  while @before_resets.last() is some(level) and reading.liters * 2 >= base.liters + level.liters {
+  while @before_resets.last() is some(level) and reading.liters >= level.liters {
     base = level
     _ = @before_resets.pop()
   }
 
-  @peak = Reading { at: reading.at, liters: max(reading.liters, base.liters) }
+  @peak = reading
+
+  // A step that goes at least halfway back to an earlier level is part of coming back.
+  if @before_resets.last() is some(level) and reading.liters * 2 >= base.liters + level.liters {
+    return
+  }
+
   volume = base.volume + (reading.liters - base.liters)
   if volume > @volume and @could_flow(volume - @volume, reading.at - @rose_at) {
     @volume = volume

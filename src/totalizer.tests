@@ -44,8 +44,8 @@ test "a dip is still undone after a real reset, or after it has lasted long" {
   expect volumes(long_dip, max_flow: each(10, 10_000)).last() == 80
 }
 
-test "a total that climbs past its old level after a reset loses less than two steps" {
-  expect volumes([350, 0, 100, 200, 300, 400, 500]) == [0, 0, 100, 200, 200, 250, 350]
+test "a total that climbs past its old level after a reset loses two steps" {
+  expect volumes([350, 0, 100, 200, 300, 400, 500]) == [0, 0, 100, 200, 200, 200, 300]
 }
 
 type Liters = Int where 0 <= it <= 1_000
