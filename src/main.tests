@@ -28,15 +28,22 @@ data RealPig {
 // From the time `from` until the time `to`, the meter's total is too low by `cubic_meters`.
 data Dip { from: Int, to: Int, cubic_meters: Int }
 
+// From the time `from` until the time `to`, the meter logs this JSON in place of its total.
+data Blank { from: Int, to: Int, logged: Text }
+
 shared type Pipeline {
   pigs: List<RealPig> = [RealPig {}],
   dip: Dip? = none,
+  blank: Blank? = none,
+  readings_per_answer: Size = 100_000,
   arrivals: Map<Text, List<Moment>> = Map(),
 }
 
 fn Pipeline.set_pigs(edit self, take pigs: List<RealPig>) { @pigs = pigs }
 
 fn Pipeline.set_dip(edit self, dip: Dip) { @dip = dip }
+
+fn Pipeline.set_blank(edit self, take blank: Blank) { @blank = blank }
 
 fn Pipeline.passages(self, chainage: Int, now: Moment) -> Text {
   var passages = List<Text>()
@@ -55,10 +62,16 @@ fn Pipeline.meter_log(self, since: Moment, now: Moment) -> Text {
   for second in (since - moment(0)).seconds() / 5 * 5..=(now - moment(0)).seconds() by 5 {
     shortfall = if @dip is some(dip) and dip.from <= second < dip.to { dip.cubic_meters } else { 0 }
     total = F64(7_000 - shortfall) + 0.19635 * F64(second)
-    totals.push("\{\"at\":\"{moment(second)}\",\"total_m3\":{total}\}")
+    logged = if @blank is some(blank) and blank.from <= second < blank.to {
+      blank.logged
+    } else {
+      "{total}"
+    }
+
+    totals.push("\{\"at\":\"{moment(second)}\",\"total_m3\":{logged}\}")
   }
 
-  "[{totals.join(",")}]"
+  "[{totals.first_items(@readings_per_answer).join(",")}]"
 }
 
 Pipeline is Peers {
@@ -215,6 +228,17 @@ test "a lodged pig is still found after the meter is reset"
   with_line(() => {
     watch = start_command("line.json")
     wait(380s)
+    expect latest_board(watch).ends_with("ALARM STUCK: P1 is between A (100 m) and B (300 m)")
+  })
+}
+
+test "a lodged pig is still found after a stretch of the meter's log that has no totals"
+    with Peers = Pipeline { pigs: [RealPig { lodges_at: 150 }], readings_per_answer: 10 } {
+  Peers.set_blank(Blank { from: 20, to: 90, logged: each("-1", "null", `"offline"`) })
+  with_line(() => {
+    watch = start_command("line.json")
+    wait(380s)
+    expect watch.stdout().contains("ALARM FAULTY: North")
     expect latest_board(watch).ends_with("ALARM STUCK: P1 is between A (100 m) and B (300 m)")
   })
 }
