@@ -65,6 +65,41 @@ test "each poll asks for the readings since the latest one" {
   ]
 }
 
+// In each, TIME stands for the entry's own time.
+table LogEntry | json: Str {
+  good         | `{"at":"TIME","total_m3":1}`
+  negative     | `{"at":"TIME","total_m3":-1}`
+  null_total   | `{"at":"TIME","total_m3":null}`
+  text_total   | `{"at":"TIME","total_m3":"offline"}`
+  no_total     | `{"at":"TIME"}`
+  bad_time     | `{"at":"never","total_m3":1}`
+  future       | `{"at":"9999-01-01T00:00:00Z","total_m3":1}`
+  null_entry   | `null`
+}
+
+type MeterLog = List<LogEntry> where 1 <= it.size <= 12
+
+test "whatever is in the meter's log, the rest of the answer counts, and the next poll moves on" (
+  log: MeterLog,
+) {
+  var entries = List<Text>(), good = List<Moment>(), reached = Moment.epoch()
+  for i, entry in log {
+    at = Moment.from_seconds(i + 1)
+    entries.push(entry.json.replace("TIME", "{at}"))
+    if entry is :good { good.push(at) }
+    if entry.json.contains("TIME") { reached = at }
+  }
+
+  body = "\{\"signalers\":\{\"A\":[]\},\"meter\":[{entries.join(",")}]\}"
+  seen = exchange(30s, _ => response_steps(30, 200, body))
+  expect seen.outcomes is [:answered(report), _]
+    and report.signalers.has("A")
+    and report.readings.map(reading => reading.at) == good
+    and report.is_meter_sound == (good.size == log.size)
+  expect seen.requests[1].lines()[0].percent_decode()
+    == "GET /status?meter_since={reached} HTTP/1.1"
+}
+
 test "a slow answer vouches only for the time until it was asked" {
   seen = exchange(21s, _ => response_steps(8_000, 200, quiet_answer))
   expect seen.outcomes is [:answered(report)] and 8s <= report.answered_at - report.asked_at < 9s
