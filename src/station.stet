@@ -74,10 +74,7 @@ pub fn Station.keep_polling(self, start: Moment, deliver: fn(take Outcome)) {
     var meter_since = start
     loop {
       outcome = @poll(meter_since) catch tasks.CancelReason(_) { return }
-      if outcome is :answered(report) and report.readings.last() is some(latest) {
-        meter_since = latest.at
-      }
-
+      if outcome is :answered(report) { meter_since = report.logged_until else meter_since }
       deliver(outcome)
     }
   }
