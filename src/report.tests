@@ -31,6 +31,10 @@ test "a reading that can't be right is left out, and marks the meter" {
   expect not report.is_meter_sound
 }
 
+test "a meter's log with nothing in it marks the meter" {
+  expect not parsed_totals([]).is_meter_sound
+}
+
 test "an answer in another format is refused" {
   body = each("", "<html>", `{"signalers":{"A":[{"pig":"P1"}]}}`, `{"signalers":{"A":null}}`)
   expect parsed(body) fails json.Error { .. }
