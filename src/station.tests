@@ -77,7 +77,7 @@ table LogEntry | json: Str {
   null_entry   | `null`
 }
 
-type MeterLog = List<LogEntry> where 1 <= it.size <= 12
+type MeterLog = List<LogEntry> where it.size <= 12
 
 test "whatever is in the meter's log, the rest of the answer counts, and the next poll moves on" (
   log: MeterLog,
@@ -95,7 +95,7 @@ test "whatever is in the meter's log, the rest of the answer counts, and the nex
   expect seen.outcomes is [:answered(report), _]
     and report.signalers.has("A")
     and report.readings.map(reading => reading.at) == good
-    and report.is_meter_sound == (good.size == log.size)
+    and report.is_meter_sound == (0 < good.size == log.size)
   expect seen.requests[1].lines()[0].percent_decode()
     == "GET /status?meter_since={reached} HTTP/1.1"
 }
