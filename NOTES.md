@@ -50,8 +50,8 @@
 - Speed is taken across a signaler that was skipped, or hasn't been heard yet. If two reports' times
   are equal or out of order, the planned speed stands in.
 - A passage or reading more than a minute in the future makes its station FAULTY. So does a signaler
-  or meter that's left out, or an entry in the meter's log that can't be used. The rest of that
-  answer still counts, and the log is read on from beyond that entry.
+  or meter that's left out, a meter's log that's empty, or an entry there that can't be used. The
+  rest of that answer still counts, and the log is read on from beyond that entry.
 - A passage in the future counts, at the time of the answer, if the watch has heard that signaler
   deny one since the launch. Otherwise it may be an earlier run's, and waits until its time comes.
 - A total that falls adds no volume until it's back where it was, however long that takes. If it

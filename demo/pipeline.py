@@ -46,7 +46,7 @@ class Pipeline:
         answer = {"signalers": {f"S{station}": passages}}
         if station == 0:
             since = datetime.fromisoformat(query["meter_since"][0].replace("Z", "+00:00"))
-            first = int(since.timestamp()) // self.log_interval * self.log_interval
+            first = int(min(since.timestamp(), now)) // self.log_interval * self.log_interval
             flow = self.speed * CUBIC_METERS_PER_METER
             answer["meter"] = [
                 {"at": timestamp(second), "total_m3": second * flow}

@@ -59,7 +59,8 @@ fn Pipeline.passages(self, chainage: Int, now: Moment) -> Text {
 // The meter logs every 5 s. Each meter of a 500 mm bore holds 0.19635 cubic meters.
 fn Pipeline.meter_log(self, since: Moment, now: Moment) -> Text {
   var totals = List<Text>()
-  for second in (since - moment(0)).seconds() / 5 * 5..=(now - moment(0)).seconds() by 5 {
+  first = (min(since, now) - moment(0)).seconds() / 5 * 5
+  for second in first..=(now - moment(0)).seconds() by 5 {
     shortfall = if @dip is some(dip) and dip.from <= second < dip.to { dip.cubic_meters } else { 0 }
     total = F64(7_000 - shortfall) + 0.19635 * F64(second)
     logged = if @blank is some(blank) and blank.from <= second < blank.to {

@@ -22,8 +22,7 @@ pub data Report {
   readings: List<Reading> = [],
   // How far the meter's log goes, counting entries whose totals can't be used.
   logged_until: Moment? = none,
-  // False if the meter was left out, or had a reading that's garbled, out of range or in the
-  // future.
+  // True if the meter's log has entries, and none is garbled, out of range or in the future.
   is_meter_sound: Bool = false,
 }
 
@@ -46,6 +45,6 @@ pub fn Report.parse(body: [u8], asked_at: Moment, answered_at: Moment) -> Report
   }
 
   report.readings.sort_by(reading => reading.at)
-  report.is_meter_sound = report.readings.size == entries.size
+  report.is_meter_sound = not entries.is_empty() and report.readings.size == entries.size
   report
 }
