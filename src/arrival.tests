@@ -115,6 +115,14 @@ test "a meter's log that's only partly fetched rules no signaler out" {
     == :overdue(:may_be_farther_on)
 }
 
+// The pig has had 3,500 s of flow, of which the log shows the last 1,500.
+test "a meter's log that begins after the pig was last seen rules no signaler out" {
+  var pig = Pig.new(sample_launch(), sample_route(), second(3_500))
+  pig.record_absence(1, second(3_600))
+  expect progress(pig, meter_of([(2_000, 200_000), (3_500, 350_000)]), 20, second(3_600))
+    == :overdue(:may_be_farther_on)
+}
+
 test "a passage clears a stuck pig" {
   var pig = sample_pig()
   meter = meter_of([(0, 0), (2_000, 200_000)])
