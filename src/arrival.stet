@@ -183,11 +183,13 @@ pub fn progress(pig: Pig, meter: Meter, tolerance: Tolerance, now: Moment) -> Pr
       and was_segment_swept(pig, meter, tolerance, asked_at)
   }
 
-  // Nor is one sent after a pig that may have passed a later signaler before the watch began.
+  // Nor is one sent after a pig that may have passed a later signaler before the watch began. The
+  // meter can only rule that out if its log covers all of the time until then.
   claim if result is :stuck {
     every point in pig.last + 2..pig.sightings.size {
       (pig.sightings[point] is :not_yet(asked_at) and asked_at >= pig.watched_since)
-        or (meter.samples.any(sample => sample.at >= pig.watched_since)
+        or (meter.samples.any(sample => sample.at <= pig.last_seen_at())
+          and meter.samples.any(sample => sample.at >= pig.watched_since)
           and every sample in meter.samples {
             sample.at > pig.watched_since
               or not has_flow_covered(pig, meter, sample, point, 100 - tolerance)
