@@ -42,8 +42,9 @@
   the flow is stopped, or the meter hasn't been read since the last passage.
 - The expected arrival is by flow, or by speed while that's unknown.
 - STUCK also waits to hear from each later signaler that the pig could have reached by the time both
-  windows closed, or by the time the watch began if that's later. It could have, unless the meter
-  shows too little flow for a window there to have opened. Meanwhile the pig is OVERDUE.
+  windows closed, or by the time the watch began if that's later. It could have, unless the meter's
+  log reaches back to the pig's last report, and shows too little flow for a window there to have
+  opened. Meanwhile the pig is OVERDUE.
 - A STUCK alarm stays through a later outage of the station, and clears at the pig's next passage.
 - Only a signaler's first report of a pig counts. One that arrives after a later signaler's doesn't
   move the estimate. A passage before `launched_at` belongs to an earlier run, and is ignored.

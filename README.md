@@ -97,9 +97,9 @@ of a call that panics.
   margin. The window by speed has lapsed just when the pig would have gone beyond both, at its speed
   between its last two reports, or at the planned speed if those give none.
 - A pig is called stuck only if its next signaler was asked after both windows had lapsed, and had no
-  passage. Each later signaler has then also denied one since the watch began, unless too little had
-  flowed by that beginning to reach it. Denials from every signaler ahead, asked after both lapses
-  and that beginning, are always enough.
+  passage. Each later signaler has then also denied one since the watch began, unless the meter's
+  log runs from the pig's last report to that beginning, and counts too little to reach it. Denials
+  from every signaler ahead, asked after both lapses and that beginning, are always enough.
 - A pig in the line has a STUCK or an OVERDUE alarm of its own just when it's past either window. A
   station has an alarm of its own just when it's marked.
 - The watch counts its work as done just when the receiver has reported every pig.

@@ -140,6 +140,9 @@ fn was_short_of(pig: Pig, meter: Meter, tolerance: Tolerance, point: Size, at: M
   if pig.sightings[point] is :not_yet(asked_at) and asked_at >= at { return true }
   start = meter.volume_at(pig.last_seen_at()) else return false
   end = meter.volume_at(at) else return false
+
+  // Any amount may have flowed before the log begins.
+  if meter.samples[0].at > pig.last_seen_at() { return false }
   length = pig.route.points[point].chainage - pig.last_point().chainage
   pig.route.distance_for(end - start) * 100 < length * (100 - tolerance)
 }
