@@ -93,6 +93,17 @@ test "a flow that stops raises an alarm while a pig is in the line, but never a 
   expect watch.alarms(second(9_100)).is_empty() and watch.has_received_all()
 }
 
+test "a coarse counter that hasn't moved yet isn't a stopped flow until 5 minutes have passed" {
+  var watch = sample_watch()
+  for at in [5, 299] {
+    watch.hear(north, answer(at, readings: [(0, 7_000), (at, 7_000)]))
+    expect watch.alarms(second(at)).is_empty()
+  }
+
+  watch.hear(north, answer(300, readings: [(300, 7_000)]))
+  expect watch.alarms(second(300)) == [:no_flow]
+}
+
 // Returns a reading for each 10 s until `end`, of a meter whose total would be 7,000 m3 at the
 // launch.
 fn meter_log(end: Int, liters_since_launch: fn(Int) -> Int) -> List<(Int, Int)> {
