@@ -264,6 +264,14 @@ pub fn Watch.alarms(self, now: Moment) -> List<Alarm> {
     result.has(:station(index, trouble)) == (@links.get(index) == :troubled(trouble))
   }
 
+  // There's no flow just when a pig is in the line, and 5 minutes of readings have added nothing.
+  claim result.has(:no_flow)
+    == (@pigs.any(pig => pig.launch.at <= now and pig.last + 1 < pig.sightings.size)
+      and @meter.samples.last() is some(latest)
+      and any sample in @meter.samples {
+        sample.volume == latest.volume and latest.at - sample.at >= 5m
+      })
+
   var alarms = List<Alarm>()
   for index, pig in @pigs {
     match @progress(pig, now) {
