@@ -101,7 +101,8 @@ of a call that panics.
   log runs from the pig's last report to that beginning, and counts too little to reach it. Denials
   from every signaler ahead, asked after both lapses and that beginning, are always enough.
 - A pig in the line has a STUCK or an OVERDUE alarm of its own just when it's past either window. A
-  station has an alarm of its own just when it's marked.
+  station has an alarm of its own just when it's marked. NO FLOW stands just when a pig is in the
+  line, and the last 5 minutes of the meter's history add no volume.
 - The watch counts its work as done just when the receiver has reported every pig.
 - Each poll waits for a turn and makes at most one call, and the interval that's worked out for
   turns is long enough for the allowance.
@@ -112,7 +113,7 @@ Only tested:
 - Telling a reset from a dip or backflow, longer dips, and spreading a dip's flow over it.
 - Which later signalers STUCK waits for if the windows lapse while the watch is running, and that it
   doesn't wait for one that's out of reach.
-- Which answers are FAULTY, NO FLOW, and the board, with the times that it shows for the windows.
+- Which answers are FAULTY, and the board, with the times that it shows for the windows.
 - That stations really get no more than their allowance, through delays, failures and restarts.
 - The whole program, against a simulated line. In generated runs with up to three pigs, outages,
   restarts and a dip, each lodged pig is found and no moving one is called stuck. Other runs have

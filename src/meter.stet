@@ -126,6 +126,12 @@ pub fn Meter.recent_flow(self) -> Flow? {
   Flow { liters: @volume_since(start), period: latest.at - start }
 }
 
+// Returns true if the readings have added nothing for a whole averaging period.
+pub fn Meter.has_stopped(self) -> Bool {
+  latest = @samples.last() else return false
+  @reached_at(latest.volume) is some(at) and latest.at - at >= averaging_period
+}
+
 // Returns when the meter showed this volume, or else when it will if the flow keeps up. Returns
 // none if the flow is unknown, has stopped, or is too slow for the answer to be a date.
 pub fn Meter.due_at(self, volume: i128) -> Moment? {

@@ -283,7 +283,7 @@ pub fn Watch.alarms(self, now: Moment) -> List<Alarm> {
 
   // A pig that blocks the line stops the flow, perhaps long before either window lapses.
   is_pig_in_line = @pigs.any(pig => pig.launch.at <= now and pig.next_point() is not none)
-  if is_pig_in_line and @meter.recent_flow()?.liters == 0 { alarms.push(:no_flow) }
+  if is_pig_in_line and @meter.has_stopped() { alarms.push(:no_flow) }
 
   for index, link in @links {
     if link is :troubled(trouble) { alarms.push(:station(index, trouble)) }
