@@ -80,6 +80,17 @@ test "a line that makes no sense is refused" {
   ) == "the pig P1 is listed twice"
 }
 
+test "a station that's listed again with its URL spelled another way is refused" {
+  (first, second) = each(
+    ("//south?unit=1", "//south:80?unit=1"),
+    ("//south/a?unit=1", "//south/a/?unit=1"),
+    ("//south:8001", "//south:08001"),
+    ("//south", "//south."),
+    ("//south/a-b", "//south/a%2Db"),
+  )
+  expect loaded(sample.replace("//south", first).replace("//north", second)) fails Invalid { .. }
+}
+
 test plain_url {
   "https://Host:443/a/" => "https://host/a"
   "http://host:443"     => "http://host:443"
