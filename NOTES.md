@@ -33,8 +33,8 @@
 ## Other rules
 - Polls are spread evenly, one each (`per_seconds` + 10 s) / `requests`. The first waits that long
   too, so that restarts stay within the allowance. Two watches at once don't share an allowance.
-- A URL that's listed twice is refused, whatever its case, final slash or default port. Two host
-  names for one station can't be noticed.
+- A URL that's listed twice is refused, whatever its case, final slash, default port or escapes in
+  its path. Two host names or addresses for one station can't be noticed.
 - A station that sends Retry-After with an error isn't polled until then, or for a day at most.
 - A restarted watch begins at the launcher and catches up from the stations' logs, so rule 1 holds
   within a run. Its board warns of that until every station has been polled.

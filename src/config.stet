@@ -3,6 +3,7 @@ import json { Json }
 import math { pi }
 import settings
 import system
+import url as urls
 import web
 import ./arrival { Tolerance }
 import ./pig { Launch }
@@ -57,13 +58,16 @@ fn refuse_repeats(what: Str, names: [Text]) {
   }
 }
 
-// Returns a URL in lowercase, without a final slash or its scheme's usual port.
-fn plain_url(url: Str) -> Text {
-  lowercase = url.lower_ascii()
-  (scheme, some(rest)) = lowercase.cut_text("://") else return lowercase
-  (host, path) = rest.cut('/')
-  usual_port = if scheme == "https" { ":443" } else { ":80" }
-  "{scheme}://{host.trim_suffix(usual_port)}/{path else ""}".trim_suffix("/")
+// Returns a URL in lowercase, without escapes in its path, a final slash or its scheme's usual
+// port. Returns none if it has no scheme or host, or isn't a URL.
+fn plain_url(url: Str) -> Text? {
+  parts = try urls.parse(url)
+  scheme = try parts.normalized_scheme()
+  usual_port = if scheme == "https" { 443 } else { 80 }
+  port = if parts.port is some(number) and number != usual_port { ":{number}" } else { "" }
+  path = (try parts.path.bytes.percent_decode()).utf8_lossy()
+  query = parts.query.map(text => "?{text}") else ""
+  "{scheme}://{try parts.normalized_host()}{port}{path.trim_suffix("/")}{query}".lower_ascii()
 }
 
 fn LineFile.route(self) -> Route {
@@ -91,10 +95,13 @@ fn LineFile.route(self) -> Route {
   }
 }
 
+fn StationEntry.bad_url(self) -> Invalid {
+  Invalid { reason: "the station {@name} needs a plain http:// or https:// URL" }
+}
+
 fn StationEntry.station(self, route: Route) -> Station {
-  bad_url = Invalid { reason: "the station {@name} needs a plain http:// or https:// URL" }
-  url = settings.parse_url(@url) else fail bad_url
-  site = web.site(url) catch _ { fail bad_url }
+  url = settings.parse_url(@url) else fail @bad_url()
+  site = web.site(url) catch _ { fail @bad_url() }
   signalers: List<Size> = @signalers.map(signaler => {
     route.points.find_where(point => point.chainage == signaler.chainage_m.units)
       else panic("the route has every signaler")
@@ -117,7 +124,10 @@ fn LineFile.config(self) -> Config {
   refuse_repeats("station", @stations.map(station => station.name))
 
   // A station that's listed under two names would get twice its allowance.
-  refuse_repeats("URL", @stations.map(station => plain_url(station.url)))
+  refuse_repeats(
+    "URL",
+    @stations.map(station => plain_url(station.url) else fail station.bad_url()),
+  )
 
   route = @route()
   stations = @stations.map(entry => entry.station(route))
