@@ -89,10 +89,11 @@ of a call that panics.
   Otherwise, each answer from the meter's station sets it to the last report's chainage plus the
   volume since then over the cross-section, and nothing else moves it. That's cut off so that it
   never moves backward while the watch runs, and never passes the next signaler.
-- The meter's history rises in time and never falls in volume, and is read along a straight line
-  between readings. It counts no rise that's faster than the pipe's top flow, and until the first
-  reset, it counts just the total's other rises. If the total dips for one reading and comes back,
-  no more than its net rise is counted.
+- The meter is given only the answers' own readings. Its history rises in time and never falls in
+  volume, and is read along a straight line between readings. It counts no rise that's more than the
+  top flow could bring since flow was last counted, and until the first reset, it counts just the
+  total's other rises. If the total dips for one reading and comes back, no more than its net rise
+  is counted.
 - The window by flow has lapsed just when the meter has counted enough to fill the segment and the
   margin. The window by speed has lapsed just when the pig would have gone beyond both, at its speed
   between its last two reports, or at the planned speed if those give none.
@@ -110,6 +111,7 @@ of a call that panics.
 Only tested:
 - Reading the file, and stamping and reading the stations' answers. That includes the cross-section,
   the top flow, the window's width and where the meter's log is fetched from.
+- That the meter is given every reading, and not just the latest of each answer.
 - Telling a reset from a dip or backflow, longer dips, and spreading a dip's flow over it.
 - Which later signalers STUCK waits for if the windows lapse while the watch is running, and that it
   doesn't wait for one that's out of reach.

@@ -29,6 +29,8 @@ pub type Alarm =
   | no_flow
 
 pub fn Watch.new(config: Config, now: Moment) -> Watch {
+  claim every pig in result.pigs { pig.watched_since == now }
+
   Watch {
     config,
     links: List.filled(config.stations.size, Link.not_polled),
@@ -150,6 +152,7 @@ pub fn Watch.hear(edit self, station: Size, outcome: Outcome) {
 // Uses the parts of a report that are sound, and returns what was wrong with the rest.
 fn Watch.apply_report(edit self, station: Station, report: Report) -> List<Text> {
   claim @config == old @config and @links == old @links
+  claim before Meter.record(_, recorded) { report.readings.has(recorded) }
   claim if station.has_meter {
     every reading in report.readings {
       @meter.samples.last() is some(latest) and latest.at >= reading.at
