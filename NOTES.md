@@ -10,18 +10,35 @@
 - **What if a lodged pig blocks the flow?** The window by flow then never lapses, so by the spec the
   pig isn't stuck. It gets an OVERDUE alarm instead, once its window by speed has lapsed.
 - **How fast can the line flow?** The file gives no limit, so 100 m/s is supposed. A total that
-  wrongly leaps *up* by less than that allows is believed, which is 500 m between readings 5 s apart,
-  and more after a stop. It can run the estimate on, close the window by flow early, and so make a
-  pig that's late by speed STUCK. The line's own top flow in its file would narrow this.
+  wrongly leaps *up* by less than that allows is believed: 500 m between readings 5 s apart, and
+  more after a stop. That can make a moving pig STUCK, if it's late by speed. A total that's set
+  back by as little is taken for backflow, and gives NO FLOW until it's made up. The line's own top
+  flow in its file would narrow both.
+- **Can the line run far backward?** Backflow that takes the total below half passes for a reset,
+  and the refill then counts as flow, which can make a moving pig STUCK. A pig that's launched
+  before backflow has been made up is shown behind by the rest of it.
+- **Can a station's clock be slow?** That isn't noticed. A passage that it puts before the launch is
+  ignored, so a moving pig is called STUCK. The watch could compare each answer's Date header with
+  its own clock, if stations have to send one.
+- **How often does the meter log, and how long does it keep its log?** A log that stops growing, or
+  doesn't reach back to a pig's last report, raises no alarm of its own. The estimate falls behind,
+  and a lodged pig is OVERDUE, but STUCK late or never. With a longest interval in the file, the
+  station could be called FAULTY.
+- **Must the estimate hold across a restart?** Nothing is saved, so a restarted watch shows each pig
+  at the launcher, perhaps OVERDUE, until the stations' logs have caught it up. Its board warns of
+  that until every station has been polled, even in vain. A state file would close the gap.
+- **Can two watches poll one station?** They don't share an allowance, so together they can exceed
+  it. So can one watch that has the station under two host names or addresses.
 - **What is the speed in the first segment,** when none has been completed? The pig's planned speed,
   which the controller has to give.
 - **How wide is a window?** The spec doesn't say. It's 20% either way, unless the line's file says
   otherwise.
 - **What do stations speak?** The spec gives no protocol, so README.md defines one. It supposes that
-  a signaler can tell which pig passed, and that the clocks agree.
+  a signaler can tell which pig passed. One passage that can't be read, or has no pig, spoils the
+  station's whole answer for as long as it's listed. It could be taken to silence just its signaler.
 
 ## Rules that must always hold
-1. A pig's estimated position never moves backward.
+1. A pig's estimated position never moves backward while the watch runs.
 2. The estimate never runs past a signaler that hasn't reported the pig.
 3. When a signaler reports the pig, the estimate is that signaler's chainage exactly.
 4. A pig is called stuck only when both of its arrival windows have lapsed, and no passage has been
@@ -32,12 +49,10 @@
 
 ## Other rules
 - Polls are spread evenly, one each (`per_seconds` + 10 s) / `requests`. The first waits that long
-  too, so that restarts stay within the allowance. Two watches at once don't share an allowance.
+  too, so that restarts stay within the allowance.
 - A URL that's listed twice is refused, whatever its case, final slash, default port or escapes in
-  its path. Two host names or addresses for one station can't be noticed.
+  its path.
 - A station that sends Retry-After with an error isn't polled until then, or for a day at most.
-- A restarted watch begins at the launcher and catches up from the stations' logs, so rule 1 holds
-  within a run. Its board warns of that until every station has been polled.
 - The window by flow lapses only on metered volume, never on a prediction. It shows as unknown while
   the flow is stopped, or the meter hasn't been read since the last passage.
 - The expected arrival is by flow, or by speed while that's unknown.
@@ -60,8 +75,8 @@
   counting carries on from there. A step that then goes halfway back or more isn't flow, and once
   the total is back, only its net rise counts. So a total that was really reset loses two readings'
   flow as it climbs past its old level.
-- A rise that the pipe couldn't have carried at 100 m/s, since flow was last counted, adds no volume.
-  Counting carries on from the new total.
+- A rise that the pipe couldn't have carried at 100 m/s, since flow was last counted, adds no
+  volume. Counting carries on from the new total.
 - Flow between readings is taken to be even, and flow before the first isn't counted.
 - The line has one bore, of 10 to 5,000 mm, and no branches. Chainages go up to 10,000 km, to the
   millimeter. An allowance's period is at most a day.

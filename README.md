@@ -20,7 +20,7 @@ ALARM UNREACHABLE: South: it answered with status 503
 | STUCK | Both windows have lapsed, and the next signaler has answered since with no passage, as has any later one that the pig could have reached |
 | OVERDUE | One window has lapsed, or both have and one of those signalers hasn't answered since |
 | NO FLOW | The meter hasn't moved in its last 5 minutes of readings, and a pig is in the line |
-| UNREACHABLE | A station's latest poll got no answer within 10 s, or a status other than 200 |
+| UNREACHABLE | A station's latest poll got no answer within 10 s, one over 16 MiB, or a status other than 200 |
 | FAULTY | A station's latest answer was garbled, incomplete or impossible |
 
 ## Running it
@@ -119,8 +119,9 @@ Only tested:
 - That stations really get no more than their allowance, through delays, failures and restarts.
 - The whole program, against a simulated line. In generated runs with up to three pigs, outages,
   restarts and a dip, each lodged pig is found and no moving one is called stuck. Other runs have
-  network faults, a reset, or a restart after a missed signaler. Over real sockets, it's run with up
-  to 200 stations, 20 pigs and a month of readings.
+  network faults, a reset, a wild total, blanks in the meter's log, or a restart after a missed
+  signaler. Over real sockets, it's run with up to 200 stations, 20 pigs and a month of readings.
 
-NOTES.md begins with two cases in which a moving pig can still be called stuck: a signaler that
-misses it, until a later one reports it, and a meter's total that wrongly leaps up.
+NOTES.md begins with the cases in which a moving pig can still be called stuck: a signaler that
+misses it, a station's clock that's slow, a meter's total that wrongly leaps up by a believable
+amount, and backflow that halves the total.
