@@ -183,6 +183,11 @@ fn Watch.apply_report(edit self, station: Station, report: Report) -> List<Text>
       has_heard(@pigs[i], (old @pigs)[i], report, station.signalers[..done])
     }
 
+    // Stated so that the prover needn't search for it.
+    invariant every i in 0..@pigs.size {
+      is_placed(@pigs[i], (old @pigs)[i], @meter, station.has_meter)
+    }
+
     prove every other: Size {
       station.signalers[..done + 1].has(other)
         == (other == point or station.signalers[..done].has(other))
