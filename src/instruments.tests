@@ -1,0 +1,149 @@
+// These tests run the real main against stations whose instruments are at fault. A, B and C are at
+// 3,600, 7,200 and 10,800 m, each at its own station, and A's has the meter. P1 is launched at
+// 08:00, and the flow moves it at 1 m/s.
+import time
+import server/scenarios {
+  FakeResponse, HostProcess, PeerRequest, Peers, move_clock, peer_address, start_command, wait,
+}
+import ./main
+
+fn today(clock: Str) -> Moment {
+  time.parse("2027-03-01T{clock}Z") else panic("that's a time")
+}
+
+fn passage(at: Moment) -> Text { "\{\"pig\":\"P1\",\"at\":\"{at}\"\}" }
+
+// Each map's key is a signaler, whose name is also its station's address.
+shared type Stations { entries: Map<Text, Text> = Map(), clock_lags: Map<Text, Duration> = Map() }
+
+fn Stations.list(edit self, signaler: Str, entries: Str) { @entries[signaler] = entries }
+
+fn Stations.set_clock_back(edit self, signaler: Str, lag: Duration) { @clock_lags[signaler] = lag }
+
+// The meter logs on each minute, in which 11.781 cubic meters flow.
+fn Stations.meter_log(self, since: Moment, now: Moment) -> Text {
+  launch = today("08:00:00")
+  var totals = List<Text>()
+  for minute in (since - launch).seconds() / 60..=(now - launch).seconds() / 60 {
+    totals.push("\{\"at\":\"{launch + 1m * minute}\",\"total_m3\":{11.781 * F64(minute)}\}")
+  }
+
+  "[{totals.join(",")}]"
+}
+
+Stations is Peers {
+  fn respond(edit self, request: PeerRequest) -> FakeResponse {
+    signaler = request.peer.upper_ascii()
+    var body = "\"signalers\":\{\"{signaler}\":[{@entries.get(signaler) else ""}]\}"
+    if request.query.get("meter_since") is some(text) {
+      since = time.parse(text) else panic("that's a time")
+      body.add(",\"meter\":{@meter_log(since, request.at)}")
+    }
+
+    date = time.format_http(request.at - (@clock_lags.get(signaler) else 0s))
+    FakeResponse { headers: [("date", date)], body: "\{{body}\}" }
+  }
+}
+
+with scenarios
+
+with Peers = Stations {}
+
+fn station_entry(signaler: Str, chainage: Int) -> Text {
+  """
+    \{"name": "Station {signaler}", "url": "{peer_address(signaler.lower_ascii())}",
+     "allowance": \{"requests": 5, "per_seconds": 50\}, "has_meter": {signaler == "A"},
+     "signalers": [\{"name": "{signaler}", "chainage_m": {chainage}\}]\}
+    """
+}
+
+// Starts the watch at the launch.
+fn with_watch(scene: fn(HostProcess)) {
+  line = """
+    \{"bore_mm": 500,
+     "stations": [{station_entry("A", 3_600)}, {station_entry("B", 7_200)},
+       {station_entry("C", 10_800)}],
+     "pigs": [\{"id": "P1", "launched_at": "{today("08:00:00")}", "planned_speed_m_s": 1\}]\}
+    """
+  scenarios.run(main.main, autostart: false, files: [("line.json", line)], () => {
+    move_clock(-1h)
+    scene(start_command("line.json --refresh 10s"))
+  })
+}
+
+fn wait_until(clock: Str) { wait(today(clock) - Clock.now()) }
+
+fn pass_a() {
+  wait_until("09:00:00")
+  Peers.list("A", passage(today("09:00:00")))
+}
+
+// Returns the board once each station has been polled after a time.
+fn board_at(watch: HostProcess, clock: Str) -> Text {
+  wait_until(clock)
+  wait(30s)
+  output = watch.stdout()
+  output.trim().split_text("\n\n").last() else panic("a board has been printed")
+}
+
+fn alarms(board: Str) -> List<Text> {
+  board.lines().filter_map(line => "{try line.strip_prefix("ALARM ")}")
+}
+
+// Returns P1's position to the nearest meter, and the time at which it left a signaler.
+fn whereabouts(board: Str, signaler: Str) -> (F64, Moment)? {
+  line = try board.lines().filter_map(line => line.strip_prefix("P1: at ")).first()
+  (meters, clock) = line.cut_text(" m, left {signaler} at ")
+  ((try meters.replace(",", "").to_float()).round(), today(try clock))
+}
+
+// ## A slow clock
+
+test "a moving pig isn't stuck because its signaler's clock is slow" {
+  lag = each(20m, 5h)
+  Peers.set_clock_back("B", lag)
+  with_watch(watch => {
+    pass_a()
+    wait_until("10:00:00")
+    Peers.list("B", passage(today("10:00:00") - lag))
+    board = board_at(watch, "10:55:00")
+    expect whereabouts(board, "B") is some((meters, left))
+      and (meters - 10_500.0).abs() <= 1.0
+      and -1s <= left - today("10:00:00") <= 1s
+    expect alarms(board) == ["FAULTY: Station B: its clock is slow"]
+    expect not watch.stdout().contains("STUCK")
+  })
+}
+
+test "a clock that's only half a minute slow is believed" {
+  Peers.set_clock_back("B", 30s)
+  with_watch(watch => {
+    pass_a()
+    wait_until("10:00:00")
+    Peers.list("B", passage(today("09:59:30")))
+    expect whereabouts(board_at(watch, "10:55:00"), "B") == (10_530.0, today("09:59:30"))
+    expect not watch.stdout().contains("ALARM")
+  })
+}
+
+const stuck_before_b = "STUCK: P1 is between A (3,600 m) and B (7,200 m)"
+
+test "a signaler whose clock is slow still denies a passage" {
+  Peers.set_clock_back("B", 5h)
+  with_watch(watch => {
+    pass_a()
+    expect alarms(board_at(watch, "10:30:00"))
+      == [stuck_before_b, "FAULTY: Station B: its clock is slow"]
+  })
+}
+
+test "a clock that goes back to the year 2000 doesn't bring an earlier run's passage into this one" {
+  Peers.list("B", passage(today("10:00:00") - 24h))
+  with_watch(watch => {
+    pass_a()
+    wait_until("09:30:00")
+    Peers.set_clock_back("B", Clock.now() - Moment.from_seconds(946_684_800))
+    expect alarms(board_at(watch, "10:30:00"))
+      == [stuck_before_b, "FAULTY: Station B: its clock is slow"]
+  })
+}
