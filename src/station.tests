@@ -2,6 +2,9 @@
 import client
 import fake_net
 import test_peers { Step, response_steps, with_peers }
+import time
+import ./pig { Launch }
+import ./samples { north, sample_launch, sample_watch }
 
 with fake_net, Http = client.new_pool(quiet: true)
 
@@ -98,6 +101,46 @@ test "whatever is in the meter's log, the rest of the answer counts, and the nex
     and report.is_meter_sound == (0 < good.size == log.size)
   expect seen.requests[1].lines()[0].percent_decode()
     == "GET /status?meter_since={reached} HTTP/1.1"
+}
+
+fn dated_steps(after_ms: Int, date: Str, body: Str) -> List<Step> {
+  head = "HTTP/1.1 200 OK\r\ndate: {date}\r\ncontent-length: {body.size}"
+  [test_peers.send(after_ms, "{head}\r\n\r\n{body}")]
+}
+
+type LagMs = Int where 60_001 <= it <= 2_000_000_000_000  // up to 63 years
+type DelayMs = Int where 0 <= it <= 7_000
+type AgeSeconds = Int where 0 <= it <= 10_000_000
+
+test "a clock that's steadily slow, and shows it, gives the passages that a right one would" (
+  shown_lag_ms: LagMs,
+  delay_ms: DelayMs,
+  age_seconds: AgeSeconds,
+  has_passed: Bool,
+) {
+  // The Date is written at the end of the delay, which hides that much of the lag.
+  delay = 1ms * delay_ms
+  lag = 1ms * shown_lag_ms + delay
+  passed_at = Clock.now() + 12s - 1s * age_seconds
+  launch = Launch { ..sample_launch(), at: passed_at - 1m }
+  earlier_run = launch.at - 2s
+  times: List<Moment> = if has_passed { [earlier_run, passed_at] } else { [earlier_run] }
+  entries = times.map(at => "\{\"pig\":\"P1\",\"at\":\"{at - lag}\"\}")
+  body = "\{\"signalers\":\{\"A\":[{entries.join(",")}]\}\}"
+  seen = exchange(20s, _ => {
+    dated_steps(delay_ms, time.format_http(Clock.now() + delay - lag), body)
+  })
+
+  var watch = sample_watch([launch])
+  watch.hear(north, seen.outcomes[0])
+  sighting = watch.pigs[0].sightings[1]
+  if has_passed {
+    expect sighting is :passed(at) and passed_at - delay - 1ms <= at <= passed_at + 1s
+  } else {
+    expect sighting is :not_yet(_)
+  }
+
+  expect watch.links[north] is :troubled(:faulty(reason)) and reason.contains("its clock is slow")
 }
 
 test "a slow answer vouches only for the time until it was asked" {
