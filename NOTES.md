@@ -17,9 +17,6 @@
 - **Can the line run far backward?** Backflow that takes the total below half passes for a reset,
   and the refill then counts as flow, which can make a moving pig STUCK. A pig that's launched
   before backflow has been made up is shown behind by the rest of it.
-- **Can a station's clock be slow?** That isn't noticed. A passage that it puts before the launch is
-  ignored, so a moving pig is called STUCK. The watch could compare each answer's Date header with
-  its own clock, if stations have to send one.
 - **How often does the meter log, and how long does it keep its log?** A log that stops growing, or
   doesn't reach back to a pig's last report, raises no alarm of its own. The estimate falls behind,
   and a lodged pig is OVERDUE, but STUCK late or never. With a longest interval in the file, the
@@ -46,6 +43,8 @@
 5. A station that can't be reached raises its own alarm, and never makes a pig look stuck.
 6. No station gets more requests than its allowance.
 7. A pig that is past either of its windows never goes without an alarm.
+8. A clock that's steadily over a minute slow, and shows it, gives the same passages as a right one,
+   to within a second and the poll's delay.
 
 ## Other rules
 - Polls are spread evenly, one each (`per_seconds` + 10 s) / `requests`. The first waits that long
@@ -70,6 +69,8 @@
   rest of that answer still counts, and the log is read on from beyond that entry.
 - A passage in the future counts, at the time of the answer, if the watch has heard that signaler
   deny one since the launch. Otherwise it may be an earlier run's, and waits until its time comes.
+- A slow clock is named in the reason even if its answer is garbled. With a status other than 200,
+  the station is just UNREACHABLE.
 - A total that falls adds no volume until it's back where it was, however long that takes. If it
   falls below half, or faster than the pipe would carry at 100 m/s, it's taken for a reset, and
   counting carries on from there. A step that then goes halfway back or more isn't flow, and once

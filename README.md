@@ -21,7 +21,7 @@ ALARM UNREACHABLE: South: it answered with status 503
 | OVERDUE | One window has lapsed, or both have and one of those signalers hasn't answered since |
 | NO FLOW | The meter hasn't moved in its last 5 minutes of readings, and a pig is in the line |
 | UNREACHABLE | A station's latest poll got no answer within 10 s, one over 16 MiB, or a status other than 200 |
-| FAULTY | A station's latest answer was garbled, incomplete or impossible |
+| FAULTY | A station's latest answer was garbled, incomplete or impossible, or showed that its clock is slow |
 
 ## Running it
 
@@ -75,6 +75,18 @@ A poll is `GET URL/status`, and the meter's station also gets `?meter_since=TIME
 - `signalers` has each of the station's signalers, with all of its passages since the launch, or `[]`.
 - `meter` has the totalizer's log, from its last reading at or before `meter_since`. An answer can be
   up to 16 MiB, so if the log is long, send its oldest part, and the next poll asks for the rest.
+- The `Date` header should be by the clock that stamps the passages. If it's more than 60 s before
+  the poll was sent, the station is FAULTY, and each passage is moved later by that difference,
+  unless that would put it more than a minute in the future. Denials and meter readings count as
+  they stand. A Date that's missing, unreadable or ahead changes nothing.
+
+## Limits
+
+- A slow clock isn't noticed if its station sends no Date. Its passages then seem early, or from
+  before the launch, so a moving pig can be called STUCK.
+- A Date shows only how slow the clock is now. If the clock was changed after a passage, that
+  passage can get the wrong time, and so be taken for an earlier run's, or one of those for this
+  run's. A passage that the watch has already taken keeps its time.
 
 ## What's proved, and what's tested
 
@@ -105,6 +117,10 @@ of a call that panics.
   station has an alarm of its own just when it's marked. NO FLOW stands just when a pig is in the
   line, and the last 5 minutes of the meter's history add no volume.
 - The watch counts its work as done just when the receiver has reported every pig.
+- A clock is called slow just when its Date is more than 60 s before the poll, and an answer that
+  shows one marks its station. A time is then moved by that difference, unless it would land more
+  than a minute in the future. If the clock is steady, that gives the right time to within a second
+  and the poll's delay. Reading the Date, and moving every passage in this way, are only tested.
 - Each poll waits for a turn and makes at most one call, and the interval that's worked out for
   turns is long enough for the allowance.
 
@@ -123,5 +139,5 @@ Only tested:
   signaler. Over real sockets, it's run with up to 200 stations, 20 pigs and a month of readings.
 
 NOTES.md begins with the cases in which a moving pig can still be called stuck: a signaler that
-misses it, a station's clock that's slow, a meter's total that wrongly leaps up by a believable
+misses it, a slow clock that its Date doesn't show, a meter's total that wrongly leaps up by a believable
 amount, and backflow that halves the total.

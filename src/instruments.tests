@@ -137,7 +137,7 @@ test "a signaler whose clock is slow still denies a passage" {
   })
 }
 
-test "a clock that goes back to the year 2000 doesn't bring an earlier run's passage into this one" {
+test "a clock that goes back to 2000 doesn't bring an earlier run's passage into this one" {
   Peers.list("B", passage(today("10:00:00") - 24h))
   with_watch(watch => {
     pass_a()

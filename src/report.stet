@@ -6,6 +6,11 @@ import ./totalizer { Counter, Reading }
 // it would hold a pig's windows open.
 const max_clock_lead = 1m
 
+// How far a station's clock may be behind ours before it's called slow.
+const max_clock_lag = 1m
+
+pub const slow_clock_fault = "its clock is slow"
+
 pub data Passage is Json { pig: Text, at: Moment }
 
 // The meter's entries and their totals are read one by one. A bad one stays in the log for good, so
@@ -17,6 +22,9 @@ pub data Report {
   // The answer covers every passage until this time, when the poll was sent.
   asked_at: Moment,
   answered_at: Moment,
+  // How slow the station's clock is, or none if it isn't known to be. The passages have been
+  // corrected for this, and the meter's readings haven't.
+  clock_lag: Duration? = none,
   signalers: Map<Text, List<Passage>>,
   // The meter's usable readings, oldest first.
   readings: List<Reading> = [],
@@ -28,14 +36,66 @@ pub data Report {
 
 pub fn Report.is_in_future(self, at: Moment) -> Bool { at > @answered_at + max_clock_lead }
 
+// Returns how slow a station's clock is by its answer's Date, or none if that doesn't show it to
+// be.
+pub fn slow_clock_lag(date: Moment?, asked_at: Moment) -> Duration? {
+  claim result
+    == if date is some(shown) and asked_at - shown > 60s { asked_at - shown } else { none }
+
+  lag = asked_at - (try date)
+  if lag > max_clock_lag { lag } else { none }
+}
+
+// Returns the time by our clock of a passage that the station lists at this time.
+fn Report.corrected(self, listed_at: Moment) -> Moment {
+  claim if @clock_lag is some(lag) and listed_at + lag <= @answered_at + 60s {
+    result == listed_at + lag
+  } else {
+    result == listed_at
+  }
+
+  moved = listed_at + (@clock_lag else return listed_at)
+
+  // A passage that would land in the future was stamped before the clock went back.
+  if @is_in_future(moved) { listed_at } else { moved }
+}
+
+// A clock that's steadily slow, and shows it, gives the time that a right one would, to within a
+// second and the poll's delay. `date` is that clock's time at `dated_at`, cut to a whole second.
+pub proof fn steady_lag_is_undone(
+  report: Report,
+  date: Moment,
+  dated_at: Moment,
+  listed_at: Moment,
+  passed_at: Moment,
+) {
+  spec lag = passed_at - listed_at
+
+  require report.asked_at <= dated_at <= report.answered_at and passed_at <= report.answered_at
+  require 0s <= (dated_at - date) - lag < 1s and report.asked_at - date > 60s
+  require report.clock_lag == slow_clock_lag(date, report.asked_at)
+
+  claim report.asked_at - report.answered_at <= report.corrected(listed_at) - passed_at < 1s
+}
+
 fn Total.counter(self) -> Counter? {
   cubic_meters = try json.try_decode<F64>((try @total_m3).text())
   Counter.of(try (cubic_meters * 1_000.0).round().to_int())
 }
 
-pub fn Report.parse(body: [u8], asked_at: Moment, answered_at: Moment) -> Report {
+pub fn Report.parse(
+  body: [u8],
+  asked_at: Moment,
+  answered_at: Moment,
+  clock_lag: Duration?,
+) -> Report {
   answer = json.decode<Answer>(body)
-  var report = Report { asked_at, answered_at, signalers: answer.signalers }
+  var report = Report { asked_at, answered_at, clock_lag, signalers: Map() }
+  for name, passages in answer.signalers {
+    report.signalers[name] =
+      passages.map(passage => Passage { ..passage, at: report.corrected(passage.at) })
+  }
+
   entries = answer.meter else return report
   for entry in entries {
     total = json.try_decode<Total>(entry.text()) else continue

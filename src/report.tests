@@ -1,6 +1,8 @@
 import ./samples { second }
 
-fn parsed(body: Str) -> Report { Report.parse(body, second(100), second(101)) }
+fn parsed(body: Str, clock_lag: Duration? = none) -> Report {
+  Report.parse(body, second(100), second(101), clock_lag)
+}
 
 // Each total is a time in seconds and a JSON number.
 fn parsed_totals(totals: [(Int, Str)]) -> Report {
@@ -15,6 +17,22 @@ test "passages are read by signaler, in any time zone" {
     and passage == Passage { pig: "P1", at: second(50) }
   expect report.signalers.get("B") is some([])
   expect not report.is_meter_sound
+}
+
+test slow_clock_lag {
+  none, second(100)             => none
+  second(9_000), second(100)    => none
+  second(40), second(100)       => none
+  second(40), second(100) + 1ms => 60_001ms
+}
+
+test "a slow clock's passages are moved later, but not into the future, and its readings aren't" {
+  entries = [-900, 61, 62].map(at => "\{\"pig\":\"P1\",\"at\":\"{second(at)}\"\}")
+  total = "\{\"at\":\"{second(0)}\",\"total_m3\":1\}"
+  report = parsed("\{\"signalers\":\{\"A\":[{entries.join(",")}]\},\"meter\":[{total}]\}", 100s)
+  expect report.signalers.get("A") is some(passages)
+    and passages.map(passage => passage.at) == [second(-800), second(161), second(62)]
+  expect report.readings == [Reading { at: second(0), liters: 1_000 }]
 }
 
 test "readings are put in order, and rounded to liters" {

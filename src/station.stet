@@ -2,8 +2,9 @@
 import json { Json }
 import rate_limit
 import tasks
+import time
 import web
-import ./report { Report }
+import ./report { Report, slow_clock_fault, slow_clock_lag }
 
 const request_timeout = 10s
 
@@ -58,8 +59,11 @@ fn Station.poll(self, meter_since: Moment) -> Outcome {
     return :failed(:unreachable("it answered with status {response.status}"))
   }
 
-  :answered(Report.parse(response.body, asked_at, answered_at) catch e {
-    return :failed(:faulty("its answer can't be read: {e}"))
+  date = time.parse_http(response.header("date") else "", answered_at)
+  clock_lag = slow_clock_lag(date, asked_at)
+  :answered(Report.parse(response.body, asked_at, answered_at, clock_lag) catch e {
+    clock_fault = if clock_lag is none { "" } else { "; {slow_clock_fault}" }
+    return :failed(:faulty("its answer can't be read: {e}{clock_fault}"))
   })
 }
 

@@ -143,6 +143,22 @@ test "a clock that's steadily slow, and shows it, gives the passages that a righ
   expect watch.links[north] is :troubled(:faulty(reason)) and reason.contains("its clock is slow")
 }
 
+test "a Date that's missing, unreadable or ahead shows no slow clock" {
+  steps = each(
+    answer_quietly(0),
+    dated_steps(30, "last Tuesday", quiet_answer),
+    dated_steps(30, time.format_http(Clock.now() + 5h), quiet_answer),
+  )
+  expect exchange(20s, _ => steps).outcomes is [:answered(report)] and report.clock_lag is none
+}
+
+test "a slow clock is named even if the rest of its answer is garbled" {
+  seen = exchange(20s, _ => dated_steps(30, time.format_http(Clock.now() - 5h), "<html>"))
+  expect seen.outcomes is [:failed(:faulty(reason))]
+    and reason.starts_with("its answer can't be read")
+    and reason.ends_with("; its clock is slow")
+}
+
 test "a slow answer vouches only for the time until it was asked" {
   seen = exchange(21s, _ => response_steps(8_000, 200, quiet_answer))
   expect seen.outcomes is [:answered(report)] and 8s <= report.answered_at - report.asked_at < 9s

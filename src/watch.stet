@@ -3,7 +3,7 @@ import ./arrival { Doubt, Progress }
 import ./config { Config }
 import ./meter { Meter }
 import ./pig { Launch, Pig, Sighting }
-import ./report { Passage, Report }
+import ./report { Passage, Report, slow_clock_fault }
 import ./station { Outcome, Station, Trouble }
 
 // How a station's latest poll went.
@@ -140,6 +140,11 @@ pub fn Watch.hear(edit self, station: Size, outcome: Outcome) {
   claim if outcome is :answered(_) { @links[station] is :working | :troubled(:faulty(_)) }
   claim every other in 0..@links.size { other == station or @links[other] == (old @links)[other] }
 
+  // A slow clock never goes without an alarm.
+  claim if outcome is :answered(report) and report.clock_lag is not none {
+    @links[station] is :troubled(:faulty(_))
+  }
+
   @links[station] = match outcome {
     :failed(trouble) => :troubled(trouble)
     :answered(report) => {
@@ -166,7 +171,10 @@ fn Watch.apply_report(edit self, station: Station, report: Report) -> List<Text>
       and is_placed(@pigs[i], (old @pigs)[i], @meter, station.has_meter)
   }
 
+  claim if report.clock_lag is not none { not result.is_empty() }
+
   var faults = List<Text>()
+  if report.clock_lag is not none { faults.push(slow_clock_fault) }
 
   // The flow comes first, so that a passage in the same report leaves the pig at its signaler.
   if station.has_meter {
