@@ -147,3 +147,55 @@ test "a clock that goes back to 2000 doesn't bring an earlier run's passage into
       == [stuck_before_b, "FAULTY: Station B: its clock is slow"]
   })
 }
+
+// ## An unreadable passage
+
+const b_is_unreadable = "FAULTY: Station B: a passage at B can't be read"
+
+test "an unreadable passage hides neither a sound one nor the meter" {
+  unreadable = `{"pig":"P0","at":"n/a"}`
+  Peers.list("A", unreadable)
+  with_watch(watch => {
+    wait_until("09:00:00")
+    Peers.list("A", "{unreadable},{passage(today("09:00:00"))}")
+    board = board_at(watch, "09:10:00")
+    expect whereabouts(board, "A") == (4_200.0, today("09:00:00"))
+    expect board.contains("flow 706.9 m3/h")
+    expect alarms(board) == ["FAULTY: Station A: a passage at A can't be read"]
+  })
+}
+
+test "an unreadable passage that may be the pig's keeps it from being stuck while it's listed" {
+  Peers.list("B", each("17", `{"pig":"P1","at":"n/a"}`))
+  with_watch(watch => {
+    pass_a()
+    expect alarms(board_at(watch, "10:30:00")) == [
+      "OVERDUE: P1 is past both windows, but its next signaler hasn't answered since",
+      b_is_unreadable,
+    ]
+    expect not watch.stdout().contains("STUCK")
+
+    Peers.list("B", "")
+    expect alarms(board_at(watch, "10:31:00")) == [stuck_before_b]
+  })
+}
+
+test "another pig's unreadable passage doesn't hide a stuck pig" {
+  Peers.list("B", `{"pig":"P0","at":"n/a"}`)
+  with_watch(watch => {
+    pass_a()
+    expect alarms(board_at(watch, "10:30:00")) == [stuck_before_b, b_is_unreadable]
+  })
+}
+
+test "a passage with an unreadable time that follows a denial counts as of its answer" {
+  with_watch(watch => {
+    pass_a()
+    expect alarms(board_at(watch, "09:59:30")).is_empty()
+
+    Peers.list("B", `{"pig":"P1","at":"n/a"}`)
+    board = board_at(watch, "10:00:00")
+    expect whereabouts(board, "B") is some((_, left)) and 0s <= left - today("10:00:00") <= 13s
+    expect alarms(board) == [b_is_unreadable]
+  })
+}
