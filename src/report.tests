@@ -1,4 +1,5 @@
-import ./samples { second }
+import ./pig { Launch, Sighting }
+import ./samples { north, sample_launch, sample_watch, second, south }
 
 fn parsed(body: Str, clock_lag: Duration? = none) -> Report {
   Report.parse(body, second(100), second(101), clock_lag)
@@ -56,4 +57,86 @@ test "a meter's log with nothing in it marks the meter" {
 test "an answer in another format is refused" {
   body = each("", "<html>", `{"signalers":{"A":[{"pig":"P1"}]}}`, `{"signalers":{"A":null}}`)
   expect parsed(body) fails json.Error { .. }
+}
+
+// ## Generated answers
+
+// What an entry says of the pig that it names. One that's `nameless` names none.
+type Meaning = sound | earlier_run | untimed | nameless
+
+// In each, PIG stands for the entry's pig.
+table Form    | meaning: Meaning | is_readable: Bool | json: Str {
+  sound       | :sound           | true              | `{"pig":"PIG","at":"2027-01-15T08:00:50Z"}`
+  earlier_run | :earlier_run     | true              | `{"pig":"PIG","at":"2027-01-14T08:00:50Z"}`
+  future      | :untimed         | true              | `{"pig":"PIG","at":"2027-01-16T08:00:50Z"}`
+  bad_time    | :untimed         | false             | `{"pig":"PIG","at":"n/a"}`
+  null_time   | :untimed         | false             | `{"at":null,"pig":"PIG"}`
+  no_time     | :untimed         | false             | `{"pig":"PIG"}`
+  bad_pig     | :nameless        | false             | `{"pig":1,"at":"2027-01-15T08:00:50Z"}`
+  no_pig      | :nameless        | false             | `{"at":"2027-01-15T08:00:50Z"}`
+  two_pigs    | :nameless        | false             | `{"pig":"P0","pig":"PIG","at":"2027-01-15T08:00:50Z"}`
+  number      | :nameless        | false             | `17`
+  null_entry  | :nameless        | false             | `null`
+  list        | :nameless        | false             | `["PIG","2027-01-15T08:00:50Z"]`
+}
+
+type Signaler = Int where 0 <= it <= 2
+type PigNumber = Int where 0 <= it <= 2  // P0 isn't followed.
+data Listed { signaler: Signaler, pig: PigNumber, form: Form }
+type Entries = List<Listed> where it.size <= 6
+type Answers = List<Entries> where it.size <= 4
+
+const signaler_names: [Str] = ["A", "B", "C"]
+
+fn answer_body(entries: Entries, read_at: Moment) -> Text {
+  lists = List.filled_by(3, signaler => {
+    own = entries.filter(entry => entry.signaler == signaler)
+    items = own.map(entry => entry.form.json.replace("PIG", "P{entry.pig}"))
+    "\"{signaler_names[signaler]}\":[{items.join(",")}]"
+  })
+
+  "\{\"signalers\":\{{lists.join(",")}\},\"meter\":[\{\"at\":\"{read_at}\",\"total_m3\":1\}]\}"
+}
+
+// Returns what's known of a pig at a signaler, once that has listed these entries.
+fn modeled_sighting(
+  known: Sighting,
+  entries: [Listed],
+  pig: PigNumber,
+  report: Report,
+) -> Sighting {
+  if known is :passed(_) { return known }
+  own = entries.filter(entry => entry.pig == pig).map(entry => entry.form.meaning)
+  if own.has(:sound) { return :passed(second(50)) }
+  if own.has(:untimed) {
+    return if known is :unheard { known } else { :passed(report.answered_at) }
+  }
+
+  if entries.any(entry => entry.form.meaning is :nameless) { return known }
+  :not_yet(report.asked_at)
+}
+
+test "whatever a signaler lists, no entry denies a pig that it may be of, or hides anything else" (
+  answers: Answers,
+) {
+  var watch = sample_watch([sample_launch(), Launch { ..sample_launch(), id: "P2" }])
+  for turn, entries in answers {
+    asked_at = second(100 * (turn + 1))
+    report = Report.parse(answer_body(entries, asked_at), asked_at, asked_at + 1s, none)
+    before = watch.pigs
+    for station in [north, south] { watch.hear(station, :answered(report)) }
+    expect watch.meter.samples.last()?.at == asked_at
+
+    for signaler, name in signaler_names {
+      listed = entries.filter(entry => entry.signaler == signaler)
+      for i, pig in watch.pigs {
+        expect pig.sightings[signaler + 1]
+          == modeled_sighting(before[i].sightings[signaler + 1], listed, i + 1, report)
+      }
+
+      link = watch.links[if name == "A" { north } else { south }]
+      expect listed.any(entry => not entry.form.is_readable)
+        == (link is :troubled(:faulty(reason)) and reason.contains("at {name} can't be read"))
+    }
+  }
 }
