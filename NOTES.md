@@ -31,8 +31,7 @@
 - **How wide is a window?** The spec doesn't say. It's 20% either way, unless the line's file says
   otherwise.
 - **What do stations speak?** The spec gives no protocol, so README.md defines one. It supposes that
-  a signaler can tell which pig passed. One passage that can't be read, or has no pig, spoils the
-  station's whole answer for as long as it's listed. It could be taken to silence just its signaler.
+  a signaler can tell which pig passed.
 
 ## Rules that must always hold
 1. A pig's estimated position never moves backward while the watch runs.
@@ -45,6 +44,7 @@
 7. A pig that is past either of its windows never goes without an alarm.
 8. A clock that's steadily over a minute slow, and shows it, gives the same passages as a right one,
    to within a second and the poll's delay.
+9. An unreadable passage never makes a pig STUCK, and hides nothing else in its answer.
 
 ## Other rules
 - Polls are spread evenly, one each (`per_seconds` + 10 s) / `requests`. The first waits that long
@@ -69,6 +69,10 @@
   rest of that answer still counts, and the log is read on from beyond that entry.
 - A passage in the future counts, at the time of the answer, if the watch has heard that signaler
   deny one since the launch. Otherwise it may be an earlier run's, and waits until its time comes.
+- A passage that can't be read makes its station FAULTY, with the signaler's name in the reason,
+  even if the line's file doesn't have that signaler. The rest of the answer counts. If the entry's
+  pig can be read, it's treated as that pig's passage in the future. If not, the signaler denies
+  nothing while it's listed, though its earlier denials stand.
 - A slow clock is named in the reason even if its answer is garbled. With a status other than 200,
   the station is just UNREACHABLE.
 - A total that falls adds no volume until it's back where it was, however long that takes. If it

@@ -87,6 +87,8 @@ A poll is `GET URL/status`, and the meter's station also gets `?meter_since=TIME
 - A Date shows only how slow the clock is now. If the clock was changed after a passage, that
   passage can get the wrong time, and so be taken for an earlier run's, or one of those for this
   run's. A passage that the watch has already taken keeps its time.
+- An answer that isn't JSON, or in which a signaler's passages or the meter's log aren't a list,
+  can't be read at all, and none of it counts.
 
 ## What's proved, and what's tested
 
@@ -94,8 +96,9 @@ Proved, for every input, from a station's parsed answer to the list of alarms. A
 of a call that panics.
 - An answer speaks only for its station's own signalers. Each gives a pig its earliest passage since
   the launch, or else denies one up to when the poll was sent. A signaler that's left out changes
-  nothing. A passage in the future counts as of the answer if it follows a denial since the launch,
-  and otherwise changes nothing. So a signaler that reports a pig is never taken to deny it.
+  nothing. A passage whose time is in the future, or can't be read, counts as of the answer if it
+  follows a denial since the launch, and otherwise changes nothing. So a signaler that reports a pig
+  is never taken to deny it. One that lists an entry with no readable pig gives no new denial.
 - A failed poll changes nothing that's known of any pig or of the flow, and marks its station.
 - An answer that reports a pig farther on sets its estimate to that signaler's chainage exactly.
   Otherwise, each answer from the meter's station sets it to the last report's chainage plus the
@@ -127,6 +130,7 @@ of a call that panics.
 Only tested:
 - Reading the file, and stamping and reading the stations' answers. That includes the cross-section,
   the top flow, the window's width and where the meter's log is fetched from.
+- Telling which entries can't be read, and whose they are, and that they hide nothing else.
 - That the meter is given every reading, and not just the latest of each answer.
 - Telling a reset from a dip or backflow, longer dips, and spreading a dip's flow over it.
 - Which later signalers STUCK waits for if the windows lapse while the watch is running, and that it

@@ -1,6 +1,6 @@
 import ./config { Config }
 import ./pig { Launch }
-import ./report { Passage, Report }
+import ./report { Listing, Passage, Report }
 import ./samples { answer, north, sample_config, sample_launch, sample_watch, second, south }
 import ./totalizer { Reading }
 
@@ -109,9 +109,10 @@ test "whatever times and totals the stations give, there's a board" (
     }
 
     for signaler in Signaler.all {
-      report.signalers[signaler.name.upper_ascii()] = poll.passages
+      passages = poll.passages
         .filter(passage => passage.0 == signaler)
         .map(passage => Passage { pig: "P1", at: passage.1 })
+      report.signalers[signaler.name.upper_ascii()] = Listing { passages }
     }
 
     for station in [north, south] { watch.hear(station, :answered(report)) }

@@ -13,10 +13,18 @@ pub const slow_clock_fault = "its clock is slow"
 
 pub data Passage is Json { pig: Text, at: Moment }
 
-// The meter's entries and their totals are read one by one. A bad one stays in the log for good, so
-// it mustn't spoil the rest.
+// What a signaler lists. Of an entry that can't be read, only its pig is kept, if it has one.
+pub data Listing {
+  passages: List<Passage> = [],
+  untimed_pigs: List<Text> = [],
+  has_nameless_entry: Bool = false,
+}
+
+// Passages, the meter's entries and their totals are read one by one. A bad one stays in its log
+// for good, so it mustn't spoil the rest.
+data UntimedPassage is Json { pig: Text }
 data Total is Json { at: Moment, total_m3: RawJson? }
-data Answer is Json { signalers: Map<Text, List<Passage>> = Map(), meter: List<RawJson>? }
+data Answer is Json { signalers: Map<Text, List<RawJson>> = Map(), meter: List<RawJson>? }
 
 pub data Report {
   // The answer covers every passage until this time, when the poll was sent.
@@ -25,7 +33,7 @@ pub data Report {
   // How slow the station's clock is, or none if it isn't known to be. The passages have been
   // corrected for this, and the meter's readings haven't.
   clock_lag: Duration? = none,
-  signalers: Map<Text, List<Passage>>,
+  signalers: Map<Text, Listing>,
   // The meter's usable readings, oldest first.
   readings: List<Reading> = [],
   // How far the meter's log goes, counting entries whose totals can't be used.
@@ -78,6 +86,23 @@ pub proof fn steady_lag_is_undone(
   claim report.asked_at - report.answered_at <= report.corrected(listed_at) - passed_at < 1s
 }
 
+pub fn Listing.is_readable(self) -> Bool { @untimed_pigs.is_empty() and not @has_nameless_entry }
+
+fn Report.read_listing(self, entries: [RawJson]) -> Listing {
+  var listing = Listing {}
+  for entry in entries {
+    if json.try_decode<Passage>(entry.text()) is some(passage) {
+      listing.passages.push(Passage { ..passage, at: @corrected(passage.at) })
+    } else if json.try_decode<UntimedPassage>(entry.text()) is some(untimed) {
+      listing.untimed_pigs.push(untimed.pig)
+    } else {
+      listing.has_nameless_entry = true
+    }
+  }
+
+  listing
+}
+
 fn Total.counter(self) -> Counter? {
   cubic_meters = try json.try_decode<F64>((try @total_m3).text())
   Counter.of(try (cubic_meters * 1_000.0).round().to_int())
@@ -91,11 +116,7 @@ pub fn Report.parse(
 ) -> Report {
   answer = json.decode<Answer>(body)
   var report = Report { asked_at, answered_at, clock_lag, signalers: Map() }
-  for name, passages in answer.signalers {
-    report.signalers[name] =
-      passages.map(passage => Passage { ..passage, at: report.corrected(passage.at) })
-  }
-
+  for name, listed in answer.signalers { report.signalers[name] = report.read_listing(listed) }
   entries = answer.meter else return report
   for entry in entries {
     total = json.try_decode<Total>(entry.text()) else continue

@@ -14,9 +14,8 @@ fn parsed_totals(totals: [(Int, Str)]) -> Report {
 test "passages are read by signaler, in any time zone" {
   report =
     parsed(`{"signalers":{"A":[{"pig":"P1","at":"2027-01-15T09:00:50+01:00"}],"B":[]},"x":1}`)
-  expect report.signalers.get("A") is some([passage])
-    and passage == Passage { pig: "P1", at: second(50) }
-  expect report.signalers.get("B") is some([])
+  expect report.signalers.get("A") == Listing { passages: [Passage { pig: "P1", at: second(50) }] }
+  expect report.signalers.get("B") == Listing {}
   expect not report.is_meter_sound
 }
 
@@ -31,8 +30,8 @@ test "a slow clock's passages are moved later, but not into the future, and its 
   entries = [-900, 61, 62].map(at => "\{\"pig\":\"P1\",\"at\":\"{second(at)}\"\}")
   total = "\{\"at\":\"{second(0)}\",\"total_m3\":1\}"
   report = parsed("\{\"signalers\":\{\"A\":[{entries.join(",")}]\},\"meter\":[{total}]\}", 100s)
-  expect report.signalers.get("A") is some(passages)
-    and passages.map(passage => passage.at) == [second(-800), second(161), second(62)]
+  expect report.signalers.get("A") is some(listing)
+    and listing.passages.map(passage => passage.at) == [second(-800), second(161), second(62)]
   expect report.readings == [Reading { at: second(0), liters: 1_000 }]
 }
 
@@ -55,7 +54,7 @@ test "a meter's log with nothing in it marks the meter" {
 }
 
 test "an answer in another format is refused" {
-  body = each("", "<html>", `{"signalers":{"A":[{"pig":"P1"}]}}`, `{"signalers":{"A":null}}`)
+  body = each("", "<html>", `{"signalers":{"A":{"pig":"P1"}}}`, `{"signalers":{"A":null}}`)
   expect parsed(body) fails json.Error { .. }
 }
 

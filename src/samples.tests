@@ -4,7 +4,7 @@ import web
 import ./config { Config }
 import ./meter { Meter }
 import ./pig { Launch, Pig }
-import ./report { Passage, Report }
+import ./report { Listing, Passage, Report }
 import ./route { Point, Route }
 import ./station { Allowance, Outcome, Station }
 import ./totalizer { Reading }
@@ -56,10 +56,10 @@ pub fn sample_watch(launches: List<Launch> = [sample_launch()]) -> Watch {
 // Returns an answer at a time in seconds, which suits either station. Each passage is a signaler, a
 // pig and a time, and each reading is a time and a counter.
 pub fn answer(at: Int, passages: [(Str, Str, Int)] = [], readings: [(Int, Int)] = []) -> Outcome {
-  var signalers = Map<Text, List<Passage>>()
-  for name in ["A", "B", "C"] { signalers[name] = [] }
+  var signalers = Map<Text, Listing>()
+  for name in ["A", "B", "C"] { signalers[name] = Listing {} }
   for (name, pig, passed_at) in passages {
-    signalers.get_or_insert(name, []).push(Passage { pig, at: second(passed_at) })
+    signalers.get_or_insert(name, Listing {}).passages.push(Passage { pig, at: second(passed_at) })
   }
 
   :answered(Report {

@@ -3,7 +3,7 @@ import ./arrival { Doubt, Progress }
 import ./config { Config }
 import ./meter { Meter }
 import ./pig { Launch, Pig, Sighting }
-import ./report { Passage, Report, slow_clock_fault }
+import ./report { Listing, Passage, Report, slow_clock_fault }
 import ./station { Outcome, Station, Trouble }
 
 // How a station's latest poll went.
@@ -63,9 +63,13 @@ fn first_passage(passages: [Passage], launch: Launch) -> Moment? {
 spec fn sighting_after(report: Report, pig: Pig, point: Int) -> Sighting {
   known = pig.sightings.get(point) else return :unheard
   if known is :passed(_) { return known }
-  passages = report.signalers.get(pig.route.points[point].name) else return known
-  at = first_passage(passages, pig.launch) else return :not_yet(report.asked_at)
-  if at.micros() <= report.answered_at.micros() + 60_000_000 { return :passed(at) }
+  listing = report.signalers.get(pig.route.points[point].name) else return known
+  if first_passage(listing.passages, pig.launch) is some(at) {
+    if at.micros() <= report.answered_at.micros() + 60_000_000 { return :passed(at) }
+  } else if not listing.untimed_pigs.has(pig.launch.id) {
+    return if listing.has_nameless_entry { known } else { :not_yet(report.asked_at) }
+  }
+
   if known is :not_yet(asked_at) and asked_at >= pig.launch.at {
     :passed(report.answered_at)
   } else {
@@ -75,8 +79,15 @@ spec fn sighting_after(report: Report, pig: Pig, point: Int) -> Sighting {
 
 spec fn is_reported(report: Report, pig: Pig, point: Int) -> Bool {
   name = pig.route.points.get(point)?.name else return false
-  passages = report.signalers.get(name) else return false
-  any passage in passages { is_own(passage, pig.launch) }
+  listing = report.signalers.get(name) else return false
+  listing.untimed_pigs.has(pig.launch.id)
+    or any passage in listing.passages { is_own(passage, pig.launch) }
+}
+
+spec fn may_be_reported(report: Report, pig: Pig, point: Int) -> Bool {
+  name = pig.route.points.get(point)?.name else return false
+  listing = report.signalers.get(name) else return false
+  listing.has_nameless_entry or listing.untimed_pigs.has(pig.launch.id)
 }
 
 // Returns true if `pig` knows what `before` did, and what a report says of these points.
@@ -124,6 +135,16 @@ pub fn Watch.hear(edit self, station: Size, outcome: Outcome) {
   claim if outcome is :answered(report) {
     every pig in @pigs, point in @config.stations[station].signalers {
       not (is_reported(report, pig, point) and pig.is_denied_at(point))
+    }
+  }
+
+  // Only a denial makes a pig stuck, and none comes from a signaler while it lists an unreadable
+  // entry that may be that pig's.
+  claim if outcome is :answered(report) {
+    every i in 0..@pigs.size, point in 0..@pigs[i].sightings.size {
+      if may_be_reported(report, @pigs[i], point) and @pigs[i].sightings[point] is :not_yet(_) {
+        @pigs[i].sightings[point] == (old @pigs)[i].sightings[point]
+      }
     }
   }
 
@@ -175,6 +196,9 @@ fn Watch.apply_report(edit self, station: Station, report: Report) -> List<Text>
 
   var faults = List<Text>()
   if report.clock_lag is not none { faults.push(slow_clock_fault) }
+  for name, listing in report.signalers {
+    if not listing.is_readable() { faults.push("a passage at {name} can't be read") }
+  }
 
   // The flow comes first, so that a passage in the same report leaves the pig at its signaler.
   if station.has_meter {
@@ -202,13 +226,13 @@ fn Watch.apply_report(edit self, station: Station, report: Report) -> List<Text>
     }
 
     name = @config.route.points[point].name
-    passages = report.signalers.get(name) else {
+    listing = report.signalers.get(name) else {
       faults.push("it left out the signaler {name}")
       continue
     }
 
     for edit pig in @pigs {
-      if not hear_signaler(edit pig, point, passages, report) {
+      if not hear_signaler(edit pig, point, listing, report) {
         faults.push("{name} gives {pig.launch.id} a passage in the future")
       }
     }
@@ -218,11 +242,11 @@ fn Watch.apply_report(edit self, station: Station, report: Report) -> List<Text>
 }
 
 // Tells a pig what one signaler has said. Returns false if its passage is in the future.
-fn hear_signaler(edit pig: Pig, point: Size, passages: [Passage], report: Report) -> Bool {
+fn hear_signaler(edit pig: Pig, point: Size, listing: Listing, report: Report) -> Bool {
   require point < pig.sightings.size
   claim pig.launch == old pig.launch and pig.route == old pig.route
   claim if report.signalers.get(pig.route.points[point].name) is some(listed)
-      and listed == passages {
+      and listed == listing {
     pig.sightings[point] == sighting_after(report, old pig, point)
   }
 
@@ -236,18 +260,21 @@ fn hear_signaler(edit pig: Pig, point: Size, passages: [Passage], report: Report
     pig.last > old pig.last and pig.position == pig.route.points[pig.last].chainage
   }
 
-  match first_passage(passages, pig.launch) {
-    none => pig.record_absence(point, report.asked_at)
-    some(at) if report.is_in_future(at) => {
-      // After a denial the passage is a new one, and only its time is wrong. Without one, it may be
-      // from an earlier run.
-      if pig.is_denied_at(point) { pig.record_passage(point, report.answered_at) }
-      return false
-    }
-    some(at) => pig.record_passage(point, at)
+  first = first_passage(listing.passages, pig.launch)
+  if first is some(at) and not report.is_in_future(at) {
+    pig.record_passage(point, at)
+    return true
   }
 
-  true
+  if first is not none or listing.untimed_pigs.has(pig.launch.id) {
+    // After a denial the passage is a new one, and only its time is wrong. Without one, it may be
+    // from an earlier run.
+    if pig.is_denied_at(point) { pig.record_passage(point, report.answered_at) }
+  } else if not listing.has_nameless_entry {
+    pig.record_absence(point, report.asked_at)
+  }
+
+  first is none
 }
 
 pub fn Watch.progress(self, pig: Pig, now: Moment) -> Progress {

@@ -1,4 +1,5 @@
 import ./pig { Launch }
+import ./report { Listing }
 import ./samples { answer, north, sample_launch, sample_watch, second, south }
 
 // Returns a watch whose pig passed A at 1,000 s. Both of its windows for B have lapsed by 3,500 s.
@@ -70,6 +71,33 @@ test "a stuck pig that comes free is no longer stuck, though its signaler's cloc
   fault = Trouble.faulty("B gives P1 a passage in the future")
   expect watch.alarms(second(3_700)) == [:station(south, fault)]
   expect watch.pigs[0].position == 3_000_000 and watch.pigs[0].last_seen_at() == second(3_700)
+}
+
+// Returns an answer in which this signaler lists an entry whose pig can't be read.
+fn nameless_answer(at: Int, signaler: Str) -> Outcome {
+  :answered(sound) = answer(at) else panic("it's an answer")
+  var report = sound
+  report.signalers[signaler] = Listing { has_nameless_entry: true }
+  :answered(report)
+}
+
+test "an entry that may be any pig's renews no denial, and takes none back" {
+  var watch = watch_past_a()
+  unreadable = Alarm.station(south, :faulty("a passage at B can't be read"))
+  watch.hear(south, answer(3_000))
+  watch.hear(south, nameless_answer(3_600, "B"))
+  expect watch.alarms(second(3_600)) == [:overdue(0, :signaler_not_heard), unreadable]
+
+  watch.hear(south, answer(3_700))
+  watch.hear(south, nameless_answer(3_800, "B"))
+  expect watch.alarms(second(3_800)) == [:stuck(0), unreadable]
+}
+
+test "an unreadable entry of a signaler that isn't the station's own is a fault, and no more" {
+  var watch = watch_past_a()
+  watch.hear(south, nameless_answer(3_600, "Z"))
+  expect watch.alarms(second(3_600))
+    == [:stuck(0), :station(south, :faulty("a passage at Z can't be read"))]
 }
 
 test "a meter that's left out is a fault, and the station's signalers still count" {
