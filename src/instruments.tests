@@ -3,7 +3,8 @@
 // 08:00, and the flow moves it at 1 m/s.
 import time
 import server/scenarios {
-  FakeResponse, HostProcess, PeerRequest, Peers, move_clock, peer_address, start_command, wait,
+  FakeResponse, HostProcess, PeerRequest, Peers, move_clock, peer_address, set_peer, start_command,
+  wait,
 }
 import ./main
 
@@ -14,17 +15,24 @@ fn today(clock: Str) -> Moment {
 fn passage(at: Moment) -> Text { "\{\"pig\":\"P1\",\"at\":\"{at}\"\}" }
 
 // Each map's key is a signaler, whose name is also its station's address.
-shared type Stations { entries: Map<Text, Text> = Map(), clock_lags: Map<Text, Duration> = Map() }
+shared type Stations {
+  entries: Map<Text, Text> = Map(),
+  clock_lags: Map<Text, Duration> = Map(),
+  log_ends: Moment? = none,
+}
 
 fn Stations.list(edit self, signaler: Str, entries: Str) { @entries[signaler] = entries }
 
 fn Stations.set_clock_back(edit self, signaler: Str, lag: Duration) { @clock_lags[signaler] = lag }
 
+fn Stations.end_log(edit self, at: Moment?) { @log_ends = at }
+
 // The meter logs on each minute, in which 11.781 cubic meters flow.
 fn Stations.meter_log(self, since: Moment, now: Moment) -> Text {
   launch = today("08:00:00")
   var totals = List<Text>()
-  for minute in (since - launch).seconds() / 60..=(now - launch).seconds() / 60 {
+  until = min(now, @log_ends else now)
+  for minute in (since - launch).seconds() / 60..=(until - launch).seconds() / 60 {
     totals.push("\{\"at\":\"{launch + 1m * minute}\",\"total_m3\":{11.781 * F64(minute)}\}")
   }
 
@@ -58,9 +66,9 @@ fn station_entry(signaler: Str, chainage: Int) -> Text {
 }
 
 // Starts the watch at the launch.
-fn with_watch(scene: fn(HostProcess)) {
+fn with_watch(settings: Str = "", scene: fn(HostProcess)) {
   line = """
-    \{"bore_mm": 500,
+    \{"bore_mm": 500, {settings}
      "stations": [{station_entry("A", 3_600)}, {station_entry("B", 7_200)},
        {station_entry("C", 10_800)}],
      "pigs": [\{"id": "P1", "launched_at": "{today("08:00:00")}", "planned_speed_m_s": 1\}]\}
@@ -197,5 +205,39 @@ test "a passage with an unreadable time that follows a denial counts as of its a
     board = board_at(watch, "10:00:00")
     expect whereabouts(board, "B") is some((_, left)) and 0s <= left - today("10:00:00") <= 13s
     expect alarms(board) == [b_is_unreadable]
+  })
+}
+
+// ## A meter's log that stops
+
+const stale_meter = "STALE METER: no reading since 08:10:00"
+
+test "a meter's log that stops raises an alarm, which outlasts an outage, until it's up to date" {
+  Peers.end_log(today("08:10:00"))
+  with_watch(watch => {
+    wait_until("08:25:00")
+    expect not watch.stdout().contains("ALARM")
+
+    board = board_at(watch, "08:25:01")
+    expect whereabouts(board, "the launcher")?.0 == 600.0 and alarms(board) == [stale_meter]
+
+    set_peer("a", :status(503))
+    expect alarms(board_at(watch, "08:30:00"))
+      == [stale_meter, "UNREACHABLE: Station A: it answered with status 503"]
+
+    wait_until("08:50:00")
+    Peers.end_log(none)
+    set_peer("a", :ok)
+    caught_up = board_at(watch, "08:50:00")
+    expect whereabouts(caught_up, "the launcher")?.0 == 3_000.0 and alarms(caught_up).is_empty()
+  })
+}
+
+test "the line's file says how soon the meter is stale" {
+  Peers.end_log(today("08:10:00"))
+  with_watch(`"meter_stale_after_s": 120,`, watch => {
+    wait_until("08:12:00")
+    expect not watch.stdout().contains("ALARM")
+    expect alarms(board_at(watch, "08:12:01")) == [stale_meter]
   })
 }
