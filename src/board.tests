@@ -92,6 +92,45 @@ test "the line's own window width decides both the windows and the alarms" {
   expect alarm_lines(watch, 1_501) == ["STUCK: P1 is between the launcher (0 m) and A (1,000 m)"]
 }
 
+type Gap = Int where 2 <= it <= 1_000
+type Age = Int where -60 <= it <= 2_000
+
+// Each Age says how many seconds before the poll a reading was taken.
+type MeterEvent = logs(Age) | logs_nothing | is_down | is_garbled | other_logs(Age) | pig_arrives
+
+test "a stale meter has an alarm while a pig is in the line, and no other meter does" (
+  launch: Gap,
+  events: List<(Gap, MeterEvent)>,
+) {
+  var watch = sample_watch([Launch { ..sample_launch(), at: second(launch) }])
+  var now = 0, newest: Int? = none, is_stale = false, is_received = false
+  for (gap, event) in events {
+    now += gap
+    match event {
+      :logs(age) => {
+        watch.hear(north, answer(now, readings: [(now - age, 0)]))
+        newest = max(now - age, newest else now - age)
+      }
+      :logs_nothing => watch.hear(north, answer(now))
+      :is_down => watch.hear(north, :failed(:unreachable("timed out")))
+      :is_garbled => watch.hear(north, :failed(:faulty("garbled")))
+      :other_logs(age) => watch.hear(south, answer(now, readings: [(now - age, 0)]))
+      :pig_arrives => {
+        watch.hear(south, answer(now, [("C", "P1", now)]))
+        is_received = now >= launch
+      }
+    }
+
+    if event is :logs(_) | :logs_nothing { is_stale = newest is some(at) and now - at > 900 }
+    shown = alarm_lines(watch, now).filter(line => line.starts_with("STALE METER"))
+    if is_stale and newest is some(at) and now >= launch and not is_received {
+      expect shown == ["STALE METER: no reading since {when(second(at), second(now))}"]
+    } else {
+      expect shown.is_empty()
+    }
+  }
+}
+
 type Signaler = a | b | c
 data Heard { at: Moment, passages: List<(Signaler, Moment)>, readings: List<Reading> }
 
