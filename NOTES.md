@@ -17,10 +17,9 @@
 - **Can the line run far backward?** Backflow that takes the total below half passes for a reset,
   and the refill then counts as flow, which can make a moving pig STUCK. A pig that's launched
   before backflow has been made up is shown behind by the rest of it.
-- **How often does the meter log, and how long does it keep its log?** A log that stops growing, or
-  doesn't reach back to a pig's last report, raises no alarm of its own. The estimate falls behind,
-  and a lodged pig is OVERDUE, but STUCK late or never. With a longest interval in the file, the
-  station could be called FAULTY.
+- **How often does the meter log, and how long does it keep its log?** A log that doesn't reach back
+  to a pig's last report gives no warning. The estimate falls behind, and a lodged pig is OVERDUE,
+  but STUCK late.
 - **Must the estimate hold across a restart?** Nothing is saved, so a restarted watch shows each pig
   at the launcher, perhaps OVERDUE, until the stations' logs have caught it up. Its board warns of
   that until every station has been polled, even in vain. A state file would close the gap.
@@ -45,6 +44,7 @@
 8. A clock that's steadily over a minute slow, and shows it, gives the same passages as a right one,
    to within a second and the poll's delay.
 9. An unreadable passage never makes a pig STUCK, and hides nothing else in its answer.
+10. A stale meter never goes without an alarm while a pig is in the line.
 
 ## Other rules
 - Polls are spread evenly, one each (`per_seconds` + 10 s) / `requests`. The first waits that long
@@ -75,6 +75,9 @@
   nothing while it's listed, though its earlier denials stand.
 - A slow clock is named in the reason even if its answer is garbled. With a status other than 200,
   the station is just UNREACHABLE.
+- Only a readable answer from the meter's station settles whether the meter is stale, so a failed
+  poll leaves that as it was. A meter with no usable reading yet isn't stale. One whose long log is
+  still being fetched is. The alarm comes just before the stations', and changes no other.
 - A total that falls adds no volume until it's back where it was, however long that takes. If it
   falls below half, or faster than the pipe would carry at 100 m/s, it's taken for a reset, and
   counting carries on from there. A step that then goes halfway back or more isn't flow, and once

@@ -20,6 +20,7 @@ ALARM UNREACHABLE: South: it answered with status 503
 | STUCK | Both windows have lapsed, and the next signaler has answered since with no passage, as has any later one that the pig could have reached |
 | OVERDUE | One window has lapsed, or both have and one of those signalers hasn't answered since |
 | NO FLOW | The meter hasn't moved in its last 5 minutes of readings, and a pig is in the line |
+| STALE METER | When its station last answered, the meter's newest usable reading was more than `meter_stale_after_s` before the poll, and a pig is in the line |
 | UNREACHABLE | A station's latest poll got no answer within 10 s, one over 16 MiB, or a status other than 200 |
 | FAULTY | A station's latest answer was garbled, incomplete or impossible, or showed that its clock is slow |
 
@@ -38,6 +39,7 @@ if the board can't be printed. It saves nothing, so to add a pig, edit the file 
   "bore_mm": 500,
   "launcher_chainage_m": 0,
   "window_percent": 20,
+  "meter_stale_after_s": 900,
   "stations": [
     {
       "name": "North",
@@ -57,9 +59,10 @@ if the board can't be printed. It saves nothing, so to add a pig, edit the file 
 }
 ```
 
-`bore_mm` is the pipe's inside diameter. `launcher_chainage_m` and `window_percent`, which is how far
-a window reaches to each side, may be left out and are shown with their defaults. Exactly one station
-has the meter, and the farthest signaler is the receiver.
+`bore_mm` is the pipe's inside diameter, `window_percent` is how far a window reaches to each side,
+and `meter_stale_after_s` is a whole number from 1 to 86,400. Those last two and
+`launcher_chainage_m` may be left out, and are shown with their defaults. Exactly one station has
+the meter, and the farthest signaler is the receiver.
 
 ## What a station has to answer
 
@@ -119,6 +122,9 @@ of a call that panics.
 - A pig in the line has a STUCK or an OVERDUE alarm of its own just when it's past either window. A
   station has an alarm of its own just when it's marked. NO FLOW stands just when a pig is in the
   line, and the last 5 minutes of the meter's history add no volume.
+- After an answer from its station, the meter is stale just when its newest reading is more than the
+  limit before the poll, and no other poll changes that. STALE METER stands just when it's stale and
+  a pig is in the line, and gives that reading's time.
 - The watch counts its work as done just when the receiver has reported every pig.
 - A clock is called slow just when its Date is more than 60 s before the poll, and an answer that
   shows one marks its station. A time is then moved by that difference, unless it would land more
@@ -129,7 +135,7 @@ of a call that panics.
 
 Only tested:
 - Reading the file, and stamping and reading the stations' answers. That includes the cross-section,
-  the top flow, the window's width and where the meter's log is fetched from.
+  the top flow, the window's width, the meter's age limit and where the meter's log is fetched from.
 - Telling which entries can't be read, and whose they are, and that they hide nothing else.
 - That the meter is given every reading, and not just the latest of each answer.
 - Telling a reset from a dip or backflow, longer dips, and spreading a dip's flow over it.

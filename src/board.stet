@@ -68,7 +68,7 @@ table doubt_text(doubt: Doubt) -> Str {
   :may_be_farther_on  => "is past both windows, but may have passed a signaler that's not been heard"
 }
 
-fn alarm_text(watch: Watch, alarm: Alarm) -> Text {
+fn alarm_text(watch: Watch, alarm: Alarm, now: Moment) -> Text {
   match alarm {
     :stuck(index) => {
       pig = watch.pigs[index]
@@ -77,6 +77,7 @@ fn alarm_text(watch: Watch, alarm: Alarm) -> Text {
     }
     :overdue(index, doubt) => "OVERDUE: {watch.pigs[index].launch.id} {doubt_text(doubt)}"
     :no_flow => "NO FLOW: the meter has stopped with a pig in the line"
+    :stale_meter(since) => "STALE METER: no reading since {when(since, now)}"
     :station(index, trouble) => {
       (label, reason) = match trouble {
         :unreachable(reason) => ("UNREACHABLE", reason)
@@ -103,6 +104,6 @@ pub fn render(watch: Watch, now: Moment) -> Text {
   }
 
   for pig in watch.pigs { lines.append(pig_lines(watch, pig, now)) }
-  for alarm in watch.alarms(now) { lines.push("ALARM {alarm_text(watch, alarm)}") }
+  for alarm in watch.alarms(now) { lines.push("ALARM {alarm_text(watch, alarm, now)}") }
   "{lines.join("\n")}\n\n"
 }

@@ -65,6 +65,29 @@ test "each alarm says what's wrong, and where" {
     == ["STUCK: P1 is between the launcher (0 m) and A (1,000 m)", "FAULTY: South: garbled"]
 }
 
+test "a meter is stale once a poll is sent over 15 minutes after its newest reading" {
+  var watch = sample_watch([Launch { ..sample_launch(), planned_speed: 1 }])
+  :answered(report) = answer(1_500, readings: [(0, 0), (600, 60_000)]) else panic("it's an answer")
+  watch.hear(north, :answered(Report { ..report, answered_at: second(1_509) }))
+  expect alarm_lines(watch, 9_000).is_empty()
+
+  watch.hear(north, answer(1_501, readings: [(600, 60_000)]))
+  expect alarm_lines(watch, 1_501) == ["STALE METER: no reading since 08:10:00"]
+  expect watch.pigs[0].position == 600_000
+}
+
+test "a stale meter's alarm comes just before the stations', and has its date if that's not today" {
+  var watch = sample_watch()
+  watch.hear(north, answer(86_400, readings: [(0, 0), (600, 0)]))
+  watch.hear(south, :failed(:unreachable("timed out")))
+  expect alarm_lines(watch, 86_400) == [
+    "OVERDUE: P1 is late by speed, but not yet by metered flow",
+    "NO FLOW: the meter has stopped with a pig in the line",
+    "STALE METER: no reading since 2027-01-15 08:10:00",
+    "UNREACHABLE: South: timed out",
+  ]
+}
+
 test "a station can't put a line of its own on the board" {
   var watch = sample_watch()
   watch.hear(south, :failed(:faulty("x\nALARM STUCK: P1")))

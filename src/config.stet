@@ -13,6 +13,7 @@ import ./station { Allowance, Station }
 pub data Config {
   route: Route,
   tolerance: Tolerance,
+  meter_stale_after: Duration,
   stations: List<Station>,
   launches: List<Launch>,
 }
@@ -25,6 +26,7 @@ type Thousandths = Decimal(3)
 type Chainage = Thousandths where 0 <= it <= 10_000_000
 type Bore = Thousandths where 10 <= it <= 5_000
 type Speed = Thousandths where 0.001 <= it <= 100
+type StaleSeconds = Int where 1 <= it <= 86_400
 
 data SignalerEntry is Json { name: Name, chainage_m: Chainage }
 data PigEntry is Json { id: Name, launched_at: Moment, planned_speed_m_s: Speed }
@@ -41,6 +43,7 @@ data LineFile is Json {
   bore_mm: Bore,
   launcher_chainage_m: Chainage = 0,
   window_percent: Tolerance = 20,
+  meter_stale_after_s: StaleSeconds = 900,
   stations: List<StationEntry>,
   pigs: List<PigEntry>,
 }
@@ -131,7 +134,13 @@ fn LineFile.config(self) -> Config {
 
   route = @route()
   stations = @stations.map(entry => entry.station(route))
-  Config { route, tolerance: @window_percent, stations, launches: @pigs.map(pig => pig.launch()) }
+  Config {
+    route,
+    tolerance: @window_percent,
+    meter_stale_after: 1s * @meter_stale_after_s,
+    stations,
+    launches: @pigs.map(pig => pig.launch()),
+  }
 }
 
 // Call this inside `settings.load`, which is what lets the file name hosts.

@@ -31,6 +31,7 @@ test "signalers are put in order along the line, whatever their order in the fil
     == ["the launcher 0", "A 1000000", "B 3000000", "C 4000125"]
   expect config.stations.map(station => station.signalers) == [[3, 2], [1]]
   expect config.route.cross_section == 196_350 and config.tolerance == 20
+  expect config.meter_stale_after == 900s
   expect config.launches[0].planned_speed == 1_500
 }
 
@@ -39,6 +40,17 @@ test "the file's own settings take the place of the defaults" {
   given = "500, \"window_percent\": {percent}, \"launcher_chainage_m\": 12.5,"
   config = loaded(sample.replace("500,", given))
   expect config.tolerance == percent and config.route.points[0].chainage == 12_500
+}
+
+test "the meter may be stale after 1 to 86,400 whole seconds, and any other value is refused" {
+  for seconds in [1, 86_400] {
+    config = loaded(sample.replace("500,", "500, \"meter_stale_after_s\": {seconds},"))
+    expect config.meter_stale_after == 1s * seconds
+  }
+
+  for value in ["0", "86401", "1.5", "-1", "null", `"900"`, "true", "1e30"] {
+    expect refusal("500,", "500, \"meter_stale_after_s\": {value},").contains("meter_stale_after_s")
+  }
 }
 
 test "each station keeps its own allowance and meter, and each pig its launch" {

@@ -3,8 +3,8 @@
 // 08:00, and the flow moves it at 1 m/s.
 import time
 import server/scenarios {
-  FakeResponse, HostProcess, PeerRequest, Peers, move_clock, peer_address, set_peer, start_command,
-  wait,
+  FakeResponse, HostProcess, PeerRequest, Peers, move_clock, peer_address, run_command, set_peer,
+  start_command, wait,
 }
 import ./main
 
@@ -65,14 +65,19 @@ fn station_entry(signaler: Str, chainage: Int) -> Text {
     """
 }
 
-// Starts the watch at the launch.
-fn with_watch(settings: Str = "", scene: fn(HostProcess)) {
-  line = """
+fn line_file(settings: Str, pig_count: Size = 1) -> Text {
+  pig = "\{\"id\": \"P1\", \"launched_at\": \"{today("08:00:00")}\", \"planned_speed_m_s\": 1\}"
+  """
     \{"bore_mm": 500, {settings}
      "stations": [{station_entry("A", 3_600)}, {station_entry("B", 7_200)},
        {station_entry("C", 10_800)}],
-     "pigs": [\{"id": "P1", "launched_at": "{today("08:00:00")}", "planned_speed_m_s": 1\}]\}
+     "pigs": [{List.filled(pig_count, pig).join(", ")}]\}
     """
+}
+
+// Starts the watch at the launch.
+fn with_watch(settings: Str = "", scene: fn(HostProcess)) {
+  line = line_file(settings)
   scenarios.run(main.main, autostart: false, files: [("line.json", line)], () => {
     move_clock(-1h)
     scene(start_command("line.json --refresh 10s"))
@@ -239,5 +244,21 @@ test "the line's file says how soon the meter is stale" {
     wait_until("08:12:00")
     expect not watch.stdout().contains("ALARM")
     expect alarms(board_at(watch, "08:12:01")) == [stale_meter]
+  })
+}
+
+// A good value is shown by the file's being refused only for its second pig.
+test "a file with a bad meter_stale_after_s ends with 2, and names it" {
+  (value, pig_count, complaint) = each(
+    ("0", 1, "meter_stale_after_s"),
+    ("86401", 1, "meter_stale_after_s"),
+    ("1.5", 1, "meter_stale_after_s"),
+    ("1", 2, "twice"),
+    ("86400", 2, "twice"),
+  )
+  line = line_file("\"meter_stale_after_s\": {value},", pig_count)
+  scenarios.run(main.main, autostart: false, files: [("line.json", line)], () => {
+    run = run_command("line.json")
+    expect run.exit_code == 2 and run.stdout == "" and run.stderr.contains(complaint)
   })
 }

@@ -132,6 +132,12 @@ pub fn Meter.has_stopped(self) -> Bool {
   @reached_at(latest.volume) is some(at) and latest.at - at >= averaging_period
 }
 
+// Returns the time of the newest reading, if that's more than `limit` before a time.
+pub fn Meter.stale_since(self, at: Moment, limit: Duration) -> Moment? {
+  latest = try @samples.last()
+  if at - latest.at > limit { latest.at } else { none }
+}
+
 // Returns when the meter showed this volume, or else when it will if the flow keeps up. Returns
 // none if the flow is unknown, has stopped, or is too slow for the answer to be a date.
 pub fn Meter.due_at(self, volume: i128) -> Moment? {

@@ -9,11 +9,13 @@ import ./station { Outcome, Station, Trouble }
 // How a station's latest poll went.
 pub type Link = not_polled | working | troubled(Trouble)
 
-// `links` has an entry for each of the configured stations.
+// `links` has an entry for each of the configured stations. While the meter is stale,
+// `meter_stale_since` is the time of its newest reading.
 pub type Watch {
   pub readonly config: Config,
   pub readonly links: List<Link>,
   pub readonly meter: Meter,
+  pub readonly meter_stale_since: Moment? = none,
   pub readonly pigs: List<Pig>,
 }
   claim @links.size == @config.stations.size and @pigs.size == @config.launches.size
@@ -27,9 +29,11 @@ pub type Alarm =
   | overdue(pig: Size, doubt: Doubt)
   | station(station: Size, trouble: Trouble)
   | no_flow
+  | stale_meter(since: Moment)
 
 pub fn Watch.new(config: Config, now: Moment) -> Watch {
   claim every pig in result.pigs { pig.watched_since == now }
+  claim result.meter_stale_since is none
 
   Watch {
     config,
@@ -157,6 +161,18 @@ pub fn Watch.hear(edit self, station: Size, outcome: Outcome) {
     @meter == old @meter
   }
 
+  // Each answer from the meter's station settles whether it's stale, and nothing else does.
+  claim if outcome is :answered(report) and @config.stations[station].has_meter {
+    if @meter.samples.last() is some(latest)
+        and report.asked_at - latest.at > @config.meter_stale_after {
+      @meter_stale_since == latest.at
+    } else {
+      @meter_stale_since is none
+    }
+  } else {
+    @meter_stale_since == old @meter_stale_since
+  }
+
   // A station that answers is no longer unreachable, and no other station's alarm changes.
   claim if outcome is :answered(_) { @links[station] is :working | :troubled(:faulty(_)) }
   claim every other in 0..@links.size { other == station or @links[other] == (old @links)[other] }
@@ -170,6 +186,10 @@ pub fn Watch.hear(edit self, station: Size, outcome: Outcome) {
     :failed(trouble) => :troubled(trouble)
     :answered(report) => {
       faults = @apply_report(@config.stations[station], report)
+      if @config.stations[station].has_meter {
+        @meter_stale_since = @meter.stale_since(report.asked_at, @config.meter_stale_after)
+      }
+
       if faults.is_empty() { :working } else { :troubled(:faulty(faults.join("; "))) }
     }
   }
@@ -315,6 +335,13 @@ pub fn Watch.alarms(self, now: Moment) -> List<Alarm> {
         sample.volume == latest.volume and latest.at - sample.at >= 5m
       })
 
+  // A stale meter has an alarm just when a pig is in the line.
+  claim every since: Moment {
+    result.has(:stale_meter(since))
+      == (@meter_stale_since == since
+        and @pigs.any(pig => pig.launch.at <= now and pig.last + 1 < pig.sightings.size))
+  }
+
   var alarms = List<Alarm>()
   for index, pig in @pigs {
     match @progress(pig, now) {
@@ -327,6 +354,7 @@ pub fn Watch.alarms(self, now: Moment) -> List<Alarm> {
   // A pig that blocks the line stops the flow, perhaps long before either window lapses.
   is_pig_in_line = @pigs.any(pig => pig.launch.at <= now and pig.next_point() is not none)
   if is_pig_in_line and @meter.has_stopped() { alarms.push(:no_flow) }
+  if is_pig_in_line and @meter_stale_since is some(since) { alarms.push(:stale_meter(since)) }
 
   for index, link in @links {
     if link is :troubled(trouble) { alarms.push(:station(index, trouble)) }
