@@ -18,6 +18,7 @@ fn passage(at: Moment) -> Text { "\{\"pig\":\"P1\",\"at\":\"{at}\"\}" }
 shared type Stations {
   entries: Map<Text, Text> = Map(),
   clock_lags: Map<Text, Duration> = Map(),
+  log_begins: Moment? = none,
   log_ends: Moment? = none,
 }
 
@@ -25,14 +26,16 @@ fn Stations.list(edit self, signaler: Str, entries: Str) { @entries[signaler] = 
 
 fn Stations.set_clock_back(edit self, signaler: Str, lag: Duration) { @clock_lags[signaler] = lag }
 
+fn Stations.begin_log(edit self, at: Moment) { @log_begins = at }
+
 fn Stations.end_log(edit self, at: Moment?) { @log_ends = at }
 
 // The meter logs on each minute, in which 11.781 cubic meters flow.
 fn Stations.meter_log(self, since: Moment, now: Moment) -> Text {
   launch = today("08:00:00")
   var totals = List<Text>()
-  until = min(now, @log_ends else now)
-  for minute in (since - launch).seconds() / 60..=(until - launch).seconds() / 60 {
+  (from, until) = (max(since, @log_begins else since), min(now, @log_ends else now))
+  for minute in (from - launch).seconds() / 60..=(until - launch).seconds() / 60 {
     totals.push("\{\"at\":\"{launch + 1m * minute}\",\"total_m3\":{11.781 * F64(minute)}\}")
   }
 
@@ -260,5 +263,19 @@ test "a file with a bad meter_stale_after_s ends with 2, and names it" {
   scenarios.run(main.main, autostart: false, files: [("line.json", line)], () => {
     run = run_command("line.json")
     expect run.exit_code == 2 and run.stdout == "" and run.stderr.contains(complaint)
+  })
+}
+
+// ## A meter's log that begins late
+
+test "a pig whose flow isn't all in the meter's log says so, until its next passage" {
+  Peers.begin_log(today("08:40:00"))
+  with_watch(watch => {
+    board = board_at(watch, "08:50:00")
+    expect whereabouts(board, "the launcher")?.0 == 600.0 and alarms(board).is_empty()
+    expect board.ends_with("\n  flow before 08:40:00 is unknown")
+
+    pass_a()
+    expect not board_at(watch, "09:00:00").contains("flow before")
   })
 }
