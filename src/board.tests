@@ -154,6 +154,38 @@ test "a stale meter has an alarm while a pig is in the line, and no other meter 
   }
 }
 
+// With so few times, they're often equal.
+type Day = Int where 0 <= it <= 3
+
+test "a pig in the line is warned of just when the meter's log begins after it was last seen" (
+  launch: Day,
+  logged: List<Day>,
+  passage: (Signaler, Day)?,
+  today: Day,
+) {
+  now = second(86_400 * today)
+  var watch = sample_watch([Launch { ..sample_launch(), at: second(86_400 * launch) }])
+  for day in logged {
+    watch.hear(north, answer(300_000, readings: [(86_400 * day, 0)]))
+  }
+
+  var last_seen = launch, is_in_line = launch <= today
+  if passage is some((signaler, day)) and day >= launch {
+    name = signaler.name.upper_ascii()
+    outcome = answer(300_000, [(name[..], "P1"[..], 86_400 * day)])
+    watch.hear(if signaler is :a { north } else { south }, outcome)
+    last_seen = day
+    if signaler is :c { is_in_line = false }
+  }
+
+  lines = pig_lines(watch, watch.pigs[0], now)
+  if is_in_line and logged.first() is some(first) and first > last_seen {
+    expect lines.last() == "  flow before {when(second(86_400 * first), now)} is unknown"
+  } else {
+    expect not lines.any(line => line.contains("flow before"))
+  }
+}
+
 type Signaler = a | b | c
 data Heard { at: Moment, passages: List<(Signaler, Moment)>, readings: List<Reading> }
 
