@@ -17,9 +17,6 @@
 - **Can the line run far backward?** Backflow that takes the total below half passes for a reset,
   and the refill then counts as flow, which can make a moving pig STUCK. A pig that's launched
   before backflow has been made up is shown behind by the rest of it.
-- **How often does the meter log, and how long does it keep its log?** A log that doesn't reach back
-  to a pig's last report gives no warning. The estimate falls behind, and a lodged pig is OVERDUE,
-  but STUCK late.
 - **Must the estimate hold across a restart?** Nothing is saved, so a restarted watch shows each pig
   at the launcher, perhaps OVERDUE, until the stations' logs have caught it up. Its board warns of
   that until every station has been polled, even in vain. A state file would close the gap.

@@ -24,6 +24,10 @@ ALARM UNREACHABLE: South: it answered with status 503
 | UNREACHABLE | A station's latest poll got no answer within 10 s, one over 16 MiB, or a status other than 200 |
 | FAULTY | A station's latest answer was garbled, incomplete or impossible, or showed that its clock is slow |
 
+If the meter's first usable reading is later than the last report, or the launch, of a pig in the
+line, that pig's lines end with a warning such as `flow before 08:40:00 is unknown`. The pig may then
+be farther on than shown.
+
 ## Running it
 
     stet build                                  # writes tmp/main
@@ -141,7 +145,8 @@ Only tested:
 - Telling a reset from a dip or backflow, longer dips, and spreading a dip's flow over it.
 - Which later signalers STUCK waits for if the windows lapse while the watch is running, and that it
   doesn't wait for one that's out of reach.
-- Which answers are FAULTY, and the board, with the times that it shows for the windows.
+- Which answers are FAULTY, and the board, with the times that it shows for the windows, and its
+  warning of unknown flow.
 - That stations really get no more than their allowance, through delays, failures and restarts.
 - The whole program, against a simulated line. In generated runs with up to three pigs, outages,
   restarts and a dip, each lodged pig is found and no moving one is called stuck. Other runs have

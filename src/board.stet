@@ -58,6 +58,12 @@ fn pig_lines(watch: Watch, pig: Pig, now: Moment) -> List<Text> {
 
   skipped = pig.skipped_points().map(point => point.name)
   if not skipped.is_empty() { lines.push("  not reported by {skipped.join(", ")}") }
+  if pig.next_point() is not none
+      and watch.meter.samples.first() is some(first)
+      and first.at > pig.last_seen_at() {
+    lines.push("  flow before {when(first.at, now)} is unknown")
+  }
+
   lines
 }
 
