@@ -1,33 +1,9 @@
 # Notes
 
 ## Open questions about the spec
-- **What if a signaler misses the pig, and a later one reports it?** The spec says both that a
-  report resets the estimate, and that the estimate never passes a signaler that hasn't reported.
-  Here the report wins, since otherwise a pig that's known to be farther on would be called stuck.
-  The board names the signaler that was skipped. Flow alone never carries the estimate past one.
-  Until the later report comes, a missed pig can't be told from a lodged one, so by the spec's rule
-  it's STUCK from when its windows lapse.
-- **What if a lodged pig blocks the flow?** The window by flow then never lapses, so by the spec the
-  pig isn't stuck. It gets an OVERDUE alarm instead, once its window by speed has lapsed.
-- **How fast can the line flow?** The file gives no limit, so 100 m/s is supposed. A total that
-  wrongly leaps *up* by less than that allows is believed: 500 m between readings 5 s apart, and
-  more after a stop. That can make a moving pig STUCK, if it's late by speed. A total that's set
-  back by as little is taken for backflow, and gives NO FLOW until it's made up. The line's own top
-  flow in its file would narrow both.
-- **Can the line run far backward?** Backflow that takes the total below half passes for a reset,
-  and the refill then counts as flow, which can make a moving pig STUCK. A pig that's launched
-  before backflow has been made up is shown behind by the rest of it.
-- **Must the estimate hold across a restart?** Nothing is saved, so a restarted watch shows each pig
-  at the launcher, perhaps OVERDUE, until the stations' logs have caught it up. Its board warns of
-  that until every station has been polled, even in vain. A state file would close the gap.
-- **Can two watches poll one station?** They don't share an allowance, so together they can exceed
-  it. So can one watch that has the station under two host names or addresses.
-- **What is the speed in the first segment,** when none has been completed? The pig's planned speed,
-  which the controller has to give.
-- **How wide is a window?** The spec doesn't say. It's 20% either way, unless the line's file says
-  otherwise.
-- **What do stations speak?** The spec gives no protocol, so README.md defines one. It supposes that
-  a signaler can tell which pig passed.
+- **Should an entry with no readable pig take back a STUCK alarm?** Its signaler denies nothing while
+  it's listed, but here its earlier denials stand, as they do through an outage. So a pig that was
+  already STUCK stays so, though the entry may be its passage. It could drop to OVERDUE instead.
 
 ## Rules that must always hold
 1. A pig's estimated position never moves backward while the watch runs.
@@ -49,6 +25,10 @@
 - A URL that's listed twice is refused, whatever its case, final slash, default port or escapes in
   its path.
 - A station that sends Retry-After with an error isn't polled until then, or for a day at most.
+- If a signaler misses the pig and a later one reports it, the report wins over rule 2, and the
+  board names the signaler that was skipped. Flow alone never carries the estimate past one.
+- In the first segment, a pig's speed is its planned speed.
+- A window reaches 20% to each side, unless the line's file says otherwise.
 - The window by flow lapses only on metered volume, never on a prediction. It shows as unknown while
   the flow is stopped, or the meter hasn't been read since the last passage.
 - The expected arrival is by flow, or by speed while that's unknown.
@@ -69,7 +49,7 @@
 - A passage that can't be read makes its station FAULTY, with the signaler's name in the reason,
   even if the line's file doesn't have that signaler. The rest of the answer counts. If the entry's
   pig can be read, it's treated as that pig's passage in the future. If not, the signaler denies
-  nothing while it's listed, though its earlier denials stand.
+  nothing while it's listed.
 - A slow clock is named in the reason even if its answer is garbled. With a status other than 200,
   the station is just UNREACHABLE.
 - Only a readable answer from the meter's station settles whether the meter is stale, so a failed

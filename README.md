@@ -89,13 +89,31 @@ A poll is `GET URL/status`, and the meter's station also gets `?meter_since=TIME
 
 ## Limits
 
+- A pig that a signaler misses can't be told from a lodged one. It's STUCK from when its windows
+  lapse until a later signaler reports it.
+- A lodged pig that blocks the flow, or whose meter is stale, is only OVERDUE, since its window by
+  flow doesn't lapse. NO FLOW or STALE METER says why.
+- A signaler has to be able to tell which pig passed.
 - A slow clock isn't noticed if its station sends no Date. Its passages then seem early, or from
   before the launch, so a moving pig can be called STUCK.
 - A Date shows only how slow the clock is now. If the clock was changed after a passage, that
   passage can get the wrong time, and so be taken for an earlier run's, or one of those for this
   run's. A passage that the watch has already taken keeps its time.
+- If the slow clock is the meter's, its flow seems early. The estimate then falls behind after each
+  passage, and the meter may be called stale.
 - An answer that isn't JSON, or in which a signaler's passages or the meter's log aren't a list,
   can't be read at all, and none of it counts.
+- The line is supposed to flow at no more than 100 m/s. A total that wrongly leaps up by less than
+  that allows is believed: 500 m between readings 5 s apart, and more after a stop. That can make a
+  moving pig STUCK, if it's late by speed. A total that's set back by as little is taken for
+  backflow, and gives NO FLOW until it's made up.
+- Backflow that takes the total below half passes for a reset, and the refill then counts as flow,
+  which can make a moving pig STUCK. A pig that's launched before backflow has been made up is shown
+  behind by the rest of it.
+- A restarted watch shows each pig at the launcher, perhaps OVERDUE, until the stations' logs have
+  caught it up. Its board warns of that until every station has been polled, even in vain.
+- Two watches don't share a station's allowance, so together they can exceed it. So can one watch
+  that has the station under two host names or addresses.
 
 ## What's proved, and what's tested
 
@@ -153,6 +171,4 @@ Only tested:
   network faults, a reset, a wild total, blanks in the meter's log, or a restart after a missed
   signaler. Over real sockets, it's run with up to 200 stations, 20 pigs and a month of readings.
 
-NOTES.md begins with the cases in which a moving pig can still be called stuck: a signaler that
-misses it, a slow clock that its Date doesn't show, a meter's total that wrongly leaps up by a believable
-amount, and backflow that halves the total.
+A moving pig can still be called stuck in the cases that are given under Limits.
