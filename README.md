@@ -169,6 +169,7 @@ Only tested:
 - The whole program, against a simulated line. In generated runs with up to three pigs, outages,
   restarts and a dip, each lodged pig is found and no moving one is called stuck. Other runs have
   network faults, a reset, a wild total, blanks in the meter's log, or a restart after a missed
-  signaler. Over real sockets, it's run with up to 200 stations, 20 pigs and a month of readings.
+  signaler. Over real sockets, it's run with up to 200 stations, 20 pigs and a month of readings,
+  and with 16 MiB of unreadable passages.
 
 A moving pig can still be called stuck in the cases that are given under Limits.

@@ -1,3 +1,4 @@
+import time
 import ./pig { Launch, Sighting }
 import ./samples { north, sample_launch, sample_watch, second, south }
 
@@ -33,6 +34,14 @@ test "a slow clock's passages are moved later, but not into the future, and its 
   expect report.signalers.get("A") is some(listing)
     and listing.passages.map(passage => passage.at) == [second(-800), second(161), second(62)]
   expect report.readings == [Reading { at: second(0), liters: 1_000 }]
+}
+
+test "the earliest Date and the latest passage don't overflow" {
+  lag = slow_clock_lag(time.parse_http("Sat, 01 Jan 0000 00:00:00 GMT", second(101)), second(100))
+  report = parsed(`{"signalers":{"A":[{"pig":"P1","at":"9999-12-31T23:59:59Z"}]}}`, lag)
+  expect lag is not none
+  expect report.signalers.get("A") is some(listing)
+    and listing.passages[0].at == time.parse("9999-12-31T23:59:59Z")
 }
 
 test "readings are put in order, and rounded to liters" {
