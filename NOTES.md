@@ -1,9 +1,12 @@
 # Notes
 
 ## Open questions about the spec
-- **Should an entry with no readable pig take back a STUCK alarm?** Its signaler denies nothing while
-  it's listed, but here its earlier denials stand, as they do through an outage. So a pig that was
-  already STUCK stays so, though the entry may be its passage. It could drop to OVERDUE instead.
+- **Should an entry with no readable pig take back a STUCK alarm?** Its signaler denies nothing
+  while it's listed, but here its earlier denials stand, as they do through an outage. So a pig that
+  they show to be STUCK stays so, though the entry may be its passage. It could drop to OVERDUE.
+- **What if an entry with an unreadable time is spurious?** After a denial it counts as that pig's
+  passage, like any other report. A false one puts the pig ahead of where it is, and it can then be
+  STUCK in the next segment, despite rule 9. Such a pig could be held at OVERDUE instead.
 
 ## Rules that must always hold
 1. A pig's estimated position never moves backward while the watch runs.

@@ -18,15 +18,15 @@ ALARM UNREACHABLE: South: it answered with status 503
 | Alarm | Meaning |
 |-|-|
 | STUCK | Both windows have lapsed, and the next signaler has answered since with no passage, as has any later one that the pig could have reached |
-| OVERDUE | One window has lapsed, or both have and one of those signalers hasn't answered since |
+| OVERDUE | One window has lapsed, or both have and one of those signalers hasn't denied a passage since |
 | NO FLOW | The meter hasn't moved in its last 5 minutes of readings, and a pig is in the line |
 | STALE METER | When its station last answered, the meter's newest usable reading was more than `meter_stale_after_s` before the poll, and a pig is in the line |
 | UNREACHABLE | A station's latest poll got no answer within 10 s, one over 16 MiB, or a status other than 200 |
 | FAULTY | A station's latest answer was garbled, incomplete or impossible, or showed that its clock is slow |
 
 If the meter's first usable reading is later than the last report, or the launch, of a pig in the
-line, that pig's lines end with a warning such as `flow before 08:40:00 is unknown`. The pig may then
-be farther on than shown.
+line, that pig's lines end with a warning such as `flow before 08:40:00 is unknown`. The pig may
+then be farther on than shown.
 
 ## Running it
 
@@ -168,8 +168,8 @@ Only tested:
 - That stations really get no more than their allowance, through delays, failures and restarts.
 - The whole program, against a simulated line. In generated runs with up to three pigs, outages,
   restarts and a dip, each lodged pig is found and no moving one is called stuck. Other runs have
-  network faults, a reset, a wild total, blanks in the meter's log, or a restart after a missed
-  signaler. Over real sockets, it's run with up to 200 stations, 20 pigs and a month of readings,
-  and with 16 MiB of unreadable passages.
+  network faults, a reset, a wild total, a meter's log that has blanks, stops or begins late, a slow
+  clock, an unreadable passage, or a restart after a missed signaler. Over real sockets, it's run
+  with up to 200 stations, 20 pigs and a month of readings, and with 16 MiB of unreadable passages.
 
-A moving pig can still be called stuck in the cases that are given under Limits.
+A moving pig can still be called stuck in the cases under Limits, and in those that begin NOTES.md.

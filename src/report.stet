@@ -44,8 +44,7 @@ pub data Report {
 
 pub fn Report.is_in_future(self, at: Moment) -> Bool { at > @answered_at + max_clock_lead }
 
-// Returns how slow a station's clock is by its answer's Date, or none if that doesn't show it to
-// be.
+// Returns how far a station's clock is behind, if its answer's Date shows that it's slow.
 pub fn slow_clock_lag(date: Moment?, asked_at: Moment) -> Duration? {
   claim result
     == if date is some(shown) and asked_at - shown > 60s { asked_at - shown } else { none }
