@@ -135,7 +135,9 @@ test "a clock that's steadily slow, and shows it, gives the passages that a righ
   watch.hear(north, seen.outcomes[0])
   sighting = watch.pigs[0].sightings[1]
   if has_passed {
-    expect sighting is :passed(at) and passed_at - delay - 1ms <= at <= passed_at + 1s
+    expect seen.outcomes is [:answered(report)]
+      and sighting is :passed(at)
+      and report.asked_at - report.answered_at <= at - passed_at < 1s
   } else {
     expect sighting is :not_yet(_)
   }
