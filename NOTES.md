@@ -1,12 +1,13 @@
 # Notes
 
 ## Open questions about the spec
-- **Should an entry with no readable pig take back a STUCK alarm?** Its signaler denies nothing
-  while it's listed, but here its earlier denials stand, as they do through an outage. So a pig that
-  they show to be STUCK stays so, though the entry may be its passage. It could drop to OVERDUE.
-- **What if an entry with an unreadable time is spurious?** After a denial it counts as that pig's
-  passage, like any other report. A false one puts the pig ahead of where it is, and it can then be
-  STUCK in the next segment, despite rule 9. Such a pig could be held at OVERDUE instead.
+- **Should a trip in the future go on waiting once it's no longer listed?** Here it does, like any
+  trip that has been heard. So after one with a wild date, its station is FAULTY and its signaler
+  denies nothing until the watch is restarted. It could be forgotten, as such a passage is.
+- **Should a pig be STUCK on the strength of a trip that was judged without the meter?** If the
+  meter's station is down for longer than a trip waits, every pig counts as due, so a false trip
+  that would have been stray goes to one. That pig can then be STUCK in the next segment, which
+  strains rule 5. It could be held at OVERDUE instead.
 
 ## Rules that must always hold
 1. A pig's estimated position never moves backward while the watch runs.
@@ -21,6 +22,10 @@
    to within a second and the poll's delay.
 9. An unreadable passage never makes a pig STUCK, and hides nothing else in its answer.
 10. A stale meter never goes without an alarm while a pig is in the line.
+11. One trip never counts for two pigs, however often it's listed.
+12. A trip never goes to a pig that the meter shows to be early for it.
+13. A pig is never STUCK while the watch is waiting to judge a trip at its next signaler from after
+    its last report.
 
 ## Other rules
 - Polls are spread evenly, one each (`per_seconds` + 10 s) / `requests`. The first waits that long
@@ -52,7 +57,21 @@
 - A passage that can't be read makes its station FAULTY, with the signaler's name in the reason,
   even if the line's file doesn't have that signaler. The rest of the answer counts. If the entry's
   pig can be read, it's treated as that pig's passage in the future. If not, the signaler denies
-  nothing while it's listed.
+  nothing while it's listed, though its earlier denials stand.
+- A signaler with `"names_pigs": false` lists trips, and any `pig` in them is ignored. A trip is
+  known by its listed time, and keeps the correction for a slow clock that it got when it was first
+  heard. One before the first launch is ignored. One with no readable time is an entry with no pig.
+- A trip waits until every station has been polled, and until the meter has a usable reading from
+  its time or later, but for `meter_stale_after_s` at most. It also waits while it's over a minute in
+  the future, which makes its station FAULTY. Meanwhile its signaler denies nothing.
+- After each readable answer, the trips that are done waiting are judged for good, oldest first, and
+  at equal times in order of chainage. That answer's passages count first, and its denials after.
+- A trip up to `trip_gap_s` after one there that went to a pig is ignored. Any other goes to the
+  first launched pig that the metered flow makes due, or else late, and is stray if there's none.
+- STRAY TRIP gives a signaler's latest stray trip, unless a later one there has gone to a pig. Both
+  go by the trips' times, whatever order they were heard in.
+- A pig past both windows is only OVERDUE while its next signaler has a waiting trip, or a STRAY
+  TRIP, from after the pig's last report. That holds even if it was STUCK before.
 - A slow clock is named in the reason even if its answer is garbled. With a status other than 200,
   the station is just UNREACHABLE.
 - Only a readable answer from the meter's station settles whether the meter is stale, so a failed
