@@ -14,6 +14,7 @@ pub data Config {
   route: Route,
   tolerance: Tolerance,
   meter_stale_after: Duration,
+  trip_gap: Duration,
   stations: List<Station>,
   launches: List<Launch>,
 }
@@ -27,8 +28,9 @@ type Chainage = Thousandths where 0 <= it <= 10_000_000
 type Bore = Thousandths where 10 <= it <= 5_000
 type Speed = Thousandths where 0.001 <= it <= 100
 type StaleSeconds = Int where 1 <= it <= 86_400
+type GapSeconds = Int where 0 <= it <= 3_600
 
-data SignalerEntry is Json { name: Name, chainage_m: Chainage }
+data SignalerEntry is Json { name: Name, chainage_m: Chainage, names_pigs: Bool = true }
 data PigEntry is Json { id: Name, launched_at: Moment, planned_speed_m_s: Speed }
 
 data StationEntry is Json {
@@ -44,6 +46,7 @@ data LineFile is Json {
   launcher_chainage_m: Chainage = 0,
   window_percent: Tolerance = 20,
   meter_stale_after_s: StaleSeconds = 900,
+  trip_gap_s: GapSeconds = 30,
   stations: List<StationEntry>,
   pigs: List<PigEntry>,
 }
@@ -88,7 +91,11 @@ fn LineFile.route(self) -> Route {
       fail Invalid { reason: "the signaler {signaler.name} has to be beyond {previous.name}" }
     }
 
-    points.push(Point { name: signaler.name, chainage: signaler.chainage_m.units })
+    points.push(Point {
+      name: signaler.name,
+      chainage: signaler.chainage_m.units,
+      names_pigs: signaler.names_pigs,
+    })
   }
 
   radius = F64(@bore_mm.units) / 2_000.0
@@ -138,6 +145,7 @@ fn LineFile.config(self) -> Config {
     route,
     tolerance: @window_percent,
     meter_stale_after: 1s * @meter_stale_after_s,
+    trip_gap: 1s * @trip_gap_s,
     stations,
     launches: @pigs.map(pig => pig.launch()),
   }

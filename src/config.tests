@@ -31,7 +31,8 @@ test "signalers are put in order along the line, whatever their order in the fil
     == ["the launcher 0", "A 1000000", "B 3000000", "C 4000125"]
   expect config.stations.map(station => station.signalers) == [[3, 2], [1]]
   expect config.route.cross_section == 196_350 and config.tolerance == 20
-  expect config.meter_stale_after == 900s
+  expect config.meter_stale_after == 900s and config.trip_gap == 30s
+  expect config.route.points.all(point => point.names_pigs)
   expect config.launches[0].planned_speed == 1_500
 }
 
@@ -50,6 +51,28 @@ test "the meter may be stale after 1 to 86,400 whole seconds, and any other valu
 
   for value in ["0", "86401", "1.5", "-1", "null", `"900"`, "true", "1e30"] {
     expect refusal("500,", "500, \"meter_stale_after_s\": {value},").contains("meter_stale_after_s")
+  }
+}
+
+test "the gap between trips may be 0 to 3,600 whole seconds, and any other value is refused" {
+  for seconds in [0, 3_600] {
+    expect loaded(sample.replace("500,", "500, \"trip_gap_s\": {seconds},")).trip_gap
+      == 1s * seconds
+  }
+
+  for value in ["-1", "3601", "1.5", "null", `"30"`, "true", "1e30"] {
+    expect refusal("500,", "500, \"trip_gap_s\": {value},").contains("trip_gap_s")
+  }
+}
+
+test "a signaler may say whether it names pigs, and any other value is refused" {
+  for names_pigs in [false, true] {
+    config = loaded(sample.replace("3000", "3000, \"names_pigs\": {names_pigs}"))
+    expect config.route.points.map(point => point.names_pigs) == [true, true, names_pigs, true]
+  }
+
+  for value in [`"no"`, `"false"`, "0", "null"] {
+    expect refusal("3000", "3000, \"names_pigs\": {value}").contains("names_pigs")
   }
 }
 

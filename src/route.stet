@@ -9,8 +9,9 @@ const cubic_millimeters_per_liter = 1_000_000
 // In millimeters a second. No pig or product goes faster than this.
 pub const top_speed = 100_000
 
-// A place where a pig's presence is known: the launcher or a signaler.
-pub data Point { name: Text, chainage: Millimeters }
+// A place where a pig's presence is known: the launcher or a signaler. A signaler that doesn't name
+// pigs only trips: it records when something passed, but not what.
+pub data Point { name: Text, chainage: Millimeters, names_pigs: Bool = true }
 
 // `points` has the launcher and then the signalers, of which the last is at the receiver.
 pub data Route { points: List<Point>, cross_section: SquareMillimeters }

@@ -46,7 +46,14 @@ pub fn sample_config(launches: List<Launch> = [sample_launch()]) -> Config {
     Station { name: "North", site, allowance, signalers: [1], has_meter: true },
     Station { name: "South", site, allowance, signalers: [2, 3], has_meter: false },
   ]
-  Config { route: sample_route(), tolerance: 20, meter_stale_after: 15m, stations, launches }
+  Config {
+    route: sample_route(),
+    tolerance: 20,
+    meter_stale_after: 15m,
+    trip_gap: 30s,
+    stations,
+    launches,
+  }
 }
 
 pub fn sample_watch(launches: List<Launch> = [sample_launch()]) -> Watch {
