@@ -105,6 +105,12 @@ pub fn Meter.volume_since(self, at: Moment) -> i128 {
   @samples[@samples.size - 1].volume - start
 }
 
+// Returns the liters that flowed between two times, or none if the log doesn't cover them both.
+pub fn Meter.volume_during(self, from: Moment, until: Moment) -> i128? {
+  if (try @samples.first()).at > from { return none }
+  (try @volume_at(until)) - (try @volume_at(from))
+}
+
 // Returns the time of the first reading that showed this volume, or none if none has yet.
 pub fn Meter.reached_at(self, volume: i128) -> Moment? {
   claim if result is some(at) {
