@@ -117,7 +117,15 @@ fn StationEntry.station(self, route: Route) -> Station {
       else panic("the route has every signaler")
   })
 
-  Station { name: @name, site, allowance: @allowance, signalers, has_meter: @has_meter }
+  tripping = route.points.filter(point => not point.names_pigs).map(point => point.name)
+  Station {
+    name: @name,
+    site,
+    allowance: @allowance,
+    signalers,
+    has_meter: @has_meter,
+    tripping_signalers: Set.of(tripping),
+  }
 }
 
 fn PigEntry.launch(self) -> Launch {

@@ -13,9 +13,14 @@ pub const slow_clock_fault = "its clock is slow"
 
 pub data Passage is Json { pig: Text, at: Moment }
 
-// What a signaler lists. Of an entry that can't be read, only its pig is kept, if it has one.
+// `listed_at` is by the station's clock, and is what the trip is known by. `at` is by ours.
+pub data Trip { listed_at: Moment, at: Moment }
+
+// What a signaler lists, which is passages if it names pigs, and otherwise trips. Of an entry that
+// can't be read, only its pig is kept, if it's a passage that has one.
 pub data Listing {
   passages: List<Passage> = [],
+  trips: List<Trip> = [],
   untimed_pigs: List<Text> = [],
   has_nameless_entry: Bool = false,
 }
@@ -23,6 +28,7 @@ pub data Listing {
 // Passages, the meter's entries and their totals are read one by one. A bad one stays in its log
 // for good, so it mustn't spoil the rest.
 data UntimedPassage is Json { pig: Text }
+data TripEntry is Json { at: Moment }
 data Total is Json { at: Moment, total_m3: RawJson? }
 data Answer is Json { signalers: Map<Text, List<RawJson>> = Map(), meter: List<RawJson>? }
 
@@ -30,8 +36,8 @@ pub data Report {
   // The answer covers every passage until this time, when the poll was sent.
   asked_at: Moment,
   answered_at: Moment,
-  // How slow the station's clock is, or none if it isn't known to be. The passages have been
-  // corrected for this, and the meter's readings haven't.
+  // How slow the station's clock is, or none if it isn't known to be. The passages and trips have
+  // been corrected for this, and the meter's readings haven't.
   clock_lag: Duration? = none,
   signalers: Map<Text, Listing>,
   // The meter's usable readings, oldest first.
@@ -102,6 +108,19 @@ fn Report.read_listing(self, entries: [RawJson]) -> Listing {
   listing
 }
 
+fn Report.read_trips(self, entries: [RawJson]) -> Listing {
+  var listing = Listing {}
+  for entry in entries {
+    if json.try_decode<TripEntry>(entry.text()) is some(trip) {
+      listing.trips.push(Trip { listed_at: trip.at, at: @corrected(trip.at) })
+    } else {
+      listing.has_nameless_entry = true
+    }
+  }
+
+  listing
+}
+
 fn Total.counter(self) -> Counter? {
   cubic_meters = try json.try_decode<F64>((try @total_m3).text())
   Counter.of(try (cubic_meters * 1_000.0).round().to_int())
@@ -112,10 +131,18 @@ pub fn Report.parse(
   asked_at: Moment,
   answered_at: Moment,
   clock_lag: Duration?,
+  tripping_signalers: Set<Text> = Set(),
 ) -> Report {
   answer = json.decode<Answer>(body)
   var report = Report { asked_at, answered_at, clock_lag, signalers: Map() }
-  for name, listed in answer.signalers { report.signalers[name] = report.read_listing(listed) }
+  for name, listed in answer.signalers {
+    report.signalers[name] = if tripping_signalers.has(name) {
+      report.read_trips(listed)
+    } else {
+      report.read_listing(listed)
+    }
+  }
+
   entries = answer.meter else return report
   for entry in entries {
     total = json.try_decode<Total>(entry.text()) else continue

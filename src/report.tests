@@ -67,6 +67,40 @@ test "an answer in another format is refused" {
   expect parsed(body) fails json.Error { .. }
 }
 
+// ## Trips
+
+// Returns what's read of these entries at A, which only trips.
+fn parsed_trips(entries: Str, clock_lag: Duration? = none) -> Listing {
+  body = "\{\"signalers\":\{\"A\":[{entries}]\}\}"
+  report = Report.parse(body, second(100), second(101), clock_lag, Set.of(["A"]))
+  report.signalers.get("A") else panic("it's listed")
+}
+
+test "a trip is read by its time, whatever it says of a pig" {
+  pig = each("", `"pig":"P1",`, `"pig":7,`, `"pig":null,`, `"pig":"P0","pig":"P1",`)
+  expect parsed_trips("\{{pig}\"at\":\"2027-01-15T09:00:50+01:00\"\}")
+    == Listing { trips: [Trip { listed_at: second(50), at: second(50) }] }
+}
+
+test "a trip with no readable time is an entry with no pig, and hides no other" {
+  entry = each(`{"at":"n/a"}`, `{"pig":"P1","at":"n/a"}`, `{"pig":"P1"}`, `{}`, "17", "null")
+  expect parsed_trips("{entry},\{\"at\":\"{second(50)}\"\}")
+    == Listing { trips: [Trip { listed_at: second(50), at: second(50) }], has_nameless_entry: true }
+}
+
+test "a slow clock's trips are moved as passages are, and keep their listed times" {
+  entries = [-900, 61, 62].map(at => "\{\"at\":\"{second(at)}\"\}")
+  expect parsed_trips(entries.join(","), 100s).trips.map(trip => (trip.listed_at, trip.at))
+    == [(second(-900), second(-800)), (second(61), second(161)), (second(62), second(62))]
+}
+
+test "a signaler that names pigs lists no trips, though another in its answer does" {
+  trip = "[\{\"at\":\"{second(50)}\"\}]"
+  body = "\{\"signalers\":\{\"A\":{trip},\"B\":{trip}\}\}"
+  report = Report.parse(body, second(100), second(101), none, Set.of(["A"]))
+  expect report.signalers.get("B") == Listing { has_nameless_entry: true }
+}
+
 // ## Generated answers
 
 // What an entry says of the pig that it names. One that's `nameless` names none.

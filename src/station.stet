@@ -20,6 +20,8 @@ pub data Station {
   allowance: Allowance,
   signalers: List<Size>,  // Each is an index into the route's points.
   has_meter: Bool,
+  // The names of all of the line's signalers that only trip, since an answer may list any of them.
+  tripping_signalers: Set<Text> = Set(),
 }
 
 // Each case holds the reason, for the controller to read.
@@ -61,10 +63,14 @@ fn Station.poll(self, meter_since: Moment) -> Outcome {
 
   date = time.parse_http(response.header("date") else "", answered_at)
   clock_lag = slow_clock_lag(date, asked_at)
-  :answered(Report.parse(response.body, asked_at, answered_at, clock_lag) catch e {
+  report = Report.parse(
+    response.body, asked_at, answered_at, clock_lag, @tripping_signalers,
+  ) catch e {
     clock_fault = if clock_lag is none { "" } else { "; {slow_clock_fault}" }
     return :failed(:faulty("its answer can't be read: {e}{clock_fault}"))
-  })
+  }
+
+  :answered(report)
 }
 
 // Polls until the task is canceled, and passes on each outcome. The meter's history is fetched from
