@@ -110,6 +110,13 @@ pub fn render(watch: Watch, now: Moment) -> Text {
   }
 
   for pig in watch.pigs { lines.append(pig_lines(watch, pig, now)) }
+  for point, oldest in watch.oldest_waiting_trips() {
+    some(at) = oldest else continue
+    lines.push(
+      "{watch.config.route.points[point].name} tripped at {when(at, now)}, not yet matched"
+    )
+  }
+
   for alarm in watch.alarms(now) { lines.push("ALARM {alarm_text(watch, alarm, now)}") }
   "{lines.join("\n")}\n\n"
 }

@@ -19,6 +19,10 @@ pub data Config {
   launches: List<Launch>,
 }
 
+pub fn Config.first_launch(self) -> Moment {
+  @launches.map(launch => launch.at).min() else panic("there's always a pig")
+}
+
 type Name = Text
   where not it.is_blank() and not it.chars.any(c => c.is_unsafe_to_print()),
     "must be printable, and not blank"

@@ -32,7 +32,7 @@ fn poll_stations(
   config: Config,
   deliver: concurrent fn(take queue.Request<Poll>) -> queue.Response<Poll>,
 ) {
-  first_launch = config.launches.map(launch => launch.at).min() else panic("there's always a pig")
+  first_launch = config.first_launch()
   tasks.each_index(config.stations.size, index => {
     config.stations[index].keep_polling(first_launch, outcome => {
       _ = queue.put(deliver, Poll { station: index, outcome })

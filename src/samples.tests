@@ -4,7 +4,7 @@ import web
 import ./config { Config }
 import ./meter { Meter }
 import ./pig { Launch, Pig }
-import ./report { Listing, Passage, Report }
+import ./report { Listing, Passage, Report, Trip }
 import ./route { Point, Route }
 import ./station { Allowance, Outcome, Station }
 import ./totalizer { Reading }
@@ -76,4 +76,29 @@ pub fn answer(at: Int, passages: [(Str, Str, Int)] = [], readings: [(Int, Int)] 
     readings: readings.map(((read_at, liters)) => Reading { at: second(read_at), liters }),
     is_meter_sound: true,
   })
+}
+
+// Returns the sample line with signalers that only trip, and a pig for each launch time in seconds.
+pub fn tripping_config(launches: [Int] = [0]) -> Config {
+  pigs = List.filled_by(launches.size, i => {
+    Launch { ..sample_launch(), id: "P{i + 1}", at: second(launches[i]) }
+  })
+
+  route = sample_route()
+  points = route.points.map(point => Point { ..point, names_pigs: point.chainage == 0 })
+  Config { ..sample_config(pigs), route: Route { ..route, points } }
+}
+
+// Returns an answer at a time in seconds, which suits either station. Each trip is a signaler and a
+// time. The meter's log shows 1 m/s from the launch until `logged_until`, or else until the answer.
+pub fn trips_answer(at: Int, trips: [(Str, Int)] = [], logged_until: Int? = none) -> Outcome {
+  until = logged_until else at
+  :answered(quiet) = answer(at, readings: [(0, 0), (until, until * 100)]) else panic("it's one")
+  var report = quiet
+  for (name, tripped_at) in trips {
+    trip = Trip { listed_at: second(tripped_at), at: second(tripped_at) }
+    report.signalers.get_or_insert(name, Listing {}).trips.push(trip)
+  }
+
+  :answered(report)
 }

@@ -5,19 +5,22 @@ import ./meter { Meter }
 import ./pig { Launch, Pig, Sighting }
 import ./report { Listing, Passage, Report, slow_clock_fault }
 import ./station { Outcome, Station, Trouble }
+import ./trip_log { TripLog }
 
 // How a station's latest poll went.
 pub type Link = not_polled | working | troubled(Trouble)
 
-// `links` has an entry for each of the configured stations. While the meter is stale,
-// `meter_stale_since` is the time of its newest reading.
+// `links` has an entry for each of the configured stations, and `trip_logs` for each of the route's
+// points. While the meter is stale, `meter_stale_since` is the time of its newest reading.
 pub type Watch {
   pub readonly config: Config,
   pub readonly links: List<Link>,
   pub readonly meter: Meter,
   pub readonly meter_stale_since: Moment? = none,
   pub readonly pigs: List<Pig>,
+  pub readonly trip_logs: List<TripLog>,
 }
+  claim @trip_logs.size == @config.route.points.size
   claim @links.size == @config.stations.size and @pigs.size == @config.launches.size
   claim every i in 0..@pigs.size {
     @pigs[i].launch == @config.launches[i] and @pigs[i].route == @config.route
@@ -40,6 +43,7 @@ pub fn Watch.new(config: Config, now: Moment) -> Watch {
     links: List.filled(config.stations.size, Link.not_polled),
     meter: Meter.new(config.route.max_flow()),
     pigs: config.launches.map(launch => Pig.new(launch, config.route, now)),
+    trip_logs: List.filled(config.route.points.size, TripLog.new()),
   }
 }
 
@@ -185,7 +189,8 @@ pub fn Watch.hear(edit self, station: Size, outcome: Outcome) {
   @links[station] = match outcome {
     :failed(trouble) => :troubled(trouble)
     :answered(report) => {
-      faults = @apply_report(@config.stations[station], report)
+      var faults = @apply_report(@config.stations[station], report)
+      faults.append(@hear_trips(@config.stations[station], report))
       if @config.stations[station].has_meter {
         @meter_stale_since = @meter.stale_since(report.asked_at, @config.meter_stale_after)
       }
@@ -193,6 +198,8 @@ pub fn Watch.hear(edit self, station: Size, outcome: Outcome) {
       if faults.is_empty() { :working } else { :troubled(:faulty(faults.join("; "))) }
     }
   }
+
+  if outcome is :answered(report) { @hear_absences(@config.stations[station], report) }
 }
 
 // Uses the parts of a report that are sound, and returns what was wrong with the rest.
@@ -251,6 +258,7 @@ fn Watch.apply_report(edit self, station: Station, report: Report) -> List<Text>
       continue
     }
 
+    if not @config.route.points[point].names_pigs { continue }
     for edit pig in @pigs {
       if not hear_signaler(edit pig, point, listing, report) {
         faults.push("{name} gives {pig.launch.id} a passage in the future")
@@ -295,6 +303,44 @@ fn hear_signaler(edit pig: Pig, point: Size, listing: Listing, report: Report) -
   }
 
   first is none
+}
+
+// Takes in the trips that a station's own signalers list, and returns what's wrong with them.
+fn Watch.hear_trips(edit self, station: Station, report: Report) -> List<Text> {
+  var faults = List<Text>()
+  for point in station.signalers {
+    if @config.route.points[point].names_pigs { continue }
+    name = @config.route.points[point].name
+    if report.signalers.get(name) is some(listing) {
+      first_launch = @config.first_launch()
+      for trip in listing.trips {
+        @trip_logs[point].hear(trip, report.answered_at, first_launch)
+      }
+    }
+
+    if @trip_logs[point].waiting_times().any(at => report.is_in_future(at)) {
+      faults.push("{name} gives a trip in the future")
+    }
+  }
+
+  faults
+}
+
+// A signaler that only trips denies every pig that it hasn't been matched with, unless it has a
+// trip that may yet go to one, or an entry that can't be read.
+fn Watch.hear_absences(edit self, station: Station, report: Report) {
+  for point in station.signalers {
+    if @config.route.points[point].names_pigs { continue }
+    listing = report.signalers.get(@config.route.points[point].name) else continue
+    if listing.is_readable() and @trip_logs[point].waiting_times().is_empty() {
+      for edit pig in @pigs { pig.record_absence(point, report.asked_at) }
+    }
+  }
+}
+
+// Returns the time of each point's oldest waiting trip, if it has one.
+pub fn Watch.oldest_waiting_trips(self) -> List<Moment?> {
+  @trip_logs.map(log => log.waiting_times().min())
 }
 
 pub fn Watch.progress(self, pig: Pig, now: Moment) -> Progress {
@@ -364,12 +410,18 @@ pub fn Watch.alarms(self, now: Moment) -> List<Alarm> {
 }
 
 // What a controller should see as soon as it changes. `last_points` has an entry for each pig.
-pub data Headlines { alarms: List<Alarm>, last_points: List<Size>, is_catching_up: Bool }
+pub data Headlines {
+  alarms: List<Alarm>,
+  last_points: List<Size>,
+  oldest_waiting_trips: List<Moment?>,
+  is_catching_up: Bool,
+}
 
 pub fn Watch.headlines(self, now: Moment) -> Headlines {
   Headlines {
     alarms: @alarms(now),
     last_points: @pigs.map(pig => pig.last),
+    oldest_waiting_trips: @oldest_waiting_trips(),
     is_catching_up: @links.has(:not_polled),
   }
 }
