@@ -1,10 +1,19 @@
 // What has become of each trip at one signaler.
-import ./report { Trip }
+import ./config { Config }
+import ./matching { pig_for_trip }
+import ./meter { Meter }
+import ./pig { Pig }
+import ./report { Report, Trip }
 
 data Waiting { at: Moment, heard_at: Moment }
 
-// A trip is known by its listed time, which is the key of `heard` and `waiting`.
-pub type TripLog { heard: Set<Moment> = Set(), waiting: Map<Moment, Waiting> = Map() }
+// A trip is known by its listed time, which is the key of `heard` and `waiting`. `matches` has
+// the trip that went to each pig, by the pig's index.
+pub type TripLog {
+  heard: Set<Moment> = Set(),
+  waiting: Map<Moment, Waiting> = Map(),
+  matches: Map<Size, Trip> = Map(),
+}
 
 pub fn TripLog.new() -> TripLog { TripLog {} }
 
@@ -17,3 +26,38 @@ pub fn TripLog.hear(edit self, trip: Trip, now: Moment, first_launch: Moment) {
 
 // Returns the times of the trips that are waiting, in no order.
 pub fn TripLog.waiting_times(self) -> List<Moment> { @waiting.map((_, trip) => trip.at) }
+
+// Returns the trips that needn't wait any longer for the meter, or for their time to come.
+pub fn TripLog.ready_trips(self, report: Report, meter: Meter, patience: Duration) -> List<Trip> {
+  var ready = List<Trip>()
+  for listed_at, trip in @waiting {
+    is_metered = meter.samples.last() is some(latest) and latest.at >= trip.at
+    if not report.is_in_future(trip.at)
+        and (is_metered or report.answered_at - trip.heard_at >= patience) {
+      ready.push(Trip { listed_at, at: trip.at })
+    }
+  }
+
+  ready
+}
+
+// A signaler may trip several times for one pig.
+fn is_repeat(trip: Trip, earlier: Trip, gap: Duration) -> Bool { 0s <= trip.at - earlier.at <= gap }
+
+// Judges a waiting trip once and for all. `point` is where this log's signaler is.
+pub fn TripLog.judge(
+  edit self,
+  listed_at: Moment,
+  point: Size,
+  edit pigs: List<Pig>,
+  meter: Meter,
+  config: Config,
+) {
+  waiting = @waiting.swap_remove(listed_at) else panic("the trip is waiting")
+  trip = Trip { listed_at, at: waiting.at }
+  if @matches.any((_, matched) => is_repeat(trip, matched, config.trip_gap)) { return }
+  if pig_for_trip(pigs, point, trip.at, meter, config.tolerance) is some(index) {
+    @matches[index] = trip
+    pigs[index].record_passage(point, trip.at)
+  }
+}

@@ -1,7 +1,7 @@
 // These tests give a watch the answers of signalers that only trip. A is at 1,000 m, B at 3,000 m
 // and C at 4,000 m, and the flow moves pigs at 1 m/s.
 import ./board
-import ./report { Listing, Report }
+import ./report { Listing }
 import ./samples { north, second, south, tripping_config, trips_answer }
 import ./station { Outcome }
 import ./watch { Watch }
@@ -71,4 +71,97 @@ test "a trip keeps the time that it had when it was first heard, even if that's 
   }
 
   expect watch.trip_logs[2].waiting_times() == if first < 0 { [] } else { [second(500)] }
+}
+
+// Returns a watch that has polled both stations.
+fn polled_watch(launches: [Int] = [0]) -> Watch {
+  var watch = new_watch(launches)
+  for station in [north, south] { watch.hear(station, trips_answer(0)) }
+  watch
+}
+
+// Returns the time in seconds at which a point has reported each pig.
+fn passages(watch: Watch, point: Size) -> List<Int?> {
+  watch.pigs.map(pig => {
+    if pig.sightings[point] is :passed(at) { some((at - second(0)).seconds()) } else { none }
+  })
+}
+
+test "a trip waits until every station has been polled, even in vain, and then for an answer" {
+  var watch = new_watch()
+  watch.hear(north, trips_answer(1_100, [("A", 1_000)]))
+  watch.hear(south, :failed(:unreachable("timed out")))
+  expect passages(watch, 1) == [none]
+
+  watch.hear(each(north, south), trips_answer(1_110))
+  expect passages(watch, 1) == [1_000] and watch.pigs[0].position == 1_000_000
+}
+
+test "the answer that completes the first round of polls is enough" {
+  var watch = new_watch()
+  watch.hear(north, trips_answer(1_100, [("A", 1_000)]))
+  watch.hear(south, trips_answer(1_100))
+  expect passages(watch, 1) == [1_000]
+}
+
+test "a trip waits until the meter's log reaches its time" {
+  var watch = polled_watch()
+  watch.hear(north, trips_answer(1_100, [("A", 1_000)], logged_until: 999))
+  expect passages(watch, 1) == [none]
+
+  watch.hear(north, trips_answer(1_110, [("A", 1_000)], logged_until: 1_000))
+  expect passages(watch, 1) == [1_000] and notices(watch, 1_110).is_empty()
+}
+
+test "a trip waits for the meter for 15 minutes from when it was first heard, and no longer" {
+  var watch = polled_watch()
+  for at in [5_000, 5_500, 5_899] { watch.hear(south, trips_answer(at, [("B", 100)])) }
+  expect passages(watch, 2) == [none]
+
+  watch.hear(south, trips_answer(5_900, [("B", 100)]))
+  expect passages(watch, 2) == [100]
+}
+
+test "a trip in the future waits for its time, however long ago it was heard" {
+  var watch = polled_watch()
+  for at in [100, 2_939] { watch.hear(south, trips_answer(at, [("B", 3_000)])) }
+  expect passages(watch, 2) == [none]
+
+  watch.hear(south, trips_answer(2_940, [("B", 3_000)]))
+  expect passages(watch, 2) == [3_000]
+}
+
+// ## Judging
+
+test "a trip that's judged at once lets its signaler deny the other pigs in the same answer" {
+  var watch = polled_watch([0, 600])
+  watch.hear(north, trips_answer(1_100, [("A", 1_000)]))
+  expect watch.pigs.map(pig => pig.sightings[1])
+    == [:passed(second(1_000)), :not_yet(second(1_100))]
+}
+
+test "a trip counts for one pig, however often it's listed, and however its correction varies" {
+  var watch = polled_watch([0, 0])
+  for at in [1_000, 1_000, 1_100] {
+    trip = Trip { listed_at: second(-700), at: second(at) }
+    watch.hear(north, with_listing(trips_answer(1_200), "A", Listing { trips: [trip, trip] }))
+  }
+
+  expect passages(watch, 1) == [1_000, none]
+}
+
+test "the gap runs from a trip that went to a pig, and not from one that was ignored or stray" {
+  var watch = polled_watch([0, 0, 0])
+  watch.hear(north, trips_answer(900, [831, 830, 815, 800, 799].map(at => ("A"[..], at))))
+  expect passages(watch, 1) == [800, 831, none]
+}
+
+// From its launch the pig would be due at C, but from B it's early.
+test "trips are judged oldest first across the line, whichever station answered first" {
+  var watch = new_watch()
+  answer =
+    trips_answer(3_500, [("C", 3_300), ("B", 3_001), ("B", 3_000), ("A", 1_000)], logged_until: 0)
+  for station in each([north, south], [south, north]) { watch.hear(station, answer) }
+  watch.hear(north, trips_answer(3_500))
+  expect [1, 2, 3].flat_map(point => passages(watch, point)) == [1_000, 3_000, none]
 }

@@ -3,7 +3,7 @@ import ./arrival { Doubt, Progress }
 import ./config { Config }
 import ./meter { Meter }
 import ./pig { Launch, Pig, Sighting }
-import ./report { Listing, Passage, Report, slow_clock_fault }
+import ./report { Listing, Passage, Report, Trip, slow_clock_fault }
 import ./station { Outcome, Station, Trouble }
 import ./trip_log { TripLog }
 
@@ -199,7 +199,11 @@ pub fn Watch.hear(edit self, station: Size, outcome: Outcome) {
     }
   }
 
-  if outcome is :answered(report) { @hear_absences(@config.stations[station], report) }
+  // This station now counts as polled, and a trip that needn't wait holds back no denial.
+  if outcome is :answered(report) {
+    if not @links.has(:not_polled) { @judge_trips(report) }
+    @hear_absences(@config.stations[station], report)
+  }
 }
 
 // Uses the parts of a report that are sound, and returns what was wrong with the rest.
@@ -324,6 +328,21 @@ fn Watch.hear_trips(edit self, station: Station, report: Report) -> List<Text> {
   }
 
   faults
+}
+
+// Judges the trips that are done waiting as of an answer, oldest first across the line.
+fn Watch.judge_trips(edit self, report: Report) {
+  var ready = List<(Size, Trip)>()
+  for point, log in @trip_logs {
+    for trip in log.ready_trips(report, @meter, @config.meter_stale_after) {
+      ready.push((point, trip))
+    }
+  }
+
+  ready.sort_by(((_, trip)) => trip.at)
+  for (point, trip) in ready {
+    @trip_logs[point].judge(trip.listed_at, point, edit @pigs, @meter, @config)
+  }
 }
 
 // A signaler that only trips denies every pig that it hasn't been matched with, unless it has a
