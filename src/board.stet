@@ -84,6 +84,8 @@ fn alarm_text(watch: Watch, alarm: Alarm, now: Moment) -> Text {
     :overdue(index, doubt) => "OVERDUE: {watch.pigs[index].launch.id} {doubt_text(doubt)}"
     :no_flow => "NO FLOW: the meter has stopped with a pig in the line"
     :stale_meter(since) => "STALE METER: no reading since {when(since, now)}"
+    :stray_trip(point, at) =>
+      "STRAY TRIP: {watch.config.route.points[point].name} at {when(at, now)}"
     :station(index, trouble) => {
       (label, reason) = match trouble {
         :unreachable(reason) => ("UNREACHABLE", reason)

@@ -13,6 +13,7 @@ pub type TripLog {
   heard: Set<Moment> = Set(),
   waiting: Map<Moment, Waiting> = Map(),
   matches: Map<Size, Trip> = Map(),
+  latest_stray: Moment? = none,
 }
 
 pub fn TripLog.new() -> TripLog { TripLog {} }
@@ -59,5 +60,13 @@ pub fn TripLog.judge(
   if pig_for_trip(pigs, point, trip.at, meter, config.tolerance) is some(index) {
     @matches[index] = trip
     pigs[index].record_passage(point, trip.at)
+  } else {
+    @latest_stray = max(trip.at, @latest_stray else trip.at)
   }
+}
+
+// Returns the time of the latest stray trip, unless a later trip has gone to a pig.
+pub fn TripLog.standing_stray(self) -> Moment? {
+  at = try @latest_stray
+  if @matches.any((_, matched) => matched.at > at) { none } else { at }
 }

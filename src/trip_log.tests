@@ -165,3 +165,27 @@ test "trips are judged oldest first across the line, whichever station answered 
   watch.hear(north, trips_answer(3_500))
   expect [1, 2, 3].flat_map(point => passages(watch, point)) == [1_000, 3_000, none]
 }
+
+// ## Stray trips
+
+test "each signaler's latest stray trip comes after the stations' alarms, in order of chainage" {
+  var watch = polled_watch()
+  watch.hear(north, trips_answer(600))
+  watch.hear(south, trips_answer(600, [("C", 100), ("B", 300), ("B", 500)]))
+  watch.hear(south, trips_answer(610, [("B", 400)]))
+  watch.hear(north, :failed(:unreachable("timed out")))
+  expect notices(watch, 610) == [
+    "ALARM UNREACHABLE: North: timed out",
+    "ALARM STRAY TRIP: B at 08:08:20",
+    "ALARM STRAY TRIP: C at 08:01:40",
+  ]
+}
+
+test "a stray trip's alarm goes only for a later trip that goes to a pig, whichever is heard first" {
+  var watch = polled_watch([0, 2_000])
+  for at in each([500, 1_000], [1_000, 500]) { watch.hear(north, trips_answer(1_100, [("A", at)])) }
+  expect notices(watch, 1_100).is_empty()
+
+  watch.hear(north, trips_answer(3_000, [("A", 2_100)]))
+  expect notices(watch, 3_000) == ["ALARM STRAY TRIP: A at 08:35:00"]
+}

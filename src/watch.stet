@@ -26,13 +26,14 @@ pub type Watch {
     @pigs[i].launch == @config.launches[i] and @pigs[i].route == @config.route
   }
 
-// `pig` and `station` are indexes into the watch's lists.
+// `pig`, `station` and `point` are indexes into the watch's lists.
 pub type Alarm =
   | stuck(pig: Size)
   | overdue(pig: Size, doubt: Doubt)
   | station(station: Size, trouble: Trouble)
   | no_flow
   | stale_meter(since: Moment)
+  | stray_trip(point: Size, at: Moment)
 
 pub fn Watch.new(config: Config, now: Moment) -> Watch {
   claim every pig in result.pigs { pig.watched_since == now }
@@ -423,6 +424,10 @@ pub fn Watch.alarms(self, now: Moment) -> List<Alarm> {
 
   for index, link in @links {
     if link is :troubled(trouble) { alarms.push(:station(index, trouble)) }
+  }
+
+  for point, log in @trip_logs {
+    if log.standing_stray() is some(at) { alarms.push(:stray_trip(point, at)) }
   }
 
   alarms
