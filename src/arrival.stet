@@ -12,7 +12,12 @@ pub data Window { opens: Moment, expected: Moment, closes: Moment }
 data Pace { distance: Millimeters, time: Duration } where distance > 0
 
 // Why a pig that's past one of its windows isn't called stuck.
-pub type Doubt = flow_window_open | speed_window_open | signaler_not_heard | may_be_farther_on
+pub type Doubt =
+  | flow_window_open
+  | speed_window_open
+  | signaler_not_heard
+  | may_be_farther_on
+  | may_have_tripped
 
 pub type Progress = awaiting_launch | on_time | overdue(Doubt) | stuck | received
 
@@ -169,15 +174,31 @@ spec fn was_segment_swept(pig: Pig, meter: Meter, tolerance: Int, by: Moment) ->
   }
 }
 
-pub fn progress(pig: Pig, meter: Meter, tolerance: Tolerance, now: Moment) -> Progress {
+// `may_have_tripped` is true if the next signaler has an unmatched trip since the pig's last
+// report.
+pub fn progress(
+  pig: Pig,
+  meter: Meter,
+  tolerance: Tolerance,
+  now: Moment,
+  may_have_tripped: Bool = false,
+) -> Progress {
   // A pig is stuck just when its next signaler was asked after both windows had lapsed, and still
   // hadn't seen it, and it can't have been seen farther on.
   claim (result is :stuck)
     == (now >= pig.launch.at
+      and not may_have_tripped
       and pig.sightings.get(pig.last + 1) is some(:not_yet(asked_at))
       and has_lapsed_by_flow(pig, meter, tolerance, min(asked_at, now))
       and has_lapsed_by_speed(pig, tolerance, min(asked_at, now))
       and is_ruled_out_farther_on(pig, meter, tolerance))
+
+  // Past both windows, a pig that may have tripped its next signaler says so, and no other does.
+  claim (result is :overdue(:may_have_tripped))
+    == (now >= pig.launch.at
+      and may_have_tripped
+      and has_lapsed_by_flow(pig, meter, tolerance, now)
+      and has_lapsed_by_speed(pig, tolerance, now))
 
   // No crew is sent after a pig that the flow couldn't have delivered yet, or that a silent
   // signaler may have seen.
@@ -200,9 +221,10 @@ pub fn progress(pig: Pig, meter: Meter, tolerance: Tolerance, now: Moment) -> Pr
     }
   }
 
-  // Once both windows have lapsed, a denial from every signaler ahead is always enough.
+  // Once both windows have lapsed, a denial from every signaler ahead is enough, barring a trip.
   claim every lapsed: Moment {
     if pig.launch.at <= now
+        and not may_have_tripped
         and pig.watched_since <= lapsed <= now
         and has_lapsed_by_flow(pig, meter, tolerance, lapsed)
         and has_lapsed_by_speed(pig, tolerance, lapsed)
@@ -225,6 +247,7 @@ pub fn progress(pig: Pig, meter: Meter, tolerance: Tolerance, now: Moment) -> Pr
 
   // Only the signaler's word shows that there was no passage, and only up to when it was asked.
   if next is :not_yet(asked_at)
+      and not may_have_tripped
       and has_lapsed_by_flow(pig, meter, tolerance, min(asked_at, now))
       and has_lapsed_by_speed(pig, tolerance, min(asked_at, now)) {
     return if is_ruled_out_farther_on(pig, meter, tolerance) {
@@ -237,12 +260,18 @@ pub fn progress(pig: Pig, meter: Meter, tolerance: Tolerance, now: Moment) -> Pr
   unconfirmed_progress(
     has_lapsed_by_flow(pig, meter, tolerance, now),
     has_lapsed_by_speed(pig, tolerance, now),
+    may_have_tripped,
   )
 }
 
-table unconfirmed_progress(is_flow_lapsed: Bool, is_speed_lapsed: Bool) -> Progress {
-  false | false => :on_time
-  false | true  => :overdue(:flow_window_open)
-  true  | false => :overdue(:speed_window_open)
-  true  | true  => :overdue(:signaler_not_heard)
+table unconfirmed_progress(
+  is_flow_lapsed: Bool,
+  is_speed_lapsed: Bool,
+  may_have_tripped: Bool,
+) -> Progress {
+  false | false | _     => :on_time
+  false | true  | _     => :overdue(:flow_window_open)
+  true  | false | _     => :overdue(:speed_window_open)
+  true  | true  | false => :overdue(:signaler_not_heard)
+  true  | true  | true  => :overdue(:may_have_tripped)
 }

@@ -67,11 +67,15 @@ fn pig_lines(watch: Watch, pig: Pig, now: Moment) -> List<Text> {
   lines
 }
 
-table doubt_text(doubt: Doubt) -> Str {
-  :flow_window_open   => "is late by speed, but not yet by metered flow"
-  :speed_window_open  => "is late by metered flow, but not yet by speed"
-  :signaler_not_heard => "is past both windows, but its next signaler hasn't answered since"
-  :may_be_farther_on  => "is past both windows, but may have passed a signaler that's not been heard"
+fn doubt_text(doubt: Doubt, next: Point) -> Text {
+  match doubt {
+    :flow_window_open => "is late by speed, but not yet by metered flow"
+    :speed_window_open => "is late by metered flow, but not yet by speed"
+    :signaler_not_heard => "is past both windows, but its next signaler hasn't answered since"
+    :may_be_farther_on =>
+      "is past both windows, but may have passed a signaler that's not been heard"
+    :may_have_tripped => "is past both windows, but may have tripped {next.name}"
+  }
 }
 
 fn alarm_text(watch: Watch, alarm: Alarm, now: Moment) -> Text {
@@ -81,7 +85,11 @@ fn alarm_text(watch: Watch, alarm: Alarm, now: Moment) -> Text {
       next = pig.next_point() else panic("a stuck pig hasn't been received")
       "STUCK: {pig.launch.id} is between {place(pig.last_point())} and {place(next)}"
     }
-    :overdue(index, doubt) => "OVERDUE: {watch.pigs[index].launch.id} {doubt_text(doubt)}"
+    :overdue(index, doubt) => {
+      pig = watch.pigs[index]
+      next = pig.next_point() else panic("an overdue pig hasn't been received")
+      "OVERDUE: {pig.launch.id} {doubt_text(doubt, next)}"
+    }
     :no_flow => "NO FLOW: the meter has stopped with a pig in the line"
     :stale_meter(since) => "STALE METER: no reading since {when(since, now)}"
     :stray_trip(point, at) =>

@@ -70,3 +70,8 @@ pub fn TripLog.standing_stray(self) -> Moment? {
   at = try @latest_stray
   if @matches.any((_, matched) => matched.at > at) { none } else { at }
 }
+
+// Returns true if a trip from after this time is waiting, or has the stray trip's alarm.
+pub fn TripLog.has_unmatched_after(self, at: Moment) -> Bool {
+  @waiting.any((_, trip) => trip.at > at) or (@standing_stray() is some(stray) and stray > at)
+}

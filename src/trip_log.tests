@@ -189,3 +189,55 @@ test "a stray trip's alarm goes only for a later trip that goes to a pig, whiche
   watch.hear(north, trips_answer(3_000, [("A", 2_100)]))
   expect notices(watch, 3_000) == ["ALARM STRAY TRIP: A at 08:35:00"]
 }
+
+// ## A pig that may have tripped
+
+const stuck_before_b = "ALARM STUCK: P1 is between A (1,000 m) and B (3,000 m)"
+const may_have_tripped_b = "ALARM OVERDUE: P1 is past both windows, but may have tripped B"
+
+// Returns a watch whose pig tripped A at 1,000 s, and is stuck at 3,500 s.
+fn stuck_watch() -> Watch {
+  var watch = polled_watch()
+  for station in [north, south] {
+    watch.hear(station, trips_answer(3_500, [("A", 1_000)], logged_until: 3_450))
+  }
+
+  expect notices(watch, 3_500) == [stuck_before_b]
+  watch
+}
+
+test "a stuck pig is only overdue as soon as a trip waits at its next signaler" {
+  var watch = stuck_watch()
+  watch.hear(south, trips_answer(3_600, [("B", 3_590)]))
+  expect notices(watch, 3_600) == ["B tripped at 08:59:50, not yet matched", may_have_tripped_b]
+
+  watch.hear(north, trips_answer(3_610))
+  expect notices(watch, 3_610).is_empty() and passages(watch, 2) == [3_590]
+}
+
+test "a stray trip casts doubt only if it's at the next signaler, and after the last report" {
+  (signaler, at, expected) = each(
+    ("B", 1_001, may_have_tripped_b),
+    ("B", 1_000, stuck_before_b),
+    ("C", 1_001, stuck_before_b),
+  )
+  var watch = stuck_watch()
+  watch.hear(south, trips_answer(3_600, [(signaler[..], at)]))
+  expect notices(watch, 3_600) is [alarm, stray] and alarm == expected and stray.contains("STRAY")
+}
+
+test "any waiting trip from after the last report casts doubt, and not just the one that's shown" {
+  var watch = new_watch()
+  watch.hear(north, trips_answer(1_300, [("A", 0)], logged_until: 1_250))
+  expect watch.alarms(second(1_300)) == [:overdue(0, :signaler_not_heard)]
+
+  watch.hear(north, trips_answer(1_310, [("A", 0), ("A", 1)]))
+  expect watch.alarms(second(1_310)) == [:overdue(0, :may_have_tripped)]
+}
+
+test "a trip casts no doubt until both windows have lapsed" {
+  var watch = new_watch()
+  watch.hear(north, trips_answer(1_100, [("A", 1_000)]))
+  expect watch.alarms(second(1_200)).is_empty()
+  expect watch.alarms(second(1_201)) == [:overdue(0, :flow_window_open)]
+}

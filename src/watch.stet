@@ -363,8 +363,12 @@ pub fn Watch.oldest_waiting_trips(self) -> List<Moment?> {
   @trip_logs.map(log => log.waiting_times().min())
 }
 
+fn Watch.may_have_tripped_next(self, pig: Pig) -> Bool {
+  @trip_logs.get(pig.last + 1) is some(log) and log.has_unmatched_after(pig.last_seen_at())
+}
+
 pub fn Watch.progress(self, pig: Pig, now: Moment) -> Progress {
-  arrival.progress(pig, @meter, @config.tolerance, now)
+  arrival.progress(pig, @meter, @config.tolerance, now, @may_have_tripped_next(pig))
 }
 
 pub fn Watch.has_received_all(self) -> Bool {
@@ -379,13 +383,25 @@ pub fn Watch.alarms(self, now: Moment) -> List<Alarm> {
   claim every index: Size {
     result.has(:stuck(index))
       == (index < @pigs.size
-        and arrival.progress(@pigs[index], @meter, @config.tolerance, now) is :stuck)
+        and arrival.progress(
+          @pigs[index],
+          @meter,
+          @config.tolerance,
+          now,
+          @may_have_tripped_next(@pigs[index]),
+        ) is :stuck)
   }
 
   claim every index: Size, doubt: Doubt {
     result.has(:overdue(index, doubt))
       == (index < @pigs.size
-        and arrival.progress(@pigs[index], @meter, @config.tolerance, now) == :overdue(doubt))
+        and arrival.progress(
+          @pigs[index],
+          @meter,
+          @config.tolerance,
+          now,
+          @may_have_tripped_next(@pigs[index]),
+        ) == :overdue(doubt))
   }
 
   // Each station whose latest poll went wrong has its own alarm, and no other does.
