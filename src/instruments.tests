@@ -1,64 +1,17 @@
 // These tests run the real main against stations whose instruments are at fault. A, B and C are at
 // 3,600, 7,200 and 10,800 m, each at its own station, and A's has the meter. P1 is launched at
 // 08:00, and the flow moves it at 1 m/s.
-import time
 import server/scenarios {
-  FakeResponse, HostProcess, PeerRequest, Peers, move_clock, peer_address, run_command, set_peer,
-  start_command, wait,
+  HostProcess, Peers, move_clock, peer_address, run_command, set_peer, start_command,
 }
 import ./main
-
-fn today(clock: Str) -> Moment {
-  time.parse("2027-03-01T{clock}Z") else panic("that's a time")
-}
-
-fn passage(at: Moment) -> Text { "\{\"pig\":\"P1\",\"at\":\"{at}\"\}" }
-
-// Each map's key is a signaler, whose name is also its station's address.
-shared type Stations {
-  entries: Map<Text, Text> = Map(),
-  clock_lags: Map<Text, Duration> = Map(),
-  log_begins: Moment? = none,
-  log_ends: Moment? = none,
-}
-
-fn Stations.list(edit self, signaler: Str, entries: Str) { @entries[signaler] = entries }
-
-fn Stations.set_clock_back(edit self, signaler: Str, lag: Duration) { @clock_lags[signaler] = lag }
-
-fn Stations.begin_log(edit self, at: Moment) { @log_begins = at }
-
-fn Stations.end_log(edit self, at: Moment?) { @log_ends = at }
-
-// The meter logs on each minute, in which 11.781 cubic meters flow.
-fn Stations.meter_log(self, since: Moment, now: Moment) -> Text {
-  launch = today("08:00:00")
-  var totals = List<Text>()
-  (from, until) = (max(since, @log_begins else since), min(now, @log_ends else now))
-  for minute in (from - launch).seconds() / 60..=(until - launch).seconds() / 60 {
-    totals.push("\{\"at\":\"{launch + 1m * minute}\",\"total_m3\":{11.781 * F64(minute)}\}")
-  }
-
-  "[{totals.join(",")}]"
-}
-
-Stations is Peers {
-  fn respond(edit self, request: PeerRequest) -> FakeResponse {
-    signaler = request.peer.upper_ascii()
-    var body = "\"signalers\":\{\"{signaler}\":[{@entries.get(signaler) else ""}]\}"
-    if request.query.get("meter_since") is some(text) {
-      since = time.parse(text) else panic("that's a time")
-      body.add(",\"meter\":{@meter_log(since, request.at)}")
-    }
-
-    date = time.format_http(request.at - (@clock_lags.get(signaler) else 0s))
-    FakeResponse { headers: [("date", date)], body: "\{{body}\}" }
-  }
-}
+import ./rig { Stations, alarms, board_at, today, wait_until, whereabouts }
 
 with scenarios
 
-with Peers = Stations {}
+with Peers = Stations.new()
+
+fn passage(at: Moment) -> Text { "\{\"pig\":\"P1\",\"at\":\"{at}\"\}" }
 
 fn station_entry(signaler: Str, chainage: Int) -> Text {
   """
@@ -87,30 +40,9 @@ fn with_watch(settings: Str = "", scene: fn(HostProcess)) {
   })
 }
 
-fn wait_until(clock: Str) { wait(today(clock) - Clock.now()) }
-
 fn pass_a() {
   wait_until("09:00:00")
   Peers.list("A", passage(today("09:00:00")))
-}
-
-// Returns the board once each station has been polled after a time.
-fn board_at(watch: HostProcess, clock: Str) -> Text {
-  wait_until(clock)
-  wait(30s)
-  output = watch.stdout()
-  output.trim().split_text("\n\n").last() else panic("a board has been printed")
-}
-
-fn alarms(board: Str) -> List<Text> {
-  board.lines().filter_map(line => "{try line.strip_prefix("ALARM ")}")
-}
-
-// Returns P1's position to the nearest meter, and the time at which it left a signaler.
-fn whereabouts(board: Str, signaler: Str) -> (F64, Moment)? {
-  line = try board.lines().filter_map(line => line.strip_prefix("P1: at ")).first()
-  (meters, clock) = line.cut_text(" m, left {signaler} at ")
-  ((try meters.replace(",", "").to_float()).round(), today(try clock))
 }
 
 // ## A slow clock
