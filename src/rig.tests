@@ -11,6 +11,7 @@ pub fn today(clock: Str) -> Moment {
 pub shared type Stations {
   entries: Map<Text, Text> = Map(),
   clock_lags: Map<Text, Duration> = Map(),
+  delays: Map<Text, Duration> = Map(),
   log_begins: Moment? = none,
   log_ends: Moment? = none,
 }
@@ -22,6 +23,8 @@ pub fn Stations.list(edit self, signaler: Str, entries: Str) { @entries[signaler
 pub fn Stations.set_clock_back(edit self, signaler: Str, lag: Duration) {
   @clock_lags[signaler] = lag
 }
+
+pub fn Stations.set_delay(edit self, signaler: Str, delay: Duration) { @delays[signaler] = delay }
 
 pub fn Stations.begin_log(edit self, at: Moment) { @log_begins = at }
 
@@ -49,7 +52,8 @@ pub Stations is Peers {
     }
 
     date = time.format_http(request.at - (@clock_lags.get(signaler) else 0s))
-    FakeResponse { headers: [("date", date)], body: "\{{body}\}" }
+    delay_ms = (@delays.get(signaler) else 0s).ms()
+    FakeResponse { headers: [("date", date)], body: "\{{body}\}", delay_ms }
   }
 }
 
