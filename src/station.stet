@@ -6,7 +6,7 @@ import time
 import web
 import ./report { Report, slow_clock_fault, slow_clock_lag }
 
-const request_timeout = 10s
+pub const request_timeout = 10s
 
 type RequestCount = Int where 1 <= it <= 1_000_000
 type PeriodSeconds = Int where 1 <= it <= 86_400

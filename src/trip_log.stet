@@ -4,6 +4,10 @@ import ./matching { pig_for_trip }
 import ./meter { Meter }
 import ./pig { Pig }
 import ./report { Report, Trip }
+import ./station { request_timeout }
+
+// A Date gives a slow clock's lag only to within a second and its poll's delay.
+const max_correction_error = 1s + request_timeout
 
 data Waiting { at: Moment, heard_at: Moment }
 
@@ -43,7 +47,13 @@ pub fn TripLog.ready_trips(self, report: Report, meter: Meter, patience: Duratio
 }
 
 // A signaler may trip several times for one pig.
-fn is_repeat(trip: Trip, earlier: Trip, gap: Duration) -> Bool { 0s <= trip.at - earlier.at <= gap }
+fn is_repeat(trip: Trip, earlier: Trip, gap: Duration) -> Bool {
+  (apart, listed_apart) = (trip.at - earlier.at, trip.listed_at - earlier.listed_at)
+  if (apart - listed_apart).abs() > max_correction_error { return 0s <= apart <= gap }
+
+  // The clock has been steady, so its own times are exact. The corrected ones may even be swapped.
+  max(apart, listed_apart) >= 0s and listed_apart.abs() <= gap
+}
 
 // Judges a waiting trip once and for all. `point` is where this log's signaler is.
 pub fn TripLog.judge(

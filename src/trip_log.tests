@@ -241,3 +241,42 @@ test "a trip casts no doubt until both windows have lapsed" {
   expect watch.alarms(second(1_200)).is_empty()
   expect watch.alarms(second(1_201)) == [:overdue(0, :flow_window_open)]
 }
+
+// ## A slow clock
+
+// A Date gives a slow clock's lag to within a second, less the poll's delay of up to 10 s.
+type ErrorMs = Int where -10_000 <= it < 1_000
+type ApartMs = Int where 1 <= it <= 45_000
+
+// Returns an answer from A, whose clock is slow, with a trip that really was at this time.
+fn slow_answer(at: Moment, lag: Duration, error: Duration, logged_until: Int) -> Outcome {
+  trips: List<Trip> = [Trip { listed_at: at - lag, at: at + error }]
+  with_listing(trips_answer(1_100, logged_until: logged_until), "A", Listing { trips })
+}
+
+test "a steadily slow clock gives a second pig a trip just when a right one would" (
+  apart_ms: ApartMs,
+  first_error_ms: ErrorMs,
+  second_error_ms: ErrorMs,
+  are_judged_together: Bool,
+) {
+  var watch = polled_watch([0, 0])
+  logged_until = if are_judged_together { 0 } else { 1_090 }
+  watch.hear(north, slow_answer(second(1_000), 20m, 1ms * first_error_ms, logged_until))
+  watch.hear(north, slow_answer(second(1_000) + 1ms * apart_ms, 20m, 1ms * second_error_ms, 1_100))
+  expect watch.pigs.map(pig => pig.last) == [1, if apart_ms > 30_000 { 1 } else { 0 }]
+}
+
+test "a repeat is still ignored if a slow poll's correction puts it before the trip that it repeats" {
+  var watch = polled_watch([0, 0])
+  watch.hear(north, slow_answer(second(1_000), 20m, 0s, each(0, 1_090)))
+  watch.hear(north, slow_answer(second(1_004), 20m, -7s, 1_100))
+  expect watch.pigs.map(pig => pig.last) == [1, 0]
+}
+
+test "a trip isn't taken for a repeat because its clock was set back in between" {
+  var watch = polled_watch([0, 100])
+  watch.hear(north, slow_answer(second(980), 0s, 0s, 1_090))
+  watch.hear(north, slow_answer(second(1_090), 100s, 0s, 1_100))
+  expect passages(watch, 1) == [980, 1_090]
+}
