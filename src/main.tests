@@ -36,10 +36,13 @@ shared type Pipeline {
   dip: Dip? = none,
   blank: Blank? = none,
   readings_per_answer: Size = 100_000,
+  tripping: List<Int> = [],  // the chainages of the signalers that only trip, twice for each pig
   arrivals: Map<Text, List<Moment>> = Map(),
 }
 
 fn Pipeline.set_pigs(edit self, take pigs: List<RealPig>) { @pigs = pigs }
+
+fn Pipeline.set_tripping(edit self, take chainages: List<Int>) { @tripping = chainages }
 
 fn Pipeline.set_dip(edit self, dip: Dip) { @dip = dip }
 
@@ -50,7 +53,13 @@ fn Pipeline.passages(self, chainage: Int, now: Moment) -> Text {
   for pig in @pigs {
     at = moment(pig.launch + chainage)
     if chainage > pig.lodges_at or pig.missed_at.has(chainage) or at > now { continue }
-    passages.push("\{\"pig\":\"{pig.id}\",\"at\":\"{at}\"\}")
+    if @tripping.has(chainage) {
+      passages.append(
+        [at, at + 4s].filter(trip => trip <= now).map(trip => "\{\"at\":\"{trip}\"\}")
+      )
+    } else {
+      passages.push("\{\"pig\":\"{pig.id}\",\"at\":\"{at}\"\}")
+    }
   }
 
   "[{passages.join(",")}]"
@@ -103,6 +112,11 @@ fn expect_allowances_kept() {
 
 // ## Running the watch
 
+fn signaler_entry(name: Str, chainage: Int) -> Text {
+  kind = if Peers.tripping.has(chainage) { `, "names_pigs": false` } else { "" }
+  "\{\"name\": \"{name}\", \"chainage_m\": {chainage}{kind}\}"
+}
+
 fn with_line(scene: fn()) {
   allowance = "\{\"requests\":{allowed_requests},\"per_seconds\":{allowance_period.seconds()}\}"
   pigs = Peers.pigs.map(pig => {
@@ -114,9 +128,9 @@ fn with_line(scene: fn()) {
     \{"bore_mm": 500,
      "stations": [
        \{"name": "North", "url": "{peer_address("north")}", "allowance": {allowance},
-        "has_meter": true, "signalers": [\{"name": "A", "chainage_m": 100\}]\},
+        "has_meter": true, "signalers": [{signaler_entry("A", 100)}]\},
        \{"name": "South", "url": "{peer_address("south")}", "allowance": {allowance},
-        "signalers": [\{"name": "B", "chainage_m": 300\}, \{"name": "C", "chainage_m": 400\}]\}],
+        "signalers": [{signaler_entry("B", 300)}, {signaler_entry("C", 400)}]\}],
      "pigs": [{pigs.join(", ")}]\}
     """
   scenarios.run(main, autostart: false, files: [("line.json", line), ("empty.json", "\{\}")], scene)
@@ -380,6 +394,28 @@ table segment_at(chainage: Chainage) -> Str {
   else      => "B (300 m) and C (400 m)"
 }
 
+// Returns each run of the watch. Once the story is over, the stations are all back.
+fn run_through(story: Story) -> List<HostProcess> {
+  var runs: List<HostProcess> = [start_command("line.json")]
+  for (mishap, length) in story {
+    match mishap {
+      :calm => {}
+      :restart => {
+        runs[runs.size - 1].signal(:kill)
+        runs.push(start_command("line.json"))
+      }
+      :down(peer) => set_peer(peer.name, :down, optional: true)
+      :stall(peer) => set_peer(peer.name, :stall, optional: true)
+      :back(peer) => set_peer(peer.name, :ok, optional: true)
+    }
+
+    wait(1s * length)
+  }
+
+  for peer in Peer.all { set_peer(peer.name, :ok, optional: true) }
+  runs
+}
+
 test "through outages, restarts and a dip, each lodged pig is found, and no other is called stuck" (
   plans: Plans,
   story: Story,
@@ -402,23 +438,7 @@ test "through outages, restarts and a dip, each lodged pig is found, and no othe
   })
 
   with_line(() => {
-    var runs: List<HostProcess> = [start_command("line.json")]
-    for (mishap, length) in story {
-      match mishap {
-        :calm => {}
-        :restart => {
-          runs[runs.size - 1].signal(:kill)
-          runs.push(start_command("line.json"))
-        }
-        :down(peer) => set_peer(peer.name, :down, optional: true)
-        :stall(peer) => set_peer(peer.name, :stall, optional: true)
-        :back(peer) => set_peer(peer.name, :ok, optional: true)
-      }
-
-      wait(1s * length)
-    }
-
-    for peer in Peer.all { set_peer(peer.name, :ok, optional: true) }
+    runs = run_through(story)
     exit_code = runs[runs.size - 1].wait_for_exit(12m)
     expect exit_code == if plans.all(plan => plan.lodges_at is none) { 0 } else { none }
 
@@ -436,5 +456,44 @@ test "through outages, restarts and a dip, each lodged pig is found, and no othe
     }
 
     expect_allowances_kept()
+  })
+}
+
+// A pig that follows more closely is taken for a repeat of the one ahead.
+type Headway = Int where 31 <= it <= 120
+type Headways = List<Headway> where it.size <= 2
+
+// Only the last pig may lodge, since the pigs behind one can't get by it.
+test "through outages and restarts, each pig gets its own trips, and only a lodged one is stuck" (
+  headways: Headways,
+  lodges_at: Chainage?,
+  is_tripping: [Bool; 3],
+  story: Story,
+) {
+  set_time_limit(120s)
+  var pigs: List<RealPig> = [RealPig { id: "P0" }]
+  for i, headway in headways {
+    pigs.push(RealPig { id: "P{i + 1}", launch: pigs[i].launch + headway })
+  }
+
+  pigs[headways.size].lodges_at = lodges_at else 1_000
+  Peers.set_pigs(pigs)
+  Peers.set_tripping([0, 1, 2].filter(i => is_tripping[i]).map(i => [100, 300, 400][i]))
+  with_line(() => {
+    runs = run_through(story)
+    expect runs[runs.size - 1].wait_for_exit(14m) == if lodges_at is none { 0 } else { none }
+    expect runs.all(run => not run.stdout().contains("STRAY"))
+
+    board = latest_board(runs[runs.size - 1])
+    for pig in pigs {
+      expect runs.all(run => positions(run.stdout(), pig.id).is_sorted())
+      if Chainage.of(pig.lodges_at) is some(chainage) {
+        expect board.ends_with("STUCK: {pig.id} is between {segment_at(chainage)}")
+      } else {
+        received_at = "{moment(pig.launch + 400)}"[11..19]
+        expect board.contains("{pig.id}: at 400 m, received by C at {received_at}")
+        expect runs.all(run => not run.stdout().contains("STUCK: {pig.id}"))
+      }
+    }
   })
 }
