@@ -8,9 +8,62 @@ type Timing = early | due | late
 // The report, or the launch, from which a pig's way to a signaler is measured.
 data Start { point: Size, at: Moment }
 
+// Returns true if `from` is the pig's farthest report, or its launch, short of a point.
+pub spec fn is_last_before(pig: Pig, from: Int, point: Int) -> Bool {
+  0 <= from < point < pig.sightings.size
+    and pig.sightings[from] is :passed(_)
+    and every i in from + 1..point { pig.sightings[i] is not :passed(_) }
+}
+
+// Returns true if a point has reported the pig, or a later one did before this time.
+spec fn was_beyond(pig: Pig, point: Int, at: Moment) -> Bool {
+  any i in max(point, 0)..pig.sightings.size {
+    pig.sightings[i] is :passed(passed_at) and (i == point or passed_at < at)
+  }
+}
+
+// Returns by how much the flow from the pig's report at `from` until a time is over a percentage of
+// the pipe up to `point`, in hundredths of a cubic millimeter. Returns none if the meter's log
+// doesn't cover all that time.
+spec fn excess_flow(
+  pig: Pig,
+  from: Int,
+  point: Int,
+  at: Moment,
+  meter: Meter,
+  percent: Int,
+) -> Int? {
+  some(:passed(since)) = pig.sightings.get(from) else return none
+  if not meter.samples.any(sample => sample.at <= since) { return none }
+  liters = (try meter.volume_at(at)) - (try meter.volume_at(since))
+  length = (try pig.route.points.get(point)).chainage - pig.route.points[from].chainage
+  liters * 1_000_000 * 100 - length * pig.route.cross_section * percent
+}
+
+// Returns true if the meter shows that too little had flowed for the pig to make a trip.
+pub spec fn is_shown_early(pig: Pig, point: Int, at: Moment, meter: Meter, tolerance: Int) -> Bool {
+  any from in 0..point {
+    is_last_before(pig, from, point)
+      and excess_flow(pig, from, point, at, meter, 100 - tolerance) is some(excess)
+      and excess < 0
+  }
+}
+
 // Returns none if the reports show that the pig can't have made a trip at this point and time.
 fn start_for(pig: Pig, point: Size, at: Moment) -> Start? {
   require 0 < point < pig.sightings.size
+  claim every from in 0..point {
+    if is_last_before(pig, from, point) and pig.sightings[from] is :passed(since) {
+      result
+        == if was_beyond(pig, point, at) or since > at {
+          none
+        } else {
+          Start { point: from, at: since }
+        }
+    }
+  }
+
+  claim if result is some(start) { is_last_before(pig, start.point, point) }
 
   if pig.sightings[point] is :passed(_) { return none }
   for i in point + 1..pig.last + 1 {
@@ -28,6 +81,23 @@ fn start_for(pig: Pig, point: Size, at: Moment) -> Start? {
 // Returns none if the pig can't have made the trip.
 fn timing(pig: Pig, point: Size, at: Moment, meter: Meter, tolerance: Tolerance) -> Timing? {
   require 0 < point < pig.sightings.size
+  claim every from in 0..point {
+    if is_last_before(pig, from, point) and pig.sightings[from] is :passed(since) {
+      if was_beyond(pig, point, at) or since > at {
+        result is none
+      } else if (excess_flow(pig, from, point, at, meter, 100 - tolerance) else 0) < 0 {
+        result == :early
+      } else if (excess_flow(pig, from, point, at, meter, 100 + tolerance) else 0) > 0 {
+        result == :late
+      } else {
+        result == :due
+      }
+    }
+  }
+
+  claim if result is some(:due | :late) {
+    pig.sightings[point] is not :passed(_) and not is_shown_early(pig, point, at, meter, tolerance)
+  }
 
   start = try start_for(pig, point, at)
   liters = meter.volume_during(start.at, at) else return :due
@@ -40,6 +110,15 @@ fn timing(pig: Pig, point: Size, at: Moment, meter: Meter, tolerance: Tolerance)
   if flowed * 100 > pipe * (100 + tolerance) { :late } else { :due }
 }
 
+spec fn is_ahead(pigs: [Pig], first: Int, second: Int) -> Bool {
+  a = pigs.get(first) else return false
+  b = pigs.get(second) else return false
+  a.launch.at < b.launch.at or (a.launch.at == b.launch.at and first <= second)
+}
+
+// Of the pigs that may have made a trip, the one with the least rank gets it.
+data Rank is Ordered { is_late: Bool, launched_at: Moment, index: Size }
+
 // Returns the index of the pig that a trip goes to, or none if it's stray.
 pub fn pig_for_trip(
   pigs: [Pig],
@@ -50,23 +129,49 @@ pub fn pig_for_trip(
 ) -> Size? {
   require point > 0 and every pig in pigs { point < pig.sightings.size }
 
-  var due: Size? = none, late: Size? = none
-  for index, pig in pigs {
-    match timing(pig, point, at, meter, tolerance) {
-      some(:due) => due = first_launched(pigs, due, index)
-      some(:late) => late = first_launched(pigs, late, index)
-      some(:early) | none => {}
+  // Whichever pig gets the trip has no passage there, and the meter doesn't show it to be early.
+  claim if result is some(index) {
+    index < pigs.size
+      and pigs[index].sightings[point] is not :passed(_)
+      and not is_shown_early(pigs[index], point, at, meter, tolerance)
+  }
+
+  // A trip is stray just when no pig is due or late.
+  claim (result is none) == every pig in pigs {
+    timing(pig, point, at, meter, tolerance) is not some(:due | :late)
+  }
+
+  // A pig that's due comes before one that's late, and then the first launched, and then the file.
+  claim if result is some(index) {
+    chosen = timing(pigs[index], point, at, meter, tolerance)
+    chosen is some(:due | :late) and every i, pig in pigs {
+      other = timing(pig, point, at, meter, tolerance)
+      (other != :due or chosen == :due) and (other != chosen or is_ahead(pigs, index, i))
     }
   }
 
-  due else late
-}
+  var best: Rank? = none
+  for index, pig in pigs {
+    invariant if best is some(chosen) {
+      chosen.index < index
+        and chosen.launched_at == pigs[chosen.index].launch.at
+        and timing(pigs[chosen.index], point, at, meter, tolerance)
+          == if chosen.is_late { Timing.late } else { Timing.due }
+    }
 
-// A tie goes to `earlier`, which comes first in the file.
-fn first_launched(pigs: [Pig], earlier: Size?, later: Size) -> Size {
-  if earlier is some(index) and pigs[index].launch.at <= pigs[later].launch.at {
-    index
-  } else {
-    later
+    invariant every i in 0..index {
+      other = timing(pigs[i], point, at, meter, tolerance)
+      if other is some(:due | :late) {
+        best is some(chosen)
+          and chosen <= Rank { is_late: other == :late, launched_at: pigs[i].launch.at, index: i }
+      }
+    }
+
+    some(fit) = timing(pig, point, at, meter, tolerance) else continue
+    if fit is :early { continue }
+    rank = Rank { is_late: fit is :late, launched_at: pig.launch.at, index }
+    best = min(rank, best else rank)
   }
+
+  best?.index
 }
