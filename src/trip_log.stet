@@ -1,6 +1,6 @@
 // What has become of each trip at one signaler.
 import ./config { Config }
-import ./matching { pig_for_trip }
+import ./matching { is_shown_early, pig_for_trip }
 import ./meter { Meter }
 import ./pig { Pig }
 import ./report { Report, Trip }
@@ -9,21 +9,42 @@ import ./station { request_timeout }
 // A Date gives a slow clock's lag only to within a second and its poll's delay.
 const max_correction_error = 1s + request_timeout
 
-data Waiting { at: Moment, heard_at: Moment }
+pub data Waiting { at: Moment, heard_at: Moment }
 
 // A trip is known by its listed time, which is the key of `heard` and `waiting`. `matches` has
 // the trip that went to each pig, by the pig's index.
 pub type TripLog {
-  heard: Set<Moment> = Set(),
-  waiting: Map<Moment, Waiting> = Map(),
-  matches: Map<Size, Trip> = Map(),
+  pub readonly heard: Set<Moment> = Set(),
+  pub readonly waiting: Map<Moment, Waiting> = Map(),
+  pub readonly matches: Map<Size, Trip> = Map(),
   latest_stray: Moment? = none,
 }
+  // No trip goes to two pigs.
+  claim every pig, trip in @matches {
+    every other_pig, other in @matches { pig == other_pig or trip.listed_at != other.listed_at }
+  }
+
+  claim every listed_at, _ in @waiting { @heard.has(listed_at) }
+  claim every _, trip in @matches {
+    @heard.has(trip.listed_at) and not @waiting.has(trip.listed_at)
+  }
 
 pub fn TripLog.new() -> TripLog { TripLog {} }
 
 // Takes in a listed trip. Only the first time counts, since a slow clock's correction varies.
 pub fn TripLog.hear(edit self, trip: Trip, now: Moment, first_launch: Moment) {
+  claim @matches == old @matches and @heard.has(trip.listed_at)
+  claim every listed_at: Moment {
+    @waiting.get(listed_at)
+      == if listed_at == trip.listed_at
+          and not (old @heard).has(listed_at)
+          and trip.at >= first_launch {
+            Waiting { at: trip.at, heard_at: now }
+          } else {
+            (old @waiting).get(listed_at)
+          }
+  }
+
   if @heard.add(trip.listed_at) and trip.at >= first_launch {
     @waiting[trip.listed_at] = Waiting { at: trip.at, heard_at: now }
   }
@@ -32,15 +53,31 @@ pub fn TripLog.hear(edit self, trip: Trip, now: Moment, first_launch: Moment) {
 // Returns the times of the trips that are waiting, in no order.
 pub fn TripLog.waiting_times(self) -> List<Moment> { @waiting.map((_, trip) => trip.at) }
 
-// Returns the trips that needn't wait any longer for the meter, or for their time to come.
+// Returns true if a trip needn't wait any longer for the meter, or for its time to come.
+fn Waiting.is_ready(self, report: Report, meter: Meter, patience: Duration) -> Bool {
+  claim result
+    == (@at <= report.answered_at + 60s
+      and (meter.samples.any(sample => sample.at >= @at)
+        or report.answered_at - @heard_at >= patience))
+
+  is_metered = meter.samples.last() is some(latest) and latest.at >= @at
+  not report.is_in_future(@at) and (is_metered or report.answered_at - @heard_at >= patience)
+}
+
 pub fn TripLog.ready_trips(self, report: Report, meter: Meter, patience: Duration) -> List<Trip> {
+  claim every trip in result {
+    @waiting.get(trip.listed_at) is some(held)
+      and held.at == trip.at
+      and held.is_ready(report, meter, patience)
+  }
+
+  claim every listed_at, held in @waiting {
+    if held.is_ready(report, meter, patience) { result.has(Trip { listed_at, at: held.at }) }
+  }
+
   var ready = List<Trip>()
-  for listed_at, trip in @waiting {
-    is_metered = meter.samples.last() is some(latest) and latest.at >= trip.at
-    if not report.is_in_future(trip.at)
-        and (is_metered or report.answered_at - trip.heard_at >= patience) {
-      ready.push(Trip { listed_at, at: trip.at })
-    }
+  for listed_at, held in @waiting {
+    if held.is_ready(report, meter, patience) { ready.push(Trip { listed_at, at: held.at }) }
   }
 
   ready
@@ -55,6 +92,13 @@ fn is_repeat(trip: Trip, earlier: Trip, gap: Duration) -> Bool {
   max(apart, listed_apart) >= 0s and listed_apart.abs() <= gap
 }
 
+// Lets a claim speak of a passage, since it can't call a method that edits.
+fn passed(before: Pig, point: Size, at: Moment) -> Pig {
+  var after = before
+  after.record_passage(point, at)
+  after
+}
+
 // Judges a waiting trip once and for all. `point` is where this log's signaler is.
 pub fn TripLog.judge(
   edit self,
@@ -64,6 +108,21 @@ pub fn TripLog.judge(
   meter: Meter,
   config: Config,
 ) {
+  require point < config.route.points.size and not config.route.points[point].names_pigs
+  claim pigs.size == (old pigs).size and not @waiting.has(listed_at)
+
+  // A pig is left as it was, unless this very trip goes to it, and the meter doesn't show it early.
+  claim every i in 0..pigs.size {
+    before = (old pigs)[i]
+    (pigs[i] == before and @matches.get(i) == (old @matches).get(i))
+      or (@matches.get(i) is some(trip)
+        and trip.listed_at == listed_at
+        and (old @waiting).get(listed_at)?.at == trip.at
+        and before.sightings[point] is not :passed(_)
+        and pigs[i] == passed(before, point, trip.at)
+        and not is_shown_early(before, point, trip.at, meter, config.tolerance))
+  }
+
   waiting = @waiting.swap_remove(listed_at) else panic("the trip is waiting")
   trip = Trip { listed_at, at: waiting.at }
   if @matches.any((_, matched) => is_repeat(trip, matched, config.trip_gap)) { return }

@@ -4,6 +4,7 @@ import ./config { Config }
 import ./meter { Meter }
 import ./pig { Launch, Pig, Sighting }
 import ./report { Listing, Passage, Report, Trip, slow_clock_fault }
+import ./route { Point }
 import ./station { Outcome, Station, Trouble }
 import ./trip_log { TripLog }
 
@@ -24,6 +25,13 @@ pub type Watch {
   claim @links.size == @config.stations.size and @pigs.size == @config.launches.size
   claim every i in 0..@pigs.size {
     @pigs[i].launch == @config.launches[i] and @pigs[i].route == @config.route
+  }
+
+  // Each passage at a signaler that only trips is the trip that its log has given to that pig.
+  claim every i in 0..@pigs.size, point in 1..@trip_logs.size {
+    if not @config.route.points[point].names_pigs and @pigs[i].sightings[point] is :passed(at) {
+      @trip_logs[point].matches.get(i)?.at == at
+    }
   }
 
 // `pig`, `station` and `point` are indexes into the watch's lists.
@@ -68,10 +76,10 @@ fn first_passage(passages: [Passage], launch: Launch) -> Moment? {
     .min()
 }
 
-// Returns what's known of a pig at a point, once the point's own station has given this report.
+// Returns what's known of a pig at a point, once the passages in its own station's report are in.
 spec fn sighting_after(report: Report, pig: Pig, point: Int) -> Sighting {
   known = pig.sightings.get(point) else return :unheard
-  if known is :passed(_) { return known }
+  if known is :passed(_) or not pig.route.points[point].names_pigs { return known }
   listing = report.signalers.get(pig.route.points[point].name) else return known
   if first_passage(listing.passages, pig.launch) is some(at) {
     if at.micros() <= report.answered_at.micros() + 60_000_000 { return :passed(at) }
@@ -89,8 +97,9 @@ spec fn sighting_after(report: Report, pig: Pig, point: Int) -> Sighting {
 spec fn is_reported(report: Report, pig: Pig, point: Int) -> Bool {
   name = pig.route.points.get(point)?.name else return false
   listing = report.signalers.get(name) else return false
-  listing.untimed_pigs.has(pig.launch.id)
-    or any passage in listing.passages { is_own(passage, pig.launch) }
+  pig.route.points[point].names_pigs
+    and (listing.untimed_pigs.has(pig.launch.id)
+      or any passage in listing.passages { is_own(passage, pig.launch) })
 }
 
 spec fn may_be_reported(report: Report, pig: Pig, point: Int) -> Bool {
@@ -111,6 +120,25 @@ spec fn has_heard(pig: Pig, before: Pig, report: Report, points: [Size]) -> Bool
   }
 }
 
+// Returns true if a signaler that only trips has answered, and holds nothing that may go to a pig.
+spec fn is_clear(signaler: Point, log: TripLog, report: Report) -> Bool {
+  not signaler.names_pigs
+    and log.waiting.is_empty()
+    and report.signalers.get(signaler.name) is some(listing)
+    and listing.untimed_pigs.is_empty()
+    and not listing.has_nameless_entry
+}
+
+// Returns true if `pig` is `before`, but for any new passages at signalers that only trip.
+spec fn has_only_tripped(pig: Pig, before: Pig) -> Bool {
+  pig.sightings.size == before.sightings.size and every point in 0..pig.sightings.size {
+    pig.sightings[point] == before.sightings[point]
+      or (not pig.route.points[point].names_pigs
+        and pig.sightings[point] is :passed(_)
+        and before.sightings[point] is not :passed(_))
+  }
+}
+
 spec fn is_placed(pig: Pig, before: Pig, meter: Meter, is_meter_read: Bool) -> Bool {
   if pig.last != before.last {
     return pig.last > before.last and pig.position == pig.route.points[pig.last].chainage
@@ -123,20 +151,55 @@ spec fn is_placed(pig: Pig, before: Pig, meter: Meter, is_meter_read: Bool) -> B
 pub fn Watch.hear(edit self, station: Size, outcome: Outcome) {
   // A poll that failed says nothing about any pig.
   claim if outcome is :failed(trouble) {
-    @pigs == old @pigs and @meter == old @meter and @links[station] == :troubled(trouble)
+    @pigs == old @pigs
+      and @meter == old @meter
+      and @links[station] == :troubled(trouble)
+      and @trip_logs == old @trip_logs
   }
 
   // Whatever a station says, no pig is dropped or moved backward.
   claim @pigs.size == (old @pigs).size
   claim every i in 0..@pigs.size { @pigs[i].position >= (old @pigs)[i].position }
 
-  // An answer speaks for its station's own signalers, and for no others. A pig that it reports
-  // farther on is put exactly there, and otherwise only the meter moves a pig.
+  // Of the signalers that name pigs, an answer speaks for its station's own, and for no others.
   claim if outcome is :answered(report) {
-    polled = @config.stations[station]
+    every i in 0..@pigs.size, point in 0..@config.route.points.size {
+      if @config.route.points[point].names_pigs {
+        @pigs[i].sightings[point]
+          == if @config.stations[station].signalers.has(point) {
+            sighting_after(report, (old @pigs)[i], point)
+          } else {
+            (old @pigs)[i].sightings[point]
+          }
+      }
+    }
+  }
+
+  // One that only trips keeps each passage, and gives none until every station has been polled. It
+  // denies the other pigs just when its own station answers, and it's then clear.
+  claim if outcome is :answered(report) {
+    every i in 0..@pigs.size, point in 0..@config.route.points.size {
+      (signaler, before, after) =
+        (@config.route.points[point], (old @pigs)[i].sightings[point], @pigs[i].sightings[point])
+      if not signaler.names_pigs {
+        if after is :passed(_) and before is not :passed(_) {
+          not @links.has(:not_polled)
+        } else if before is not :passed(_)
+            and @config.stations[station].signalers.has(point)
+            and is_clear(signaler, @trip_logs[point], report) {
+          after == :not_yet(report.asked_at)
+        } else {
+          after == before
+        }
+      }
+    }
+  }
+
+  // A pig that's reported farther on is put exactly there, and otherwise only the meter moves a
+  // pig.
+  claim if outcome is :answered(_) {
     every i in 0..@pigs.size {
-      has_heard(@pigs[i], (old @pigs)[i], report, polled.signalers)
-        and is_placed(@pigs[i], (old @pigs)[i], @meter, polled.has_meter)
+      is_placed(@pigs[i], (old @pigs)[i], @meter, @config.stations[station].has_meter)
     }
   }
 
@@ -209,7 +272,7 @@ pub fn Watch.hear(edit self, station: Size, outcome: Outcome) {
 
 // Uses the parts of a report that are sound, and returns what was wrong with the rest.
 fn Watch.apply_report(edit self, station: Station, report: Report) -> List<Text> {
-  claim @config == old @config and @links == old @links
+  claim @config == old @config and @links == old @links and @trip_logs == old @trip_logs
   claim before Meter.record(_, recorded) { report.readings.has(recorded) }
   claim if station.has_meter {
     every reading in report.readings {
@@ -276,7 +339,7 @@ fn Watch.apply_report(edit self, station: Station, report: Report) -> List<Text>
 
 // Tells a pig what one signaler has said. Returns false if its passage is in the future.
 fn hear_signaler(edit pig: Pig, point: Size, listing: Listing, report: Report) -> Bool {
-  require point < pig.sightings.size
+  require point < pig.sightings.size and pig.route.points[point].names_pigs
   claim pig.launch == old pig.launch and pig.route == old pig.route
   claim if report.signalers.get(pig.route.points[point].name) is some(listed)
       and listed == listing {
@@ -312,6 +375,8 @@ fn hear_signaler(edit pig: Pig, point: Size, listing: Listing, report: Report) -
 
 // Takes in the trips that a station's own signalers list, and returns what's wrong with them.
 fn Watch.hear_trips(edit self, station: Station, report: Report) -> List<Text> {
+  claim identical(self, Watch { ..old self, trip_logs: @trip_logs })
+
   var faults = List<Text>()
   for point in station.signalers {
     if @config.route.points[point].names_pigs { continue }
@@ -333,6 +398,11 @@ fn Watch.hear_trips(edit self, station: Station, report: Report) -> List<Text> {
 
 // Judges the trips that are done waiting as of an answer, oldest first across the line.
 fn Watch.judge_trips(edit self, report: Report) {
+  claim every i in 0..@pigs.size {
+    has_only_tripped(@pigs[i], (old @pigs)[i])
+      and is_placed(@pigs[i], (old @pigs)[i], @meter, false)
+  }
+
   var ready = List<(Size, Trip)>()
   for point, log in @trip_logs {
     for trip in log.ready_trips(report, @meter, @config.meter_stale_after) {
@@ -349,10 +419,26 @@ fn Watch.judge_trips(edit self, report: Report) {
 // A signaler that only trips denies every pig that it hasn't been matched with, unless it has a
 // trip that may yet go to one, or an entry that can't be read.
 fn Watch.hear_absences(edit self, station: Station, report: Report) {
+  claim every i in 0..@pigs.size {
+    @pigs[i].last == (old @pigs)[i].last and @pigs[i].position == (old @pigs)[i].position
+  }
+
+  claim every i in 0..@pigs.size, point in 0..@trip_logs.size {
+    known = (old @pigs)[i].sightings[point]
+    @pigs[i].sightings[point]
+      == if station.signalers.has(point)
+          and known is not :passed(_)
+          and is_clear(@config.route.points[point], @trip_logs[point], report) {
+            :not_yet(report.asked_at)
+          } else {
+            known
+          }
+  }
+
   for point in station.signalers {
     if @config.route.points[point].names_pigs { continue }
     listing = report.signalers.get(@config.route.points[point].name) else continue
-    if listing.is_readable() and @trip_logs[point].waiting_times().is_empty() {
+    if listing.is_readable() and @trip_logs[point].waiting.is_empty() {
       for edit pig in @pigs { pig.record_absence(point, report.asked_at) }
     }
   }
@@ -364,6 +450,11 @@ pub fn Watch.oldest_waiting_trips(self) -> List<Moment?> {
 }
 
 fn Watch.may_have_tripped_next(self, pig: Pig) -> Bool {
+  claim result
+    == (@trip_logs.get(pig.last + 1) is some(log)
+      and ((any _, trip in log.waiting { trip.at > pig.last_seen_at() })
+        or (log.standing_stray() is some(stray) and stray > pig.last_seen_at())))
+
   @trip_logs.get(pig.last + 1) is some(log) and log.has_unmatched_after(pig.last_seen_at())
 }
 
@@ -402,6 +493,19 @@ pub fn Watch.alarms(self, now: Moment) -> List<Alarm> {
           now,
           @may_have_tripped_next(@pigs[index]),
         ) == :overdue(doubt))
+  }
+
+  // No pig is stuck while a trip from after its last report waits at its next signaler.
+  claim every index, pig in @pigs {
+    if result.has(:stuck(index)) {
+      every _, trip in @trip_logs[pig.last + 1].waiting { trip.at <= pig.last_seen_at() }
+    }
+  }
+
+  // Each signaler's standing stray trip has an alarm, and no other trip does.
+  claim every point: Size, at: Moment {
+    result.has(:stray_trip(point, at))
+      == (point < @trip_logs.size and @trip_logs[point].standing_stray() == at)
   }
 
   // Each station whose latest poll went wrong has its own alarm, and no other does.
