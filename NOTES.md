@@ -62,8 +62,8 @@
   known by its listed time, and keeps the correction for a slow clock that it got when it was first
   heard. One before the first launch is ignored. One with no readable time is an entry with no pig.
 - A trip waits until every station has been polled, and until the meter has a usable reading from
-  its time or later, but for `meter_stale_after_s` at most. It also waits while it's over a minute in
-  the future, which makes its station FAULTY. Meanwhile its signaler denies nothing.
+  its time or later, but for `meter_stale_after_s` at most. It also waits while it's over a minute
+  in the future, which makes its station FAULTY. Meanwhile its signaler denies nothing.
 - After each readable answer, the trips that are done waiting are judged for good, oldest first, and
   at equal times in order of chainage. That answer's passages count first, and its denials after.
 - A trip up to `trip_gap_s` after one there that went to a pig is ignored. Any other goes to the
