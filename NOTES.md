@@ -1,13 +1,9 @@
 # Notes
 
 ## Open questions about the spec
-- **Should a trip in the future go on waiting once it's no longer listed?** Here it does, like any
-  trip that has been heard. So after one with a wild date, its station is FAULTY and its signaler
-  denies nothing until the watch is restarted. It could be forgotten, as such a passage is.
-- **Should a pig be STUCK on the strength of a trip that was judged without the meter?** If the
-  meter's station is down for longer than a trip waits, every pig counts as due, so a false trip
-  that would have been stray goes to one. That pig can then be STUCK in the next segment, which
-  strains rule 5. It could be held at OVERDUE instead.
+- **Do a station's two addresses share its allowance?** Here they do, by rule 6, since they lead to
+  one logger. So "as soon as you can" is the station's next turn, and a station on its backup link
+  is heard half as often. If the allowance is really each link's, the backup could be asked at once.
 
 ## Rules that must always hold
 1. A pig's estimated position never moves backward while the watch runs.
@@ -16,7 +12,7 @@
 4. A pig is called stuck only when both of its arrival windows have lapsed, and no passage has been
    reported.
 5. A station that can't be reached raises its own alarm, and never makes a pig look stuck.
-6. No station gets more requests than its allowance.
+6. No station gets more requests than its allowance, counting both of its addresses.
 7. A pig that is past either of its windows never goes without an alarm.
 8. A clock that's steadily over a minute slow, and shows it, gives the same passages as a right one,
    to within a second and the poll's delay.
@@ -26,13 +22,22 @@
 12. A trip never goes to a pig that the meter shows to be early for it.
 13. A pig is never STUCK while the watch is waiting to judge a trip at its next signaler from after
     its last report.
+14. A passage, trip or reading counts the same, and only once, whichever address gave it.
+15. A station with neither address working always gets its alarm.
 
 ## Other rules
-- Polls are spread evenly, one each (`per_seconds` + 10 s) / `requests`. The first waits that long
-  too, so that restarts stay within the allowance.
-- A URL that's listed twice is refused, whatever its case, final slash, default port or escapes in
-  its path.
-- A station that sends Retry-After with an error isn't polled until then, or for a day at most.
+- A station's requests are spread evenly, one each (`per_seconds` + 10 s) / `requests`, even those
+  that can't connect. The first waits that long too, so that restarts stay within the allowance.
+- A URL that's listed twice, as `url` or `backup_url`, is refused, whatever its case, final slash,
+  default port or escapes in its path.
+- Each poll begins at `url`. If that would make the station UNREACHABLE, the station's next request
+  asks `backup_url` the same thing, and the poll isn't made until that ends. The backup's answer is
+  timed from its own request. If it fails too, the alarm gives both reasons.
+- A garbled answer from either address ends the poll. So does an error with Retry-After, and neither
+  address is asked until then, or for a day at most. A Retry-After of 0 counts, and one that can't
+  be read doesn't.
+- The board says that a station is on its backup link while its latest poll ended with status 200
+  from there, even if that was garbled. An answer that's cut off, late or too large doesn't count.
 - If a signaler misses the pig and a later one reports it, the report wins over rule 2, and the
   board names the signaler that was skipped. Flow alone never carries the estimate past one.
 - In the first segment, a pig's speed is its planned speed.
@@ -64,6 +69,9 @@
 - A trip waits until every station has been polled, and until the meter has a usable reading from
   its time or later, but for `meter_stale_after_s` at most. It also waits while it's over a minute
   in the future, which makes its station FAULTY. Meanwhile its signaler denies nothing.
+- A waiting trip that's still over a minute in the future is forgotten, once a readable answer from
+  its station has that signaler's list without it, even if an entry there can't be read. If it's
+  listed again, it's newly heard.
 - After each readable answer, the trips that are done waiting are judged for good, oldest first, and
   at equal times in order of chainage. That answer's passages count first, and its denials after.
 - A trip up to `trip_gap_s` after one there that went to a pig is ignored. Any other goes to the
