@@ -50,6 +50,21 @@ pub fn TripLog.hear(edit self, trip: Trip, now: Moment, first_launch: Moment) {
   }
 }
 
+// Forgets each waiting trip that's still in the future as of an answer, unless it's in `listed`,
+// which is that answer's list for this signaler.
+pub fn TripLog.forget_withdrawn(edit self, listed: [Trip], report: Report) {
+  var withdrawn = Set<Moment>()
+  for listed_at, held in @waiting {
+    if report.is_in_future(held.at) { withdrawn.add(listed_at) }
+  }
+
+  for trip in listed { withdrawn.swap_remove(trip.listed_at) }
+  for listed_at in withdrawn {
+    _ = @waiting.swap_remove(listed_at)
+    @heard.swap_remove(listed_at)
+  }
+}
+
 // Returns the times of the trips that are waiting, in no order.
 pub fn TripLog.waiting_times(self) -> List<Moment> { @waiting.map((_, trip) => trip.at) }
 

@@ -131,6 +131,57 @@ test "a trip in the future waits for its time, however long ago it was heard" {
   expect passages(watch, 2) == [3_000]
 }
 
+// ## Forgetting
+
+test "a trip that's no longer listed is forgotten only if it's still over a minute in the future" {
+  at = each(839, 840)
+  var watch = polled_watch()
+  watch.hear(south, trips_answer(100, [("B", 50), ("B", 900), ("B", 9_000), ("C", 900)]))
+  watch.hear(south, trips_answer(at, [("B", 9_000), ("C", 900)]))
+  kept: List<Int> = if at == 839 { [50, 9_000] } else { [50, 900, 9_000] }
+  expect watch.trip_logs[2].waiting_times().sorted() == kept.map(seconds => second(seconds))
+  expect watch.trip_logs[3].waiting_times() == [second(900)]
+}
+
+test "the answer that withdraws a trip is no longer faulty, and denies the pig" {
+  var watch = polled_watch()
+  watch.hear(south, trips_answer(100, [("B", 9_000)]))
+  watch.hear(south, trips_answer(200))
+  expect notices(watch, 200).is_empty() and watch.pigs[0].sightings[2] == :not_yet(second(200))
+}
+
+test "only its own station's list for that signaler withdraws a trip" {
+  var watch = polled_watch()
+  watch.hear(south, trips_answer(100, [("B", 9_000)]))
+  watch.hear(north, trips_answer(200))
+  watch.hear(south, :failed(each(:unreachable("timed out"), :faulty("it's garbled"))))
+
+  :answered(whole) = trips_answer(300) else panic("it's an answer")
+  var report = whole
+  _ = report.signalers.swap_remove("B")
+  watch.hear(south, :answered(report))
+  expect watch.trip_logs[2].waiting_times() == [second(9_000)]
+}
+
+test "a list with an unreadable entry withdraws a trip, but denies nothing" {
+  var watch = polled_watch()
+  watch.hear(south, trips_answer(100, [("B", 9_000)]))
+  watch.hear(south, with_listing(trips_answer(200), "B", Listing { has_nameless_entry: true }))
+  expect notices(watch, 200) == ["ALARM FAULTY: South: a passage at B can't be read"]
+  expect watch.pigs[0].sightings[2] == :not_yet(second(0))
+}
+
+test "a forgotten trip that's listed again is newly heard, so its wait for the meter begins then" {
+  var watch = polled_watch()
+  watch.hear(south, trips_answer(100, [("B", 3_000)]))
+  watch.hear(south, trips_answer(200))
+  for at in [3_000, 3_899] { watch.hear(south, trips_answer(at, [("B", 3_000)])) }
+  expect passages(watch, 2) == [none]
+
+  watch.hear(south, trips_answer(3_900, [("B", 3_000)]))
+  expect passages(watch, 2) == [3_000]
+}
+
 // ## Judging
 
 test "a trip that's judged at once lets its signaler deny the other pigs in the same answer" {

@@ -130,6 +130,13 @@ fn Model.hear(edit self, poll: Poll, naming: Signaler?, now: Int) -> Report {
     report.readings = [@log_begins, ends].map(at => Reading { at: second(at), liters: 100 * at })
   }
 
+  // A waiting trip that's over a minute in the future is forgotten if its station leaves it out.
+  @trips.retain(trip => {
+    is_left_out = (trip.point == 1) == poll.is_north
+      and not poll.entries.any(entry => entry.point == trip.point and entry.at() == trip.at)
+    not (trip.fate is :waiting and trip.at > now + 60 and is_left_out)
+  })
+
   first_launch =
     List.filled_by(@reports.size, pig => @launch(pig)).min() else panic("there's a pig")
   for entry in poll.entries.sorted_by(entry => entry.at()) {

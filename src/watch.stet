@@ -382,6 +382,7 @@ fn Watch.hear_trips(edit self, station: Station, report: Report) -> List<Text> {
     if @config.route.points[point].names_pigs { continue }
     name = @config.route.points[point].name
     if report.signalers.get(name) is some(listing) {
+      @trip_logs[point].forget_withdrawn(listing.trips, report)
       first_launch = @config.first_launch()
       for trip in listing.trips {
         @trip_logs[point].hear(trip, report.answered_at, first_launch)
