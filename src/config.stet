@@ -37,13 +37,16 @@ type GapSeconds = Int where 0 <= it <= 3_600
 data SignalerEntry is Json { name: Name, chainage_m: Chainage, names_pigs: Bool = true }
 data PigEntry is Json { id: Name, launched_at: Moment, planned_speed_m_s: Speed }
 
-data StationEntry is Json {
+data StationEntry {
   name: Name,
   url: system.Setting,
+  backup_url: system.Setting?,
   allowance: Allowance,
   signalers: List<SignalerEntry> = [],
   has_meter: Bool = false,
 }
+
+StationEntry is Json { null_is_none = false }
 
 data LineFile is Json {
   bore_mm: Bore,
@@ -113,9 +116,18 @@ fn StationEntry.bad_url(self) -> Invalid {
   Invalid { reason: "the station {@name} needs a plain http:// or https:// URL" }
 }
 
+fn StationEntry.site(self, address: system.Setting) -> web.Site {
+  url = settings.parse_url(address) else fail @bad_url()
+  web.site(url) catch _ { fail @bad_url() }
+}
+
+fn StationEntry.plain_urls(self) -> List<Text> {
+  var plain: List<Text> = [plain_url(@url) else fail @bad_url()]
+  if @backup_url is some(backup) { plain.push(plain_url(backup) else fail @bad_url()) }
+  plain
+}
+
 fn StationEntry.station(self, route: Route) -> Station {
-  url = settings.parse_url(@url) else fail @bad_url()
-  site = web.site(url) catch _ { fail @bad_url() }
   signalers: List<Size> = @signalers.map(signaler => {
     route.points.find_where(point => point.chainage == signaler.chainage_m.units)
       else panic("the route has every signaler")
@@ -124,7 +136,8 @@ fn StationEntry.station(self, route: Route) -> Station {
   tripping = route.points.filter(point => not point.names_pigs).map(point => point.name)
   Station {
     name: @name,
-    site,
+    site: @site(@url),
+    backup_site: @backup_url.map(backup => @site(backup)),
     allowance: @allowance,
     signalers,
     has_meter: @has_meter,
@@ -146,10 +159,7 @@ fn LineFile.config(self) -> Config {
   refuse_repeats("station", @stations.map(station => station.name))
 
   // A station that's listed under two names would get twice its allowance.
-  refuse_repeats(
-    "URL",
-    @stations.map(station => plain_url(station.url) else fail station.bad_url()),
-  )
+  refuse_repeats("URL", @stations.flat_map(station => station.plain_urls()))
 
   route = @route()
   stations = @stations.map(entry => entry.station(route))

@@ -127,6 +127,43 @@ test "a station that's listed again with its URL spelled another way is refused"
   expect loaded(sample.replace("//south", first).replace("//north", second)) fails Invalid { .. }
 }
 
+// Returns the message with which the sample is refused if North has this JSON as its `backup_url`.
+fn backup_refusal(value: Str) -> Text {
+  refusal(`"http://north"`, "\"http://north\", \"backup_url\": {value}")
+}
+
+test "a station may have a backup address" {
+  config = loaded(sample.replace(`"has_meter"`, `"backup_url": "https://cell/north", "has_meter"`))
+  expect config.stations.map(station => station.backup_site is not none) == [false, true]
+}
+
+test "a bad backup address is refused as a bad url is" {
+  for value in [
+    `""`,
+    `"cell"`,
+    `"ftp://cell"`,
+    `"http://"`,
+    `"http://me@cell"`,
+    `"http://cell#a"`,
+  ] {
+    expect backup_refusal(value) == "the station North needs a plain http:// or https:// URL"
+    expect backup_refusal(value) == refusal(`"http://north"`, value)
+  }
+
+  for value in ["null", "80", `["http://cell"]`] {
+    expect backup_refusal(value).contains(":5: backup_url")
+    expect backup_refusal(value) == refusal(`"http://north"`, value).replace("url", "backup_url")
+  }
+}
+
+test "an address is refused if it's listed twice, under either key" {
+  expect backup_refusal(`"http://north/"`) == "the URL http://north is listed twice"
+  expect backup_refusal(`"HTTP://south:80"`) == "the URL http://south is listed twice"
+  expect loaded(
+    sample.replace(`"allowance"`, `"backup_url": "http://cell", "allowance"`)
+  ) fails Invalid { reason: "the URL http://cell is listed twice" }
+}
+
 test plain_url {
   "https://Host:443/a/" => "https://host/a"
   "http://host:443"     => "http://host:443"

@@ -17,6 +17,7 @@ pub data Allowance is Json { requests: RequestCount, per_seconds: PeriodSeconds 
 pub data Station {
   name: Text,
   site: web.Site,
+  backup_site: web.Site? = none,  // another link to the same logger
   allowance: Allowance,
   signalers: List<Size>,  // Each is an index into the route's points.
   has_meter: Bool,
