@@ -30,36 +30,45 @@ pub type Trouble = unreachable(Text) | faulty(Text)
 
 pub type Outcome = answered(Report) | failed(Trouble)
 
+// What came of one request. `asks_for_pause` is true for an error with Retry-After.
+data Reply { outcome: Outcome, asks_for_pause: Bool = false }
+
+// A station's two addresses lead to one logger, so they share its turns.
 shared port Turns = rate_limit.Limiter
 
-// Returns the time to leave between polls. They're spread evenly, since a burst would leave the
+// Returns the time to leave between requests. They're spread evenly, since a burst would leave the
 // watch blind for the rest of the period.
 fn Allowance.spacing(self) -> Duration {
-  // One poll more than the allowance takes longer than the period to arrive, even if the first was
-  // held up on its way until it timed out.
+  // One request more than the allowance takes longer than the period to arrive, even if the first
+  // was held up on its way until it timed out.
   claim result.micros() * @requests > @per_seconds * 1_000_000 + request_timeout.micros()
 
   (1s * @per_seconds + request_timeout) / @requests + 1ms
 }
 
-// Waits for a turn, and asks for the passages, and for the meter's readings from `meter_since` on.
-fn Station.poll(self, meter_since: Moment) -> Outcome {
+// Waits for a turn, and asks one address for the passages, and for the meter's readings from
+// `meter_since` on.
+fn Station.ask(self, site: web.Site, meter_since: Moment) -> Reply {
   claim before web.Client.send(_, _, _) { rate_limit.wait_for_turn returned _ }
   claim web.Client.send.calls.size <= 1
 
   // A request that's lost on a reused connection is sent again at once, without taking a turn.
   network = web.Network { reuse: :never }
-  api = web.Client { site: @site, timeout: request_timeout, network }
+  api = web.Client { site, timeout: request_timeout, network }
   path: Url = if @has_meter { "/status?meter_since={meter_since}" } else { "/status" }
 
   rate_limit.wait_for_turn(Turns)
   asked_at = Clock.now()
   sent = api.send(path, web.Request { headers: [("cache-control", "no-cache")] })
-  :response(response) = sent else return :failed(:unreachable(sent.describe()))
+  :response(response) = sent else return Reply { outcome: :failed(:unreachable(sent.describe())) }
   answered_at = Clock.now()
   if response.status != 200 {
-    if response.retry_after(answered_at) is some(delay) { Turns.pause(delay) }
-    return :failed(:unreachable("it answered with status {response.status}"))
+    pause = response.retry_after(answered_at)
+    if pause is some(delay) { Turns.pause(delay) }
+    return Reply {
+      outcome: :failed(:unreachable("it answered with status {response.status}")),
+      asks_for_pause: pause is not none,
+    }
   }
 
   date = time.parse_http(response.header("date") else "", answered_at)
@@ -68,10 +77,23 @@ fn Station.poll(self, meter_since: Moment) -> Outcome {
     response.body, asked_at, answered_at, clock_lag, @tripping_signalers,
   ) catch e {
     clock_fault = if clock_lag is none { "" } else { "; {slow_clock_fault}" }
-    return :failed(:faulty("its answer can't be read: {e}{clock_fault}"))
+    return Reply { outcome: :failed(:faulty("its answer can't be read: {e}{clock_fault}")) }
   }
 
-  :answered(report)
+  Reply { outcome: :answered(report) }
+}
+
+// Asks the usual address, and then the backup if that can't be reached, and hasn't asked for a
+// pause.
+fn Station.poll(self, meter_since: Moment) -> Outcome {
+  usual = @ask(@site, meter_since)
+  :failed(:unreachable(reason)) = usual.outcome else return usual.outcome
+  if usual.asks_for_pause { return usual.outcome }
+  backup_site = @backup_site else return usual.outcome
+
+  backup = @ask(backup_site, meter_since)
+  :failed(:unreachable(backup_reason)) = backup.outcome else return backup.outcome
+  :failed(:unreachable("{reason}; backup: {backup_reason}"))
 }
 
 // Polls until the task is canceled, and passes on each outcome. The meter's history is fetched from

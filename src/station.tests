@@ -10,8 +10,12 @@ with fake_net, Http = client.new_pool(quiet: true)
 
 const quiet_answer = `{"signalers":{"A":[]}}`
 
-// What the station received, and what the poller made of its answers.
+const usual_port = 80
+const backup_port = 81
+
+// What the station received at either address, and what the poller made of its answers.
 data Exchange {
+  ports: List<Int> = [],
   arrivals_ms: List<Int> = [],
   requests: List<Text> = [],
   outcomes: List<Outcome> = [],
@@ -23,16 +27,25 @@ fn exchange(
   answer: fn(Int) -> List<Step>,
   allowance: Allowance = Allowance { requests: 5, per_seconds: 50 },
   dials: List<fake_net.ConnectOutcome> = [],
+  has_backup: Bool = false,
 ) -> Exchange {
-  site = web.site("http://north:80")
-  station = Station { name: "North", site, allowance, signalers: [1], has_meter: true }
+  station = Station {
+    name: "North",
+    site: web.site("http://north:80"),
+    backup_site: if has_backup { web.site("http://north:81") } else { none },
+    allowance,
+    signalers: [1],
+    has_meter: true,
+  }
+
   var seen = Exchange {}
   run = with_peers(
     length + 1m,
-    [test_peers.Server { port: 80, dials }],
+    [test_peers.Server { port: usual_port, dials }, test_peers.Server { port: backup_port }],
     [],
     (event, received) => {
       request = test_peers.read_http_message(edit received) else return []
+      seen.ports.push(event.port)
       seen.arrivals_ms.push(event.at_ms)
       seen.requests.push(request)
       answer(seen.requests.size - 1)
@@ -236,6 +249,106 @@ test "however it answers and however polls are delayed, a station gets only its 
     delays.map(ms => fake_net.ConnectOutcome.delay(ms)),
   )
   expect seen.outcomes.size > requests
+  for i in requests..seen.arrivals_ms.size {
+    expect seen.arrivals_ms[i] - seen.arrivals_ms[i - requests] > per_seconds * 1_000
+  }
+}
+
+// ## A backup address
+
+// Polls a station with a backup, which answers its requests in these ways, and then quietly.
+fn backup_exchange(length: Duration, script: [List<Step>]) -> Exchange {
+  exchange(length, request => script.get(request) else answer_quietly(request), has_backup: true)
+}
+
+fn error_steps(status: Int, retry_after: Str) -> List<Step> {
+  head = "HTTP/1.1 {status} Busy\r\nretry-after: {retry_after}\r\ncontent-length: 0"
+  [test_peers.send(30, "{head}\r\n\r\n")]
+}
+
+test "the backup is asked the same thing at the next turn, and the next poll begins at url again" {
+  failure = each(
+    Behavior.silent.steps(),
+    Behavior.hangs_up.steps(),
+    Behavior.overloaded.steps(),
+    Behavior.redirects.steps(),
+    error_steps(503, "soon"),
+    [
+      test_peers.send(0, "HTTP/1.1 200 OK\r\ncontent-length: 99\r\n\r\n\{"),
+      Step { action: :close },
+    ],
+  )
+  log = "\{\"meter\":[\{\"at\":\"{Moment.from_seconds(7)}\",\"total_m3\":1\}]\}"
+  seen = backup_exchange(40s, [failure, response_steps(30, 200, log)])
+  expect seen.ports == [usual_port, backup_port, usual_port]
+  expect seen.arrivals_ms.map(ms => ms / 1_000) == [12, 24, 36]
+  expect seen.requests[1] == seen.requests[0].replace("north", "north:81")
+  expect seen.requests[2].percent_decode()?.contains("meter_since=1970-01-01T00:00:07") == true
+  expect seen.outcomes is [:answered(_), :answered(_)]
+}
+
+test "a poll isn't made until its backup has been asked, and then has both reasons if that fails" {
+  script = [response_steps(30, 503, ""), response_steps(30, 502, "")]
+  expect backup_exchange(23s, script).outcomes.is_empty()
+  expect backup_exchange(25s, script).outcomes
+    == [:failed(:unreachable("it answered with status 503; backup: it answered with status 502"))]
+}
+
+test "a garbled answer from either address ends the poll, and is faulty in the same words" {
+  garbled = response_steps(30, 200, "<html>")
+  from_usual = backup_exchange(25s, [garbled])
+  expect from_usual.ports == [usual_port, usual_port]
+  expect from_usual.outcomes is [:failed(:faulty(_)), :answered(_)]
+  expect backup_exchange(25s, [Behavior.overloaded.steps(), garbled]).outcomes
+    == from_usual.outcomes[..1]
+}
+
+test "an error with Retry-After ends the poll, and the backup isn't asked" {
+  (retry_after, next_poll) = each(("100", 112), ("0", 24))
+  seen = backup_exchange(1s * (next_poll + 1), [error_steps(429, retry_after)])
+  expect seen.ports == [usual_port, usual_port] and seen.arrivals_ms[1] / 1_000 == next_poll
+  expect seen.outcomes[0] == :failed(:unreachable("it answered with status 429"))
+}
+
+test "a pause that the backup asks for covers url too" {
+  seen = backup_exchange(125s, [Behavior.overloaded.steps(), error_steps(429, "100")])
+  expect seen.ports == [usual_port, backup_port, usual_port]
+  expect seen.arrivals_ms.map(ms => ms / 1_000) == [12, 24, 124]
+  expect seen.outcomes[0]
+    == :failed(:unreachable("it answered with status 503; backup: it answered with status 429"))
+}
+
+test "the backup's answer is timed from its own request, however long it waited for its turn" {
+  started = Clock.now()
+  seen = exchange(
+    21m,
+    request => {
+      if request == 0 { return Behavior.overloaded.steps() }
+      dated_steps(0, time.format_http(Clock.now() - 5m), quiet_answer)
+    },
+    Allowance { requests: 1, per_seconds: 590 },
+    has_backup: true,
+  )
+  expect seen.outcomes is [:answered(report)]
+    and (report.asked_at - started).seconds() == 1_200
+    and report.clock_lag?.seconds() == 300
+}
+
+test "however its two addresses answer, a station gets one allowance, and every poll an outcome" (
+  requests: FewRequests,
+  per_seconds: ShortPeriod,
+  behaviors: List<Behavior>,
+  delays: List<DialDelay>,
+) {
+  seen = exchange(
+    4m,
+    request => (behaviors.get(request) else Behavior.overloaded).steps(),
+    Allowance { requests, per_seconds },
+    delays.map(ms => fake_net.ConnectOutcome.delay(ms)),
+    has_backup: true,
+  )
+  expect not seen.outcomes.is_empty()
+    and seen.outcomes.size >= seen.ports.count(port => port == usual_port) - 1
   for i in requests..seen.arrivals_ms.size {
     expect seen.arrivals_ms[i] - seen.arrivals_ms[i - requests] > per_seconds * 1_000
   }
