@@ -127,6 +127,10 @@ pub fn render(watch: Watch, now: Moment) -> Text {
     )
   }
 
+  for index, station in watch.config.stations {
+    if watch.is_on_backup[index] { lines.push("{station.name} is on its backup link") }
+  }
+
   for alarm in watch.alarms(now) { lines.push("ALARM {alarm_text(watch, alarm, now)}") }
   "{lines.join("\n")}\n\n"
 }

@@ -1,7 +1,10 @@
 import ./config { Config }
 import ./pig { Launch }
 import ./report { Listing, Passage, Report }
-import ./samples { answer, north, sample_config, sample_launch, sample_watch, second, south }
+import ./samples {
+  answer, north, sample_config, sample_launch, sample_watch, second, south, tripping_config,
+  trips_answer,
+}
 import ./totalizer { Reading }
 
 fn alarm_lines(watch: Watch, now: Int) -> List<Text> {
@@ -63,6 +66,31 @@ test "each alarm says what's wrong, and where" {
   watch.hear(south, :failed(:faulty("garbled")))
   expect alarm_lines(watch, 1_300)
     == ["STUCK: P1 is between the launcher (0 m) and A (1,000 m)", "FAULTY: South: garbled"]
+}
+
+test "stations on their backup links come after the waiting trips, in the file's order" {
+  var watch = Watch.new(tripping_config(), second(0))
+  watch.hear(south, trips_answer(900, [("B", 800)]), is_on_backup: true)
+  watch.hear(north, :failed(:faulty("garbled")), is_on_backup: true)
+  expect render(watch, second(900)).ends_with("""
+    B tripped at 08:13:20, not yet matched
+    North is on its backup link
+    South is on its backup link
+    ALARM FAULTY: North: garbled
+
+
+    """)
+}
+
+test "it's news when a station goes onto its backup link, or off it" {
+  var watch = sample_watch()
+  watch.hear(south, answer(10))
+  before = watch.headlines(second(10))
+  watch.hear(south, answer(10), is_on_backup: true)
+  expect watch.headlines(second(10)) != before
+
+  watch.hear(south, answer(10))
+  expect watch.headlines(second(10)) == before and not render(watch, second(10)).contains("backup")
 }
 
 test "a meter is stale once a poll is sent over 15 minutes after its newest reading" {

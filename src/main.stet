@@ -10,7 +10,7 @@ import settings
 import tasks
 import ./board
 import ./config as line_file { Config }
-import ./station { Outcome }
+import ./station { Ending }
 import ./watch { Headlines, Watch }
 
 // Follows the pigs in the file LINE until all have been received.
@@ -23,7 +23,7 @@ Options is cli.Cli { line as "LINE", refresh as "--refresh TIME" }
 
 type Refresh = Duration where it >= 1s, "must be at least 1s"
 
-data Poll { station: Size, outcome: Outcome }
+data Poll { station: Size, ending: Ending }
 
 // A window can lapse between polls, so the alarms are looked at this often.
 const alarm_check_interval = 1s
@@ -34,8 +34,8 @@ fn poll_stations(
 ) {
   first_launch = config.first_launch()
   tasks.each_index(config.stations.size, index => {
-    config.stations[index].keep_polling(first_launch, outcome => {
-      _ = queue.put(deliver, Poll { station: index, outcome })
+    config.stations[index].keep_polling(first_launch, ending => {
+      _ = queue.put(deliver, Poll { station: index, ending })
     })
   })
 }
@@ -56,7 +56,7 @@ fn follow_pigs(config: Config, refresh: Duration, next_poll: fn() -> tasks.Next<
     if watch.has_received_all() { return }
     patience = min(alarm_check_interval, refresh_due - Clock.monotonic())
     if tasks.limit_waits(patience, next_poll) is :ok(poll) {
-      watch.hear(poll.station, poll.outcome)
+      watch.hear(poll.station, poll.ending.outcome, poll.ending.is_on_backup)
     }
   }
 }

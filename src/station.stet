@@ -30,6 +30,9 @@ pub type Trouble = unreachable(Text) | faulty(Text)
 
 pub type Outcome = answered(Report) | failed(Trouble)
 
+// How a poll ended. `is_on_backup` is true if that was with status 200 from the backup address.
+pub data Ending { outcome: Outcome, is_on_backup: Bool = false }
+
 // What came of one request. `asks_for_pause` is true for an error with Retry-After.
 data Reply { outcome: Outcome, asks_for_pause: Bool = false }
 
@@ -85,20 +88,25 @@ fn Station.ask(self, site: web.Site, meter_since: Moment) -> Reply {
 
 // Asks the usual address, and then the backup if that can't be reached, and hasn't asked for a
 // pause.
-fn Station.poll(self, meter_since: Moment) -> Outcome {
+fn Station.poll(self, meter_since: Moment) -> Ending {
   usual = @ask(@site, meter_since)
-  :failed(:unreachable(reason)) = usual.outcome else return usual.outcome
-  if usual.asks_for_pause { return usual.outcome }
-  backup_site = @backup_site else return usual.outcome
+  if usual.outcome is :failed(:unreachable(reason))
+      and not usual.asks_for_pause
+      and @backup_site is some(backup_site) {
+    backup = @ask(backup_site, meter_since)
+    if backup.outcome is :failed(:unreachable(backup_reason)) {
+      return Ending { outcome: :failed(:unreachable("{reason}; backup: {backup_reason}")) }
+    }
 
-  backup = @ask(backup_site, meter_since)
-  :failed(:unreachable(backup_reason)) = backup.outcome else return backup.outcome
-  :failed(:unreachable("{reason}; backup: {backup_reason}"))
+    return Ending { outcome: backup.outcome, is_on_backup: true }
+  }
+
+  Ending { outcome: usual.outcome }
 }
 
-// Polls until the task is canceled, and passes on each outcome. The meter's history is fetched from
+// Polls until the task is canceled, and passes on each ending. The meter's history is fetched from
 // `start` on.
-pub fn Station.keep_polling(self, start: Moment, deliver: fn(take Outcome)) {
+pub fn Station.keep_polling(self, start: Moment, deliver: fn(take Ending)) {
   spacing = @allowance.spacing()
   with Turns = rate_limit.Limiter.new(rate_limit.WindowLimit { n: 1, per: spacing }, margin: 0s) {
     // An earlier run of the watch may have polled just now.
@@ -106,9 +114,9 @@ pub fn Station.keep_polling(self, start: Moment, deliver: fn(take Outcome)) {
 
     var meter_since = start
     loop {
-      outcome = @poll(meter_since) catch tasks.CancelReason(_) { return }
-      if outcome is :answered(report) { meter_since = report.logged_until else meter_since }
-      deliver(outcome)
+      ending = @poll(meter_since) catch tasks.CancelReason(_) { return }
+      if ending.outcome is :answered(report) { meter_since = report.logged_until else meter_since }
+      deliver(ending)
     }
   }
 }

@@ -19,6 +19,7 @@ data Exchange {
   arrivals_ms: List<Int> = [],
   requests: List<Text> = [],
   outcomes: List<Outcome> = [],
+  is_on_backup: List<Bool> = [],
 }
 
 // Polls for a while. `answer` is given the number of the request, counting from 0.
@@ -51,15 +52,17 @@ fn exchange(
       answer(seen.requests.size - 1)
     },
     () => {
-      var outcomes = List<Outcome>()
+      var endings = List<Ending>()
       tasks.limit_waits(length, () => {
-        station.keep_polling(Moment.epoch(), outcome => outcomes.push(outcome))
+        station.keep_polling(Moment.epoch(), ending => endings.push(ending))
       })
 
-      outcomes
+      endings
     },
   )
-  seen.outcomes = run.result else panic("polling stops when it's canceled")
+  made = run.result else panic("polling stops when it's canceled")
+  seen.outcomes = made.map(ending => ending.outcome)
+  seen.is_on_backup = made.map(ending => ending.is_on_backup)
   seen
 }
 
@@ -284,7 +287,7 @@ test "the backup is asked the same thing at the next turn, and the next poll beg
   expect seen.arrivals_ms.map(ms => ms / 1_000) == [12, 24, 36]
   expect seen.requests[1] == seen.requests[0].replace("north", "north:81")
   expect seen.requests[2].percent_decode()?.contains("meter_since=1970-01-01T00:00:07") == true
-  expect seen.outcomes is [:answered(_), :answered(_)]
+  expect seen.outcomes is [:answered(_), :answered(_)] and seen.is_on_backup == [true, false]
 }
 
 test "a poll isn't made until its backup has been asked, and then has both reasons if that fails" {
@@ -301,6 +304,16 @@ test "a garbled answer from either address ends the poll, and is faulty in the s
   expect from_usual.outcomes is [:failed(:faulty(_)), :answered(_)]
   expect backup_exchange(25s, [Behavior.overloaded.steps(), garbled]).outcomes
     == from_usual.outcomes[..1]
+}
+
+test "a station is on its backup after status 200 from there, even if that's garbled" {
+  (steps, expected) = each(
+    (answer_quietly(1), true),
+    (response_steps(30, 200, "<html>"), true),
+    (response_steps(30, 502, quiet_answer), false),
+    (Behavior.hangs_up.steps(), false),
+  )
+  expect backup_exchange(25s, [Behavior.overloaded.steps(), steps]).is_on_backup == [expected]
 }
 
 test "an error with Retry-After ends the poll, and the backup isn't asked" {

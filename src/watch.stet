@@ -11,17 +11,19 @@ import ./trip_log { TripLog }
 // How a station's latest poll went.
 pub type Link = not_polled | working | troubled(Trouble)
 
-// `links` has an entry for each of the configured stations, and `trip_logs` for each of the route's
-// points. While the meter is stale, `meter_stale_since` is the time of its newest reading.
+// `links` and `is_on_backup` have an entry for each of the configured stations, and `trip_logs` for
+// each of the route's points. While the meter is stale, `meter_stale_since` is the time of its
+// newest reading.
 pub type Watch {
   pub readonly config: Config,
   pub readonly links: List<Link>,
+  pub readonly is_on_backup: List<Bool>,
   pub readonly meter: Meter,
   pub readonly meter_stale_since: Moment? = none,
   pub readonly pigs: List<Pig>,
   pub readonly trip_logs: List<TripLog>,
 }
-  claim @trip_logs.size == @config.route.points.size
+  claim @trip_logs.size == @config.route.points.size and @is_on_backup.size == @links.size
   claim @links.size == @config.stations.size and @pigs.size == @config.launches.size
   claim every i in 0..@pigs.size {
     @pigs[i].launch == @config.launches[i] and @pigs[i].route == @config.route
@@ -50,6 +52,7 @@ pub fn Watch.new(config: Config, now: Moment) -> Watch {
   Watch {
     config,
     links: List.filled(config.stations.size, Link.not_polled),
+    is_on_backup: List.filled(config.stations.size, false),
     meter: Meter.new(config.route.max_flow()),
     pigs: config.launches.map(launch => Pig.new(launch, config.route, now)),
     trip_logs: List.filled(config.route.points.size, TripLog.new()),
@@ -147,8 +150,8 @@ spec fn is_placed(pig: Pig, before: Pig, meter: Meter, is_meter_read: Bool) -> B
   pig.position == if is_meter_read { before.estimate(meter) } else { before.position }
 }
 
-// Takes in the outcome of a poll.
-pub fn Watch.hear(edit self, station: Size, outcome: Outcome) {
+// Takes in the outcome of a poll, which counts the same whichever address gave it.
+pub fn Watch.hear(edit self, station: Size, outcome: Outcome, is_on_backup: Bool = false) {
   // A poll that failed says nothing about any pig.
   claim if outcome is :failed(trouble) {
     @pigs == old @pigs
@@ -268,6 +271,8 @@ pub fn Watch.hear(edit self, station: Size, outcome: Outcome) {
     if not @links.has(:not_polled) { @judge_trips(report) }
     @hear_absences(@config.stations[station], report)
   }
+
+  @is_on_backup[station] = is_on_backup
 }
 
 // Uses the parts of a report that are sound, and returns what was wrong with the rest.
@@ -559,6 +564,7 @@ pub data Headlines {
   alarms: List<Alarm>,
   last_points: List<Size>,
   oldest_waiting_trips: List<Moment?>,
+  is_on_backup: List<Bool>,
   is_catching_up: Bool,
 }
 
@@ -567,6 +573,7 @@ pub fn Watch.headlines(self, now: Moment) -> Headlines {
     alarms: @alarms(now),
     last_points: @pigs.map(pig => pig.last),
     oldest_waiting_trips: @oldest_waiting_trips(),
+    is_on_backup: @is_on_backup,
     is_catching_up: @links.has(:not_polled),
   }
 }
