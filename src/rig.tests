@@ -31,10 +31,9 @@ pub fn Stations.begin_log(edit self, at: Moment) { @log_begins = at }
 pub fn Stations.end_log(edit self, at: Moment?) { @log_ends = at }
 
 // The meter logs on each minute, in which 11.781 cubic meters flow.
-fn Stations.meter_log(self, since: Moment, now: Moment) -> Text {
+pub fn meter_log(from: Moment, until: Moment) -> Text {
   launch = today("08:00:00")
   var totals = List<Text>()
-  (from, until) = (max(since, @log_begins else since), min(now, @log_ends else now))
   for minute in (from - launch).seconds() / 60..=(until - launch).seconds() / 60 {
     totals.push("\{\"at\":\"{launch + 1m * minute}\",\"total_m3\":{11.781 * F64(minute)}\}")
   }
@@ -48,7 +47,11 @@ pub Stations is Peers {
     var body = "\"signalers\":\{\"{signaler}\":[{@entries.get(signaler) else ""}]\}"
     if request.query.get("meter_since") is some(text) {
       since = time.parse(text) else panic("that's a time")
-      body.add(",\"meter\":{@meter_log(since, request.at)}")
+      log = meter_log(
+        max(since, @log_begins else since),
+        min(request.at, @log_ends else request.at),
+      )
+      body.add(",\"meter\":{log}")
     }
 
     date = time.format_http(request.at - (@clock_lags.get(signaler) else 0s))
