@@ -37,8 +37,12 @@ shared type Pipeline {
   blank: Blank? = none,
   readings_per_answer: Size = 100_000,
   tripping: List<Int> = [],  // the chainages of the signalers that only trip, twice for each pig
-  arrivals: Map<Text, List<Moment>> = Map(),
+  has_backups: Bool = false,
+  failing: Set<Text> = Set(),                 // the addresses that answer with status 503
+  arrivals: Map<Text, List<Moment>> = Map(),  // by station, at either of its addresses
 }
+
+fn Pipeline.set_failing(edit self, take addresses: Set<Text>) { @failing = addresses }
 
 fn Pipeline.set_pigs(edit self, take pigs: List<RealPig>) { @pigs = pigs }
 
@@ -87,8 +91,10 @@ fn Pipeline.meter_log(self, since: Moment, now: Moment) -> Text {
 Pipeline is Peers {
   fn respond(edit self, request: PeerRequest) -> FakeResponse {
     expect request.route == ["GET", "status"]
-    @arrivals.get_or_insert(request.peer, []).push(request.at)
-    if request.peer == "south" {
+    station = request.peer.trim_suffix("-backup")
+    @arrivals.get_or_insert(station, []).push(request.at)
+    if @failing.has(request.peer) { return FakeResponse { status: 503 } }
+    if station == "south" {
       (b, c) = (@passages(300, request.at), @passages(400, request.at))
       return FakeResponse { body: "\{\"signalers\":\{\"B\":{b},\"C\":{c}\}\}" }
     }
@@ -117,6 +123,12 @@ fn signaler_entry(name: Str, chainage: Int) -> Text {
   "\{\"name\": \"{name}\", \"chainage_m\": {chainage}{kind}\}"
 }
 
+fn address_entries(station: Str) -> Text {
+  url = "\"url\": \"{peer_address(station)}\""
+  if not Peers.has_backups { return url }
+  "{url}, \"backup_url\": \"{peer_address("{station}-backup")}\""
+}
+
 fn with_line(scene: fn()) {
   allowance = "\{\"requests\":{allowed_requests},\"per_seconds\":{allowance_period.seconds()}\}"
   pigs = Peers.pigs.map(pig => {
@@ -127,9 +139,9 @@ fn with_line(scene: fn()) {
   line = """
     \{"bore_mm": 500,
      "stations": [
-       \{"name": "North", "url": "{peer_address("north")}", "allowance": {allowance},
+       \{"name": "North", {address_entries("north")}, "allowance": {allowance},
         "has_meter": true, "signalers": [{signaler_entry("A", 100)}]\},
-       \{"name": "South", "url": "{peer_address("south")}", "allowance": {allowance},
+       \{"name": "South", {address_entries("south")}, "allowance": {allowance},
         "signalers": [{signaler_entry("B", 300)}, {signaler_entry("C", 400)}]\}],
      "pigs": [{pigs.join(", ")}]\}
     """
@@ -495,5 +507,70 @@ test "through outages and restarts, each pig gets its own trips, and only a lodg
         expect runs.all(run => not run.stdout().contains("STUCK: {pig.id}"))
       }
     }
+  })
+}
+
+// Which of a station's addresses work.
+table Links   | is_usual_up: Bool | is_backup_up: Bool {
+  both        | true              | true
+  only_usual  | true              | false
+  only_backup | false             | true
+  neither     | false             | false
+}
+
+type Weather = List<(Links, Links, Length)> where it.size <= 6
+
+fn set_links(north: Links, south: Links) {
+  var failing = Set<Text>()
+  for (station, links) in [("north"[..], north), ("south", south)] {
+    if not links.is_usual_up { failing.add(station) }
+    if not links.is_backup_up { failing.add("{station}-backup") }
+  }
+
+  Peers.set_failing(failing)
+}
+
+test "whichever addresses work, each passage, trip and reading counts once, and the board says so" (
+  weather: Weather,
+  headway: Headway,
+  is_tripping: [Bool; 3],
+) with Peers = Pipeline { has_backups: true } {
+  set_time_limit(120s)
+  pigs: List<RealPig> = [RealPig {}, RealPig { id: "P2", launch: headway, lodges_at: 350 }]
+  Peers.set_pigs(pigs)
+  Peers.set_tripping([0, 1, 2].filter(i => is_tripping[i]).map(i => [100, 300, 400][i]))
+  with_line(() => {
+    watch = start_command("line.json --refresh 5s")
+    for (north, south, length) in weather {
+      set_links(north, south)
+      wait(1s * length)
+
+      // Three turns are enough to end a poll that's under way, and to make a whole new one.
+      if length <= 37 { continue }
+      board = latest_board(watch)
+      for (name, links) in [("North"[..], north), ("South", south)] {
+        expect board.contains("ALARM UNREACHABLE: {name}") == (links is :neither)
+        expect board.contains("{name} is on its backup link") == (links is :only_backup)
+      }
+
+      // Flow that counted twice would put a pig ahead of where it is.
+      for pig in pigs {
+        traveled = (Clock.now() - moment(pig.launch)).float_seconds()
+        expect positions(board, pig.id).all(meters => meters <= traveled)
+      }
+    }
+
+    set_links(:only_backup, :only_backup)
+    wait(10m)
+    board = latest_board(watch)
+    expect board.contains("P1: at 400 m, received by C at 09:06:40\nP2: ")
+    expect board.contains("P2: at 400 m, left B at {"{moment(headway + 300)}"[11..19]}")
+    expect board.ends_with("backup link\nALARM STUCK: P2 is between B (300 m) and C (400 m)")
+
+    output = watch.stdout()
+    expect not output.contains("STUCK: P1") and not output.contains("STRAY")
+    expect output.count("STUCK") == output.count("STUCK: P2 is between B")
+    expect pigs.all(pig => positions(output, pig.id).is_sorted())
+    expect_allowances_kept()
   })
 }
