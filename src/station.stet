@@ -89,6 +89,46 @@ fn Station.ask(self, site: web.Site, meter_since: Moment) -> Reply {
 // Asks the usual address, and then the backup if that can't be reached, and hasn't asked for a
 // pause.
 fn Station.poll(self, meter_since: Moment) -> Ending {
+  claim never uses Http except [Station.ask]
+  claim Station.ask.calls.size <= 2
+
+  // The backup is asked the same thing, and only once the usual address has been tried in vain.
+  claim before Station.ask(_, site, since) {
+    since == meter_since
+      and if Station.ask called {
+        @backup_site == site
+          and last Station.ask returned Reply {
+            outcome: :failed(:unreachable(_)),
+            asks_for_pause: false,
+          }
+      } else {
+        site == @site
+      }
+  }
+
+  // Whichever address gives status 200, its outcome is passed on as it is.
+  claim if succeeds {
+    every Station.ask(_, _, _) returned reply {
+      reply.outcome is :failed(:unreachable(_)) or result.outcome == reply.outcome
+    }
+  }
+
+  // If none does, the station is unreachable.
+  claim if succeeds {
+    (result.outcome is :failed(:unreachable(_)))
+      == every Station.ask(_, _, _) returned reply { reply.outcome is :failed(:unreachable(_)) }
+  }
+
+  // It isn't given up while there's a backup to ask.
+  claim if succeeds and result.outcome is :failed(:unreachable(_)) and @backup_site is not none {
+    Station.ask.calls.size == 2 or any Station.ask(_, _, _) returned reply { reply.asks_for_pause }
+  }
+
+  claim if succeeds {
+    result.is_on_backup
+      == (Station.ask.calls.size == 2 and result.outcome is not :failed(:unreachable(_)))
+  }
+
   usual = @ask(@site, meter_since)
   if usual.outcome is :failed(:unreachable(reason))
       and not usual.asks_for_pause

@@ -53,13 +53,43 @@ pub fn TripLog.hear(edit self, trip: Trip, now: Moment, first_launch: Moment) {
 // Forgets each waiting trip that's still in the future as of an answer, unless it's in `listed`,
 // which is that answer's list for this signaler.
 pub fn TripLog.forget_withdrawn(edit self, listed: [Trip], report: Report) {
+  claim @matches == old @matches
+  claim every listed_at: Moment {
+    if (old @waiting).get(listed_at) is some(held)
+        and held.at > report.answered_at + 60s
+        and not listed.any(trip => trip.listed_at == listed_at) {
+      not @waiting.has(listed_at) and not @heard.has(listed_at)
+    } else {
+      @waiting.get(listed_at) == (old @waiting).get(listed_at)
+        and @heard.has(listed_at) == (old @heard).has(listed_at)
+    }
+  }
+
   var withdrawn = Set<Moment>()
   for listed_at, held in @waiting {
     if report.is_in_future(held.at) { withdrawn.add(listed_at) }
   }
 
-  for trip in listed { withdrawn.swap_remove(trip.listed_at) }
+  for done, trip in listed {
+    invariant every at: Moment {
+      withdrawn.has(at)
+        == (@waiting.get(at) is some(held)
+          and report.is_in_future(held.at)
+          and not listed[..done].any(earlier => earlier.listed_at == at))
+    }
+
+    withdrawn.swap_remove(trip.listed_at)
+  }
+
   for listed_at in withdrawn {
+    invariant every at: Moment {
+      if withdrawn.has(at) and not _rest.has(at) {
+        not @waiting.has(at) and not @heard.has(at)
+      } else {
+        @waiting.get(at) == (old @waiting).get(at) and @heard.has(at) == (old @heard).has(at)
+      }
+    }
+
     _ = @waiting.swap_remove(listed_at)
     @heard.swap_remove(listed_at)
   }

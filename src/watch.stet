@@ -248,6 +248,11 @@ pub fn Watch.hear(edit self, station: Size, outcome: Outcome, is_on_backup: Bool
   claim if outcome is :answered(_) { @links[station] is :working | :troubled(:faulty(_)) }
   claim every other in 0..@links.size { other == station or @links[other] == (old @links)[other] }
 
+  // Whether a station is on its backup link goes by its own latest poll.
+  claim every other in 0..@is_on_backup.size {
+    @is_on_backup[other] == if other == station { is_on_backup } else { (old @is_on_backup)[other] }
+  }
+
   // A slow clock never goes without an alarm.
   claim if outcome is :answered(report) and report.clock_lag is not none {
     @links[station] is :troubled(:faulty(_))
@@ -292,6 +297,7 @@ fn Watch.apply_report(edit self, station: Station, report: Report) -> List<Text>
       and is_placed(@pigs[i], (old @pigs)[i], @meter, station.has_meter)
   }
 
+  claim every i in 0..@pigs.size { @pigs[i].position >= (old @pigs)[i].position }
   claim if report.clock_lag is not none { not result.is_empty() }
 
   var faults = List<Text>()
@@ -404,6 +410,7 @@ fn Watch.hear_trips(edit self, station: Station, report: Report) -> List<Text> {
 
 // Judges the trips that are done waiting as of an answer, oldest first across the line.
 fn Watch.judge_trips(edit self, report: Report) {
+  claim every i in 0..@pigs.size { @pigs[i].position >= (old @pigs)[i].position }
   claim every i in 0..@pigs.size {
     has_only_tripped(@pigs[i], (old @pigs)[i])
       and is_placed(@pigs[i], (old @pigs)[i], @meter, false)
