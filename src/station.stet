@@ -90,7 +90,7 @@ fn Station.ask(self, site: web.Site, meter_since: Moment) -> Reply {
 // pause.
 fn Station.poll(self, meter_since: Moment) -> Ending {
   claim never uses Http except [Station.ask]
-  claim Station.ask.calls.size <= 2
+  claim Station.ask.calls.size <= 2 and (fails or Station.ask called)
 
   // The backup is asked the same thing, and only once the usual address has been tried in vain.
   claim before Station.ask(_, site, since) {
