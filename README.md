@@ -3,7 +3,8 @@
 Follows cleaning and inspection pigs along a pipeline. It polls the trackside signalers over HTTP,
 estimates each pig's position between them from the metered flow, and predicts two arrival windows at
 the next signaler: one by flow, and one by the pig's speed over its last segment. It prints a board
-whenever there's a passage, or its alarms or waiting trips change, and otherwise every 30 seconds.
+whenever there's a passage, or its alarms, waiting trips or backup links change, and otherwise every
+30 seconds.
 
 ```text
 2027-01-15 08:15:10 UTC, flow 360.0 m3/h at 08:15:00
@@ -21,7 +22,7 @@ ALARM UNREACHABLE: South: it answered with status 503
 | OVERDUE | One window has lapsed, or both have and one of those signalers hasn't denied a passage since, or the pig may have tripped the next one |
 | NO FLOW | The meter hasn't moved in its last 5 minutes of readings, and a pig is in the line |
 | STALE METER | When its station last answered, the meter's newest usable reading was more than `meter_stale_after_s` before the poll, and a pig is in the line |
-| UNREACHABLE | A station's latest poll got no answer within 10 s, one over 16 MiB, or a status other than 200 |
+| UNREACHABLE | A station's latest poll got no answer within 10 s, one over 16 MiB, or a status other than 200, and so did its backup, if that was asked |
 | FAULTY | A station's latest answer was garbled, incomplete or impossible, or showed that its clock is slow |
 | STRAY TRIP | A signaler tripped when no pig was due or late there, and no later trip there has gone to a pig |
 
@@ -57,6 +58,7 @@ if the board can't be printed. It saves nothing, so to add a pig, edit the file 
     {
       "name": "South",
       "url": "http://127.0.0.1:8002",
+      "backup_url": "http://127.0.0.1:9002",
       "allowance": {"requests": 2, "per_seconds": 60},
       "signalers": [
         {"name": "B", "chainage_m": 3000, "names_pigs": false},
@@ -71,8 +73,8 @@ if the board can't be printed. It saves nothing, so to add a pig, edit the file 
 `bore_mm` is the pipe's inside diameter, `window_percent` is how far a window reaches to each side,
 `meter_stale_after_s` is a whole number from 1 to 86,400, and `trip_gap_s` is one from 0 to 3,600.
 Those last three and `launcher_chainage_m` may be left out, and are shown with their defaults.
-`names_pigs` is true if it's left out. Exactly one station has the meter, and the farthest signaler
-is the receiver.
+`names_pigs` is true if it's left out, and `backup_url` is optional. Exactly one station has the
+meter, and the farthest signaler is the receiver.
 
 ## What a station has to answer
 
@@ -94,6 +96,24 @@ A poll is `GET URL/status`, and the meter's station also gets `?meter_since=TIME
   unless that would put it more than a minute in the future. Denials and meter readings count as
   they stand. A Date that's missing, unreadable or ahead changes nothing.
 
+## A backup address
+
+`backup_url` is a second link to a station's logger, in the same form as `url`. No address may be in
+the file twice, and a station's two share its allowance.
+
+Each poll begins at `url`. If that would make the station UNREACHABLE, the backup is asked the same
+thing as soon as the allowance permits, and its answer counts like any other. Until then, the board
+stays as it was for that station. A garbled answer from either address ends the poll, and so does an
+error with Retry-After, whose pause covers both.
+
+The board names each station whose latest poll ended with status 200 from its backup, and gives both
+reasons if neither address works:
+
+```text
+North is on its backup link
+ALARM UNREACHABLE: South: it answered with status 503; backup: it answered with status 502
+```
+
 ## Signalers that only trip
 
 A signaler with `"names_pigs": false` records when something passed, but not which pig. It lists
@@ -102,7 +122,8 @@ are. A line may have both kinds of signaler.
 
 A trip waits until every station has been polled, and until the meter's log reaches its time, but
 for `meter_stale_after_s` at most. It also waits while it's over a minute in the future. Meanwhile
-its signaler denies nothing, and the board shows that signaler's oldest waiting trip.
+its signaler denies nothing, and the board shows that signaler's oldest waiting trip. One that's
+still that far in the future is forgotten once its signaler's list no longer has it.
 
 Then it's judged once and for all. One from before the first launch is ignored, as is one up to
 `trip_gap_s` after a trip there that went to a pig. Otherwise each pig that could have made it is
@@ -132,6 +153,9 @@ ALARM STRAY TRIP: B at 09:47:50
   for those of a pig that is, or are stray.
 - A trip is judged by the flow that has been counted so far, so a real one can be stray if it comes
   while the meter's total has dipped. A restarted watch judges every trip anew.
+- If the meter's station is down for longer than a trip waits, the trip is judged without the meter,
+  and every pig that could have made it counts as due. A false trip then goes to a pig, which can be
+  STUCK in the next segment though it's moving.
 - A spurious entry that names a pig is believed like any false report. After a denial, that's so
   even if its time can't be read. The pig is then shown too far on, and can be STUCK in the next
   segment.
@@ -153,8 +177,13 @@ ALARM STRAY TRIP: B at 09:47:50
   behind by the rest of it.
 - A restarted watch shows each pig at the launcher, perhaps OVERDUE, until the stations' logs have
   caught it up. Its board warns of that until every station has been polled, even in vain.
+- While `url` is down, each poll takes two of a station's requests. So the station is heard half as
+  often, and if its backup is down too, UNREACHABLE comes one request later.
+- A backup is only asked when it's needed, so one that has died isn't noticed until then.
+- Retry-After isn't seen if its answer's body is cut off, late or over 16 MiB. There's then no
+  pause, and the backup is asked.
 - Two watches don't share a station's allowance, so together they can exceed it. So can one watch
-  that has the station under two host names or addresses.
+  whose file has one logger as two stations, under different host names or addresses.
 
 ## What's proved, and what's tested
 
@@ -174,6 +203,8 @@ of a call that panics.
 - The pig that's picked for a trip is the first launched that's due, or else late, with ties by the
   file's order, and there's none just when no pig is either. A trip is ready to be judged just when
   it's at most a minute in the future, and the meter has reached it or its wait is up.
+- Given a signaler's list, a trip is forgotten just when it's waiting, is over a minute in the
+  future and isn't listed. That each answer's own lists are used for this is only tested.
 - A pig is never STUCK while a trip from after its last report waits at its next signaler. Past both
   windows, it's said to have perhaps tripped that signaler just when there's such a trip, or a STRAY
   TRIP from after that report.
@@ -207,8 +238,12 @@ of a call that panics.
   shows one marks its station. A time is then moved by that difference, unless it would land more
   than a minute in the future. If the clock is steady, that gives the right time to within a second
   and the poll's delay. Reading the Date, and moving every passage in this way, are only tested.
-- Each poll waits for a turn and makes at most one call, and the interval that's worked out for
-  turns is long enough for the allowance.
+- Each request, to either address, waits for a turn and makes at most one call, and the interval
+  that's worked out for turns is long enough for the allowance.
+- A poll asks `url` first. It asks the backup once, for the same readings, just when `url` was
+  unreachable and asked for no pause. It ends as unreachable just when each address that it asked
+  was, and otherwise passes on the answer unchanged. The station counts as on its backup link just
+  when that answer was the backup's.
 
 Only tested:
 - Reading the file, and stamping and reading the stations' answers. That includes the cross-section,
@@ -220,15 +255,19 @@ Only tested:
 - Telling a reset from a dip or backflow, longer dips, and spreading a dip's flow over it.
 - Which later signalers STUCK waits for if the windows lapse while the watch is running, and that it
   doesn't wait for one that's out of reach.
+- Which replies count as unreachable or ask for a pause, and the two reasons in an alarm.
 - Which answers are FAULTY, and the board, with the times that it shows for the windows, and its
   warning of unknown flow.
-- That stations really get no more than their allowance, through delays, failures and restarts.
+- That stations really get no more than their allowance, at both addresses together, through delays,
+  failures and restarts.
 - The whole program, against a simulated line. In generated runs with up to three pigs, outages,
   restarts and a dip, each lodged pig is found and no moving one is called stuck. Other runs have
   network faults, a reset, a wild total, a meter's log that has blanks, stops or begins late, a slow
   clock, an unreadable passage, or a restart after a missed signaler. Over real sockets, it's run
   with up to 200 stations, 20 pigs and a month of readings, and with 16 MiB of unreadable passages
   or of trips. In generated runs past signalers that trip twice for each pig, with outages and
-  restarts, each pig gets its own trips.
+  restarts, each pig gets its own trips. In generated runs where either address comes and goes, each
+  passage, trip and reading counts once, and a station with neither has its alarm. Over real
+  sockets, 200 stations are run on their backups, while 16 MiB of trips are listed and withdrawn.
 
-A moving pig can still be called stuck in the cases under Limits, and in those that begin NOTES.md.
+A moving pig can still be called stuck in the cases under Limits.
