@@ -95,6 +95,14 @@ class Pipeline:
         class Server(ThreadingHTTPServer):
             request_queue_size = 1024
 
+            # Closing the server waits for these. Python aborts if it exits while one is printing.
+            daemon_threads = False
+
+            def handle_error(self, request, client_address):
+                # A watch that's stopped hangs up on the requests that it has open.
+                if not isinstance(sys.exc_info()[1], ConnectionError):
+                    super().handle_error(request, client_address)
+
         with Server(("127.0.0.1", 0), Handler) as server, tempfile.NamedTemporaryFile("w") as file:
             threading.Thread(target=server.serve_forever, daemon=True).start()
             json.dump(self.line_file(server.server_port), file)
