@@ -187,87 +187,124 @@ ALARM STRAY TRIP: B at 09:47:50
 
 ## What's proved, and what's tested
 
-Proved, for every input, from a station's parsed answer to the list of alarms. A proof says nothing
-of a call that panics.
-- Of the signalers that name pigs, an answer speaks only for its station's own. Each gives a pig its
-  earliest passage since the launch, or else denies one up to when the poll was sent. A signaler
-  that's left out changes nothing. A passage whose time is in the future, or can't be read, counts
-  as of the answer if it follows a denial since the launch, and otherwise changes nothing. So a
-  signaler that reports a pig is never taken to deny it. One that lists an entry with no readable
-  pig gives no new denial.
-- A signaler that only trips gives no passage until every station has been polled. It denies the
-  pigs that it has no passage for just when its own station's answer has it, with no unreadable
-  entry, and none of its trips is left waiting.
-- Each passage at such a signaler has a trip of its own, so one listed time never counts for two
-  pigs. A trip that's judged never goes to a pig that the meter then shows to be early for it.
-- The pig that's picked for a trip is the first launched that's due, or else late, with ties by the
-  file's order, and there's none just when no pig is either. A trip is ready to be judged just when
-  it's at most a minute in the future, and the meter has reached it or its wait is up.
-- Given a signaler's list, a trip is forgotten just when it's waiting, is over a minute in the
-  future and isn't listed. That each answer's own lists are used for this is only tested.
-- A pig is never STUCK while a trip from after its last report waits at its next signaler. Past both
-  windows, it's said to have perhaps tripped that signaler just when there's such a trip, or a STRAY
-  TRIP from after that report.
-- A failed poll changes nothing that's known of any pig or trip, or of the flow, and marks its
-  station.
-- An answer that reports a pig farther on sets its estimate to that signaler's chainage exactly.
-  Otherwise, each answer from the meter's station sets it to the last report's chainage plus the
-  volume since then over the cross-section, and nothing else moves it. That's cut off so that it
-  never moves backward while the watch runs, and never passes the next signaler.
-- The meter is given only the answers' own readings. Its history rises in time and never falls in
-  volume, and is read along a straight line between readings. It counts no rise that's more than the
-  top flow could bring since flow was last counted, and until the first reset, it counts just the
-  total's other rises. If the total dips for one reading and comes back, no more than its net rise
-  is counted.
-- The window by flow has lapsed just when the meter has counted enough to fill the segment and the
-  margin. The window by speed has lapsed just when the pig would have gone beyond both, at its speed
-  between its last two reports, or at the planned speed if those give none.
-- A pig is called stuck only if its next signaler was asked after both windows had lapsed, and had
-  no passage. Each later signaler has then also denied one since the watch began, unless the meter's
-  log runs from the pig's last report to that beginning, and counts too little to reach it. Denials
-  from every signaler ahead, asked after both lapses and that beginning, are enough, unless it may
-  have tripped the next one.
-- A pig in the line has a STUCK or an OVERDUE alarm of its own just when it's past either window. A
-  station has an alarm of its own just when it's marked. NO FLOW stands just when a pig is in the
-  line, and the last 5 minutes of the meter's history add no volume.
-- After an answer from its station, the meter is stale just when its newest reading is more than the
-  limit before the poll, and no other poll changes that. STALE METER stands just when it's stale and
-  a pig is in the line, and gives that reading's time.
-- The watch counts its work as done just when the receiver has reported every pig.
-- A clock is called slow just when its Date is more than 60 s before the poll, and an answer that
-  shows one marks its station. A time is then moved by that difference, unless it would land more
-  than a minute in the future. If the clock is steady, that gives the right time to within a second
-  and the poll's delay. Reading the Date, and moving every passage in this way, are only tested.
-- Each request, to either address, waits for a turn and makes at most one call, and the interval
-  that's worked out for turns is long enough for the allowance.
-- A poll asks `url` first. It asks the backup once, for the same readings, just when `url` was
-  unreachable and asked for no pause. It ends as unreachable just when each address that it asked
-  was, and otherwise passes on the answer unchanged. The station counts as on its backup link just
-  when that answer was the backup's.
+The rules under Proved hold for every input, though a proof says nothing of a call that panics. They
+start from the file and the answers as the watch has read them, and end at its list of alarms. Here,
+a signaler *denies* a pig when the watch takes its answer to mean that the pig hasn't passed.
 
-Only tested:
-- Reading the file, and stamping and reading the stations' answers. That includes the cross-section,
+The proofs go by the times and volumes that the watch has worked out, which may not be the true
+ones. So a moving pig can still be called STUCK. Limits and REVIEWS.md give the known cases.
+
+### Proved
+
+Position:
+- While the watch runs, the estimate never moves backward, and flow never carries it past the next
+  signaler.
+- An answer that reports a pig farther on puts it at that signaler's chainage exactly.
+- Otherwise, only an answer from the meter's station moves it. It goes to the last report's
+  chainage, plus the volume since then divided by the cross-section.
+- The watch counts its work as done just when the receiver has reported every pig.
+
+Windows and alarms:
+- The window by flow has lapsed just when the meter has counted enough, since the pig's last report,
+  to fill the segment and the margin.
+- The window by speed has lapsed just when the pig would have gone beyond the segment and the
+  margin. Its speed is taken between its last two reports, or is the planned one if those give none.
+- A pig in the line is STUCK or OVERDUE just when it's past either window.
+- A pig is STUCK only if its next signaler denied it after both windows had lapsed. Each later
+  signaler must also have denied it since the watch began, unless the meter's log shows that the pig
+  couldn't have been there by that beginning.
+- A pig is always STUCK once every signaler ahead has denied it, since the watch began and after
+  both windows lapsed, unless it may have tripped the next one.
+- A pig "may have tripped" its next signaler just when it's past both windows, and a trip there from
+  after its last report is waiting or is the STRAY TRIP. It's never STUCK then.
+- A failed poll raises its station's alarm, and changes nothing that's known of any pig, trip or
+  flow.
+- NO FLOW stands just when a pig is in the line, and the meter's last 5 minutes of readings add no
+  volume.
+- STALE METER stands just when a pig is in the line and, at the last readable answer from the
+  meter's station, the newest reading was more than `meter_stale_after_s` before the poll. It gives
+  that reading's time.
+
+Signalers that name pigs:
+- An answer speaks only for its station's own signalers, and changes nothing for one that it leaves
+  out.
+- A signaler gives a pig its earliest passage since the launch. If it lists none, it denies the pig
+  up to when the poll was sent. That's so even if it lists one from just before the launch.
+- A passage whose time is in the future, or can't be read, is never taken for a denial. If the
+  signaler has denied the pig since the launch, the passage gets the answer's time, and otherwise it
+  changes nothing. It isn't proved that such a passage can't get the pig called STUCK farther on,
+  and REVIEWS.md has a case where it does.
+- A signaler gives no new denial while it lists an entry with no readable pig.
+
+Signalers that only trip:
+- No trip goes to a pig until every station has been polled.
+- Each passage there has a trip of its own, so one listed time never counts for two pigs.
+- A trip never goes to a pig that the meter shows to be early for it. This says nothing of a trip
+  that's judged while the meter's log doesn't cover the time from the pig's report to the trip. The
+  pig then counts as due.
+- A trip is ready to be judged just when it's at most a minute in the future, and either the meter's
+  log has reached it or its wait is up.
+- The pig that's picked for a trip is the first launched that's due, or else late, with ties by the
+  file's order. None is picked just when no pig is due or late. That the pig then gets the trip is
+  only tested.
+- Such a signaler denies the remaining pigs just when its station's answer has its list, every entry
+  there can be read, and none of its trips is left waiting.
+- A trip is forgotten just when it's waiting, is over a minute in the future, and is missing from a
+  list. That this is its own signaler's latest list is only tested.
+
+The meter:
+- Its history comes only from the answers' readings, and its volume never falls. Flow is taken to be
+  even between readings, however far apart they are.
+- No more is counted than the top flow, of 100 m/s, could have brought since flow was last counted.
+- Until a fall is taken for a reset, each rise above the highest total so far is counted in full, if
+  it's within the top flow. The climb back to that total isn't counted.
+- If the total dips for one reading and comes back, no more than its net rise is counted.
+
+Slow clocks:
+- A clock is called slow just when its Date is more than 60 s before the poll. An answer that can be
+  read and shows this makes its station FAULTY.
+- The correction moves a time later by that difference, unless it would land more than a minute in
+  the future. For a steady clock, that gives the right time to within a second and the poll's delay.
+  Reading the Date, and correcting every passage and trip, are only tested.
+
+Polls:
+- Each request, to either address, waits for a turn and makes at most one call. The interval that's
+  worked out between turns is long enough for the allowance.
+- A poll asks `url` first. If there's a backup, it's asked once, for the same readings, just when
+  `url` was unreachable and asked for no pause.
+- A poll ends as unreachable just when every address that it asked was. Otherwise it passes on the
+  answer unchanged, and notes whether that came from the backup.
+
+### Only tested
+
+- Reading the file, and reading and timing the stations' answers. That includes the cross-section,
   the top flow, the window's width, the meter's age limit and where the meter's log is fetched from.
-- That every listed trip is heard, and that just the ready ones are judged, oldest first. Which
-  trips are repeats, and which stray trip has the alarm. Drawn runs are compared with a slow model.
-- Telling which entries can't be read, and whose they are, and that they hide nothing else.
-- That the meter is given every reading, and not just the latest of each answer.
-- Telling a reset from a dip or backflow, longer dips, and spreading a dip's flow over it.
-- Which later signalers STUCK waits for if the windows lapse while the watch is running, and that it
-  doesn't wait for one that's out of reach.
+- Handing each poll's result to the watch, under the right station and with its backup link noted.
 - Which replies count as unreachable or ask for a pause, and the two reasons in an alarm.
-- Which answers are FAULTY, and the board, with the times that it shows for the windows, and its
-  warning of unknown flow.
 - That stations really get no more than their allowance, at both addresses together, through delays,
   failures and restarts.
-- The whole program, against a simulated line. In generated runs with up to three pigs, outages,
-  restarts and a dip, each lodged pig is found and no moving one is called stuck. Other runs have
-  network faults, a reset, a wild total, a meter's log that has blanks, stops or begins late, a slow
-  clock, an unreadable passage, or a restart after a missed signaler. Over real sockets, it's run
-  with up to 200 stations, 20 pigs and a month of readings, and with 16 MiB of unreadable passages
-  or of trips. In generated runs past signalers that trip twice for each pig, with outages and
-  restarts, each pig gets its own trips. In generated runs where either address comes and goes, each
-  passage, trip and reading counts once, and a station with neither has its alarm. Over real
-  sockets, 200 stations are run on their backups, while 16 MiB of trips are listed and withdrawn.
+- Which answers are FAULTY. Which entries can't be read, whose they are, and that they hide nothing
+  else.
+- That every listed trip is heard, and that just the ready ones are judged, oldest first. Which
+  trips are repeats, and which stray trip has the alarm. Generated runs are compared with a slow
+  model.
+- That the meter is given every reading, and not just the latest of each answer.
+- Telling a reset from a dip or backflow, dips of several readings, and spreading a dip's flow over
+  it.
+- Which later signalers STUCK waits for if the windows lapse while the watch is running, and that it
+  doesn't wait for one that's out of reach.
+- The board, when it's printed, the times that it shows for the windows, and its warning of unknown
+  flow.
 
-A moving pig can still be called stuck in the cases under Limits.
+The whole program is also run against a simulated line:
+- In generated runs with up to three pigs, outages, restarts and a dip, each lodged pig is found and
+  no moving one is called stuck.
+- In generated runs past signalers that trip twice for each pig, with outages and restarts, each pig
+  gets its own trips.
+- In generated runs where either address comes and goes, each passage, trip and reading counts once,
+  and a station with neither has its alarm.
+- Other runs have network faults, a reset, a wild total, a meter's log that has blanks, stops or
+  begins late, a slow clock, an unreadable passage, or a restart after a missed signaler.
+- Over real sockets, it's run with up to 200 stations, 20 pigs and a month of readings, and with
+  16 MiB of unreadable passages or of trips. It's also run with 200 stations on their backups, while
+  16 MiB of trips are listed and withdrawn.
