@@ -1,7 +1,10 @@
 // Simulated stations for the real main to poll, each with one signaler. The meter shows a flow of
 // 1 m/s in a bore of 500 mm, from 08:00 on.
 import time
-import server/scenarios { FakeResponse, HostProcess, PeerRequest, Peers, wait }
+import server/scenarios {
+  FakeResponse, HostProcess, PeerRequest, Peers, move_clock, peer_address, start_command, wait,
+}
+import ./main
 
 pub fn today(clock: Str) -> Moment {
   time.parse("2027-03-01T{clock}Z") else panic("that's a time")
@@ -60,7 +63,68 @@ pub Stations is Peers {
   }
 }
 
+with Peers = Stations.new()
+
+// A is at 3,600 m and C at 10,800 m, and P1 is launched at 08:00.
+pub data Line {
+  b_chainage: Int = 7_200,
+  tripping: List<Text> = [],  // the signalers that only trip
+  meter_at: Text = "C",       // M is a station with no signaler.
+  p2_launch: Text? = none,
+  planned_speed: F64 = 1.0,
+}
+
+fn Line.station_entry(self, name: Str, signalers: Str) -> Text {
+  """
+    \{"name": "Station {name}", "url": "{peer_address(name.lower_ascii())}",
+     "allowance": \{"requests": 5, "per_seconds": 50\}, "has_meter": {name == @meter_at},
+     "signalers": [{signalers}]\}
+    """
+}
+
+fn Line.pig_entry(self, id: Str, launch: Str) -> Text {
+  """
+    \{"id": "{id}", "launched_at": "{today(launch)}", "planned_speed_m_s": {@planned_speed}\}
+    """
+}
+
+pub fn Line.file(self) -> Text {
+  var stations = List<Text>(), pigs: List<Text> = [@pig_entry("P1", "08:00:00")]
+  for (name, chainage) in [("A", 3_600), ("B", @b_chainage), ("C", 10_800)] {
+    signaler = """
+      \{"name": "{name}", "chainage_m": {chainage}, "names_pigs": {not @tripping.has(name)}\}
+      """
+    stations.push(@station_entry(name, signaler))
+  }
+
+  if @meter_at == "M" { stations.push(@station_entry("M", "")) }
+  if @p2_launch is some(launch) { pigs.push(@pig_entry("P2", launch)) }
+  "\{\"bore_mm\": 500, \"stations\": [{stations.join(",")}], \"pigs\": [{pigs.join(",")}]\}"
+}
+
+// Starts the scene a minute before the launch.
+pub fn with_line(line: Text, scene: fn()) {
+  scenarios.run(main.main, autostart: false, files: [("line.json", line)], () => {
+    move_clock(-61m)
+    scene()
+  })
+}
+
+pub fn with_watch(line: Line, scene: fn(HostProcess)) {
+  with_line(line.file(), () => scene(start_command("line.json --refresh 10s")))
+}
+
 pub fn wait_until(clock: Str) { wait(today(clock) - Clock.now()) }
+
+pub fn list_trips(signaler: Str, clocks: [Str]) {
+  Peers.list(signaler, clocks.map(clock => "\{\"at\":\"{today(clock)}\"\}").join(","))
+}
+
+// Waits until the last of these times, and then has a signaler list them all.
+pub fn trip(signaler: Str, clocks: [Str]) {
+  wait_until(clocks[clocks.size - 1])
+  list_trips(signaler, clocks)
+}
 
 // Returns the board once each station has been polled after a time.
 pub fn board_at(watch: HostProcess, clock: Str) -> Text {
@@ -79,4 +143,8 @@ pub fn whereabouts(board: Str, signaler: Str, pig: Str = "P1") -> (F64, Moment)?
   line = try board.lines().filter_map(line => line.strip_prefix("{pig}: at ")).first()
   (meters, clock) = line.cut_text(" m, left {signaler} at ")
   ((try meters.replace(",", "").to_float()).round(), today(try clock))
+}
+
+pub fn is_near(board: Str, pig: Str, signaler: Str, meters: F64) -> Bool {
+  whereabouts(board, signaler, pig) is some((shown, _)) and (shown - meters).abs() <= 1.0
 }

@@ -1,71 +1,17 @@
 // These tests run the real main against signalers that only trip. A, B and C are at 3,600, 7,200
 // and 10,800 m, each at its own station. P1 is launched at 08:00, and the flow moves pigs at 1 m/s.
-import server/scenarios { HostProcess, Peers, move_clock, peer_address, run_command, start_command }
+import server/scenarios { Peers, run_command, start_command }
 import ./main
-import ./rig { Stations, alarms, board_at, today, wait_until, whereabouts }
+import ./rig {
+  Line, Stations, alarms, board_at, is_near, list_trips, today, trip, wait_until, whereabouts,
+  with_line, with_watch,
+}
 
 with scenarios
 
 with Peers = Stations.new()
 
-data Line {
-  p2_launch: Text? = none,
-  naming_signaler: Text? = none,
-  is_meter_apart: Bool = false,  // If not, A's station has the meter.
-}
-
-fn station_entry(name: Str, has_meter: Bool, signalers: Str) -> Text {
-  """
-    \{"name": "Station {name}", "url": "{peer_address(name.lower_ascii())}",
-     "allowance": \{"requests": 5, "per_seconds": 50\}, "has_meter": {has_meter},
-     "signalers": [{signalers}]\}
-    """
-}
-
-fn pig_entry(id: Str, launch: Str) -> Text {
-  "\{\"id\": \"{id}\", \"launched_at\": \"{today(launch)}\", \"planned_speed_m_s\": 1\}"
-}
-
-fn Line.file(self) -> Text {
-  var stations = List<Text>(), pigs: List<Text> = [pig_entry("P1", "08:00:00")]
-  for i, name in ["A", "B", "C"] {
-    names_pigs = @naming_signaler == name
-    signaler = """
-      \{"name": "{name}", "chainage_m": {3_600 * (i + 1)}, "names_pigs": {names_pigs}\}
-      """
-    stations.push(station_entry(name, name == "A" and not @is_meter_apart, signaler))
-  }
-
-  if @is_meter_apart { stations.push(station_entry("M", true, "")) }
-  if @p2_launch is some(launch) { pigs.push(pig_entry("P2", launch)) }
-  "\{\"bore_mm\": 500, \"stations\": [{stations.join(",")}], \"pigs\": [{pigs.join(",")}]\}"
-}
-
-// Starts the scene a minute before the launch.
-fn with_line(line: Text, scene: fn()) {
-  scenarios.run(main.main, autostart: false, files: [("line.json", line)], () => {
-    move_clock(-61m)
-    scene()
-  })
-}
-
-fn with_watch(line: Line = Line {}, scene: fn(HostProcess)) {
-  with_line(line.file(), () => scene(start_command("line.json --refresh 10s")))
-}
-
-fn list_trips(signaler: Str, clocks: [Str]) {
-  Peers.list(signaler, clocks.map(clock => "\{\"at\":\"{today(clock)}\"\}").join(","))
-}
-
-// Waits until the last of these times, and then has a signaler list them all.
-fn trip(signaler: Str, clocks: [Str]) {
-  wait_until(clocks[clocks.size - 1])
-  list_trips(signaler, clocks)
-}
-
-fn is_near(board: Str, pig: Str, signaler: Str, meters: F64) -> Bool {
-  whereabouts(board, signaler, pig) is some((shown, _)) and (shown - meters).abs() <= 1.0
-}
+const all_tripping = Line { tripping: ["A", "B", "C"], meter_at: "A" }
 
 const p1_stuck_before_a = "STUCK: P1 is between the launcher (0 m) and A (3,600 m)"
 
@@ -73,7 +19,7 @@ test "a pig is followed to the receiver by its trips, and a repeat after the gap
   has_stray = each(false, true)
   bounces = ["07:30:00"[..], "09:00:00", "09:00:04", "09:00:30", "09:00:31"]
   list_trips("A", bounces[..1])
-  with_watch(watch => {
+  with_watch(all_tripping, watch => {
     for count in 2..=if has_stray { 5 } else { 4 } { trip("A", bounces[..count]) }
     board = board_at(watch, "09:10:00")
     expect whereabouts(board, "A") == (4_200.0, today("09:00:00"))
@@ -90,7 +36,8 @@ test "of two pigs that are due, the first launched takes the trip, even by a slo
   (has_second_trip, is_slow) = (each(true, false), each(false, true))
   listed = if is_slow { ["08:46:00"[..], "08:51:00"] } else { ["09:06:00"[..], "09:11:00"] }
   if is_slow { Peers.set_clock_back("A", 20m) }
-  with_watch(Line { p2_launch: "08:05:00", is_meter_apart: is_slow }, watch => {
+  meter_at = if is_slow { "M" } else { "A" }
+  with_watch(Line { ..all_tripping, p2_launch: "08:05:00", meter_at }, watch => {
     wait_until("09:06:00")
     list_trips("A", listed[..1])
     wait_until("09:11:00")
@@ -107,7 +54,7 @@ test "of two pigs that are due, the first launched takes the trip, even by a slo
 }
 
 test "a trip goes to a pig that's due before one that's late, which a later signaler then finds" {
-  with_watch(Line { p2_launch: "08:30:00" }, watch => {
+  with_watch(Line { ..all_tripping, p2_launch: "08:30:00" }, watch => {
     trip("A", ["09:30:00"])
     board = board_at(watch, "09:40:00")
     expect is_near(board, "P2", "A", 4_200.0) and alarms(board) == [p1_stuck_before_a]
@@ -120,7 +67,7 @@ test "a trip goes to a pig that's due before one that's late, which a later sign
 }
 
 test "a late pig takes a trip if no other is due, and is no longer stuck" {
-  with_watch(watch => {
+  with_watch(all_tripping, watch => {
     expect alarms(board_at(watch, "09:25:00")) == [p1_stuck_before_a]
 
     trip("A", ["09:30:00"])
@@ -132,7 +79,7 @@ test "a late pig takes a trip if no other is due, and is no longer stuck" {
 test "a trip that's too early is stray, and keeps the pig from being stuck until a later one" {
   stray = "STRAY TRIP: B at 09:47:50"
   trips_again = each(true, false)
-  with_watch(watch => {
+  with_watch(all_tripping, watch => {
     trip("A", ["09:00:00"])
     trip("B", ["09:47:50"])
     board = board_at(watch, "09:55:00")
@@ -149,7 +96,7 @@ test "a trip that's too early is stray, and keeps the pig from being stuck until
 }
 
 test "a trip just inside the window is the pig's" {
-  with_watch(watch => {
+  with_watch(all_tripping, watch => {
     trip("A", ["09:00:00"])
     trip("B", ["09:48:10"])
     board = board_at(watch, "09:55:00")
@@ -158,7 +105,7 @@ test "a trip just inside the window is the pig's" {
 }
 
 test "a stray trip from before the pig's last report doesn't hide a stuck pig" {
-  with_watch(watch => {
+  with_watch(all_tripping, watch => {
     trip("B", ["08:20:00"])
     trip("A", ["09:00:00"])
     expect alarms(board_at(watch, "10:30:00"))
@@ -169,7 +116,7 @@ test "a stray trip from before the pig's last report doesn't hide a stuck pig" {
 test "a trip waits for a meter's log that has stopped, and then goes to the pig without it" {
   stale_meter = "STALE METER: no reading since 08:50:00"
   Peers.end_log(today("08:50:00"))
-  with_watch(watch => {
+  with_watch(all_tripping, watch => {
     trip("A", ["09:00:00"])
     board = board_at(watch, "09:10:00")
     expect is_near(board, "P1", "the launcher", 3_000.0)
@@ -186,7 +133,7 @@ test "a watch that starts late catches up on a mixed line, whichever station ans
   order = each("abc", "acb", "bac", "bca", "cab", "cba")
   list_trips("A", ["09:00:00", "09:30:00"])
   Peers.list("B", "\{\"pig\":\"P1\",\"at\":\"{today("10:00:00")}\"\}")
-  with_line(Line { p2_launch: "08:30:00", naming_signaler: "B" }.file(), () => {
+  with_line(Line { p2_launch: "08:30:00", tripping: ["A", "C"], meter_at: "A" }.file(), () => {
     wait_until("10:10:00")
     for i in 0..3 { Peers.set_delay(order[i..i + 1].upper_ascii(), 3s * i) }
     watch = start_command("line.json --refresh 1s")
@@ -201,7 +148,7 @@ test "a watch that starts late catches up on a mixed line, whichever station ans
 }
 
 test "a trip that begins or stops waiting prints a board" {
-  with_line(Line {}.file(), () => {
+  with_line(all_tripping.file(), () => {
     watch = start_command("line.json --refresh 5h")
     trip("A", ["09:00:01"])
     expect board_at(watch, "09:00:01").ends_with("A tripped at 09:00:01, not yet matched")
@@ -220,7 +167,8 @@ test "a file with a bad names_pigs or trip_gap_s ends with 2, and names it" {
     ("false", `"trip_gap_s": 0,`, "twice"),
     ("true", `"trip_gap_s": 3600,`, "twice"),
   )
-  line = Line { p2_launch: if complaint == "twice" { "08:00:00" } else { none } }.file()
+  p2_launch: Text? = if complaint == "twice" { "08:00:00" } else { none }
+  line = Line { ..all_tripping, p2_launch }.file()
     .replace("P2", "P1")
     .replace(`"names_pigs": false`, "\"names_pigs\": {names_pigs}")
     .replace(`"bore_mm": 500,`, "\"bore_mm\": 500, {gap}")
