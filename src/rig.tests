@@ -126,6 +126,13 @@ pub fn trip(signaler: Str, clocks: [Str]) {
   list_trips(signaler, clocks)
 }
 
+// Waits until a time, and then has a signaler list the pig's passage, after any others.
+pub fn pass(signaler: Str, clock: Str, pig: Str = "P1") {
+  wait_until(clock)
+  entry = "\{\"pig\":\"{pig}\",\"at\":\"{today(clock)}\"\}"
+  Peers.list(signaler, Peers.entries.get(signaler).map(listed => "{listed},{entry}") else entry)
+}
+
 // Returns the board once each station has been polled after a time.
 pub fn board_at(watch: HostProcess, clock: Str) -> Text {
   wait_until(clock)
