@@ -52,6 +52,14 @@ pub fn Pig.last_seen_at(self) -> Moment {
   at
 }
 
+// Returns true if the receiver has reported the pig, and so has any signaler just before it, at a
+// time that's no later.
+pub spec fn Pig.has_surely_arrived(self) -> Bool {
+  receiver = @sightings.size - 1
+  :passed(arrived_at) = @sightings[receiver] else return false
+  receiver == 1 or (@sightings[receiver - 1] is :passed(at) and at <= arrived_at)
+}
+
 // Returns true if a point's latest word is that the pig, though launched, hadn't come.
 pub fn Pig.is_denied_at(self, point: Size) -> Bool {
   @sightings.get(point) is some(:not_yet(asked_at)) and asked_at >= @launch.at

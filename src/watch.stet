@@ -476,7 +476,12 @@ pub fn Watch.progress(self, pig: Pig, now: Moment) -> Progress {
 }
 
 pub fn Watch.has_received_all(self) -> Bool {
-  claim result == every pig in @pigs { pig.sightings.last() is some(:passed(_)) }
+  // If the line has another signaler, the watch never ends on the receiver's word alone.
+  claim if result and @config.route.points.size > 2 {
+    every pig in @pigs { any i in 1..pig.sightings.size - 1 { pig.sightings[i] is :passed(_) } }
+  }
+
+  claim result == every pig in @pigs { pig.has_surely_arrived() }
 
   @pigs.all(pig => pig.next_point() is none)
 }
