@@ -24,6 +24,7 @@
     its last report.
 14. A passage, trip or reading counts the same, and only once, whichever address gave it.
 15. A station with neither address working always gets its alarm.
+16. If the line has another signaler, the watch never ends on the receiver's word alone.
 
 ## Other rules
 - A station's requests are spread evenly, one each (`per_seconds` + 10 s) / `requests`, even those
@@ -40,6 +41,7 @@
   from there, even if that was garbled. An answer that's cut off, late or too large doesn't count.
 - If a signaler misses the pig and a later one reports it, the report wins over rule 2, and the
   board names the signaler that was skipped. Flow alone never carries the estimate past one.
+- An UNCONFIRMED pig counts as received, so it's not in the line for NO FLOW or STALE METER.
 - In the first segment, a pig's speed is its planned speed.
 - A window reaches 20% to each side, unless the line's file says otherwise.
 - The window by flow lapses only on metered volume, never on a prediction. It shows as unknown while

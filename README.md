@@ -20,6 +20,7 @@ ALARM UNREACHABLE: South: it answered with status 503
 |-|-|
 | STUCK | Both windows have lapsed, and the next signaler has answered since with no passage, as has any later one that the pig could have reached |
 | OVERDUE | One window has lapsed, or both have and one of those signalers hasn't denied a passage since, or the pig may have tripped the next one |
+| UNCONFIRMED | The receiver has reported the pig, but the signaler just before it hasn't, or did so at a later time |
 | NO FLOW | The meter hasn't moved in its last 5 minutes of readings, and a pig is in the line |
 | STALE METER | When its station last answered, the meter's newest usable reading was more than `meter_stale_after_s` before the poll, and a pig is in the line |
 | UNREACHABLE | A station's latest poll got no answer within 10 s, one over 16 MiB, or a status other than 200, and so did its backup, if that was asked |
@@ -37,8 +38,9 @@ then be farther on than shown.
     python3 demo/pipeline.py tmp/main --lodge   # watches one get stuck
     tmp/main line.json --refresh 10s            # watches your own line
 
-It exits with 0 once every pig has been received, with 2 for a bad command line or file, and with 3
-if the board can't be printed. It saves nothing, so to add a pig, edit the file and start it again.
+It exits with 0 once every pig has been received and none is UNCONFIRMED, with 2 for a bad command
+line or file, and with 3 if the board can't be printed. It saves nothing, so to add a pig, edit the
+file and start it again.
 
 ```json
 {
@@ -144,6 +146,11 @@ ALARM STRAY TRIP: B at 09:47:50
 
 - A pig that a signaler misses can't be told from a lodged one. It's STUCK from when its windows
   lapse until a later signaler reports it.
+- If the signaler just before the receiver misses a pig, it stays UNCONFIRMED, and the watch keeps
+  running. So it does if that passage is dated after the receiver's, or has no usable time and is
+  heard after it.
+- A false report at the receiver still ends the watch if the pig has passed the signaler just before
+  it, or if the line has no other signaler.
 - A lodged pig that blocks the flow, or whose meter is stale, is only OVERDUE, since its window by
   flow doesn't lapse. NO FLOW or STALE METER says why.
 - A missed, false or close trip can go to the wrong pig, and so can the trips that follow it. A pig
@@ -202,7 +209,9 @@ Position:
 - An answer that reports a pig farther on puts it at that signaler's chainage exactly.
 - Otherwise, only an answer from the meter's station moves it. It goes to the last report's
   chainage, plus the volume since then divided by the cross-section.
-- The watch counts its work as done just when the receiver has reported every pig.
+- The watch counts its work as done just when every pig has been reported by the receiver, and by any
+  signaler just before it at a time that's no later. Until then, each pig that the receiver has
+  reported without that is UNCONFIRMED, and no other is.
 
 Windows and alarms:
 - The window by flow has lapsed just when the meter has counted enough, since the pig's last report,

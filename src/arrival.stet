@@ -19,7 +19,7 @@ pub type Doubt =
   | may_be_farther_on
   | may_have_tripped
 
-pub type Progress = awaiting_launch | on_time | overdue(Doubt) | stuck | received
+pub type Progress = awaiting_launch | on_time | overdue(Doubt) | stuck | unconfirmed | received
 
 // Returns the length of the segment that the pig is in, or none once it has been received.
 fn segment_length(pig: Pig) -> Millimeters? {
@@ -242,7 +242,10 @@ pub fn progress(
       and (has_lapsed_by_flow(pig, meter, tolerance, now)
         or has_lapsed_by_speed(pig, tolerance, now)))
 
-  next = pig.sightings.get(pig.last + 1) else return :received
+  next = pig.sightings.get(pig.last + 1) else {
+    return if pig.has_surely_arrived() { :received } else { :unconfirmed }
+  }
+
   if now < pig.launch.at { return :awaiting_launch }
 
   // Only the signaler's word shows that there was no passage, and only up to when it was asked.
@@ -257,14 +260,14 @@ pub fn progress(
     }
   }
 
-  unconfirmed_progress(
+  progress_short_of_stuck(
     has_lapsed_by_flow(pig, meter, tolerance, now),
     has_lapsed_by_speed(pig, tolerance, now),
     may_have_tripped,
   )
 }
 
-table unconfirmed_progress(
+table progress_short_of_stuck(
   is_flow_lapsed: Bool,
   is_speed_lapsed: Bool,
   may_have_tripped: Bool,

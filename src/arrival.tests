@@ -133,6 +133,9 @@ test "a passage clears a stuck pig" {
   expect progress(pig, meter, 20, second(2_010)) == :on_time
 
   pig.record_passage(3, second(5_000))
+  expect progress(pig, meter, 20, second(99_000)) == :unconfirmed
+
+  pig.record_passage(2, second(4_000))
   expect progress(pig, meter, 20, second(99_000)) == :received
 }
 

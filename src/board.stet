@@ -90,6 +90,10 @@ fn alarm_text(watch: Watch, alarm: Alarm, now: Moment) -> Text {
       next = pig.next_point() else panic("an overdue pig hasn't been received")
       "OVERDUE: {pig.launch.id} {doubt_text(doubt, next)}"
     }
+    :unconfirmed(index) => {
+      pig = watch.pigs[index]
+      "UNCONFIRMED: {pig.launch.id} may not have reached {pig.last_point().name}"
+    }
     :no_flow => "NO FLOW: the meter has stopped with a pig in the line"
     :stale_meter(since) => "STALE METER: no reading since {when(since, now)}"
     :stray_trip(point, at) =>

@@ -47,6 +47,7 @@ test "the board has each pig's position, expected arrival and windows" {
       expected  08:43:20
       by flow   08:36:40 to 08:50:00
       by speed  08:26:00 to 08:34:00
+    ALARM UNCONFIRMED: P1 may not have reached C
 
 
     """
@@ -127,6 +128,7 @@ test "an alarm names its own pig or station" {
   watch.hear(south, answer(1_300, [("C", "P1", 1_250)]))
   watch.hear(north, :failed(:unreachable("timed out")))
   expect alarm_lines(watch, 1_300) == [
+    "UNCONFIRMED: P1 may not have reached C",
     "OVERDUE: P2 is late by speed, but not yet by metered flow",
     "UNREACHABLE: North: timed out",
   ]

@@ -13,7 +13,7 @@ import ./config as line_file { Config }
 import ./station { Ending }
 import ./watch { Headlines, Watch }
 
-// Follows the pigs in the file LINE until all have been received.
+// Follows the pigs in the file LINE until each one's arrival is confirmed.
 data Options {
   line: cli.File,
   refresh: Refresh = 30s,  // print the board at least this often

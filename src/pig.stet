@@ -54,7 +54,7 @@ pub fn Pig.last_seen_at(self) -> Moment {
 
 // Returns true if the receiver has reported the pig, and so has any signaler just before it, at a
 // time that's no later.
-pub spec fn Pig.has_surely_arrived(self) -> Bool {
+pub fn Pig.has_surely_arrived(self) -> Bool {
   receiver = @sightings.size - 1
   :passed(arrived_at) = @sightings[receiver] else return false
   receiver == 1 or (@sightings[receiver - 1] is :passed(at) and at <= arrived_at)

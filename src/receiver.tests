@@ -1,5 +1,9 @@
 // These tests are about when a pig's arrival is believed, and the watch ends.
 import server/scenarios { Peers, set_peer }
+import ./config { Config }
+import ./route { Route }
+import ./samples { answer, north, sample_config, sample_watch, second, south }
+import ./watch { Watch }
 import ./rig { Line, Stations, alarms, board_at, pass, trip, wait_until, with_watch }
 
 with scenarios
@@ -58,4 +62,23 @@ test "an arrival is confirmed as soon as the signaler before the receiver is hea
     expect watch.wait_for_exit(13s) == 0
     expect watch.stdout().ends_with("P1: at 10,800 m, received by C at 11:00:00\n\n")
   })
+}
+
+test "only the signaler just before the receiver confirms it, at a time that's no later" {
+  (signaler, at, is_confirmed) = each(("B", 4_000, true), ("B", 4_001, false), ("A", 1_000, false))
+  var watch = sample_watch()
+  for station in [north, south] {
+    watch.hear(station, answer(4_100, [(signaler[..], "P1"[..], at), ("C", "P1", 4_000)]))
+  }
+
+  expect watch.has_received_all() == is_confirmed
+  expect watch.alarms(second(4_100)) == if is_confirmed { [] } else { [:unconfirmed(0)] }
+}
+
+test "on a line with one signaler, its word is enough" {
+  config = sample_config()
+  route = Route { ..config.route, points: config.route.points[..2] }
+  var watch = Watch.new(Config { ..config, route, stations: config.stations[..1] }, second(0))
+  watch.hear(north, answer(20, [("A", "P1", 10)]))
+  expect watch.has_received_all() and watch.alarms(second(20)).is_empty()
 }

@@ -40,6 +40,7 @@ pub type Watch {
 pub type Alarm =
   | stuck(pig: Size)
   | overdue(pig: Size, doubt: Doubt)
+  | unconfirmed(pig: Size)
   | station(station: Size, trouble: Trouble)
   | no_flow
   | stale_meter(since: Moment)
@@ -478,12 +479,14 @@ pub fn Watch.progress(self, pig: Pig, now: Moment) -> Progress {
 pub fn Watch.has_received_all(self) -> Bool {
   // If the line has another signaler, the watch never ends on the receiver's word alone.
   claim if result and @config.route.points.size > 2 {
-    every pig in @pigs { any i in 1..pig.sightings.size - 1 { pig.sightings[i] is :passed(_) } }
+    every pig in @pigs {
+      any i in 1..pig.sightings.size - 1 { pig.sightings[i] is :passed(_) }
+    }
   }
 
   claim result == every pig in @pigs { pig.has_surely_arrived() }
 
-  @pigs.all(pig => pig.next_point() is none)
+  @pigs.all(pig => pig.has_surely_arrived())
 }
 
 // Returns the alarms that stand at this time, with those about pigs first.
@@ -511,6 +514,14 @@ pub fn Watch.alarms(self, now: Moment) -> List<Alarm> {
           now,
           @may_have_tripped_next(@pigs[index]),
         ) == :overdue(doubt))
+  }
+
+  // A pig that the receiver has reported has an alarm for as long as it keeps the watch running.
+  claim every index: Size {
+    result.has(:unconfirmed(index))
+      == (@pigs.get(index) is some(pig)
+        and pig.sightings.last() is some(:passed(_))
+        and not pig.has_surely_arrived())
   }
 
   // No pig is stuck while a trip from after its last report waits at its next signaler.
@@ -551,6 +562,7 @@ pub fn Watch.alarms(self, now: Moment) -> List<Alarm> {
     match @progress(pig, now) {
       :stuck => alarms.push(:stuck(index))
       :overdue(doubt) => alarms.push(:overdue(index, doubt))
+      :unconfirmed => alarms.push(:unconfirmed(index))
       :awaiting_launch | :on_time | :received => {}
     }
   }

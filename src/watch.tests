@@ -117,7 +117,7 @@ test "a flow that stops raises an alarm while a pig is in the line, but never a 
   watch.hear(north, answer(9_000, readings: [(9_000, 10_000)]))
   expect watch.alarms(second(9_000)) == [:overdue(0, :flow_window_open), :no_flow]
 
-  watch.hear(south, answer(9_100, [("C", "P1", 9_050)]))
+  watch.hear(south, answer(9_100, [("B", "P1", 9_040), ("C", "P1", 9_050)]))
   expect watch.alarms(second(9_100)).is_empty() and watch.has_received_all()
 }
 
@@ -175,11 +175,12 @@ test "each alarm names its own pig, and the watch goes on until the last is rece
   })
 
   var watch = sample_watch(launches)
-  watch.hear(south, answer(3_100, [("C", "P1", 3_050)]))
+  watch.hear(south, answer(3_100, [("B", "P1", 3_000), ("C", "P1", 3_050)]))
   watch.hear(north, answer(3_100, readings: [(0, 0), (2_000, 200_000), (3_000, 350_000)]))
   expect watch.alarms(second(3_100)) == [:stuck(1), :overdue(2, :speed_window_open)]
   expect not watch.has_received_all()
 
+  watch.hear(south, answer(4_000, [("B", "P2", 3_900), ("B", "P3", 3_950)]))
   watch.hear(south, answer(5_000, [("C", "P1", 3_050), ("C", "P2", 4_900), ("C", "P3", 4_950)]))
   expect watch.has_received_all()
 }
@@ -196,7 +197,7 @@ test "a stopped flow is an alarm if any pig is in the line, and not before a lau
   watch.hear(north, answer(400, readings: [(0, 0), (400, 0)]))
   expect watch.alarms(second(400)) == [:no_flow]
 
-  watch.hear(south, answer(500, [("C", "P1", 450)]))
+  watch.hear(south, answer(500, [("B", "P1", 440), ("C", "P1", 450)]))
   expect watch.alarms(second(999)).is_empty() and watch.alarms(second(1_000)) == [:no_flow]
 }
 
