@@ -1,9 +1,10 @@
-// These tests run the real main against signalers that only trip. A, B and C are at 3,600, 7,200
-// and 10,800 m, each at its own station. P1 is launched at 08:00, and the flow moves pigs at 1 m/s.
-import server/scenarios { Peers, run_command, start_command }
+// These tests run the real main against signalers that only trip. Unless one says otherwise, A, B
+// and C are at 3,600, 7,200 and 10,800 m, each at its own station. P1 is launched at 08:00, and the
+// flow moves pigs at 1 m/s.
+import server/scenarios { Peers, run_command, set_peer, start_command }
 import ./main
 import ./rig {
-  Line, Stations, alarms, board_at, is_near, list_trips, today, trip, wait_until, whereabouts,
+  Line, Stations, alarms, board_at, is_near, list_trips, pass, today, trip, wait_until, whereabouts,
   with_line, with_watch,
 }
 
@@ -63,6 +64,47 @@ test "a trip goes to a pig that's due before one that's late, which a later sign
     later = board_at(watch, "10:05:00")
     expect is_near(later, "P1", "B", 7_500.0) and later.contains("  not reported by A\nP2: ")
     expect is_near(later, "P2", "A", 5_700.0) and alarms(later).is_empty()
+  })
+}
+
+test "pigs that lag the flow get their own trips, even if the station before is down" {
+  has_outage = each(true, false)
+  line = Line { b_chainage: 3_900, tripping: ["B"], p2_launch: "08:10:00", planned_speed: 0.75 }
+  with_watch(line, watch => {
+    wait_until("09:15:00")
+    if has_outage { set_peer("a", :status(503)) }
+    pass("A", "09:20:00")
+    trip("B", ["09:25:00"])
+    wait_until("09:27:00")
+    set_peer("a", :ok)
+    pass("A", "09:30:00", "P2")
+    trip("B", ["09:25:00", "09:35:00"])
+
+    board = board_at(watch, "09:40:00")
+    expect whereabouts(board, "B") == (4_800.0, today("09:25:00"))
+    expect whereabouts(board, "B", "P2") == (4_200.0, today("09:35:00"))
+    expect alarms(board).is_empty() and not watch.stdout().contains("STUCK")
+  })
+}
+
+test "a late pig keeps its trip from one that the signaler before hasn't reported" {
+  with_watch(Line { b_chainage: 3_620, tripping: ["B"], p2_launch: "08:10:00" }, watch => {
+    pass("A", "09:00:00")
+    trip("B", ["09:00:25"])
+    board = board_at(watch, "09:05:00")
+    expect is_near(board, "P1", "B", 3_895.0) and is_near(board, "P2", "the launcher", 3_300.0)
+    expect alarms(board).is_empty()
+  })
+}
+
+test "a due pig that the signaler before has reported takes a trip from a late one" {
+  with_watch(Line { tripping: ["B"], p2_launch: "08:30:00" }, watch => {
+    pass("A", "09:00:00")
+    pass("A", "09:30:00", "P2")
+    trip("B", ["10:30:00"])
+    board = board_at(watch, "10:35:00")
+    expect is_near(board, "P2", "B", 7_500.0)
+    expect alarms(board) == ["STUCK: P1 is between A (3,600 m) and B (7,200 m)"]
   })
 }
 
