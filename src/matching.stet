@@ -141,6 +141,14 @@ pub fn pig_for_trip(
     timing(pig, point, at, meter, tolerance) is not some(:due | :late)
   }
 
+  // No pig takes a trip from one ahead of it that may have made it, unless the signaler just before
+  // has shown that it's near.
+  claim if result is some(index) and pigs[index].sightings[point - 1] is not :passed(_) {
+    every i, pig in pigs {
+      timing(pig, point, at, meter, tolerance) is not some(:due | :late) or is_ahead(pigs, index, i)
+    }
+  }
+
   // A pig that's due comes before one that's late, and then the first launched, and then the file.
   claim if result is some(index) {
     chosen = timing(pigs[index], point, at, meter, tolerance)

@@ -1,8 +1,10 @@
 // These tests give a watch the answers of signalers that only trip. A is at 1,000 m, B at 3,000 m
 // and C at 4,000 m, and the flow moves pigs at 1 m/s.
 import ./board
+import ./pig { Launch }
 import ./report { Listing }
-import ./samples { north, second, south, tripping_config, trips_answer }
+import ./route { Route }
+import ./samples { answer, north, second, south, tripping_config, trips_answer }
 import ./station { Outcome }
 import ./watch { Watch }
 
@@ -210,11 +212,58 @@ test "the gap runs from a trip that went to a pig, and not from one that was ign
 // From its launch the pig would be due at C, but from B it's early.
 test "trips are judged oldest first across the line, whichever station answered first" {
   var watch = new_watch()
-  answer =
+  outcome =
     trips_answer(3_500, [("C", 3_300), ("B", 3_001), ("B", 3_000), ("A", 1_000)], logged_until: 0)
-  for station in each([north, south], [south, north]) { watch.hear(station, answer) }
+  for station in each([north, south], [south, north]) { watch.hear(station, outcome) }
   watch.hear(north, trips_answer(3_500))
   expect [1, 2, 3].flat_map(point => passages(watch, point)) == [1_000, 3_000, none]
+}
+
+// ## Pigs that lag the flow
+
+// Times are drawn in long steps, so that an outage often spans a segment.
+type Steps = Int where 0 <= it <= 5
+type Headways = List<Steps> where 1 <= it.size <= 2
+
+// Returns a watch on pigs that are planned to be slow. A names pigs, and South has the meter.
+fn lagging_watch(launches: [Int]) -> Watch {
+  var config = tripping_config(launches)
+  var points = config.route.points
+  points[1].names_pigs = true
+  config.route = Route { ..config.route, points }
+  config.launches = config.launches.map(launch => Launch { ..launch, planned_speed: 100 })
+  for edit station in config.stations { station.has_meter = not station.has_meter }
+  Watch.new(config, second(0))
+}
+
+// Each pig loses the same time on its way to A, and then keeps up with the flow.
+test "however pigs lag, and whenever the station before is down, each gets its own trips" (
+  headways: Headways,
+  lag: Steps,
+  outage_begins: Steps,
+  outage_length: Steps,
+) {
+  launches = List.filled_by(headways.size + 1, i => headways[..i].sum(steps => 31 + 300 * steps))
+  at_a = launches.map(launch => launch + 400 * lag + 1_000)
+  trips = at_a.flat_map(at => [("B"[..], at + 2_000), ("C"[..], at + 3_000)])
+  var watch = lagging_watch(launches)
+  for now in 0..at_a[headways.size] + 3_200 by 200 {
+    if 0 <= now - 600 * outage_begins < 1_500 * outage_length {
+      watch.hear(north, :failed(:unreachable("timed out")))
+    } else {
+      for i, at in at_a {
+        if at <= now { watch.hear(north, answer(now, [("A", "P{i + 1}", at)])) }
+      }
+
+      watch.hear(north, answer(now))
+    }
+
+    watch.hear(south, trips_answer(now, trips.filter(trip => trip.1 <= now)))
+    expect not watch.alarms(second(now)).any(alarm => alarm is :stuck(_))
+  }
+
+  expect passages(watch, 2) == at_a.map(at => some(at + 2_000))
+  expect passages(watch, 3) == at_a.map(at => some(at + 3_000))
 }
 
 // ## Stray trips
