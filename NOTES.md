@@ -77,9 +77,10 @@
 - After each readable answer, the trips that are done waiting are judged for good, oldest first, and
   at equal times in order of chainage. That answer's passages count first, and its denials after.
 - A trip up to `trip_gap_s` after one there that went to a pig is ignored. Any other goes to the
-  first launched pig that the metered flow makes due, or else late, and is stray if there's none.
-  For rule 8's sake the gap goes by the listed times, unless the two trips' corrections differ by
-  over 11 s, which shows that the clock was changed.
+  first launched pig that the metered flow makes due, if the signaler just before has reported that
+  pig, or there's no such signaler. Otherwise it goes to the first launched that's due or late, and
+  is stray if there's none. For rule 8's sake the gap goes by the listed times, unless the two
+  trips' corrections differ by over 11 s, which shows that the clock was changed.
 - STRAY TRIP gives a signaler's latest stray trip, unless a later one there has gone to a pig. Both
   go by the trips' times, whatever order they were heard in.
 - A pig past both windows is only OVERDUE while its next signaler has a waiting trip, or a STRAY

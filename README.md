@@ -131,7 +131,9 @@ Then it's judged once and for all. One from before the first launch is ignored, 
 `trip_gap_s` after a trip there that went to a pig. Otherwise each pig that could have made it is
 early, due or late, by whether the flow since its last report short of that signaler fills the pipe
 in between to within `window_percent`. If the meter's log doesn't cover that time, the pig is due.
-The trip is a passage of the first launched pig that's due, or else late. With neither, it's stray.
+The trip is a passage of the first launched pig that's due, if the signaler just before has reported
+that pig, or this is the line's first signaler. Otherwise it goes to the first launched pig that's
+due or late. With neither, it's stray.
 
 A pig isn't STUCK while its next signaler has a waiting trip, or a STRAY TRIP, from after the pig's
 last report:
@@ -155,6 +157,9 @@ ALARM STRAY TRIP: B at 09:47:50
   flow doesn't lapse. NO FLOW or STALE METER says why.
 - A missed, false or close trip can go to the wrong pig, and so can the trips that follow it. A pig
   can then be shown where it isn't, or be STUCK though it's moving.
+- While the signaler just before hasn't reported a due pig, as when its station is down or it missed
+  the pig, a late pig that was launched earlier takes that pig's trip, even if it has lodged or was
+  missed here. The lodged pig is then shown too far on, and the moving one can be STUCK.
 - Pigs that travel together count as one at a signaler that only trips, and the others can be STUCK.
 - If any signaler only trips, every pig in the line has to be in the file. Another's trips are taken
   for those of a pig that is, or are stray.
@@ -253,9 +258,10 @@ Signalers that only trip:
   pig then counts as due.
 - A trip is ready to be judged just when it's at most a minute in the future, and either the meter's
   log has reached it or its wait is up.
-- The pig that's picked for a trip is the first launched that's due, or else late, with ties by the
-  file's order. None is picked just when no pig is due or late. That the pig then gets the trip is
-  only tested.
+- The pig that's picked for a trip is the first launched that's due, if the signaler just before, or
+  the launcher, has reported it. Otherwise it's the first launched that's due or late. Ties go by the
+  file's order, and none is picked just when no pig is due or late. That the pig then gets the trip
+  is only tested.
 - Such a signaler denies the remaining pigs just when its station's answer has its list, every entry
   there can be read, and none of its trips is left waiting.
 - A trip is forgotten just when it's waiting, is over a minute in the future, and is missing from a

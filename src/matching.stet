@@ -116,8 +116,52 @@ spec fn is_ahead(pigs: [Pig], first: Int, second: Int) -> Bool {
   a.launch.at < b.launch.at or (a.launch.at == b.launch.at and first <= second)
 }
 
-// Of the pigs that may have made a trip, the one with the least rank gets it.
-data Rank is Ordered { is_late: Bool, launched_at: Moment, index: Size }
+spec fn is_first_due(
+  pigs: [Pig],
+  index: Int,
+  point: Size,
+  at: Moment,
+  meter: Meter,
+  tolerance: Tolerance,
+) -> Bool {
+  0 <= index < pigs.size and every i, pig in pigs {
+    is_due = 0 < point < pig.sightings.size and timing(pig, point, at, meter, tolerance) == :due
+    if i == index { is_due } else { not is_due or is_ahead(pigs, index, i) }
+  }
+}
+
+// Of several pigs, the one with the least rank is ahead.
+data Rank is Ordered { launched_at: Moment, index: Size }
+
+// Returns the index of the first launched pig whose timing is one of those wanted.
+fn first_launched(pigs: [Pig], timings: [Timing?], wanted: [Timing?]) -> Size? {
+  require timings.size == pigs.size
+  claim if result is some(index) { index < pigs.size and wanted.has(timings[index]) }
+  claim every i in 0..pigs.size {
+    if wanted.has(timings[i]) { result is some(index) and is_ahead(pigs, index, i) }
+  }
+
+  var best: Rank? = none
+  for index, pig in pigs {
+    invariant if best is some(chosen) {
+      chosen.index < index
+        and chosen.launched_at == pigs[chosen.index].launch.at
+        and wanted.has(timings[chosen.index])
+    }
+
+    invariant every i in 0..index {
+      if wanted.has(timings[i]) {
+        best is some(chosen) and chosen <= Rank { launched_at: pigs[i].launch.at, index: i }
+      }
+    }
+
+    if not wanted.has(timings[index]) { continue }
+    rank = Rank { launched_at: pig.launch.at, index }
+    best = min(rank, best else rank)
+  }
+
+  best?.index
+}
 
 // Returns the index of the pig that a trip goes to, or none if it's stray.
 pub fn pig_for_trip(
@@ -149,37 +193,32 @@ pub fn pig_for_trip(
     }
   }
 
-  // A pig that's due comes before one that's late, and then the first launched, and then the file.
+  // The first launched pig that's due gets it, if the signaler just before has reported that pig.
+  // Otherwise it's the first launched that's due or late. Ties go by the file.
   claim if result is some(index) {
-    chosen = timing(pigs[index], point, at, meter, tolerance)
-    chosen is some(:due | :late) and every i, pig in pigs {
-      other = timing(pig, point, at, meter, tolerance)
-      (other != :due or chosen == :due) and (other != chosen or is_ahead(pigs, index, i))
+    timing(pigs[index], point, at, meter, tolerance) is some(:due | :late)
+  }
+
+  claim every first, pig in pigs {
+    if is_first_due(pigs, first, point, at, meter, tolerance)
+        and pig.sightings[point - 1] is :passed(_) {
+      result == first
     }
   }
 
-  var best: Rank? = none
-  for index, pig in pigs {
-    invariant if best is some(chosen) {
-      chosen.index < index
-        and chosen.launched_at == pigs[chosen.index].launch.at
-        and timing(pigs[chosen.index], point, at, meter, tolerance)
-          == if chosen.is_late { Timing.late } else { Timing.due }
+  claim if result is some(index) and not is_first_due(pigs, index, point, at, meter, tolerance) {
+    every i, pig in pigs {
+      timing(pig, point, at, meter, tolerance) is not some(:due | :late) or is_ahead(pigs, index, i)
     }
-
-    invariant every i in 0..index {
-      other = timing(pigs[i], point, at, meter, tolerance)
-      if other is some(:due | :late) {
-        best is some(chosen)
-          and chosen <= Rank { is_late: other == :late, launched_at: pigs[i].launch.at, index: i }
-      }
-    }
-
-    some(fit) = timing(pig, point, at, meter, tolerance) else continue
-    if fit is :early { continue }
-    rank = Rank { is_late: fit is :late, launched_at: pig.launch.at, index }
-    best = min(rank, best else rank)
   }
 
-  best?.index
+  timings = pigs.map(pig => timing(pig, point, at, meter, tolerance))
+
+  // Measured from farther back, a pig that lags the flow is due while the one ahead makes its trip.
+  if first_launched(pigs, timings, [:due]) is some(index)
+      and pigs[index].sightings[point - 1] is :passed(_) {
+    return index
+  }
+
+  first_launched(pigs, timings, [:due, :late])
 }

@@ -72,7 +72,15 @@ test "a pig is due if the meter's log doesn't cover all the time since its repor
   expect timing_at(launched(0), a, at, steady_log(until: at)) is some(:early | :late)
 }
 
-test "a trip goes to the first launched pig that's due, or else late, and ties go by the file" {
+test "a due pig comes before a late one only if the signaler just before has reported it" {
+  late = launched(0)
+  for (due, expected) in [(launched(1_000), 1), (launched(1_000, [(a, 2_000)]), 0)] {
+    expect pig_for_trip([due, late], b, second(4_000), steady_log(), 20) == expected
+  }
+}
+
+test "at the first signaler, a trip goes to the first launched pig that's due, or else late" {
+  // Ties go by the file.
   expect pig_at_a([200, 100, 0, 100], 1_250) == 1
   expect pig_at_a([200, 100, 4_900, 100], 5_000) == 1
   expect pig_at_a([300, 2_000], 1_000) is none

@@ -57,15 +57,12 @@ fn Model.judge(edit self, trip: Heard) -> Fate {
   }
 
   by_launch = List.filled_by(@reports.size, pig => pig).sorted_by(pig => (@launch(pig), pig))
-  for wanted in ["due"[..], "late"] {
-    for pig in by_launch {
-      if @timing(pig, trip) != wanted { continue }
-      @reports[pig][trip.point] = trip.at
-      return :matched
-    }
-  }
-
-  :stray
+  due = by_launch.filter(pig => @timing(pig, trip) == "due")
+  due_or_late = by_launch.filter(pig => @timing(pig, trip) is "due" | "late")
+  var chosen = due.first() else due_or_late.first() else return :stray
+  if trip.point > 1 and @reports[chosen][trip.point - 1] is none { chosen = due_or_late[0] }
+  @reports[chosen][trip.point] = trip.at
+  :matched
 }
 
 fn Model.judge_all(edit self, now: Int) {
