@@ -1,8 +1,15 @@
 // These tests are about a pig whose passage has no usable time, and so gets its answer's.
 import server/scenarios { Peers, set_peer }
+import ./config { Config }
+import ./pig { Launch }
+import ./report { Listing, Passage, Trip }
 import ./rig {
   Line, Stations, alarms, board_at, pass, today, trip, wait_until, whereabouts, with_watch,
 }
+import ./route { Route }
+import ./samples { north, sample_config, sample_launch, second, south, trips_answer }
+import ./station { Outcome }
+import ./watch { Watch }
 
 with scenarios
 
@@ -56,4 +63,83 @@ test "a passage that's heard just before the next one doesn't make a slow pig se
     pass("C", "12:00:00")
     expect watch.wait_for_exit(1m) == 0 and not watch.stdout().contains("STUCK")
   })
+}
+
+// ## Generated runs
+
+// A is at 1,000 m, B at 3,000 m and C at 4,000 m, and the flow takes 1,000 s over each kilometer.
+const kilometers = [0, 1, 3, 4]
+
+table Speed | seconds_per_km: Int {
+  with_flow | 1_000
+  lagging   | 1_250
+  crawling  | 2_000
+}
+
+// What a signaler lists for the pig.
+type Entry = sound | trip | unreadable | future
+
+// North hears nothing from the launch until this many tenths of the pig's run have gone by.
+type Tenths = Int where 0 <= it <= 10
+
+data Run {
+  speed: Speed,
+  is_speed_planned: Bool,
+  entries: [Entry; 3],
+  outage: Tenths,
+  is_meter_south: Bool,
+}
+
+fn Run.passes_at(self, point: Size) -> Int { kilometers[point] * @speed.seconds_per_km }
+
+fn Run.config(self) -> Config {
+  planned_speed = if @is_speed_planned { 1_000_000 / @speed.seconds_per_km } else { 1_000 }
+  var config = sample_config([Launch { ..sample_launch(), planned_speed }])
+  var points = config.route.points
+  for i, entry in @entries { points[i + 1].names_pigs = entry is not :trip }
+  config.route = Route { ..config.route, points }
+  for i in [north, south] {
+    config.stations[i].has_meter = (i == south) == @is_meter_south
+  }
+
+  config
+}
+
+fn Run.answer(self, now: Int) -> Outcome {
+  :answered(quiet) = trips_answer(now) else panic("it's an answer")
+  var report = quiet
+  for i, name in ["A", "B", "C"] {
+    if @passes_at(i + 1) > now { continue }
+    at = second(@passes_at(i + 1))
+    report.signalers[name] = match @entries[i] {
+      :sound => Listing { passages: [Passage { pig: "P1", at }] }
+      :trip => Listing { trips: [Trip { listed_at: at, at }] }
+      :unreadable => Listing { untimed_pigs: ["P1"] }
+      :future => Listing { passages: [Passage { pig: "P1", at: at + 24h }] }
+    }
+  }
+
+  :answered(report)
+}
+
+test "whenever a passage with no usable time is heard, a steady pig gets its trips and isn't stuck" (
+  run: Run,
+) {
+  var watch = Watch.new(run.config(), second(0))
+  for now in 0..=run.passes_at(3) + 100 by 50 {
+    if now == 0 or now * 10 >= run.passes_at(3) * run.outage { watch.hear(north, run.answer(now)) }
+
+    watch.hear(south, run.answer(now))
+
+    // A pig that's slower than planned is rightly stuck before A, if A is heard to deny it.
+    if run.is_speed_planned or watch.pigs[0].last > 0 {
+      expect not watch.alarms(second(now)).any(alarm => alarm is :stuck(_) | :stray_trip(_, _))
+    }
+  }
+
+  for i, entry in run.entries {
+    if entry is :sound | :trip {
+      expect watch.pigs[0].sightings[i + 1] == :passed(second(run.passes_at(i + 1)))
+    }
+  }
 }
