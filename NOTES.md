@@ -55,12 +55,16 @@
 - Only a signaler's first report of a pig counts. One that arrives after a later signaler's doesn't
   move the estimate. A passage before `launched_at` belongs to an earlier run, and is ignored.
 - Speed is taken across a signaler that was skipped, or hasn't been heard yet. If two reports' times
-  are equal or out of order, the planned speed stands in.
+  are equal or out of order, the planned speed stands in. For rule 9's sake it's also taken across a
+  passage that got its answer's time, if that gives the slower speed.
 - A passage or reading more than a minute in the future makes its station FAULTY. So does a signaler
   or meter that's left out, a meter's log that's empty, or an entry there that can't be used. The
   rest of that answer still counts, and the log is read on from beyond that entry.
 - A passage in the future counts, at the time of the answer, if the watch has heard that signaler
   deny one since the launch. Otherwise it may be an earlier run's, and waits until its time comes.
+- A passage that got its answer's time counts as unreported in judging the trips farther on, and
+  whether the pig may have tripped its next signaler. By rule 13, a trip from after that answer
+  casts doubt even if the report before is dated later still.
 - A passage that can't be read makes its station FAULTY, with the signaler's name in the reason,
   even if the line's file doesn't have that signaler. The rest of the answer counts. If the entry's
   pig can be read, it's treated as that pig's passage in the future. If not, the signaler denies

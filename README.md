@@ -135,8 +135,11 @@ The trip is a passage of the first launched pig that's due, if the signaler just
 that pig, or this is the line's first signaler. Otherwise it goes to the first launched pig that's
 due or late. With neither, it's stray.
 
+A passage that gets the time of its answer, since its own can't be used, is *untimed*. Trips farther
+on are judged as if it hadn't been reported.
+
 A pig isn't STUCK while its next signaler has a waiting trip, or a STRAY TRIP, from after the pig's
-last report:
+last report, or its last timed one:
 
 ```text
 B tripped at 10:29:50, not yet matched
@@ -157,9 +160,10 @@ ALARM STRAY TRIP: B at 09:47:50
   flow doesn't lapse. NO FLOW or STALE METER says why.
 - A missed, false or close trip can go to the wrong pig, and so can the trips that follow it. A pig
   can then be shown where it isn't, or be STUCK though it's moving.
-- While the signaler just before hasn't reported a due pig, as when its station is down or it missed
-  the pig, a late pig that was launched earlier takes that pig's trip, even if it has lodged or was
-  missed here. The lodged pig is then shown too far on, and the moving one can be STUCK.
+- While the signaler just before hasn't reported a due pig, a late pig that was launched earlier
+  takes that pig's trip, even if it has lodged or was missed here. The late pig is then shown as
+  having just passed, and the due one can be STUCK though it's moving. That's so whether the station
+  before is down, missed the due pig, or gave it an untimed passage.
 - Pigs that travel together count as one at a signaler that only trips, and the others can be STUCK.
 - If any signaler only trips, every pig in the line has to be in the file. Another's trips are taken
   for those of a pig that is, or are stray.
@@ -223,6 +227,7 @@ Windows and alarms:
   to fill the segment and the margin.
 - The window by speed has lapsed just when the pig would have gone beyond the segment and the
   margin. Its speed is taken between its last two reports, or is the planned one if those give none.
+  If the earlier is untimed, it's taken from the timed report before that, if that's slower.
 - A pig in the line is STUCK or OVERDUE just when it's past either window.
 - A pig is STUCK only if its next signaler denied it after both windows had lapsed. Each later
   signaler must also have denied it since the watch began, unless the meter's log shows that the pig
@@ -230,7 +235,8 @@ Windows and alarms:
 - A pig is always STUCK once every signaler ahead has denied it, since the watch began and after
   both windows lapsed, unless it may have tripped the next one.
 - A pig "may have tripped" its next signaler just when it's past both windows, and a trip there from
-  after its last report is waiting or is the STRAY TRIP. It's never STUCK then.
+  after its last report, or its last timed one, is waiting or is the STRAY TRIP. It's never STUCK
+  then.
 - A failed poll raises its station's alarm, and changes nothing that's known of any pig, trip or
   flow.
 - NO FLOW stands just when a pig is in the line, and the meter's last 5 minutes of readings add no
@@ -246,22 +252,21 @@ Signalers that name pigs:
   up to when the poll was sent. That's so even if it lists one from just before the launch.
 - A passage whose time is in the future, or can't be read, is never taken for a denial. If the
   signaler has denied the pig since the launch, the passage gets the answer's time, and otherwise it
-  changes nothing. It isn't proved that such a passage can't get the pig called STUCK farther on,
-  and REVIEWS.md has a case where it does.
+  changes nothing. That it doesn't get a moving pig called STUCK farther on is only tested.
 - A signaler gives no new denial while it lists an entry with no readable pig.
 
 Signalers that only trip:
 - No trip goes to a pig until every station has been polled.
 - Each passage there has a trip of its own, so one listed time never counts for two pigs.
-- A trip never goes to a pig that the meter shows to be early for it. This says nothing of a trip
-  that's judged while the meter's log doesn't cover the time from the pig's report to the trip. The
-  pig then counts as due.
+- A trip never goes to a pig that the meter shows to be early for it, by the flow since its last
+  timed report. This says nothing of a trip that's judged while the meter's log doesn't cover the
+  time from that report to the trip. The pig then counts as due.
 - A trip is ready to be judged just when it's at most a minute in the future, and either the meter's
   log has reached it or its wait is up.
 - The pig that's picked for a trip is the first launched that's due, if the signaler just before, or
-  the launcher, has reported it. Otherwise it's the first launched that's due or late. Ties go by the
-  file's order, and none is picked just when no pig is due or late. That the pig then gets the trip
-  is only tested.
+  the launcher, has a timed report of it. Otherwise it's the first launched that's due or late. Ties
+  go by the file's order, and none is picked just when no pig is due or late. That the pig then gets
+  the trip is only tested.
 - Such a signaler denies the remaining pigs just when its station's answer has its list, every entry
   there can be read, and none of its trips is left waiting.
 - A trip is forgotten just when it's waiting, is over a minute in the future, and is missing from a
@@ -316,6 +321,8 @@ The whole program is also run against a simulated line:
   no moving one is called stuck.
 - In generated runs past signalers that trip twice for each pig, with outages and restarts, each pig
   gets its own trips.
+- In generated runs of the watch's rules alone, pigs that lag the flow get their own trips through
+  an outage of the station before, and a steady pig isn't STUCK after an untimed passage.
 - In generated runs where either address comes and goes, each passage, trip and reading counts once,
   and a station with neither has its alarm.
 - Other runs have network faults, a reset, a wild total, a meter's log that has blanks, stops or

@@ -1,6 +1,6 @@
 // Predicts when a pig will reach its next signaler, and decides whether it's stuck.
 import ./meter { Meter, Sample }
-import ./pig { Pig }
+import ./pig { Pig, Start }
 import ./route { Millimeters }
 
 // How far a window reaches to each side of the prediction, as a percentage of the segment.
@@ -31,32 +31,56 @@ spec fn distance_to(pig: Pig, point: Int) -> Int {
   (pig.route.points.get(point)?.chainage else 0) - pig.route.points[pig.last].chainage
 }
 
-// Returns the speed between the last two points that reported the pig. The planned speed stands in
-// during the first segment, and if the two reports' times are out of order.
-fn last_pace(pig: Pig) -> Pace {
-  spec planned = Pace { distance: pig.launch.planned_speed, time: 1s }
+fn planned_pace(pig: Pig) -> Pace { Pace { distance: pig.launch.planned_speed, time: 1s } }
+
+fn Pace.is_slower_than(self, other: Pace) -> Bool {
+  i128(@distance) * other.time.micros() < i128(other.distance) * @time.micros()
+}
+
+// Returns the speed from an earlier report to the last, or the planned speed if the two reports'
+// times are out of order.
+fn pace_from(pig: Pig, start: Start) -> Pace {
+  require start.point < pig.last
   claim result.time > 0s
-  claim if pig.last == 0 { result == planned }
+  claim if start.at < pig.last_seen_at() {
+    result.distance == pig.route.points[pig.last].chainage - pig.route.points[start.point].chainage
+      and result.time == pig.last_seen_at() - start.at
+  } else {
+    result == Pace { distance: pig.launch.planned_speed, time: 1s }
+  }
+
+  if start.at >= pig.last_seen_at() { return planned_pace(pig) }
+  distance = pig.last_point().chainage - pig.route.points[start.point].chainage
+  Pace { distance, time: pig.last_seen_at() - start.at }
+}
+
+// Returns the speed between the last two points that reported the pig, or in the first segment the
+// planned speed. An untimed passage that's heard late would make the pig seem fast after it, so the
+// speed is taken across that passage if that's slower.
+fn last_pace(pig: Pig) -> Pace {
+  claim result.time > 0s
+  claim if pig.last == 0 {
+    result == Pace { distance: pig.launch.planned_speed, time: 1s }
+  }
+
   claim every i in 0..pig.last {
     if pig.sightings[i] is :passed(at)
         and every j in i + 1..pig.last { pig.sightings[j] is not :passed(_) } {
-      if at < pig.last_seen_at() {
-        result.distance == pig.route.points[pig.last].chainage - pig.route.points[i].chainage
-          and result.time == pig.last_seen_at() - at
-      } else {
-        result == planned
-      }
+      direct = pace_from(pig, Start { point: i, at })
+      across = pace_from(pig, pig.last_timed_before(pig.last))
+      result
+        == if not pig.is_timed_at(i) and across.is_slower_than(direct) { across } else { direct }
     }
   }
 
   for i in reverse 0..pig.last {
     :passed(at) = pig.sightings[i] else continue
-    if at >= pig.last_seen_at() { break }
-    distance = pig.last_point().chainage - pig.route.points[i].chainage
-    return Pace { distance, time: pig.last_seen_at() - at }
+    direct = pace_from(pig, Start { point: i, at })
+    across = pace_from(pig, pig.last_timed_before(pig.last))
+    return if across.is_slower_than(direct) { across } else { direct }
   }
 
-  Pace { distance: pig.launch.planned_speed, time: 1s }
+  planned_pace(pig)
 }
 
 // Returns true if, at its last speed, the pig would have gone more than this percentage of its

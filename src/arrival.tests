@@ -36,6 +36,15 @@ test "reports at the same time, or out of order, give no speed" {
   expect window_by_speed(pig_after([(1, 950), (2, 900)]), 20) == window(1_700, 1_900, 2_100)
 }
 
+test "the speed is taken across an untimed passage only if that's slower" {
+  for (heard_at, expected) in [(2_900, 4_000), (600, 4_200), (3_100, 4_000)] {
+    var pig = pig_after([(2, 3_000)])
+    pig.record_absence(1, second(0))
+    pig.record_untimed_passage(1, second(heard_at))
+    expect window_by_speed(pig, 20)?.expected == second(expected)
+  }
+}
+
 test "the window by flow follows the flow" {
   expect window_by_flow(sample_pig(), meter_of([(0, 0), (500, 50_000)]), 20)
     == window(800, 1_000, 1_200)

@@ -1,19 +1,10 @@
 // Decides which pig a trip belongs to, by how much had flowed since each was last reported.
+// A passage with no time of its own counts for nothing in the trips farther on.
 import ./arrival { Tolerance }
 import ./meter { Meter }
-import ./pig { Pig }
+import ./pig { Pig, Start }
 
 type Timing = early | due | late
-
-// The report, or the launch, from which a pig's way to a signaler is measured.
-data Start { point: Size, at: Moment }
-
-// Returns true if `from` is the pig's farthest report, or its launch, short of a point.
-pub spec fn is_last_before(pig: Pig, from: Int, point: Int) -> Bool {
-  0 <= from < point < pig.sightings.size
-    and pig.sightings[from] is :passed(_)
-    and every i in from + 1..point { pig.sightings[i] is not :passed(_) }
-}
 
 // Returns true if a point has reported the pig, or a later one did before this time.
 spec fn was_beyond(pig: Pig, point: Int, at: Moment) -> Bool {
@@ -43,7 +34,7 @@ spec fn excess_flow(
 // Returns true if the meter shows that too little had flowed for the pig to make a trip.
 pub spec fn is_shown_early(pig: Pig, point: Int, at: Moment, meter: Meter, tolerance: Int) -> Bool {
   any from in 0..point {
-    is_last_before(pig, from, point)
+    pig.is_last_timed_before(from, point)
       and excess_flow(pig, from, point, at, meter, 100 - tolerance) is some(excess)
       and excess < 0
   }
@@ -53,7 +44,7 @@ pub spec fn is_shown_early(pig: Pig, point: Int, at: Moment, meter: Meter, toler
 fn start_for(pig: Pig, point: Size, at: Moment) -> Start? {
   require 0 < point < pig.sightings.size
   claim every from in 0..point {
-    if is_last_before(pig, from, point) and pig.sightings[from] is :passed(since) {
+    if pig.is_last_timed_before(from, point) and pig.sightings[from] is :passed(since) {
       result
         == if was_beyond(pig, point, at) or since > at {
           none
@@ -63,26 +54,22 @@ fn start_for(pig: Pig, point: Size, at: Moment) -> Start? {
     }
   }
 
-  claim if result is some(start) { is_last_before(pig, start.point, point) }
+  claim if result is some(start) { pig.is_last_timed_before(start.point, point) }
 
   if pig.sightings[point] is :passed(_) { return none }
   for i in point + 1..pig.last + 1 {
     if pig.sightings[i] is :passed(passed_at) and passed_at < at { return none }
   }
 
-  for i in reverse 0..min(point, pig.last + 1) {
-    :passed(passed_at) = pig.sightings[i] else continue
-    return if passed_at > at { none } else { Start { point: i, at: passed_at } }
-  }
-
-  panic("the launcher has reported the pig")
+  start = pig.last_timed_before(point)
+  if start.at > at { none } else { start }
 }
 
 // Returns none if the pig can't have made the trip.
 fn timing(pig: Pig, point: Size, at: Moment, meter: Meter, tolerance: Tolerance) -> Timing? {
   require 0 < point < pig.sightings.size
   claim every from in 0..point {
-    if is_last_before(pig, from, point) and pig.sightings[from] is :passed(since) {
+    if pig.is_last_timed_before(from, point) and pig.sightings[from] is :passed(since) {
       if was_beyond(pig, point, at) or since > at {
         result is none
       } else if (excess_flow(pig, from, point, at, meter, 100 - tolerance) else 0) < 0 {
@@ -187,21 +174,20 @@ pub fn pig_for_trip(
 
   // No pig takes a trip from one ahead of it that may have made it, unless the signaler just before
   // has shown that it's near.
-  claim if result is some(index) and pigs[index].sightings[point - 1] is not :passed(_) {
+  claim if result is some(index) and not pigs[index].is_timed_at(point - 1) {
     every i, pig in pigs {
       timing(pig, point, at, meter, tolerance) is not some(:due | :late) or is_ahead(pigs, index, i)
     }
   }
 
-  // The first launched pig that's due gets it, if the signaler just before has reported that pig.
+  // The first launched pig that's due gets it, if the signaler just before has timed that pig.
   // Otherwise it's the first launched that's due or late. Ties go by the file.
   claim if result is some(index) {
     timing(pigs[index], point, at, meter, tolerance) is some(:due | :late)
   }
 
   claim every first, pig in pigs {
-    if is_first_due(pigs, first, point, at, meter, tolerance)
-        and pig.sightings[point - 1] is :passed(_) {
+    if is_first_due(pigs, first, point, at, meter, tolerance) and pig.is_timed_at(point - 1) {
       result == first
     }
   }
@@ -216,7 +202,7 @@ pub fn pig_for_trip(
 
   // Measured from farther back, a pig that lags the flow is due while the one ahead makes its trip.
   if first_launched(pigs, timings, [:due]) is some(index)
-      and pigs[index].sightings[point - 1] is :passed(_) {
+      and pigs[index].last_timed_before(point).point == point - 1 {
     return index
   }
 

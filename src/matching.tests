@@ -79,6 +79,28 @@ test "a due pig comes before a late one only if the signaler just before has rep
   }
 }
 
+// Returns the pig with a passage that has no usable time, and was heard at this one.
+fn with_untimed(before: Pig, point: Size, heard_at: Int) -> Pig {
+  var pig = before
+  pig.record_absence(point, pig.launch.at)
+  pig.record_untimed_passage(point, second(heard_at))
+  pig
+}
+
+type Kiloseconds = Int where 0 <= it <= 5
+
+test "trips farther on are judged as if an untimed passage hadn't been reported" (
+  launches: [Kiloseconds; 2],
+  heard_at: Kiloseconds,
+  tripped_at: Kiloseconds,
+) {
+  (untimed_point, point) = each((a, b), (a, c), (b, c))
+  pigs = launches.map(at => launched(1_000 * at))
+  heard = [with_untimed(pigs[0], untimed_point, 1_000 * heard_at), pigs[1]]
+  expect pig_for_trip(heard, point, second(1_000 * tripped_at), steady_log(), 20)
+    == pig_for_trip(pigs, point, second(1_000 * tripped_at), steady_log(), 20)
+}
+
 test "at the first signaler, a trip goes to the first launched pig that's due, or else late" {
   // Ties go by the file.
   expect pig_at_a([200, 100, 0, 100], 1_250) == 1

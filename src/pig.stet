@@ -9,18 +9,23 @@ pub data Launch { id: Text, at: Moment, planned_speed: MillimetersPerSecond }
 // What a point has said of the pig. `not_yet` holds when the latest answered poll was sent.
 pub type Sighting = unheard | not_yet(Moment) | passed(Moment)
 
+// A report, or the launch, from which a pig's way is measured.
+pub data Start { point: Size, at: Moment }
+
 // `sightings` has an entry for each of the route's points, and `last` is the farthest of them that
-// has reported the pig. `watched_since` is when this run of the watch began.
+// has reported the pig. A passage at one of `untimed_points` has the time of its answer, so the pig
+// may have gone by long before. `watched_since` is when this run of the watch began.
 pub type Pig {
   pub readonly launch: Launch,
   pub readonly route: Route,
   pub readonly watched_since: Moment,
   pub readonly sightings: List<Sighting>,
+  pub readonly untimed_points: Set<Size> = Set(),
   pub readonly last: Size,
   pub readonly position: Millimeters,
 }
   claim @sightings.size == @route.points.size and @last < @sightings.size
-  claim @sightings[0] == :passed(@launch.at)
+  claim @sightings[0] == :passed(@launch.at) and not @untimed_points.has(0)
   claim @sightings[@last] is :passed(_)
   claim every i in @last + 1..@sightings.size { @sightings[i] is not :passed(_) }
 
@@ -50,6 +55,41 @@ pub fn Pig.last_seen_at(self) -> Moment {
 
   :passed(at) = @sightings[@last] else panic("the last point has reported the pig")
   at
+}
+
+// Returns true if a point has reported the pig, with a time of its own.
+pub spec fn Pig.is_timed_at(self, point: Int) -> Bool {
+  0 <= point < @sightings.size
+    and @sightings[point] is :passed(_)
+    and not @untimed_points.has(point)
+}
+
+// Returns true if `from` is the pig's farthest timed report, or its launch, short of a point.
+pub spec fn Pig.is_last_timed_before(self, from: Int, point: Int) -> Bool {
+  from < point and @is_timed_at(from) and every i in from + 1..point { not @is_timed_at(i) }
+}
+
+pub fn Pig.last_timed_before(self, point: Size) -> Start {
+  require point > 0
+  claim @is_last_timed_before(result.point, point)
+    and @sightings[result.point] == :passed(result.at)
+
+  for i in reverse 0..min(point, @last + 1) {
+    if @sightings[i] is :passed(at) and not @untimed_points.has(i) { return Start { point: i, at } }
+  }
+
+  panic("the launcher has reported the pig")
+}
+
+// Returns the time of the last report, or of the last timed one if that's earlier.
+pub fn Pig.earliest_departure(self) -> Moment {
+  claim every from in 0..=@last {
+    if @is_last_timed_before(from, @last + 1) and @sightings[from] is :passed(at) {
+      result == min(at, @last_seen_at())
+    }
+  }
+
+  min(@last_timed_before(@last + 1).at, @last_seen_at())
 }
 
 // Returns true if the receiver has reported the pig, and so has any signaler just before it, at a
@@ -84,6 +124,14 @@ pub fn Pig.record_passage(edit self, point: Size, at: Moment) {
     @last = point
     @position = @route.points[point].chainage
   }
+}
+
+// Takes a passage whose own time can't be used, and gives it the time of its answer.
+pub fn Pig.record_untimed_passage(edit self, point: Size, answered_at: Moment) {
+  require @is_denied_at(point)
+
+  @untimed_points.add(point)
+  @record_passage(point, answered_at)
 }
 
 // Notes that a signaler, when it was asked at this time, hadn't seen the pig.

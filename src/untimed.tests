@@ -54,6 +54,19 @@ test "a pig that lodges after a passage with no usable time is still stuck" {
   })
 }
 
+test "a stray trip from before an untimed passage was heard may be the pig's" {
+  with_watch(close_line, watch => {
+    trip("B", ["08:50:00"])
+    take_a_down()
+    bring_a_back("09:08:00", "n/a")
+    expect alarms(board_at(watch, "09:20:00")) == [
+      "OVERDUE: P1 is past both windows, but may have tripped B",
+      "FAULTY: Station A: a passage at A can't be read",
+      "STRAY TRIP: B at 08:50:00",
+    ]
+  })
+}
+
 // The pig goes at a steady 0.75 m/s, so only its window by speed keeps it from being stuck.
 test "a passage that's heard just before the next one doesn't make a slow pig seem fast" {
   with_watch(Line { b_chainage: 3_900, planned_speed: 0.75 }, watch => {

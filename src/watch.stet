@@ -358,6 +358,17 @@ fn hear_signaler(edit pig: Pig, point: Size, listing: Listing, report: Report) -
     pig.sightings[point] == sighting_after(report, old pig, point)
   }
 
+  // A passage is untimed just when its own time couldn't be used.
+  claim every other: Size {
+    pig.untimed_points.has(other)
+      == ((old pig).untimed_points.has(other)
+        or (other == point
+          and pig.sightings[point] is :passed(_)
+          and (old pig).sightings[point] is not :passed(_)
+          and not (first_passage(listing.passages, pig.launch) is some(at)
+            and at <= report.answered_at + 60s)))
+  }
+
   claim every i in 0..pig.sightings.size {
     i == point or pig.sightings[i] == (old pig.sightings)[i]
   }
@@ -377,7 +388,7 @@ fn hear_signaler(edit pig: Pig, point: Size, listing: Listing, report: Report) -
   if first is not none or listing.untimed_pigs.has(pig.launch.id) {
     // After a denial the passage is a new one, and only its time is wrong. Without one, it may be
     // from an earlier run.
-    if pig.is_denied_at(point) { pig.record_passage(point, report.answered_at) }
+    if pig.is_denied_at(point) { pig.record_untimed_passage(point, report.answered_at) }
   } else if not listing.has_nameless_entry {
     pig.record_absence(point, report.asked_at)
   }
@@ -466,10 +477,10 @@ pub fn Watch.oldest_waiting_trips(self) -> List<Moment?> {
 fn Watch.may_have_tripped_next(self, pig: Pig) -> Bool {
   claim result
     == (@trip_logs.get(pig.last + 1) is some(log)
-      and ((any _, trip in log.waiting { trip.at > pig.last_seen_at() })
-        or (log.standing_stray() is some(stray) and stray > pig.last_seen_at())))
+      and ((any _, trip in log.waiting { trip.at > pig.earliest_departure() })
+        or (log.standing_stray() is some(stray) and stray > pig.earliest_departure())))
 
-  @trip_logs.get(pig.last + 1) is some(log) and log.has_unmatched_after(pig.last_seen_at())
+  @trip_logs.get(pig.last + 1) is some(log) and log.has_unmatched_after(pig.earliest_departure())
 }
 
 pub fn Watch.progress(self, pig: Pig, now: Moment) -> Progress {
