@@ -17,6 +17,8 @@ pub shared type Stations {
   delays: Map<Text, Duration> = Map(),
   log_begins: Moment? = none,
   log_ends: Moment? = none,
+  wrong_dates: Map<Moment, Moment> = Map(),  // by when the reading was really taken
+  is_log_newest_first: Bool = false,
 }
 
 pub fn Stations.new() -> Stations { Stations {} }
@@ -33,14 +35,28 @@ pub fn Stations.begin_log(edit self, at: Moment) { @log_begins = at }
 
 pub fn Stations.end_log(edit self, at: Moment?) { @log_ends = at }
 
+pub fn Stations.misdate(edit self, taken_at: Moment, dated: Moment) {
+  @wrong_dates[taken_at] = dated
+}
+
+pub fn Stations.list_newest_first(edit self) { @is_log_newest_first = true }
+
 // The meter logs on each minute, in which 11.781 cubic meters flow.
-pub fn meter_log(from: Moment, until: Moment) -> Text {
+pub fn meter_log(
+  from: Moment,
+  until: Moment,
+  wrong_dates: Map<Moment, Moment> = Map(),
+  is_newest_first: Bool = false,
+) -> Text {
   launch = today("08:00:00")
   var totals = List<Text>()
   for minute in (from - launch).seconds() / 60..=(until - launch).seconds() / 60 {
-    totals.push("\{\"at\":\"{launch + 1m * minute}\",\"total_m3\":{11.781 * F64(minute)}\}")
+    taken_at = launch + 1m * minute
+    at = wrong_dates.get(taken_at) else taken_at
+    totals.push("\{\"at\":\"{at}\",\"total_m3\":{7_000.0 + 11.781 * F64(minute)}\}")
   }
 
+  if is_newest_first { totals.reverse() }
   "[{totals.join(",")}]"
 }
 
@@ -53,6 +69,8 @@ pub Stations is Peers {
       log = meter_log(
         max(since, @log_begins else since),
         min(request.at, @log_ends else request.at),
+        @wrong_dates,
+        @is_log_newest_first,
       )
       body.add(",\"meter\":{log}")
     }
