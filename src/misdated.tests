@@ -1,9 +1,12 @@
 // These tests run the real main against a meter's log that has readings with the wrong time. Each
 // has its true total and its true place in the log. P1 is launched at 08:00, and goes at 1 m/s.
 import server/scenarios { Peers, start_command, wait }
+import ./report { Report }
 import ./rig {
   Line, Stations, alarms, board_at, today, wait_until, whereabouts, with_line, with_watch,
 }
+import ./samples { north, sample_watch, second }
+import ./watch { Watch }
 
 with scenarios
 
@@ -68,4 +71,78 @@ test "a running watch is faulty as soon as it skips a misdated reading" {
     later = board_at(watch, "08:03:00")
     expect whereabouts(later, "the launcher")?.0 == 180.0 and alarms(later).is_empty()
   })
+}
+
+// ## Generated logs
+
+// A reading that was taken, and is dated, this many minutes after the launch.
+data Logged { taken: Int, dated: Int }
+
+fn Logged.liters(self) -> Int { 6_000 * @taken }
+
+// Returns true if the watch finds no fault with an answer that has these readings.
+fn hear_log(edit watch: Watch, log: [Logged], is_newest_first: Bool) -> Bool {
+  var entries = log.map(logged => {
+    "\{\"at\":\"{second(60 * logged.dated)}\",\"total_m3\":{7_000 + logged.liters() / 1_000}\}"
+  })
+
+  if is_newest_first { entries.reverse() }
+  body = "\{\"signalers\":\{\"A\":[]\},\"meter\":[{entries.join(",")}]\}"
+  watch.hear(north, :answered(Report.parse(body, second(1_000), second(1_000), none)))
+  watch.links[north] is :working
+}
+
+type Minute = Int where 0 <= it <= 15
+type Date = Int where -3 <= it <= 20  // The last few are in the future.
+type Pages = List<Minute> where it.size <= 4
+
+fn sound_log() -> List<Logged> { List.filled_by(16, taken => Logged { taken, dated: taken }) }
+
+test "however a log is dated and fetched, each of its readings counts, or its answer is faulty" (
+  wrong_dates: List<(Minute, Date)>,
+  page_ends: Pages,
+  is_newest_first: Bool,
+) {
+  var log = sound_log(), watch = sample_watch(), from = 0
+  for (taken, dated) in wrong_dates { log[taken].dated = dated }
+  for end in page_ends.sorted() {
+    page = log[from..end + 1]
+    if hear_log(edit watch, page, is_newest_first) {
+      expect page.all(
+        logged => watch.meter.samples.any(sample => sample.at == second(60 * logged.dated))
+      )
+      expect Set.of(page.map(logged => logged.dated)).size == page.size
+    }
+
+    from = end
+  }
+}
+
+type Inner = Int where 2 <= it <= 13
+
+test "a pig is where it really is, however long a rebooted logger misdates its readings" (
+  first: Inner,
+  last: Inner,
+  is_newest_first: Bool,
+) {
+  var log = sound_log(), watch = sample_watch()
+  for taken in first..=last { log[taken].dated = taken - 14_000_000 }
+  expect hear_log(edit watch, log, is_newest_first) == (first > last)
+  expect watch.pigs[0].position == 900_000
+}
+
+// One that has its neighbor's date can't be told from it.
+test "a pig is where it really is, whatever date one reading gets" (
+  taken: Inner,
+  dated: Date,
+  is_newest_first: Bool,
+) {
+  if (dated - taken).abs() <= 1 { return }
+  var log = sound_log(), watch = sample_watch()
+  log[taken].dated = dated
+  expect not hear_log(edit watch, log, is_newest_first)
+  expect watch.meter.samples.map(sample => (sample.at, Int(sample.volume)))
+    == log
+      .filter(logged => logged.taken != taken)
+      .map(logged => (second(60 * logged.dated), logged.liters()))
 }
