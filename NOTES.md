@@ -25,6 +25,7 @@
 14. A passage, trip or reading counts the same, and only once, whichever address gave it.
 15. A station with neither address working always gets its alarm.
 16. If the line has another signaler, the watch never ends on the receiver's word alone.
+17. A reading that's skipped for its time always makes its answer FAULTY.
 
 ## Other rules
 - A station's requests are spread evenly, one each (`per_seconds` + 10 s) / `requests`, even those
@@ -59,7 +60,8 @@
   passage that got its answer's time, if that gives the slower speed.
 - A passage or reading more than a minute in the future makes its station FAULTY. So does a signaler
   or meter that's left out, a meter's log that's empty, or an entry there that can't be used. The
-  rest of that answer still counts, and the log is read on from beyond that entry.
+  rest of that answer still counts. The log is read on from its newest entry that's in order, even
+  if that has no usable total, and never from earlier than it was asked for before.
 - A passage in the future counts, at the time of the answer, if the watch has heard that signaler
   deny one since the launch. Otherwise it may be an earlier run's, and waits until its time comes.
 - A passage that got its answer's time counts as unreported in judging the trips farther on, and

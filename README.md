@@ -93,6 +93,11 @@ A poll is `GET URL/status`, and the meter's station also gets `?meter_since=TIME
   `[]`.
 - `meter` has the totalizer's log, from its last reading at or before `meter_since`. An answer can
   be up to 16 MiB, so if the log is long, send its oldest part, and the next poll asks for the rest.
+- The log is taken to be newest first if its times fall more often than they rise. Put oldest first,
+  it loses any reading from before the first launch that follows one from since. The watch then
+  keeps as many readings as it can with their times rising, and of two such choices, the one that
+  comes first. The rest are skipped, as is any that's no newer than one from an earlier answer. A
+  skipped reading makes the answer FAULTY, unless it's an exact repeat.
 - The `Date` header should be by the clock that stamps the passages. If it's more than 60 s before
   the poll was sent, the station is FAULTY, and each passage is moved later by that difference,
   unless that would put it more than a minute in the future. Denials and meter readings count as
@@ -182,6 +187,10 @@ ALARM STRAY TRIP: B at 09:47:50
   run's. A passage that the watch has already taken keeps its time.
 - If the slow clock is the meter's, its flow seems early. The estimate then falls behind after each
   passage, and the meter may be called stale.
+- A log can't always show which readings are misdated. If they're as many as the sound ones that
+  they clash with, the sound ones may be skipped instead. If they're still in order, as at the start
+  of the log, they're believed with no alarm, and so are two readings alone that pass for newest
+  first. The flow around them can then be lost or mistimed.
 - An answer that isn't JSON, or in which a signaler's passages or the meter's log aren't a list,
   can't be read at all, and none of it counts.
 - The line is supposed to flow at no more than 100 m/s. A total that wrongly leaps up by less than
@@ -275,6 +284,9 @@ Signalers that only trip:
 The meter:
 - Its history comes only from the answers' readings, and its volume never falls. Flow is taken to be
   even between readings, however far apart they are.
+- Each reading that's been read from an answer is counted, or was before, or else that answer is
+  FAULTY. So is an answer whose log was found unsound. Finding which readings are out of order, and
+  that this makes the log unsound, are only tested.
 - No more is counted than the top flow, of 100 m/s, could have brought since flow was last counted.
 - Until a fall is taken for a reset, each rise above the highest total so far is counted in full, if
   it's within the top flow. The climb back to that total isn't counted.
@@ -308,7 +320,6 @@ Polls:
 - That every listed trip is heard, and that just the ready ones are judged, oldest first. Which
   trips are repeats, and which stray trip has the alarm. Generated runs are compared with a slow
   model.
-- That the meter is given every reading, and not just the latest of each answer.
 - Telling a reset from a dip or backflow, dips of several readings, and spreading a dip's flow over
   it.
 - Which later signalers STUCK waits for if the windows lapse while the watch is running, and that it

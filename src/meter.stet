@@ -12,7 +12,9 @@ pub data Flow { liters: i128, period: Duration }
 // The flow is averaged over this long, since a coarse counter may not move between two readings.
 const averaging_period = 5m
 
+// `readings` has each reading that has been counted, even one whose sample was dropped.
 pub type Meter {
+  pub readonly readings: List<Reading> = [],
   pub readonly samples: List<Sample> = [],
   max_flow: LitersPerSecond,
   totalizer: Totalizer? = none,  // none until the first reading
@@ -22,7 +24,9 @@ pub type Meter {
     @samples[i].at < @samples[j].at and @samples[i].volume <= @samples[j].volume
   }
 
+  claim every j in 0..@readings.size, i in 0..j { @readings[i].at < @readings[j].at }
   claim @samples.last()?.volume == @totalizer?.volume
+    and @samples.last()?.at == @readings.last()?.at
 
 pub fn Meter.new(max_flow: LitersPerSecond) -> Meter { Meter { max_flow } }
 
@@ -36,9 +40,10 @@ fn counted(before: Totalizer, reading: Reading) -> Totalizer {
 // Adds a reading, unless it's no newer than the latest one.
 pub fn Meter.record(edit self, reading: Reading) {
   claim if (old @samples).last() is some(latest) and reading.at <= latest.at {
-    @samples == old @samples
+    @samples == old @samples and @readings == old @readings
   } else {
     @samples.last()?.at == reading.at
+      and @readings == old @readings + [reading]
       and @totalizer == counted(old @totalizer else Totalizer.new(reading, @max_flow), reading)
   }
 
@@ -60,7 +65,14 @@ pub fn Meter.record(edit self, reading: Reading) {
   }
 
   @samples.push(Sample { at: reading.at, volume: totalizer.volume })
+  @readings.push(reading)
   @totalizer = totalizer
+}
+
+pub fn Meter.has_counted(self, reading: Reading) -> Bool {
+  claim result == @readings.has(reading)
+
+  @readings.get(@readings.partition_point(earlier => earlier.at < reading.at)) == reading
 }
 
 // Returns the volume on a straight line between two samples, rounded down.

@@ -88,7 +88,7 @@ fn hear_log(edit watch: Watch, log: [Logged], is_newest_first: Bool) -> Bool {
 
   if is_newest_first { entries.reverse() }
   body = "\{\"signalers\":\{\"A\":[]\},\"meter\":[{entries.join(",")}]\}"
-  watch.hear(north, :answered(Report.parse(body, second(1_000), second(1_000), none)))
+  watch.hear(north, :answered(Report.parse(body, second(1_000), second(1_000), none, second(0))))
   watch.links[north] is :working
 }
 

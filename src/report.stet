@@ -1,5 +1,6 @@
 // Reads a station's answer to a poll. README.md describes the format.
 import json { Json, RawJson }
+import ./meter_log
 import ./totalizer { Counter, Reading }
 
 // How far a station's clock may be ahead of ours. A time beyond that can't be right, and believing
@@ -42,9 +43,10 @@ pub data Report {
   signalers: Map<Text, Listing>,
   // The meter's usable readings, oldest first.
   readings: List<Reading> = [],
-  // How far the meter's log goes, counting entries whose totals can't be used.
+  // How far the meter's log goes, counting entries whose totals can't be used, but no misdated one.
   logged_until: Moment? = none,
-  // True if the meter's log has entries, and none is garbled, out of range or in the future.
+  // True if the meter's log has entries, and none is garbled, out of range, out of order or in the
+  // future.
   is_meter_sound: Bool = false,
 }
 
@@ -126,11 +128,19 @@ fn Total.counter(self) -> Counter? {
   Counter.of(try (cubic_meters * 1_000.0).round().to_int())
 }
 
+// Returns none if the entry's time can't be read, or is in the future.
+fn Report.read_log_entry(self, entry: RawJson) -> meter_log.Entry? {
+  total = try json.try_decode<Total>(entry.text())
+  if @is_in_future(total.at) { return none }
+  meter_log.Entry { at: total.at, liters: total.counter() }
+}
+
 pub fn Report.parse(
   body: [u8],
   asked_at: Moment,
   answered_at: Moment,
   clock_lag: Duration?,
+  first_launch: Moment,
   tripping_signalers: Set<Text> = Set(),
 ) -> Report {
   answer = json.decode<Answer>(body)
@@ -144,14 +154,14 @@ pub fn Report.parse(
   }
 
   entries = answer.meter else return report
-  for entry in entries {
-    total = json.try_decode<Total>(entry.text()) else continue
-    if report.is_in_future(total.at) { continue }
-    report.logged_until = max(total.at, report.logged_until else total.at)
-    if total.counter() is some(liters) { report.readings.push(Reading { at: total.at, liters }) }
-  }
+  var log = entries.filter_map(entry => report.read_log_entry(entry))
+  are_all_dated = log.size == entries.size
 
-  report.readings.sort_by(reading => reading.at)
-  report.is_meter_sound = not entries.is_empty() and report.readings.size == entries.size
+  // An entry that's merely listed twice isn't out of order.
+  log.dedup()
+  kept = meter_log.in_order(log, first_launch)
+  report.logged_until = kept.last()?.at
+  report.readings = kept.filter_map(entry => Reading { at: entry.at, liters: try entry.liters })
+  report.is_meter_sound = are_all_dated and 0 < report.readings.size == log.size
   report
 }

@@ -3,7 +3,7 @@ import ./pig { Launch, Sighting }
 import ./samples { north, sample_launch, sample_watch, second, south }
 
 fn parsed(body: Str, clock_lag: Duration? = none) -> Report {
-  Report.parse(body, second(100), second(101), clock_lag)
+  Report.parse(body, second(100), second(101), clock_lag, second(0))
 }
 
 // Each total is a time in seconds and a JSON number.
@@ -58,6 +58,17 @@ test "a reading that can't be right is left out, and marks the meter" {
   expect not report.is_meter_sound
 }
 
+test "a reading that's listed twice is sound, but a second total for its time isn't" {
+  (total, is_sound) = each(("12", true), ("13", false))
+  report = parsed_totals([(10, "12"), (10, total), (20, "14")])
+  expect report.readings.map(reading => reading.liters) == [12_000, 14_000]
+  expect report.is_meter_sound == is_sound
+}
+
+test "the log isn't read on from a misdated reading" {
+  expect parsed_totals([(10, "1"), (90, "2"), (30, "3"), (40, "4")]).logged_until == second(40)
+}
+
 test "a meter's log with nothing in it marks the meter" {
   expect not parsed_totals([]).is_meter_sound
 }
@@ -72,7 +83,7 @@ test "an answer in another format is refused" {
 // Returns what's read of these entries at A, which only trips.
 fn parsed_trips(entries: Str, clock_lag: Duration? = none) -> Listing {
   body = "\{\"signalers\":\{\"A\":[{entries}]\}\}"
-  report = Report.parse(body, second(100), second(101), clock_lag, Set.of(["A"]))
+  report = Report.parse(body, second(100), second(101), clock_lag, second(0), Set.of(["A"]))
   report.signalers.get("A") else panic("it's listed")
 }
 
@@ -97,7 +108,7 @@ test "a slow clock's trips are moved as passages are, and keep their listed time
 test "a signaler that names pigs lists no trips, though another in its answer does" {
   trip = "[\{\"at\":\"{second(50)}\"\}]"
   body = "\{\"signalers\":\{\"A\":{trip},\"B\":{trip}\}\}"
-  report = Report.parse(body, second(100), second(101), none, Set.of(["A"]))
+  report = Report.parse(body, second(100), second(101), none, second(0), Set.of(["A"]))
   expect report.signalers.get("B") == Listing { has_nameless_entry: true }
 }
 
@@ -164,7 +175,7 @@ test "whatever a signaler lists, no entry denies a pig that it may be of, or hid
   var watch = sample_watch([sample_launch(), Launch { ..sample_launch(), id: "P2" }])
   for turn, entries in answers {
     asked_at = second(100 * (turn + 1))
-    report = Report.parse(answer_body(entries, asked_at), asked_at, asked_at + 1s, none)
+    report = Report.parse(answer_body(entries, asked_at), asked_at, asked_at + 1s, none, second(0))
     before = watch.pigs
     for station in [north, south] { watch.hear(station, :answered(report)) }
     expect watch.meter.samples.last()?.at == asked_at

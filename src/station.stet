@@ -51,7 +51,7 @@ fn Allowance.spacing(self) -> Duration {
 
 // Waits for a turn, and asks one address for the passages, and for the meter's readings from
 // `meter_since` on.
-fn Station.ask(self, site: web.Site, meter_since: Moment) -> Reply {
+fn Station.ask(self, site: web.Site, meter_since: Moment, first_launch: Moment) -> Reply {
   claim before web.Client.send(_, _, _) { rate_limit.wait_for_turn returned _ }
   claim web.Client.send.calls.size <= 1
 
@@ -77,7 +77,7 @@ fn Station.ask(self, site: web.Site, meter_since: Moment) -> Reply {
   date = time.parse_http(response.header("date") else "", answered_at)
   clock_lag = slow_clock_lag(date, asked_at)
   report = Report.parse(
-    response.body, asked_at, answered_at, clock_lag, @tripping_signalers,
+    response.body, asked_at, answered_at, clock_lag, first_launch, @tripping_signalers,
   ) catch e {
     clock_fault = if clock_lag is none { "" } else { "; {slow_clock_fault}" }
     return Reply { outcome: :failed(:faulty("its answer can't be read: {e}{clock_fault}")) }
@@ -88,12 +88,12 @@ fn Station.ask(self, site: web.Site, meter_since: Moment) -> Reply {
 
 // Asks the usual address, and then the backup if that can't be reached, and hasn't asked for a
 // pause.
-fn Station.poll(self, meter_since: Moment) -> Ending {
+fn Station.poll(self, meter_since: Moment, first_launch: Moment) -> Ending {
   claim never uses Http except [Station.ask]
   claim Station.ask.calls.size <= 2 and (fails or Station.ask called)
 
   // The backup is asked the same thing, and only once the usual address has been tried in vain.
-  claim before Station.ask(_, site, since) {
+  claim before Station.ask(_, site, since, _) {
     since == meter_since
       and if Station.ask called {
         @backup_site == site
@@ -108,7 +108,7 @@ fn Station.poll(self, meter_since: Moment) -> Ending {
 
   // Whichever address gives status 200, its outcome is passed on as it is.
   claim if succeeds {
-    every Station.ask(_, _, _) returned reply {
+    every Station.ask(_, _, _, _) returned reply {
       reply.outcome is :failed(:unreachable(_)) or result.outcome == reply.outcome
     }
   }
@@ -116,12 +116,13 @@ fn Station.poll(self, meter_since: Moment) -> Ending {
   // If none does, the station is unreachable.
   claim if succeeds {
     (result.outcome is :failed(:unreachable(_)))
-      == every Station.ask(_, _, _) returned reply { reply.outcome is :failed(:unreachable(_)) }
+      == every Station.ask(_, _, _, _) returned reply { reply.outcome is :failed(:unreachable(_)) }
   }
 
   // It isn't given up while there's a backup to ask.
   claim if succeeds and result.outcome is :failed(:unreachable(_)) and @backup_site is not none {
-    Station.ask.calls.size == 2 or any Station.ask(_, _, _) returned reply { reply.asks_for_pause }
+    Station.ask.calls.size == 2
+      or any Station.ask(_, _, _, _) returned reply { reply.asks_for_pause }
   }
 
   claim if succeeds {
@@ -129,11 +130,11 @@ fn Station.poll(self, meter_since: Moment) -> Ending {
       == (Station.ask.calls.size == 2 and result.outcome is not :failed(:unreachable(_)))
   }
 
-  usual = @ask(@site, meter_since)
+  usual = @ask(@site, meter_since, first_launch)
   if usual.outcome is :failed(:unreachable(reason))
       and not usual.asks_for_pause
       and @backup_site is some(backup_site) {
-    backup = @ask(backup_site, meter_since)
+    backup = @ask(backup_site, meter_since, first_launch)
     if backup.outcome is :failed(:unreachable(backup_reason)) {
       return Ending { outcome: :failed(:unreachable("{reason}; backup: {backup_reason}")) }
     }
@@ -145,17 +146,22 @@ fn Station.poll(self, meter_since: Moment) -> Ending {
 }
 
 // Polls until the task is canceled, and passes on each ending. The meter's history is fetched from
-// `start` on.
-pub fn Station.keep_polling(self, start: Moment, deliver: fn(take Ending)) {
+// the first launch on.
+pub fn Station.keep_polling(self, first_launch: Moment, deliver: fn(take Ending)) {
   spacing = @allowance.spacing()
   with Turns = rate_limit.Limiter.new(rate_limit.WindowLimit { n: 1, per: spacing }, margin: 0s) {
     // An earlier run of the watch may have polled just now.
     Turns.pause(spacing)
 
-    var meter_since = start
+    var meter_since = first_launch
     loop {
-      ending = @poll(meter_since) catch tasks.CancelReason(_) { return }
-      if ending.outcome is :answered(report) { meter_since = report.logged_until else meter_since }
+      ending = @poll(meter_since, first_launch) catch tasks.CancelReason(_) { return }
+
+      // An answer may have nothing but misdated readings, so the next poll never asks from earlier.
+      if ending.outcome is :answered(report) and report.logged_until is some(until) {
+        meter_since = max(meter_since, until)
+      }
+
       deliver(ending)
     }
   }

@@ -84,6 +84,15 @@ test "each poll asks for the readings since the latest one" {
   ]
 }
 
+test "an answer with only a misdated reading doesn't send the next poll back" {
+  seen = exchange(40s, request => {
+    at = Moment.from_seconds(if request == 0 { 7 } else { 3 })
+    response_steps(30, 200, "\{\"meter\":[\{\"at\":\"{at}\",\"total_m3\":1\}]\}")
+  })
+
+  expect seen.requests[2] == seen.requests[1]
+}
+
 // In each, TIME stands for the entry's own time.
 table LogEntry | json: Str {
   good         | `{"at":"TIME","total_m3":1}`

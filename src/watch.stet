@@ -143,6 +143,10 @@ spec fn has_only_tripped(pig: Pig, before: Pig) -> Bool {
   }
 }
 
+spec fn is_all_counted(report: Report, meter: Meter) -> Bool {
+  report.is_meter_sound and every reading in report.readings { meter.readings.has(reading) }
+}
+
 spec fn is_placed(pig: Pig, before: Pig, meter: Meter, is_meter_read: Bool) -> Bool {
   if pig.last != before.last {
     return pig.last > before.last and pig.position == pig.route.points[pig.last].chainage
@@ -233,6 +237,13 @@ pub fn Watch.hear(edit self, station: Size, outcome: Outcome, is_on_backup: Bool
     @meter == old @meter
   }
 
+  // No reading is skipped without making its answer faulty.
+  claim if outcome is :answered(report)
+      and @config.stations[station].has_meter
+      and not is_all_counted(report, @meter) {
+    @links[station] is :troubled(:faulty(_))
+  }
+
   // Each answer from the meter's station settles whether it's stale, and nothing else does.
   claim if outcome is :answered(report) and @config.stations[station].has_meter {
     if @meter.samples.last() is some(latest)
@@ -300,6 +311,7 @@ fn Watch.apply_report(edit self, station: Station, report: Report) -> List<Text>
 
   claim every i in 0..@pigs.size { @pigs[i].position >= (old @pigs)[i].position }
   claim if report.clock_lag is not none { not result.is_empty() }
+  claim if station.has_meter and not is_all_counted(report, @meter) { not result.is_empty() }
 
   var faults = List<Text>()
   if report.clock_lag is not none { faults.push(slow_clock_fault) }
@@ -309,11 +321,14 @@ fn Watch.apply_report(edit self, station: Station, report: Report) -> List<Text>
 
   // The flow comes first, so that a passage in the same report leaves the pig at its signaler.
   if station.has_meter {
-    if not report.is_meter_sound {
+    for reading in report.readings { @meter.record(reading) }
+
+    // A reading can be in order in its own answer, and yet be older than one from an earlier
+    // answer.
+    if not (report.is_meter_sound and report.readings.all(reading => @meter.has_counted(reading))) {
       faults.push("its meter's readings are missing or impossible")
     }
 
-    for reading in report.readings { @meter.record(reading) }
     for edit pig in @pigs { pig.advance(@meter) }
   }
 
