@@ -148,6 +148,20 @@ test "a passage with an unreadable time that follows a denial counts as of its a
   })
 }
 
+test "a station with 100,000 unreadable signalers doesn't flood the board" {
+  with_watch(watch => {
+    pass_a()
+    wait_until("09:10:00")
+    Peers.list_unknown("B", List.filled_by(100_000, i => "\"x{i}\":[1]"))
+    board = board_at(watch, "09:10:00")
+    expect whereabouts(board, "A")?.0 == 4_200.0
+    expect alarms(board) is [alarm]
+      and alarm.strip_prefix("FAULTY: Station B: ") is some(reason)
+      and reason.size == 503
+      and reason.ends_with("...")
+  })
+}
+
 // ## A meter's log that stops
 
 const stale_meter = "STALE METER: no reading since 08:10:00"

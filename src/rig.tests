@@ -13,6 +13,7 @@ pub fn today(clock: Str) -> Moment {
 // Each map's key is a signaler, whose name is also its station's address.
 pub shared type Stations {
   entries: Map<Text, Text> = Map(),
+  unknown_signalers: Map<Text, Text> = Map(),  // what a station lists besides its own
   clock_lags: Map<Text, Duration> = Map(),
   delays: Map<Text, Duration> = Map(),
   log_begins: Moment? = none,
@@ -24,6 +25,10 @@ pub shared type Stations {
 pub fn Stations.new() -> Stations { Stations {} }
 
 pub fn Stations.list(edit self, signaler: Str, entries: Str) { @entries[signaler] = entries }
+
+pub fn Stations.list_unknown(edit self, signaler: Str, listings: [Text]) {
+  @unknown_signalers[signaler] = listings.map(listing => ",{listing}").join("")
+}
 
 pub fn Stations.set_clock_back(edit self, signaler: Str, lag: Duration) {
   @clock_lags[signaler] = lag
@@ -63,7 +68,8 @@ pub fn meter_log(
 pub Stations is Peers {
   fn respond(edit self, request: PeerRequest) -> FakeResponse {
     signaler = request.peer.upper_ascii()
-    var body = "\"signalers\":\{\"{signaler}\":[{@entries.get(signaler) else ""}]\}"
+    unknown = @unknown_signalers.get(signaler) else ""
+    var body = "\"signalers\":\{\"{signaler}\":[{@entries.get(signaler) else ""}]{unknown}\}"
     if request.query.get("meter_since") is some(text) {
       since = time.parse(text) else panic("that's a time")
       log = meter_log(
