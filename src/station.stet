@@ -25,8 +25,14 @@ pub data Station {
   tripping_signalers: Set<Text> = Set(),
 }
 
+const max_fault_chars = 500
+
+// A fault's reason may quote the station, so it's cut short, with three dots, lest it bury the
+// board.
+type FaultReason = Text where it.char_count() <= max_fault_chars + 3
+
 // Each case holds the reason, for the controller to read.
-pub type Trouble = unreachable(Text) | faulty(Text)
+pub type Trouble = unreachable(Text) | faulty(FaultReason)
 
 pub type Outcome = answered(Report) | failed(Trouble)
 
