@@ -91,8 +91,8 @@
   go by the trips' times, whatever order they were heard in.
 - A pig past both windows is only OVERDUE while its next signaler has a waiting trip, or a STRAY
   TRIP, from after the pig's last report. That holds even if it was STUCK before.
-- A slow clock is named in the reason even if its answer is garbled. With a status other than 200,
-  the station is just UNREACHABLE.
+- A slow clock is named in the reason even if its answer is garbled, unless the reason is cut before
+  that. With a status other than 200, the station is just UNREACHABLE.
 - Only a readable answer from the meter's station settles whether the meter is stale, so a failed
   poll leaves that as it was. A meter with no usable reading yet isn't stale. One whose long log is
   still being fetched is. The alarm comes just before the stations', and changes no other.

@@ -27,6 +27,8 @@ ALARM UNREACHABLE: South: it answered with status 503
 | FAULTY | A station's latest answer was garbled, incomplete or impossible, or showed that its clock is slow |
 | STRAY TRIP | A signaler tripped when no pig was due or late there, and no later trip there has gone to a pig |
 
+A FAULTY reason of over 500 characters is cut to its first 500, followed by `...`.
+
 If the meter's first usable reading is later than the last report, or the launch, of a pig in the
 line, that pig's lines end with a warning such as `flow before 08:40:00 is unknown`. The pig may
 then be farther on than shown.
@@ -315,8 +317,8 @@ Polls:
 - Which replies count as unreachable or ask for a pause, and the two reasons in an alarm.
 - That stations really get no more than their allowance, at both addresses together, through delays,
   failures and restarts.
-- Which answers are FAULTY. Which entries can't be read, whose they are, and that they hide nothing
-  else.
+- Which answers are FAULTY, and where a reason is cut. Which entries can't be read, whose they are,
+  and that they hide nothing else.
 - That every listed trip is heard, and that just the ready ones are judged, oldest first. Which
   trips are repeats, and which stray trip has the alarm. Generated runs are compared with a slow
   model.

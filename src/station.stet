@@ -29,10 +29,14 @@ const max_fault_chars = 500
 
 // A fault's reason may quote the station, so it's cut short, with three dots, lest it bury the
 // board.
-type FaultReason = Text where it.char_count() <= max_fault_chars + 3
+pub type FaultReason = Text where it.char_count() <= max_fault_chars + 3
 
 // Each case holds the reason, for the controller to read.
 pub type Trouble = unreachable(Text) | faulty(FaultReason)
+
+pub fn fault_reason(full: Str) -> FaultReason {
+  if full.char_count() <= max_fault_chars { full } else { "{full.first_chars(max_fault_chars)}..." }
+}
 
 pub type Outcome = answered(Report) | failed(Trouble)
 
@@ -86,7 +90,8 @@ fn Station.ask(self, site: web.Site, meter_since: Moment, first_launch: Moment) 
     response.body, asked_at, answered_at, clock_lag, first_launch, @tripping_signalers,
   ) catch e {
     clock_fault = if clock_lag is none { "" } else { "; {slow_clock_fault}" }
-    return Reply { outcome: :failed(:faulty("its answer can't be read: {e}{clock_fault}")) }
+    reason = fault_reason("its answer can't be read: {e}{clock_fault}")
+    return Reply { outcome: :failed(:faulty(reason)) }
   }
 
   Reply { outcome: :answered(report) }

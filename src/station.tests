@@ -208,6 +208,18 @@ test "an error status is unreachable, and a garbled answer is faulty" {
   expect exchange(20s, _ => response_steps(30, 200, "<html>")).outcomes is [:failed(:faulty(_))]
 }
 
+test "a fault's reason is cut after 500 characters, however many bytes they take" {
+  letter = each("x", "é", "🐖")
+  expect fault_reason(letter.repeat(500)) == letter.repeat(500)
+  expect fault_reason(letter.repeat(each(501, 9_999))) == "{letter.repeat(500)}..."
+}
+
+test "the reason is short even if an answer that can't be read has a long name in it" {
+  body = "\{\"signalers\":\{\"{"x".repeat(9_999)}\":1\}\}"
+  expect exchange(20s, _ => response_steps(30, 200, body)).outcomes is [:failed(:faulty(reason))]
+    and reason.size <= 503
+}
+
 test "a station that asks for a wait gets it" {
   busy = "HTTP/1.1 429 Too Many Requests\r\nretry-after: 100\r\ncontent-length: 0\r\n\r\n"
   seen = exchange(130s, request => {

@@ -5,7 +5,7 @@ import ./meter { Meter }
 import ./pig { Launch, Pig, Sighting }
 import ./report { Listing, Passage, Report, Trip, slow_clock_fault }
 import ./route { Point }
-import ./station { Outcome, Station, Trouble }
+import ./station { Outcome, Station, Trouble, fault_reason }
 import ./trip_log { TripLog }
 
 // How a station's latest poll went.
@@ -279,7 +279,7 @@ pub fn Watch.hear(edit self, station: Size, outcome: Outcome, is_on_backup: Bool
         @meter_stale_since = @meter.stale_since(report.asked_at, @config.meter_stale_after)
       }
 
-      if faults.is_empty() { :working } else { :troubled(:faulty(faults.join("; "))) }
+      if faults.is_empty() { :working } else { :troubled(:faulty(fault_reason(faults.join("; ")))) }
     }
   }
 
