@@ -341,5 +341,5 @@ The whole program is also run against a simulated line:
 - Other runs have network faults, a reset, a wild total, a meter's log that has blanks, stops or
   begins late, a slow clock, an unreadable passage, or a restart after a missed signaler.
 - Over real sockets, it's run with up to 200 stations, 20 pigs and a month of readings, and with
-  16 MiB of unreadable passages or of trips. It's also run with 200 stations on their backups, while
-  16 MiB of trips are listed and withdrawn.
+  16 MiB of unreadable passages, trips, unknown signalers or a misdated log. It's also run with 200
+  stations on their backups, while 16 MiB of trips are listed and withdrawn.
