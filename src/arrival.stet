@@ -68,8 +68,8 @@ fn last_pace(pig: Pig) -> Pace {
         and every j in i + 1..pig.last { pig.sightings[j] is not :passed(_) } {
       direct = pace_from(pig, Start { point: i, at })
       across = pace_from(pig, pig.last_timed_before(pig.last))
-      result
-        == if not pig.is_timed_at(i) and across.is_slower_than(direct) { across } else { direct }
+      is_slower = across.distance * direct.time.micros() < direct.distance * across.time.micros()
+      result == if not pig.is_timed_at(i) and is_slower { across } else { direct }
     }
   }
 

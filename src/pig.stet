@@ -95,6 +95,11 @@ pub fn Pig.earliest_departure(self) -> Moment {
 // Returns true if the receiver has reported the pig, and so has any signaler just before it, at a
 // time that's no later.
 pub fn Pig.has_surely_arrived(self) -> Bool {
+  claim result
+    == (@last + 1 == @route.points.size and every point in max(@last - 1, 1)..=@last {
+      @sightings[point] is :passed(at) and at <= @last_seen_at()
+    })
+
   receiver = @sightings.size - 1
   :passed(arrived_at) = @sightings[receiver] else return false
   receiver == 1 or (@sightings[receiver - 1] is :passed(at) and at <= arrived_at)

@@ -1,5 +1,5 @@
 #!/usr/bin/env python3
-"""Runs the built watch against 16 MiB of unknown signalers, and 16 MiB of a misdated meter's log."""
+"""Runs the built watch against 16 MiB of unknown signalers, and 16 MiB of a misdated log."""
 import os
 import sys
 import time
