@@ -1,9 +1,10 @@
 # Notes
 
 ## Open questions about the spec
-- **Do a station's two addresses share its allowance?** Here they do, by rule 6, since they lead to
-  one logger. So "as soon as you can" is the station's next turn, and a station on its backup link
-  is heard half as often. If the allowance is really each link's, the backup could be asked at once.
+- **Do rules 5 and 9 allow the limit of the rule for trips?** Say P1 has lodged before B, which only
+  trips, or B missed it. If A's station is down when P2 trips B, or A gave P2 no usable time, P1
+  takes that trip, and P2 can be STUCK. The watch can't then tell this from two pigs that lag the
+  flow, where the trip is P1's. Here it's taken as the limit that the owner asked README.md to give.
 
 ## Rules that must always hold
 1. A pig's estimated position never moves backward while the watch runs.

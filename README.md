@@ -3,8 +3,8 @@
 Follows cleaning and inspection pigs along a pipeline. It polls the trackside signalers over HTTP,
 estimates each pig's position between them from the metered flow, and predicts two arrival windows at
 the next signaler: one by flow, and one by the pig's speed over its last segment. It prints a board
-whenever there's a passage, or its alarms, waiting trips or backup links change, and otherwise every
-30 seconds.
+whenever a pig is reported farther on, or its alarms, waiting trips or backup links change, and
+otherwise every 30 seconds.
 
 ```text
 2027-01-15 08:15:10 UTC, flow 360.0 m3/h at 08:15:00
@@ -171,6 +171,8 @@ ALARM STRAY TRIP: B at 09:47:50
   takes that pig's trip, even if it has lodged or was missed here. The late pig is then shown as
   having just passed, and the due one can be STUCK though it's moving. That's so whether the station
   before is down, missed the due pig, or gave it an untimed passage.
+- A trip can go to a pig that the signaler just before is still denying. At the line's first
+  signaler, two pigs that lag the flow can still be swapped.
 - Pigs that travel together count as one at a signaler that only trips, and the others can be STUCK.
 - If any signaler only trips, every pig in the line has to be in the file. Another's trips are taken
   for those of a pig that is, or are stray.
@@ -178,17 +180,33 @@ ALARM STRAY TRIP: B at 09:47:50
   while the meter's total has dipped. A restarted watch judges every trip anew.
 - If the meter's station is down for longer than a trip waits, the trip is judged without the meter,
   and every pig that could have made it counts as due. A false trip then goes to a pig, which can be
-  STUCK in the next segment though it's moving.
+  STUCK in the next segment though it's moving. The wait can also run out with a working meter:
+  while the trip is in the future, between slow polls, or while a long log is being fetched.
 - A spurious entry that names a pig is believed like any false report. After a denial, that's so
   even if its time can't be read. The pig is then shown too far on, and can be STUCK in the next
   segment.
+- A passage that's dated before the launch is taken for an earlier run's, even if a clock is just
+  30 s slow, or the date is 1970. One whose `pig` is blank, or differs in case or spacing, is taken
+  for another pig's. Either can get a moving pig called STUCK, with nothing FAULTY.
+- A clock that's under a minute fast can date a passage after the pig's real trip just beyond it.
+  The trip is then stray, and the pig STUCK.
+- An old answer from a cache denies pigs like a new one, so it can get one called STUCK. Its Date
+  passes for a slow clock.
 - A slow clock isn't noticed if its station sends no Date. Its passages then seem early, or from
   before the launch, so a moving pig can be called STUCK.
 - A Date shows only how slow the clock is now. If the clock was changed after a passage, that
   passage can get the wrong time, and so be taken for an earlier run's, or one of those for this
   run's. A passage that the watch has already taken keeps its time.
 - If the slow clock is the meter's, its flow seems early. The estimate then falls behind after each
-  passage, and the meter may be called stale.
+  passage, the meter may be called stale, and a real trip can be stray.
+- If the meter's clock is fast, or its log has a long gap around a passage, flow from before the
+  passage can count as after it. A pig can then be STUCK when the pumps have only stopped.
+- A total that freezes and then catches up counts all at once. A pig that passed a signaler
+  meanwhile is shown too far on, with no alarm, or its trip is stray.
+- Flow during a gap in the log that ends in a reset is lost, with no warning. Pigs are then shown
+  behind, and their trips can be stray.
+- Once the flow has been metered, the expected arrival and the window by flow show the times of
+  readings. After a gap in the log, a late pig can look just due.
 - A log can't always show which readings are misdated. If they're as many as the sound ones that
   they clash with, the sound ones may be skipped instead. If they're still in order, as at the start
   of the log, they're believed with no alarm, and so are two readings alone that pass for newest
@@ -204,13 +222,16 @@ ALARM STRAY TRIP: B at 09:47:50
   behind by the rest of it.
 - A restarted watch shows each pig at the launcher, perhaps OVERDUE, until the stations' logs have
   caught it up. Its board warns of that until every station has been polled, even in vain.
+- A passage that's heard after a later signaler's may print no board, so `not reported by` can stand
+  until the next one.
 - While `url` is down, each poll takes two of a station's requests. So the station is heard half as
   often, and if its backup is down too, UNREACHABLE comes one request later.
 - A backup is only asked when it's needed, so one that has died isn't noticed until then.
 - Retry-After isn't seen if its answer's body is cut off, late or over 16 MiB. There's then no
-  pause, and the backup is asked.
+  pause, and the backup is asked. A date in Retry-After goes by the watch's clock, and a pause
+  doesn't outlast a restart.
 - Two watches don't share a station's allowance, so together they can exceed it. So can one watch
-  whose file has one logger as two stations, under different host names or addresses.
+  whose file has one logger as two stations, under different host names, addresses or queries.
 
 ## What's proved, and what's tested
 
@@ -219,7 +240,7 @@ start from the file and the answers as the watch has read them, and end at its l
 a signaler *denies* a pig when the watch takes its answer to mean that the pig hasn't passed.
 
 The proofs go by the times and volumes that the watch has worked out, which may not be the true
-ones. So a moving pig can still be called STUCK. Limits and REVIEWS.md give the known cases.
+ones. So a moving pig can still be called STUCK. Limits gives the known cases.
 
 ### Proved
 
@@ -229,9 +250,10 @@ Position:
 - An answer that reports a pig farther on puts it at that signaler's chainage exactly.
 - Otherwise, only an answer from the meter's station moves it. It goes to the last report's
   chainage, plus the volume since then divided by the cross-section.
-- The watch counts its work as done just when every pig has been reported by the receiver, and by any
-  signaler just before it at a time that's no later. Until then, each pig that the receiver has
-  reported without that is UNCONFIRMED, and no other is.
+- A pig's arrival is confirmed just when the receiver has reported it, and so has any signaler just
+  before that, at a time that's no later. The watch counts its work as done just when every pig's
+  is.
+- A pig is UNCONFIRMED just when the receiver has reported it, and its arrival isn't confirmed.
 
 Windows and alarms:
 - The window by flow has lapsed just when the meter has counted enough, since the pig's last report,
@@ -286,9 +308,9 @@ Signalers that only trip:
 The meter:
 - Its history comes only from the answers' readings, and its volume never falls. Flow is taken to be
   even between readings, however far apart they are.
-- Each reading that's been read from an answer is counted, or was before, or else that answer is
-  FAULTY. So is an answer whose log was found unsound. Finding which readings are out of order, and
-  that this makes the log unsound, are only tested.
+- Each reading that's taken from its log has been counted, or else that answer is FAULTY. So is an
+  answer whose log was found unsound. Finding which readings are out of order, and that skipping one
+  makes the log unsound, are only tested.
 - No more is counted than the top flow, of 100 m/s, could have brought since flow was last counted.
 - Until a fall is taken for a reset, each rise above the highest total so far is counted in full, if
   it's within the top flow. The climb back to that total isn't counted.
@@ -314,6 +336,8 @@ Polls:
 - Reading the file, and reading and timing the stations' answers. That includes the cross-section,
   the top flow, the window's width, the meter's age limit and where the meter's log is fetched from.
 - Handing each poll's result to the watch, under the right station and with its backup link noted.
+- That the watch exits when its work is done, and not before.
+- That it keeps track of which passages are untimed.
 - Which replies count as unreachable or ask for a pause, and the two reasons in an alarm.
 - That stations really get no more than their allowance, at both addresses together, through delays,
   failures and restarts.
