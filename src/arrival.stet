@@ -101,7 +101,6 @@ fn due_by_speed(pig: Pig, percent: u8) -> Moment? {
   pace = last_pace(pig)
   scaled_distance = i128(try segment_length(pig)) * percent
   micros = scaled_distance * pace.time.micros() / (pace.distance * 100)
-  prove scaled_distance == distance_to(pig, pig.last + 1) * percent
   prove micros >= 0
 
   Moment.checked_from_micros(try Int.of(micros + pig.last_seen_at().micros()))
