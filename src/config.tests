@@ -110,6 +110,8 @@ test "a line that makes no sense is refused" {
   expect refusal("http://north", "ftp://north")
     == "the station North needs a plain http:// or https:// URL"
   expect refusal("true", "false") == "exactly one station has to have has_meter set"
+  expect refusal(`"name": "South",`, `"name": "South", "has_meter": true,`)
+    == "exactly one station has to have has_meter set"
   expect refusal(
     "1.5}",
     `1.5}, {"id": "P1", "launched_at": "2027-01-15T09:00:00Z", "planned_speed_m_s": 1}`,
