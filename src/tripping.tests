@@ -189,6 +189,26 @@ test "a watch that starts late catches up on a mixed line, whichever station ans
   })
 }
 
+// By their listed times, C's trip would come first and go to P1, and B's would then confirm that.
+test "trips are judged in their true order, so a slow clock's false one doesn't end the watch" {
+  Peers.set_clock_back("C", 1h)
+  with_line(Line { tripping: ["B", "C"], meter_at: "A" }.file(), () => {
+    pass("A", "09:00:00")
+    trip("B", ["10:00:00"])
+    list_trips("C", ["09:40:00"])
+    wait_until("10:45:01")
+    watch = start_command("line.json --refresh 1s")
+
+    board = board_at(watch, "10:45:01")
+    expect watch.wait_for_exit(1s) is none
+    expect whereabouts(board, "B") == (9_900.0, today("10:00:00"))
+    expect alarms(board) is [faulty, stray]
+      and faulty == "FAULTY: Station C: its clock is slow"
+      and stray.strip_prefix("STRAY TRIP: C at ") is some(clock)
+      and (today(clock) - today("10:40:00")).abs() <= 1s
+  })
+}
+
 test "a trip that begins or stops waiting prints a board" {
   with_line(all_tripping.file(), () => {
     watch = start_command("line.json --refresh 5h")
