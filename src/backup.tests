@@ -3,8 +3,7 @@
 // and the flow moves pigs at 1 m/s.
 import time
 import server/scenarios {
-  FakeResponse, HostProcess, PeerRequest, Peers, move_clock, peer_address, run_command, set_peer,
-  start_command,
+  FakeResponse, HostProcess, PeerRequest, Peers, move_clock, peer_address, set_peer, start_command,
 }
 import ./main
 import ./rig { alarms, board_at, meter_log, today, wait_until, whereabouts }
@@ -209,27 +208,5 @@ test "going onto the backup link, or off it, prints one board" {
     set_peer("south", :ok)
     expect not board_at(watch, "08:15:00").contains("backup")
     expect watch.stdout().count(" UTC, ") == printed + 2
-  })
-}
-
-// Good addresses are shown by the file's being refused only for its second pig.
-test "a file with a bad or repeated backup_url ends with 2, and says so" {
-  (north_backup, south_backup, complaint) = each(
-    ("http://127.0.0.1:9001", "http://127.0.0.1:9002", "the pig P1 is listed twice"),
-    ("", "ftp://127.0.0.1:9002", "the station South needs"),
-    ("", "http://127.0.0.1:8002/", "8002 is listed twice"),
-    ("", "HTTP://127.0.0.1:8001", "8001 is listed twice"),
-    ("http://127.0.0.1/spare", "http://127.0.0.1:80/spare", "spare is listed twice"),
-  )
-  line = line_file(has_p2: complaint.contains("P1"))
-    .replace("P2", "P1")
-    .replace("\"{peer_address("north-backup")}\"", "\"{north_backup}\"")
-    .replace(`"backup_url": "",`, "")
-    .replace("\"{peer_address("south-backup")}\"", "\"{south_backup}\"")
-    .replace("\"{peer_address("north")}\"", `"http://127.0.0.1:8001"`)
-    .replace("\"{peer_address("south")}\"", `"http://127.0.0.1:8002"`)
-  with_line(line, () => {
-    run = run_command("line.json")
-    expect run.exit_code == 2 and run.stdout == "" and run.stderr.contains(complaint)
   })
 }

@@ -1,9 +1,7 @@
 // These tests run the real main against stations whose instruments are at fault. A, B and C are at
 // 3,600, 7,200 and 10,800 m, each at its own station, and A's has the meter. P1 is launched at
 // 08:00, and the flow moves it at 1 m/s.
-import server/scenarios {
-  HostProcess, Peers, move_clock, peer_address, run_command, set_peer, start_command,
-}
+import server/scenarios { HostProcess, Peers, move_clock, peer_address, set_peer, start_command }
 import ./main
 import ./rig { Stations, alarms, board_at, today, wait_until, whereabouts }
 
@@ -21,13 +19,13 @@ fn station_entry(signaler: Str, chainage: Int) -> Text {
     """
 }
 
-fn line_file(settings: Str, pig_count: Size = 1) -> Text {
+fn line_file(settings: Str) -> Text {
   pig = "\{\"id\": \"P1\", \"launched_at\": \"{today("08:00:00")}\", \"planned_speed_m_s\": 1\}"
   """
     \{"bore_mm": 500, {settings}
      "stations": [{station_entry("A", 3_600)}, {station_entry("B", 7_200)},
        {station_entry("C", 10_800)}],
-     "pigs": [{List.filled(pig_count, pig).join(", ")}]\}
+     "pigs": [{pig}]\}
     """
 }
 
@@ -193,22 +191,6 @@ test "the line's file says how soon the meter is stale" {
     wait_until("08:12:00")
     expect not watch.stdout().contains("ALARM")
     expect alarms(board_at(watch, "08:12:01")) == [stale_meter]
-  })
-}
-
-// A good value is shown by the file's being refused only for its second pig.
-test "a file with a bad meter_stale_after_s ends with 2, and names it" {
-  (value, pig_count, complaint) = each(
-    ("0", 1, "meter_stale_after_s"),
-    ("86401", 1, "meter_stale_after_s"),
-    ("1.5", 1, "meter_stale_after_s"),
-    ("1", 2, "twice"),
-    ("86400", 2, "twice"),
-  )
-  line = line_file("\"meter_stale_after_s\": {value},", pig_count)
-  scenarios.run(main.main, autostart: false, files: [("line.json", line)], () => {
-    run = run_command("line.json")
-    expect run.exit_code == 2 and run.stdout == "" and run.stderr.contains(complaint)
   })
 }
 

@@ -126,9 +126,14 @@ pub fn Line.file(self) -> Text {
   "\{\"bore_mm\": 500, \"stations\": [{stations.join(",")}], \"pigs\": [{pigs.join(",")}]\}"
 }
 
+// Runs a scene in which this text is in line.json.
+pub fn with_file(text: Text, scene: fn()) {
+  scenarios.run(main.main, autostart: false, files: [("line.json", text)], scene)
+}
+
 // Starts the scene a minute before the launch.
 pub fn with_line(line: Text, scene: fn()) {
-  scenarios.run(main.main, autostart: false, files: [("line.json", line)], () => {
+  with_file(line, () => {
     move_clock(-61m)
     scene()
   })

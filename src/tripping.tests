@@ -1,8 +1,7 @@
 // These tests run the real main against signalers that only trip. Unless one says otherwise, A, B
 // and C are at 3,600, 7,200 and 10,800 m, each at its own station. P1 is launched at 08:00, and the
 // flow moves pigs at 1 m/s.
-import server/scenarios { Peers, run_command, set_peer, start_command }
-import ./main
+import server/scenarios { Peers, set_peer, start_command }
 import ./rig {
   Line, Stations, alarms, board_at, is_near, list_trips, pass, today, trip, wait_until, whereabouts,
   with_line, with_watch,
@@ -216,26 +215,5 @@ test "a trip that begins or stops waiting prints a board" {
     expect board_at(watch, "09:00:01").ends_with("A tripped at 09:00:01, not yet matched")
 
     expect not board_at(watch, "09:01:00").contains("not yet matched")
-  })
-}
-
-// A good value is shown by the file's being refused only for its second pig.
-test "a file with a bad names_pigs or trip_gap_s ends with 2, and names it" {
-  (names_pigs, gap, complaint) = each(
-    (`"no"`, "", "names_pigs"),
-    ("false", `"trip_gap_s": -1,`, "trip_gap_s"),
-    ("false", `"trip_gap_s": 3601,`, "trip_gap_s"),
-    ("false", `"trip_gap_s": 1.5,`, "trip_gap_s"),
-    ("false", `"trip_gap_s": 0,`, "twice"),
-    ("true", `"trip_gap_s": 3600,`, "twice"),
-  )
-  p2_launch: Text? = if complaint == "twice" { "08:00:00" } else { none }
-  line = Line { ..all_tripping, p2_launch }.file()
-    .replace("P2", "P1")
-    .replace(`"names_pigs": false`, "\"names_pigs\": {names_pigs}")
-    .replace(`"bore_mm": 500,`, "\"bore_mm\": 500, {gap}")
-  scenarios.run(main.main, autostart: false, files: [("line.json", line)], () => {
-    run = run_command("line.json")
-    expect run.exit_code == 2 and run.stdout == "" and run.stderr.contains(complaint)
   })
 }
