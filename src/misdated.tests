@@ -3,7 +3,8 @@
 import server/scenarios { Peers, start_command, wait }
 import ./report { Report }
 import ./rig {
-  Line, Stations, alarms, board_at, today, wait_until, whereabouts, with_line, with_watch,
+  Line, Stations, alarms, board_at, latest_board, today, wait_until, whereabouts, with_line,
+  with_watch,
 }
 import ./samples { north, sample_watch, second }
 import ./watch { Watch }
@@ -26,11 +27,11 @@ fn first_board(clock: Str) -> Text {
   wait_until(clock)
   watch = start_command("line.json --refresh 1s")
   wait(15s)
-  watch.stdout().trim().split_text("\n\n").last() else panic("a board has been printed")
+  latest_board(watch)
 }
 
 fn expect_at_3000_m(expected_alarms: [Str]) {
-  with_line(Line {}.file(), () => {
+  with_line(Line {}, () => {
     board = first_board("08:50:01")
     expect whereabouts(board, "the launcher")?.0 == 3_000.0
     expect alarms(board) == expected_alarms.map(alarm => "{alarm}")
@@ -55,7 +56,7 @@ test "a log that's listed newest first counts" {
 
 test "a lodged pig is still stuck after a restart, though a reading is misdated" {
   reboot(today("09:10:00"), 1)
-  with_line(Line {}.file(), () => {
+  with_line(Line {}, () => {
     expect alarms(first_board("09:20:01"))
       == ["STUCK: P1 is between the launcher (0 m) and A (3,600 m)", faulty_meter]
   })

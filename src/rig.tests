@@ -1,40 +1,140 @@
-// Simulated stations for the real main to poll, each with one signaler. The meter shows a flow of
-// 1 m/s in a bore of 500 mm, from 08:00 on.
+// A simulated line for the real main to poll. Its meter shows a flow of 1 m/s in a bore of 500 mm,
+// from 08:00 on. A signaler goes by its name, such as "B", and a station by its address, such as
+// "b" or "south".
+import json
 import time
 import server/scenarios {
   FakeResponse, HostProcess, PeerRequest, Peers, move_clock, peer_address, start_command, wait,
 }
 import ./main
+import ./station { Allowance }
 
 pub fn today(clock: Str) -> Moment {
   time.parse("2027-03-01T{clock}Z") else panic("that's a time")
 }
 
-// Each map's key is a signaler, whose name is also its station's address.
+// Returns a time, counted in seconds from 08:00.
+pub fn moment(second: Int) -> Moment { today("08:00:00") + 1s * second }
+
+// ## The line
+
+pub data LineStation { name: Text, address: Text, signalers: List<Text> = [] }
+
+pub const station_each: List<LineStation> = [
+  LineStation { name: "Station A", address: "a", signalers: ["A"] },
+  LineStation { name: "Station B", address: "b", signalers: ["B"] },
+  LineStation { name: "Station C", address: "c", signalers: ["C"] },
+]
+
+pub const north_and_south: List<LineStation> = [
+  LineStation { name: "North", address: "north", signalers: ["A"] },
+  LineStation { name: "South", address: "south", signalers: ["B", "C"] },
+]
+
+// `launch` is in seconds from 08:00.
+pub data LinePig { id: Text = "P1", launch: Int = 0, planned_speed: F64 = 1.0 }
+
+// Returns P1, and a P2 that's launched at this time.
+pub fn two_pigs(p2_launch: Str, planned_speed: F64 = 1.0) -> List<LinePig> {
+  launch = (today(p2_launch) - moment(0)).seconds()
+  [LinePig { planned_speed }, LinePig { id: "P2", launch, planned_speed }]
+}
+
+pub data Line {
+  stations: List<LineStation> = station_each,
+  meter_at: Text = "c",
+  allowance: Allowance = Allowance { requests: 5, per_seconds: 50 },
+  has_backups: Bool = false,  // Each is at its station's address, followed by "-backup".
+  sends_dates: Bool = true,
+  chainages: [Int; 3] = [3_600, 7_200, 10_800],  // of A, B and C, in meters
+  tripping: List<Text> = [],                     // the signalers that only trip
+  pigs: List<LinePig> = [LinePig {}],
+  meter_stale_after_s: Int? = none,
+  scene_begins: Text = "07:59:00",
+}
+
+fn Line.chainage(self, signaler: Str) -> Int { @chainages[signaler[0] - 'A'] }
+
+fn Line.signaler_entry(self, name: Str) -> Text {
+  kind = if @tripping.has(name) { `, "names_pigs": false` } else { "" }
+  "\{\"name\": \"{name}\", \"chainage_m\": {@chainage(name)}{kind}\}"
+}
+
+fn Line.station_entry(self, station: LineStation) -> Text {
+  backup = if @has_backups {
+    "\"backup_url\": \"{peer_address("{station.address}-backup")}\","
+  } else {
+    ""
+  }
+
+  """
+    \{"name": "{station.name}", "url": "{peer_address(station.address)}", {backup}
+     "allowance": {json.encode(@allowance)}, "has_meter": {station.address == @meter_at},
+     "signalers": [{station.signalers.map(name => @signaler_entry(name)).join(",")}]\}
+    """
+}
+
+fn LinePig.entry(self) -> Text {
+  """
+    \{"id": "{@id}", "launched_at": "{moment(@launch)}", "planned_speed_m_s": {@planned_speed}\}
+    """
+}
+
+fn Line.file(self) -> Text {
+  stale_after = @meter_stale_after_s.map(seconds => "\"meter_stale_after_s\": {seconds},") else ""
+  """
+    \{"bore_mm": 500, {stale_after}
+     "stations": [{@stations.map(station => @station_entry(station)).join(",")}],
+     "pigs": [{@pigs.map(pig => pig.entry()).join(",")}]\}
+    """
+}
+
+// ## The stations
+
+pub fn passage_entry(at: Moment, pig: Str = "P1") -> Text {
+  "\{\"pig\":\"{pig}\",\"at\":\"{at}\"\}"
+}
+
+pub fn trip_entry(at: Moment) -> Text { "\{\"at\":\"{at}\"\}" }
+
+// A station gives the same answer at both of its addresses, unless one is in `overrides`.
 pub shared type Stations {
-  entries: Map<Text, Text> = Map(),
+  line: Line = Line {},
+  entries: Map<Text, List<Text>> = Map(),      // by signaler
   unknown_signalers: Map<Text, Text> = Map(),  // what a station lists besides its own
   clock_lags: Map<Text, Duration> = Map(),
   delays: Map<Text, Duration> = Map(),
+  overrides: Map<Text, FakeResponse> = Map(),
   log_begins: Moment? = none,
   log_ends: Moment? = none,
   wrong_dates: Map<Moment, Moment> = Map(),  // by when the reading was really taken
   is_log_newest_first: Bool = false,
+  requests: List<PeerRequest> = [],
 }
 
 pub fn Stations.new() -> Stations { Stations {} }
 
-pub fn Stations.list(edit self, signaler: Str, entries: Str) { @entries[signaler] = entries }
+fn Stations.serve(edit self, line: Line) { @line = line }
 
-pub fn Stations.list_unknown(edit self, signaler: Str, listings: [Text]) {
-  @unknown_signalers[signaler] = listings.map(listing => ",{listing}").join("")
+// Replaces all that a signaler lists.
+pub fn Stations.list(edit self, signaler: Str, take entries: List<Text>) {
+  @entries[signaler] = entries
 }
 
-pub fn Stations.set_clock_back(edit self, signaler: Str, lag: Duration) {
-  @clock_lags[signaler] = lag
+pub fn Stations.list_unknown(edit self, station: Str, listings: [Text]) {
+  @unknown_signalers[station] = listings.map(listing => ",{listing}").join("")
 }
 
-pub fn Stations.set_delay(edit self, signaler: Str, delay: Duration) { @delays[signaler] = delay }
+pub fn Stations.set_clock_back(edit self, station: Str, lag: Duration) {
+  @clock_lags[station] = lag
+}
+
+pub fn Stations.set_delay(edit self, station: Str, delay: Duration) { @delays[station] = delay }
+
+// Unlike with `set_peer`, the address's requests are still recorded.
+pub fn Stations.override(edit self, address: Str, take response: FakeResponse) {
+  @overrides[address] = response
+}
 
 pub fn Stations.begin_log(edit self, at: Moment) { @log_begins = at }
 
@@ -46,107 +146,79 @@ pub fn Stations.misdate(edit self, taken_at: Moment, dated: Moment) {
 
 pub fn Stations.list_newest_first(edit self) { @is_log_newest_first = true }
 
+fn Stations.listing(self, signaler: Str) -> Text {
+  "\"{signaler}\":[{@entries.get(signaler)?.join(",") else ""}]"
+}
+
 // The meter logs on each minute, in which 11.781 cubic meters flow.
-pub fn meter_log(
-  from: Moment,
-  until: Moment,
-  wrong_dates: Map<Moment, Moment> = Map(),
-  is_newest_first: Bool = false,
-) -> Text {
-  launch = today("08:00:00")
+fn Stations.meter_log(self, since: Moment, now: Moment) -> Text {
+  (from, until) = (max(since, @log_begins else since), min(now, @log_ends else now))
   var totals = List<Text>()
-  for minute in (from - launch).seconds() / 60..=(until - launch).seconds() / 60 {
-    taken_at = launch + 1m * minute
-    at = wrong_dates.get(taken_at) else taken_at
+  for minute in (from - moment(0)).seconds() / 60..=(until - moment(0)).seconds() / 60 {
+    taken_at = moment(60 * minute)
+    at = @wrong_dates.get(taken_at) else taken_at
     totals.push("\{\"at\":\"{at}\",\"total_m3\":{7_000.0 + 11.781 * F64(minute)}\}")
   }
 
-  if is_newest_first { totals.reverse() }
+  if @is_log_newest_first { totals.reverse() }
   "[{totals.join(",")}]"
+}
+
+fn Stations.body(self, address: Str, request: PeerRequest) -> Text {
+  station = @line.stations.first_where(known => known.address == address) else panic("it's known")
+  own = station.signalers.map(signaler => @listing(signaler)).join(",")
+  signalers = "\"signalers\":\{{own}{@unknown_signalers.get(address) else ""}\}"
+  if address != @line.meter_at { return "\{{signalers}\}" }
+
+  since = time.parse(request.query.get("meter_since") else "") else panic("it's asked for")
+  "\{{signalers},\"meter\":{@meter_log(since, request.at)}\}"
 }
 
 pub Stations is Peers {
   fn respond(edit self, request: PeerRequest) -> FakeResponse {
-    signaler = request.peer.upper_ascii()
-    unknown = @unknown_signalers.get(signaler) else ""
-    var body = "\"signalers\":\{\"{signaler}\":[{@entries.get(signaler) else ""}]{unknown}\}"
-    if request.query.get("meter_since") is some(text) {
-      since = time.parse(text) else panic("that's a time")
-      log = meter_log(
-        max(since, @log_begins else since),
-        min(request.at, @log_ends else request.at),
-        @wrong_dates,
-        @is_log_newest_first,
-      )
-      body.add(",\"meter\":{log}")
-    }
+    expect request.route == ["GET", "status"]
+    @requests.push(request)
+    if @overrides.get(request.peer) is some(response) { return response }
 
-    date = time.format_http(request.at - (@clock_lags.get(signaler) else 0s))
-    delay_ms = (@delays.get(signaler) else 0s).ms()
-    FakeResponse { headers: [("date", date)], body: "\{{body}\}", delay_ms }
+    address = request.peer.trim_suffix("-backup")
+    date = time.format_http(request.at - (@clock_lags.get(address) else 0s))
+    FakeResponse {
+      headers: if @line.sends_dates { [("date", date)] } else { [] },
+      body: @body(address, request),
+      delay_ms: (@delays.get(address) else 0s).ms(),
+    }
   }
 }
 
 with Peers = Stations.new()
 
-// A is at 3,600 m and C at 10,800 m, and P1 is launched at 08:00.
-pub data Line {
-  b_chainage: Int = 7_200,
-  tripping: List<Text> = [],  // the signalers that only trip
-  meter_at: Text = "C",       // M is a station with no signaler.
-  p2_launch: Text? = none,
-  planned_speed: F64 = 1.0,
+pub fn requests_to(address: Str) -> List<PeerRequest> {
+  Peers.requests.filter(request => request.peer == address)
 }
 
-fn Line.station_entry(self, name: Str, signalers: Str) -> Text {
-  """
-    \{"name": "Station {name}", "url": "{peer_address(name.lower_ascii())}",
-     "allowance": \{"requests": 5, "per_seconds": 50\}, "has_meter": {name == @meter_at},
-     "signalers": [{signalers}]\}
-    """
-}
-
-fn Line.pig_entry(self, id: Str, launch: Str) -> Text {
-  """
-    \{"id": "{id}", "launched_at": "{today(launch)}", "planned_speed_m_s": {@planned_speed}\}
-    """
-}
-
-pub fn Line.file(self) -> Text {
-  var stations = List<Text>(), pigs: List<Text> = [@pig_entry("P1", "08:00:00")]
-  for (name, chainage) in [("A", 3_600), ("B", @b_chainage), ("C", 10_800)] {
-    signaler = """
-      \{"name": "{name}", "chainage_m": {chainage}, "names_pigs": {not @tripping.has(name)}\}
-      """
-    stations.push(@station_entry(name, signaler))
-  }
-
-  if @meter_at == "M" { stations.push(@station_entry("M", "")) }
-  if @p2_launch is some(launch) { pigs.push(@pig_entry("P2", launch)) }
-  "\{\"bore_mm\": 500, \"stations\": [{stations.join(",")}], \"pigs\": [{pigs.join(",")}]\}"
-}
+// ## Playing a scene
 
 // Runs a scene in which this text is in line.json.
 pub fn with_file(text: Text, scene: fn()) {
   scenarios.run(main.main, autostart: false, files: [("line.json", text)], scene)
 }
 
-// Starts the scene a minute before the launch.
-pub fn with_line(line: Text, scene: fn()) {
-  with_file(line, () => {
-    move_clock(-61m)
+pub fn with_line(line: Line, scene: fn()) {
+  Peers.serve(line)
+  with_file(line.file(), () => {
+    move_clock(today(line.scene_begins) - today("09:00:00"))  // A scene's clock starts at 09:00.
     scene()
   })
 }
 
 pub fn with_watch(line: Line, scene: fn(HostProcess)) {
-  with_line(line.file(), () => scene(start_command("line.json --refresh 10s")))
+  with_line(line, () => scene(start_command("line.json --refresh 10s")))
 }
 
 pub fn wait_until(clock: Str) { wait(today(clock) - Clock.now()) }
 
 pub fn list_trips(signaler: Str, clocks: [Str]) {
-  Peers.list(signaler, clocks.map(clock => "\{\"at\":\"{today(clock)}\"\}").join(","))
+  Peers.list(signaler, clocks.map(clock => trip_entry(today(clock))))
 }
 
 // Waits until the last of these times, and then has a signaler list them all.
@@ -158,16 +230,21 @@ pub fn trip(signaler: Str, clocks: [Str]) {
 // Waits until a time, and then has a signaler list the pig's passage, after any others.
 pub fn pass(signaler: Str, clock: Str, pig: Str = "P1") {
   wait_until(clock)
-  entry = "\{\"pig\":\"{pig}\",\"at\":\"{today(clock)}\"\}"
-  Peers.list(signaler, Peers.entries.get(signaler).map(listed => "{listed},{entry}") else entry)
+  Peers.list(signaler, (Peers.entries.get(signaler) else []) + [passage_entry(today(clock), pig)])
+}
+
+// ## Reading the board
+
+pub fn latest_board(watch: HostProcess) -> Text {
+  output = watch.stdout()
+  output.trim().split_text("\n\n").last() else panic("a board has been printed")
 }
 
 // Returns the board once each station has been polled after a time.
 pub fn board_at(watch: HostProcess, clock: Str) -> Text {
   wait_until(clock)
   wait(30s)
-  output = watch.stdout()
-  output.trim().split_text("\n\n").last() else panic("a board has been printed")
+  latest_board(watch)
 }
 
 pub fn alarms(board: Str) -> List<Text> {

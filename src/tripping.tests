@@ -3,15 +3,15 @@
 // flow moves pigs at 1 m/s.
 import server/scenarios { Peers, set_peer, start_command }
 import ./rig {
-  Line, Stations, alarms, board_at, is_near, list_trips, pass, today, trip, wait_until, whereabouts,
-  with_line, with_watch,
+  Line, LineStation, Stations, alarms, board_at, is_near, list_trips, pass, passage_entry, today,
+  trip, two_pigs, wait_until, whereabouts, with_line, with_watch,
 }
 
 with scenarios
 
 with Peers = Stations.new()
 
-const all_tripping = Line { tripping: ["A", "B", "C"], meter_at: "A" }
+const all_tripping = Line { tripping: ["A", "B", "C"], meter_at: "a" }
 
 const p1_stuck_before_a = "STUCK: P1 is between the launcher (0 m) and A (3,600 m)"
 
@@ -35,9 +35,14 @@ test "a pig is followed to the receiver by its trips, and a repeat after the gap
 test "of two pigs that are due, the first launched takes the trip, even by a slow clock" {
   (has_second_trip, is_slow) = (each(true, false), each(false, true))
   listed = if is_slow { ["08:46:00"[..], "08:51:00"] } else { ["09:06:00"[..], "09:11:00"] }
-  if is_slow { Peers.set_clock_back("A", 20m) }
-  meter_at = if is_slow { "M" } else { "A" }
-  with_watch(Line { ..all_tripping, p2_launch: "08:05:00", meter_at }, watch => {
+  var line = Line { ..all_tripping, pigs: two_pigs("08:05:00") }
+  if is_slow {
+    Peers.set_clock_back("a", 20m)
+    line.stations.push(LineStation { name: "Station M", address: "m" })
+    line.meter_at = "m"
+  }
+
+  with_watch(line, watch => {
     wait_until("09:06:00")
     list_trips("A", listed[..1])
     wait_until("09:11:00")
@@ -54,7 +59,7 @@ test "of two pigs that are due, the first launched takes the trip, even by a slo
 }
 
 test "a trip goes to a pig that's due before one that's late, which a later signaler then finds" {
-  with_watch(Line { ..all_tripping, p2_launch: "08:30:00" }, watch => {
+  with_watch(Line { ..all_tripping, pigs: two_pigs("08:30:00") }, watch => {
     trip("A", ["09:30:00"])
     board = board_at(watch, "09:40:00")
     expect is_near(board, "P2", "A", 4_200.0) and alarms(board) == [p1_stuck_before_a]
@@ -68,7 +73,12 @@ test "a trip goes to a pig that's due before one that's late, which a later sign
 
 test "pigs that lag the flow get their own trips, even if the station before is down" {
   has_outage = each(true, false)
-  line = Line { b_chainage: 3_900, tripping: ["B"], p2_launch: "08:10:00", planned_speed: 0.75 }
+  line = Line {
+    chainages: [3_600, 3_900, 10_800],
+    tripping: ["B"],
+    pigs: two_pigs("08:10:00", 0.75),
+  }
+
   with_watch(line, watch => {
     wait_until("09:15:00")
     if has_outage { set_peer("a", :status(503)) }
@@ -87,7 +97,8 @@ test "pigs that lag the flow get their own trips, even if the station before is 
 }
 
 test "a late pig keeps its trip from one that the signaler before hasn't reported" {
-  with_watch(Line { b_chainage: 3_620, tripping: ["B"], p2_launch: "08:10:00" }, watch => {
+  line = Line { chainages: [3_600, 3_620, 10_800], tripping: ["B"], pigs: two_pigs("08:10:00") }
+  with_watch(line, watch => {
     pass("A", "09:00:00")
     trip("B", ["09:00:25"])
     board = board_at(watch, "09:05:00")
@@ -97,7 +108,7 @@ test "a late pig keeps its trip from one that the signaler before hasn't reporte
 }
 
 test "a due pig that the signaler before has reported takes a trip from a late one" {
-  with_watch(Line { tripping: ["B"], p2_launch: "08:30:00" }, watch => {
+  with_watch(Line { tripping: ["B"], pigs: two_pigs("08:30:00") }, watch => {
     pass("A", "09:00:00")
     pass("A", "09:30:00", "P2")
     trip("B", ["10:30:00"])
@@ -173,10 +184,10 @@ test "a trip waits for a meter's log that has stopped, and then goes to the pig 
 test "a watch that starts late catches up on a mixed line, whichever station answers first" {
   order = each("abc", "acb", "bac", "bca", "cab", "cba")
   list_trips("A", ["09:00:00", "09:30:00"])
-  Peers.list("B", "\{\"pig\":\"P1\",\"at\":\"{today("10:00:00")}\"\}")
-  with_line(Line { p2_launch: "08:30:00", tripping: ["A", "C"], meter_at: "A" }.file(), () => {
+  Peers.list("B", [passage_entry(today("10:00:00"))])
+  with_line(Line { pigs: two_pigs("08:30:00"), tripping: ["A", "C"], meter_at: "a" }, () => {
     wait_until("10:10:00")
-    for i in 0..3 { Peers.set_delay(order[i..i + 1].upper_ascii(), 3s * i) }
+    for i in 0..3 { Peers.set_delay(order[i..i + 1], 3s * i) }
     watch = start_command("line.json --refresh 1s")
     board = board_at(watch, "10:10:10")
     expect is_near(board, "P1", "B", 7_800.0) and is_near(board, "P2", "A", 6_000.0)
@@ -190,8 +201,8 @@ test "a watch that starts late catches up on a mixed line, whichever station ans
 
 // By their listed times, C's trip would come first and go to P1, and B's would then confirm that.
 test "trips are judged in their true order, so a slow clock's false one doesn't end the watch" {
-  Peers.set_clock_back("C", 1h)
-  with_line(Line { tripping: ["B", "C"], meter_at: "A" }.file(), () => {
+  Peers.set_clock_back("c", 1h)
+  with_line(Line { tripping: ["B", "C"], meter_at: "a" }, () => {
     pass("A", "09:00:00")
     trip("B", ["10:00:00"])
     list_trips("C", ["09:40:00"])
@@ -209,7 +220,7 @@ test "trips are judged in their true order, so a slow clock's false one doesn't 
 }
 
 test "a trip that begins or stops waiting prints a board" {
-  with_line(all_tripping.file(), () => {
+  with_line(all_tripping, () => {
     watch = start_command("line.json --refresh 5h")
     trip("A", ["09:00:01"])
     expect board_at(watch, "09:00:01").ends_with("A tripped at 09:00:01, not yet matched")

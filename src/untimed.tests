@@ -4,7 +4,7 @@ import ./config { Config }
 import ./pig { Launch }
 import ./report { Listing, Passage, Trip }
 import ./rig {
-  Line, Stations, alarms, board_at, pass, today, trip, wait_until, whereabouts, with_watch,
+  Line, LinePig, Stations, alarms, board_at, pass, today, trip, wait_until, whereabouts, with_watch,
 }
 import ./route { Route }
 import ./samples { north, sample_config, sample_launch, second, south, trips_answer }
@@ -15,7 +15,7 @@ with scenarios
 
 with Peers = Stations.new()
 
-const close_line = Line { b_chainage: 3_900, tripping: ["B"], meter_at: "A" }
+const close_line = Line { chainages: [3_600, 3_900, 10_800], tripping: ["B"], meter_at: "a" }
 
 fn take_a_down() {
   wait_until("08:58:00")
@@ -25,7 +25,7 @@ fn take_a_down() {
 // A's station comes back, and lists P1's passage with this time.
 fn bring_a_back(clock: Str, listed_time: Str) {
   wait_until(clock)
-  Peers.list("A", "\{\"pig\":\"P1\",\"at\":\"{listed_time}\"\}")
+  Peers.list("A", ["\{\"pig\":\"P1\",\"at\":\"{listed_time}\"\}"])
   set_peer("a", :ok)
 }
 
@@ -69,7 +69,8 @@ test "a stray trip from before an untimed passage was heard may be the pig's" {
 
 // The pig goes at a steady 0.75 m/s, so only its window by speed keeps it from being stuck.
 test "a passage that's heard just before the next one doesn't make a slow pig seem fast" {
-  with_watch(Line { b_chainage: 3_900, planned_speed: 0.75 }, watch => {
+  pigs: List<LinePig> = [LinePig { planned_speed: 0.75 }]
+  with_watch(Line { chainages: close_line.chainages, pigs }, watch => {
     take_a_down()
     bring_a_back("09:26:00", "n/a")
     pass("B", "09:26:40")
