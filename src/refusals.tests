@@ -1,5 +1,5 @@
 // These tests run the real main on a sound file, after edits that should get it refused.
-import server/scenarios { run_command }
+import server/scenarios { CommandResult, run_command }
 import ./rig { with_file }
 
 with scenarios
@@ -50,6 +50,15 @@ fn expect_refusal(edits: [Edit], complaint: Str, arguments: Str = "line.json") {
 fn expect_no_complaint(take edits: List<Edit>) {
   edits.push(Edit { from: p1, to: "{p1}, {p1}" })
   expect_refusal(edits, "the pig P1 is listed twice")
+}
+
+test "a bad command line or file ends with 2" {
+  with_file("\{\}", () => {
+    expect run_command("").exit_code == 2
+    expect run_command("missing.json").exit_code == 2
+    expect run_command("line.json")
+      == CommandResult { exit_code: 2, stderr: "pigwatch: \"line.json\":1: bore_mm is needed\n" }
+  })
 }
 
 test "a file with a bad value ends with 2, and names it" {
@@ -107,5 +116,9 @@ test "settings at their limits, and sound backups, get no complaint" {
 }
 
 test "a refresh of under a second ends with 2, and names the option" {
-  expect_refusal([], "refresh", "line.json --refresh 999ms")
+  expect_refusal(
+    [],
+    each("refresh", "must be at least 1s"),
+    "line.json --refresh {each("0s", "999ms")}",
+  )
 }

@@ -31,8 +31,14 @@ pub const north_and_south: List<LineStation> = [
   LineStation { name: "South", address: "south", signalers: ["B", "C"] },
 ]
 
-// `launch` is in seconds from 08:00.
-pub data LinePig { id: Text = "P1", launch: Int = 0, planned_speed: F64 = 1.0 }
+pub data LinePig {
+  id: Text = "P1",
+  launch: Int = 0,  // in seconds from 08:00
+  planned_speed: F64 = 1.0,
+  // These two count only on a line that runs its pigs.
+  lodges_at: Int? = none,      // the chainage in meters beyond which the pig doesn't go
+  missed_at: List<Text> = [],  // the signalers that don't notice it
+}
 
 // Returns P1, and a P2 that's launched at this time.
 pub fn two_pigs(p2_launch: Str, planned_speed: F64 = 1.0) -> List<LinePig> {
@@ -49,6 +55,10 @@ pub data Line {
   chainages: [Int; 3] = [3_600, 7_200, 10_800],  // of A, B and C, in meters
   tripping: List<Text> = [],                     // the signalers that only trip
   pigs: List<LinePig> = [LinePig {}],
+  // If this is true, the pigs ride the flow, and the signalers list them with no help from the
+  // test.
+  runs_pigs: Bool = false,
+  log_interval_s: Int = 60,
   meter_stale_after_s: Int? = none,
   scene_begins: Text = "07:59:00",
 }
@@ -97,6 +107,30 @@ pub fn passage_entry(at: Moment, pig: Str = "P1") -> Text {
 
 pub fn trip_entry(at: Moment) -> Text { "\{\"at\":\"{at}\"\}" }
 
+// Returns what a signaler has listed by now of the pigs that ride the flow. One that only trips
+// does so twice for each.
+fn Line.entries_by(self, signaler: Str, now: Moment) -> List<Text> {
+  chainage = @chainage(signaler)
+  var entries = List<Text>()
+  for pig in @pigs {
+    if (pig.lodges_at else chainage) < chainage or pig.missed_at.has(signaler) { continue }
+    at = moment(pig.launch + chainage)
+    if @tripping.has(signaler) {
+      entries.append([at, at + 4s].filter(tripped => tripped <= now).map(trip_entry))
+    } else if at <= now {
+      entries.push(passage_entry(at, pig.id))
+    }
+  }
+
+  entries
+}
+
+// From the second `from` until the second `to`, the meter's total is too low by `cubic_meters`.
+pub data Dip { from: Int, to: Int, cubic_meters: Int }
+
+// From the second `from` until the second `to`, the meter logs this JSON in place of its total.
+pub data Blank { from: Int, to: Int, logged: Text }
+
 // A station gives the same answer at both of its addresses, unless one is in `overrides`.
 pub shared type Stations {
   line: Line = Line {},
@@ -109,6 +143,9 @@ pub shared type Stations {
   log_ends: Moment? = none,
   wrong_dates: Map<Moment, Moment> = Map(),  // by when the reading was really taken
   is_log_newest_first: Bool = false,
+  dip: Dip? = none,
+  blank: Blank? = none,
+  readings_per_answer: Size? = none,
   requests: List<PeerRequest> = [],
 }
 
@@ -136,6 +173,8 @@ pub fn Stations.override(edit self, address: Str, take response: FakeResponse) {
   @overrides[address] = response
 }
 
+pub fn Stations.clear_overrides(edit self) { @overrides = Map() }
+
 pub fn Stations.begin_log(edit self, at: Moment) { @log_begins = at }
 
 pub fn Stations.end_log(edit self, at: Moment?) { @log_ends = at }
@@ -146,27 +185,48 @@ pub fn Stations.misdate(edit self, taken_at: Moment, dated: Moment) {
 
 pub fn Stations.list_newest_first(edit self) { @is_log_newest_first = true }
 
-fn Stations.listing(self, signaler: Str) -> Text {
-  "\"{signaler}\":[{@entries.get(signaler)?.join(",") else ""}]"
-}
+pub fn Stations.set_dip(edit self, dip: Dip) { @dip = dip }
 
-// The meter logs on each minute, in which 11.781 cubic meters flow.
-fn Stations.meter_log(self, since: Moment, now: Moment) -> Text {
-  (from, until) = (max(since, @log_begins else since), min(now, @log_ends else now))
-  var totals = List<Text>()
-  for minute in (from - moment(0)).seconds() / 60..=(until - moment(0)).seconds() / 60 {
-    taken_at = moment(60 * minute)
-    at = @wrong_dates.get(taken_at) else taken_at
-    totals.push("\{\"at\":\"{at}\",\"total_m3\":{7_000.0 + 11.781 * F64(minute)}\}")
+pub fn Stations.set_blank(edit self, take blank: Blank) { @blank = blank }
+
+pub fn Stations.limit_readings(edit self, per_answer: Size) { @readings_per_answer = per_answer }
+
+fn Stations.listing(self, signaler: Str, now: Moment) -> Text {
+  entries = if @line.runs_pigs {
+    @line.entries_by(signaler, now)
+  } else {
+    @entries.get(signaler) else []
   }
 
+  "\"{signaler}\":[{entries.join(",")}]"
+}
+
+// Each meter of a 500 mm bore holds 0.19635 cubic meters.
+fn Stations.total_at(self, second: Int) -> Text {
+  if @blank is some(blank) and blank.from <= second < blank.to { return blank.logged }
+  shortfall = if @dip is some(dip) and dip.from <= second < dip.to { dip.cubic_meters } else { 0 }
+  "{F64(7_000 - shortfall) + 0.19635 * F64(second)}"
+}
+
+fn Stations.meter_log(self, since: Moment, now: Moment) -> Text {
+  asked_from = min(since, now)
+  (from, until) = (max(asked_from, @log_begins else asked_from), min(now, @log_ends else now))
+  interval = @line.log_interval_s
+  var totals = List<Text>()
+  for tick in (from - moment(0)).seconds() / interval..=(until - moment(0)).seconds() / interval {
+    taken_at = moment(tick * interval)
+    at = @wrong_dates.get(taken_at) else taken_at
+    totals.push("\{\"at\":\"{at}\",\"total_m3\":{@total_at(tick * interval)}\}")
+  }
+
+  if @readings_per_answer is some(limit) { totals.truncate(limit) }
   if @is_log_newest_first { totals.reverse() }
   "[{totals.join(",")}]"
 }
 
 fn Stations.body(self, address: Str, request: PeerRequest) -> Text {
   station = @line.stations.first_where(known => known.address == address) else panic("it's known")
-  own = station.signalers.map(signaler => @listing(signaler)).join(",")
+  own = station.signalers.map(signaler => @listing(signaler, request.at)).join(",")
   signalers = "\"signalers\":\{{own}{@unknown_signalers.get(address) else ""}\}"
   if address != @line.meter_at { return "\{{signalers}\}" }
 
@@ -194,6 +254,19 @@ with Peers = Stations.new()
 
 pub fn requests_to(address: Str) -> List<PeerRequest> {
   Peers.requests.filter(request => request.peer == address)
+}
+
+pub fn expect_allowances_kept() {
+  allowance = Peers.line.allowance
+  for station in Peers.line.stations {
+    times = Peers.requests
+      .filter(request => request.peer.trim_suffix("-backup") == station.address)
+      .map(request => request.at)
+    expect not times.is_empty()
+    for i in allowance.requests..times.size {
+      expect times[i] - times[i - allowance.requests] > 1s * allowance.per_seconds
+    }
+  }
 }
 
 // ## Playing a scene
@@ -249,6 +322,11 @@ pub fn board_at(watch: HostProcess, clock: Str) -> Text {
 
 pub fn alarms(board: Str) -> List<Text> {
   board.lines().filter_map(line => "{try line.strip_prefix("ALARM ")}")
+}
+
+// Returns each position that was shown, in meters.
+pub fn positions(output: Str, pig: Str = "P1") -> List<F64> {
+  output.lines().filter_map(line => (try line.strip_prefix("{pig}: at ")).cut(' ').0.to_float())
 }
 
 // Returns a pig's position to the nearest meter, and the time at which it left a signaler.
