@@ -7,6 +7,7 @@ import url as urls
 import web
 import ./arrival { Tolerance }
 import ./pig { Launch }
+import ./report { Reader }
 import ./route { Point, Route }
 import ./station { Allowance, Station }
 
@@ -21,6 +22,11 @@ pub data Config {
 
 pub fn Config.first_launch(self) -> Moment {
   @launches.map(launch => launch.at).min() else panic("there's always a pig")
+}
+
+pub fn Config.reader(self) -> Reader {
+  tripping = @route.points.filter(point => not point.names_pigs).map(point => point.name)
+  Reader { first_launch: @first_launch(), tripping_signalers: Set.of(tripping) }
 }
 
 type Name = Text
@@ -133,7 +139,6 @@ fn StationEntry.station(self, route: Route) -> Station {
       else panic("the route has every signaler")
   })
 
-  tripping = route.points.filter(point => not point.names_pigs).map(point => point.name)
   Station {
     name: @name,
     site: @site(@url),
@@ -141,7 +146,6 @@ fn StationEntry.station(self, route: Route) -> Station {
     allowance: @allowance,
     signalers,
     has_meter: @has_meter,
-    tripping_signalers: Set.of(tripping),
   }
 }
 

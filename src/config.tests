@@ -69,7 +69,7 @@ test "a signaler may say whether it names pigs, and any other value is refused" 
   for names_pigs in [false, true] {
     config = loaded(sample.replace("3000", "3000, \"names_pigs\": {names_pigs}"))
     expect config.route.points.map(point => point.names_pigs) == [true, true, names_pigs, true]
-    expect config.stations.all(station => station.tripping_signalers.has("B") != names_pigs)
+    expect config.reader().tripping_signalers.has("B") != names_pigs
   }
 
   for value in [`"no"`, `"false"`, "0", "null"] {

@@ -10,7 +10,7 @@ import settings
 import tasks
 import ./board
 import ./config as line_file { Config }
-import ./station { Ending }
+import ./outcome { Ending }
 import ./watch { Headlines, Watch }
 
 // Follows the pigs in the file LINE until each one's arrival is confirmed.
@@ -32,9 +32,9 @@ fn poll_stations(
   config: Config,
   deliver: concurrent fn(take queue.Request<Poll>) -> queue.Response<Poll>,
 ) {
-  first_launch = config.first_launch()
+  reader = config.reader()
   tasks.each_index(config.stations.size, index => {
-    config.stations[index].keep_polling(first_launch, ending => {
+    config.stations[index].keep_polling(reader, ending => {
       _ = queue.put(deliver, Poll { station: index, ending })
     })
   })

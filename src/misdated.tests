@@ -1,7 +1,7 @@
 // These tests run the real main against a meter's log that has readings with the wrong time. Each
 // has its true total and its true place in the log. P1 is launched at 08:00, and goes at 1 m/s.
 import server/scenarios { Peers, start_command, wait }
-import ./report { Report }
+import ./report { RawAnswer, Reader }
 import ./rig {
   Line, Stations, alarms, board_at, latest_board, today, wait_until, whereabouts, with_line,
   with_watch,
@@ -89,7 +89,8 @@ fn hear_log(edit watch: Watch, log: [Logged], is_newest_first: Bool) -> Bool {
 
   if is_newest_first { entries.reverse() }
   body = "\{\"signalers\":\{\"A\":[]\},\"meter\":[{entries.join(",")}]\}"
-  watch.hear(north, :answered(Report.parse(body, second(1_000), second(1_000), none, second(0))))
+  raw = RawAnswer { asked_at: second(1_000), answered_at: second(1_000), body: body.bytes }
+  watch.hear(north, :answered(Reader { first_launch: second(0) }.read(raw)))
   watch.links[north] is :working
 }
 

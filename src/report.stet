@@ -1,5 +1,6 @@
 // Reads a station's answer to a poll. README.md describes the format.
 import json { Json, RawJson }
+import time
 import ./meter_log
 import ./totalizer { Counter, Reading }
 
@@ -11,6 +12,12 @@ const max_clock_lead = 1m
 const max_clock_lag = 1m
 
 pub const slow_clock_fault = "its clock is slow"
+
+// An answer with status 200, as it came. `date` is its Date header, or empty if it had none.
+pub data RawAnswer { asked_at: Moment, answered_at: Moment, date: Text = "", body: List<u8> }
+
+// What has to be known of the line to read an answer. Any answer may list any station's signalers.
+pub data Reader { first_launch: Moment, tripping_signalers: Set<Text> = Set() }
 
 pub data Passage is Json { pig: Text, at: Moment }
 
@@ -61,6 +68,10 @@ pub fn slow_clock_lag(date: Moment?, asked_at: Moment) -> Duration? {
   if lag > max_clock_lag { lag } else { none }
 }
 
+pub fn RawAnswer.clock_lag(self) -> Duration? {
+  slow_clock_lag(time.parse_http(@date, @answered_at), @asked_at)
+}
+
 // Returns the time by our clock of a passage that the station lists at this time.
 fn Report.corrected(self, listed_at: Moment) -> Moment {
   claim if @clock_lag is some(lag) and listed_at + lag <= @answered_at + 60s {
@@ -95,7 +106,7 @@ pub proof fn steady_lag_is_undone(
 
 pub fn Listing.is_readable(self) -> Bool { @untimed_pigs.is_empty() and not @has_nameless_entry }
 
-fn Report.read_listing(self, entries: [RawJson]) -> Listing {
+fn Report.read_passages(self, entries: [RawJson]) -> Listing {
   var listing = Listing {}
   for entry in entries {
     if json.try_decode<Passage>(entry.text()) is some(passage) {
@@ -135,33 +146,42 @@ fn Report.read_log_entry(self, entry: RawJson) -> meter_log.Entry? {
   meter_log.Entry { at: total.at, liters: total.counter() }
 }
 
-pub fn Report.parse(
-  body: [u8],
-  asked_at: Moment,
-  answered_at: Moment,
-  clock_lag: Duration?,
-  first_launch: Moment,
-  tripping_signalers: Set<Text> = Set(),
-) -> Report {
-  answer = json.decode<Answer>(body)
-  var report = Report { asked_at, answered_at, clock_lag, signalers: Map() }
+fn Report.read_meter_log(edit self, entries: [RawJson], first_launch: Moment) {
+  var dated = entries.filter_map(entry => @read_log_entry(entry))
+  are_all_dated = dated.size == entries.size
+
+  // An entry that's merely listed twice isn't out of order.
+  dated.dedup()
+  dated_count = dated.size
+  ordered = meter_log.in_order(dated, first_launch)
+  are_all_in_order = ordered.size == dated_count
+  @logged_until = ordered.last()?.at
+
+  @readings = ordered.filter_map(entry => Reading { at: entry.at, liters: try entry.liters })
+  are_all_totals_usable = @readings.size == ordered.size
+
+  @is_meter_sound =
+    not entries.is_empty() and are_all_dated and are_all_in_order and are_all_totals_usable
+}
+
+// Fails if the answer isn't in the format at all. A bad entry is only noted in the report.
+pub fn Reader.read(self, raw: RawAnswer) -> Report {
+  answer = json.decode<Answer>(raw.body)
+  var report = Report {
+    asked_at: raw.asked_at,
+    answered_at: raw.answered_at,
+    clock_lag: raw.clock_lag(),
+    signalers: Map(),
+  }
+
   for name, listed in answer.signalers {
-    report.signalers[name] = if tripping_signalers.has(name) {
+    report.signalers[name] = if @tripping_signalers.has(name) {
       report.read_trips(listed)
     } else {
-      report.read_listing(listed)
+      report.read_passages(listed)
     }
   }
 
-  entries = answer.meter else return report
-  var log = entries.filter_map(entry => report.read_log_entry(entry))
-  are_all_dated = log.size == entries.size
-
-  // An entry that's merely listed twice isn't out of order.
-  log.dedup()
-  kept = meter_log.in_order(log, first_launch)
-  report.logged_until = kept.last()?.at
-  report.readings = kept.filter_map(entry => Reading { at: entry.at, liters: try entry.liters })
-  report.is_meter_sound = are_all_dated and 0 < report.readings.size == log.size
+  if answer.meter is some(entries) { report.read_meter_log(entries, @first_launch) }
   report
 }

@@ -1,10 +1,19 @@
-import time
 import ./pig { Launch, Sighting }
 import ./samples { north, sample_launch, sample_watch, second, south }
 
-fn parsed(body: Str, clock_lag: Duration? = none) -> Report {
-  Report.parse(body, second(100), second(101), clock_lag, second(0))
+// Reads the answer to a poll at `asked_at`, which took a second.
+fn parsed(
+  body: Str,
+  date: Str = "",
+  tripping: [Text] = [],
+  asked_at: Moment = second(100),
+) -> Report {
+  reader = Reader { first_launch: second(0), tripping_signalers: Set.of(tripping) }
+  reader.read(RawAnswer { asked_at, answered_at: asked_at + 1s, date, body: body.bytes })
 }
+
+// Returns the Date of a clock that's 100 s slow.
+fn slow_date() -> Text { time.format_http(second(0)) }
 
 // Each total is a time in seconds and a JSON number.
 fn parsed_totals(totals: [(Int, Str)]) -> Report {
@@ -30,16 +39,17 @@ test slow_clock_lag {
 test "a slow clock's passages are moved later, but not into the future, and its readings aren't" {
   entries = [-900, 61, 62].map(at => "\{\"pig\":\"P1\",\"at\":\"{second(at)}\"\}")
   total = "\{\"at\":\"{second(0)}\",\"total_m3\":1\}"
-  report = parsed("\{\"signalers\":\{\"A\":[{entries.join(",")}]\},\"meter\":[{total}]\}", 100s)
+  report =
+    parsed("\{\"signalers\":\{\"A\":[{entries.join(",")}]\},\"meter\":[{total}]\}", slow_date())
   expect report.signalers.get("A") is some(listing)
     and listing.passages.map(passage => passage.at) == [second(-800), second(161), second(62)]
   expect report.readings == [Reading { at: second(0), liters: 1_000 }]
 }
 
 test "the earliest Date and the latest passage don't overflow" {
-  lag = slow_clock_lag(time.parse_http("Sat, 01 Jan 0000 00:00:00 GMT", second(101)), second(100))
-  report = parsed(`{"signalers":{"A":[{"pig":"P1","at":"9999-12-31T23:59:59Z"}]}}`, lag)
-  expect lag is not none
+  body = `{"signalers":{"A":[{"pig":"P1","at":"9999-12-31T23:59:59Z"}]}}`
+  report = parsed(body, "Sat, 01 Jan 0000 00:00:00 GMT")
+  expect report.clock_lag is not none
   expect report.signalers.get("A") is some(listing)
     and listing.passages[0].at == time.parse("9999-12-31T23:59:59Z")
 }
@@ -81,9 +91,9 @@ test "an answer in another format is refused" {
 // ## Trips
 
 // Returns what's read of these entries at A, which only trips.
-fn parsed_trips(entries: Str, clock_lag: Duration? = none) -> Listing {
+fn parsed_trips(entries: Str, date: Str = "") -> Listing {
   body = "\{\"signalers\":\{\"A\":[{entries}]\}\}"
-  report = Report.parse(body, second(100), second(101), clock_lag, second(0), Set.of(["A"]))
+  report = parsed(body, date, ["A"])
   report.signalers.get("A") else panic("it's listed")
 }
 
@@ -101,14 +111,14 @@ test "a trip with no readable time is an entry with no pig, and hides no other" 
 
 test "a slow clock's trips are moved as passages are, and keep their listed times" {
   entries = [-900, 61, 62].map(at => "\{\"at\":\"{second(at)}\"\}")
-  expect parsed_trips(entries.join(","), 100s).trips.map(trip => (trip.listed_at, trip.at))
+  expect parsed_trips(entries.join(","), slow_date()).trips.map(trip => (trip.listed_at, trip.at))
     == [(second(-900), second(-800)), (second(61), second(161)), (second(62), second(62))]
 }
 
 test "a signaler that names pigs lists no trips, though another in its answer does" {
   trip = "[\{\"at\":\"{second(50)}\"\}]"
   body = "\{\"signalers\":\{\"A\":{trip},\"B\":{trip}\}\}"
-  report = Report.parse(body, second(100), second(101), none, second(0), Set.of(["A"]))
+  report = parsed(body, tripping: ["A"])
   expect report.signalers.get("B") == Listing { has_nameless_entry: true }
 }
 
@@ -175,7 +185,7 @@ test "whatever a signaler lists, no entry denies a pig that it may be of, or hid
   var watch = sample_watch([sample_launch(), Launch { ..sample_launch(), id: "P2" }])
   for turn, entries in answers {
     asked_at = second(100 * (turn + 1))
-    report = Report.parse(answer_body(entries, asked_at), asked_at, asked_at + 1s, none, second(0))
+    report = parsed(answer_body(entries, asked_at), asked_at: asked_at)
     before = watch.pigs
     for station in [north, south] { watch.hear(station, :answered(report)) }
     expect watch.meter.samples.last()?.at == asked_at

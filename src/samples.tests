@@ -3,10 +3,11 @@
 import web
 import ./config { Config }
 import ./meter { Meter }
+import ./outcome { Outcome }
 import ./pig { Launch, Pig }
 import ./report { Listing, Passage, Report, Trip }
 import ./route { Point, Route }
-import ./station { Allowance, Outcome, Station }
+import ./station { Allowance, Station }
 import ./totalizer { Reading }
 import ./watch { Watch }
 

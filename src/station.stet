@@ -2,9 +2,9 @@
 import json { Json }
 import rate_limit
 import tasks
-import time
 import web
-import ./report { Report, slow_clock_fault, slow_clock_lag }
+import ./outcome { Ending, Outcome }
+import ./report { RawAnswer, Reader }
 
 pub const request_timeout = 10s
 
@@ -21,30 +21,14 @@ pub data Station {
   allowance: Allowance,
   signalers: List<Size>,  // Each is an index into the route's points.
   has_meter: Bool,
-  // The names of all of the line's signalers that only trip, since an answer may list any of them.
-  tripping_signalers: Set<Text> = Set(),
 }
 
-const max_fault_chars = 500
+// What came of a request. Only status 200 is an answer, and an error with Retry-After asks for a
+// pause.
+type Reply = answered(RawAnswer) | unreachable(reason: Text, asks_for_pause: Bool)
 
-// A fault's reason may quote the station, so it's cut short, with three dots, lest it bury the
-// board.
-pub type FaultReason = Text where it.char_count() <= max_fault_chars + 3
-
-// Each case holds the reason, for the controller to read.
-pub type Trouble = unreachable(Text) | faulty(FaultReason)
-
-pub fn fault_reason(full: Str) -> FaultReason {
-  if full.char_count() <= max_fault_chars { full } else { "{full.first_chars(max_fault_chars)}..." }
-}
-
-pub type Outcome = answered(Report) | failed(Trouble)
-
-// How a poll ended. `is_on_backup` is true if that was with status 200 from the backup address.
-pub data Ending { outcome: Outcome, is_on_backup: Bool = false }
-
-// What came of one request. `asks_for_pause` is true for an error with Retry-After.
-data Reply { outcome: Outcome, asks_for_pause: Bool = false }
+// A poll's last reply, before it's been read.
+data Polled { reply: Reply, is_on_backup: Bool = false }
 
 // A station's two addresses lead to one logger, so they share its turns.
 shared port Turns = rate_limit.Limiter
@@ -61,7 +45,7 @@ fn Allowance.spacing(self) -> Duration {
 
 // Waits for a turn, and asks one address for the passages, and for the meter's readings from
 // `meter_since` on.
-fn Station.ask(self, site: web.Site, meter_since: Moment, first_launch: Moment) -> Reply {
+fn Station.ask(self, site: web.Site, meter_since: Moment) -> Reply {
   claim before web.Client.send(_, _, _) { rate_limit.wait_for_turn returned _ }
   claim web.Client.send.calls.size <= 1
 
@@ -73,100 +57,102 @@ fn Station.ask(self, site: web.Site, meter_since: Moment, first_launch: Moment) 
   rate_limit.wait_for_turn(Turns)
   asked_at = Clock.now()
   sent = api.send(path, web.Request { headers: [("cache-control", "no-cache")] })
-  :response(response) = sent else return Reply { outcome: :failed(:unreachable(sent.describe())) }
+  :response(response) = sent else return :unreachable(sent.describe(), false)
   answered_at = Clock.now()
   if response.status != 200 {
     pause = response.retry_after(answered_at)
     if pause is some(delay) { Turns.pause(delay) }
-    return Reply {
-      outcome: :failed(:unreachable("it answered with status {response.status}")),
-      asks_for_pause: pause is not none,
-    }
+    return :unreachable("it answered with status {response.status}", pause is not none)
   }
 
-  date = time.parse_http(response.header("date") else "", answered_at)
-  clock_lag = slow_clock_lag(date, asked_at)
-  report = Report.parse(
-    response.body, asked_at, answered_at, clock_lag, first_launch, @tripping_signalers,
-  ) catch e {
-    clock_fault = if clock_lag is none { "" } else { "; {slow_clock_fault}" }
-    reason = fault_reason("its answer can't be read: {e}{clock_fault}")
-    return Reply { outcome: :failed(:faulty(reason)) }
-  }
-
-  Reply { outcome: :answered(report) }
+  date: Text = response.header("date") else ""
+  :answered(RawAnswer { asked_at, answered_at, date, body: response.body })
 }
 
 // Asks the usual address, and then the backup if that can't be reached, and hasn't asked for a
 // pause.
-fn Station.poll(self, meter_since: Moment, first_launch: Moment) -> Ending {
+fn Station.poll(self, meter_since: Moment) -> Polled {
   claim never uses Http except [Station.ask]
   claim Station.ask.calls.size <= 2 and (fails or Station.ask called)
 
   // The backup is asked the same thing, and only once the usual address has been tried in vain.
-  claim before Station.ask(_, site, since, _) {
+  claim before Station.ask(_, site, since) {
     since == meter_since
       and if Station.ask called {
-        @backup_site == site
-          and last Station.ask returned Reply {
-            outcome: :failed(:unreachable(_)),
-            asks_for_pause: false,
-          }
+        @backup_site == site and last Station.ask returned :unreachable(_, false)
       } else {
         site == @site
       }
   }
 
-  // Whichever address gives status 200, its outcome is passed on as it is.
+  // Whichever address gives status 200, its answer is passed on as it is.
   claim if succeeds {
-    every Station.ask(_, _, _, _) returned reply {
-      reply.outcome is :failed(:unreachable(_)) or result.outcome == reply.outcome
+    every Station.ask(_, _, _) returned reply {
+      reply is :unreachable(_, _) or result.reply == reply
     }
   }
 
   // If none does, the station is unreachable.
   claim if succeeds {
-    (result.outcome is :failed(:unreachable(_)))
-      == every Station.ask(_, _, _, _) returned reply { reply.outcome is :failed(:unreachable(_)) }
+    (result.reply is :unreachable(_, _))
+      == every Station.ask(_, _, _) returned reply { reply is :unreachable(_, _) }
   }
 
   // It isn't given up while there's a backup to ask.
-  claim if succeeds and result.outcome is :failed(:unreachable(_)) and @backup_site is not none {
+  claim if succeeds and result.reply is :unreachable(_, _) and @backup_site is not none {
     Station.ask.calls.size == 2
-      or any Station.ask(_, _, _, _) returned reply { reply.asks_for_pause }
+      or any Station.ask(_, _, _) returned reply { reply is :unreachable(_, true) }
   }
 
   claim if succeeds {
-    result.is_on_backup
-      == (Station.ask.calls.size == 2 and result.outcome is not :failed(:unreachable(_)))
+    result.is_on_backup == (Station.ask.calls.size == 2 and result.reply is :answered(_))
   }
 
-  usual = @ask(@site, meter_since, first_launch)
-  if usual.outcome is :failed(:unreachable(reason))
-      and not usual.asks_for_pause
+  usual = @ask(@site, meter_since)
+  if usual is :unreachable(reason, asks_for_pause)
+      and not asks_for_pause
       and @backup_site is some(backup_site) {
-    backup = @ask(backup_site, meter_since, first_launch)
-    if backup.outcome is :failed(:unreachable(backup_reason)) {
-      return Ending { outcome: :failed(:unreachable("{reason}; backup: {backup_reason}")) }
+    backup = @ask(backup_site, meter_since)
+    if backup is :unreachable(backup_reason, backup_asks_for_pause) {
+      return Polled {
+        reply: :unreachable("{reason}; backup: {backup_reason}", backup_asks_for_pause),
+      }
     }
 
-    return Ending { outcome: backup.outcome, is_on_backup: true }
+    return Polled { reply: backup, is_on_backup: true }
   }
 
-  Ending { outcome: usual.outcome }
+  Polled { reply: usual }
+}
+
+// Reads the answer, if there was one. This takes the poll, so that a large body is freed at once.
+fn Polled.ending(take self, reader: Reader) -> Ending {
+  claim result.is_on_backup == @is_on_backup
+  claim (result.outcome is :failed(:unreachable(_))) == (@reply is :unreachable(_, _))
+  claim if @reply is :answered(answer) {
+    identical(result.outcome, Outcome.of_answer(answer, reader))
+  }
+
+  outcome: Outcome = match @reply {
+    :answered(answer) => Outcome.of_answer(answer, reader)
+    :unreachable(reason, _) => :failed(:unreachable(reason))
+  }
+
+  Ending { outcome, is_on_backup: @is_on_backup }
 }
 
 // Polls until the task is canceled, and passes on each ending. The meter's history is fetched from
 // the first launch on.
-pub fn Station.keep_polling(self, first_launch: Moment, deliver: fn(take Ending)) {
+pub fn Station.keep_polling(self, reader: Reader, deliver: fn(take Ending)) {
   spacing = @allowance.spacing()
   with Turns = rate_limit.Limiter.new(rate_limit.WindowLimit { n: 1, per: spacing }, margin: 0s) {
     // An earlier run of the watch may have polled just now.
     Turns.pause(spacing)
 
-    var meter_since = first_launch
+    var meter_since = reader.first_launch
     loop {
-      ending = @poll(meter_since, first_launch) catch tasks.CancelReason(_) { return }
+      polled = @poll(meter_since) catch tasks.CancelReason(_) { return }
+      ending = polled.ending(reader)
 
       // An answer may have nothing but misdated readings, so the next poll never asks from earlier.
       if ending.outcome is :answered(report) and report.logged_until is some(until) {

@@ -54,7 +54,10 @@ fn exchange(
     () => {
       var endings = List<Ending>()
       tasks.limit_waits(length, () => {
-        station.keep_polling(Moment.epoch(), ending => endings.push(ending))
+        station.keep_polling(
+          Reader { first_launch: Moment.epoch() },
+          ending => endings.push(ending),
+        )
       })
 
       endings
@@ -206,12 +209,6 @@ test "an error status is unreachable, and a garbled answer is faulty" {
   expect exchange(20s, _ => response_steps(30, 503, "")).outcomes
     == [:failed(:unreachable("it answered with status 503"))]
   expect exchange(20s, _ => response_steps(30, 200, "<html>")).outcomes is [:failed(:faulty(_))]
-}
-
-test "a fault's reason is cut after 500 characters, however many bytes they take" {
-  letter = each("x", "é", "🐖")
-  expect fault_reason(letter.repeat(500)) == letter.repeat(500)
-  expect fault_reason(letter.repeat(each(501, 9_999))) == "{letter.repeat(500)}..."
 }
 
 test "the reason is short even if an answer that can't be read has a long name in it" {

@@ -1,11 +1,11 @@
 // These tests give a watch the answers of signalers that only trip. A is at 1,000 m, B at 3,000 m
 // and C at 4,000 m, and the flow moves pigs at 1 m/s.
 import ./board
+import ./outcome { Outcome }
 import ./pig { Launch }
 import ./report { Listing }
 import ./route { Route }
 import ./samples { answer, north, second, south, tripping_config, trips_answer }
-import ./station { Outcome }
 import ./watch { Watch }
 
 fn new_watch(launches: [Int] = [0]) -> Watch { Watch.new(tripping_config(launches), second(0)) }

@@ -1,6 +1,7 @@
 // These tests are about a pig whose passage has no usable time, and so gets its answer's.
 import server/scenarios { Peers, set_peer }
 import ./config { Config }
+import ./outcome { Outcome }
 import ./pig { Launch }
 import ./report { Listing, Passage, Trip }
 import ./rig {
@@ -8,7 +9,6 @@ import ./rig {
 }
 import ./route { Route }
 import ./samples { north, sample_config, sample_launch, second, south, trips_answer }
-import ./station { Outcome }
 import ./watch { Watch }
 
 with scenarios

@@ -2,10 +2,11 @@
 import ./arrival { Doubt, Progress }
 import ./config { Config }
 import ./meter { Meter }
+import ./outcome { Outcome, Trouble, fault_reason }
 import ./pig { Launch, Pig, Sighting }
 import ./report { Listing, Passage, Report, Trip, slow_clock_fault }
 import ./route { Point }
-import ./station { Outcome, Station, Trouble, fault_reason }
+import ./station { Station }
 import ./trip_log { TripLog }
 
 // How a station's latest poll went.
