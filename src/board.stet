@@ -116,7 +116,7 @@ pub fn render(watch: Watch, now: Moment) -> Text {
 
   var unpolled = List<Text>()
   for index, link in watch.links {
-    if link is :not_polled { unpolled.push(watch.config.stations[index].name) }
+    if link.health is :not_polled { unpolled.push(watch.config.stations[index].name) }
   }
 
   if not unpolled.is_empty() {
@@ -132,7 +132,7 @@ pub fn render(watch: Watch, now: Moment) -> Text {
   }
 
   for index, station in watch.config.stations {
-    if watch.is_on_backup[index] { lines.push("{station.name} is on its backup link") }
+    if watch.links[index].is_on_backup { lines.push("{station.name} is on its backup link") }
   }
 
   for alarm in watch.alarms(now) { lines.push("ALARM {alarm_text(watch, alarm, now)}") }

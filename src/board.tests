@@ -1,15 +1,18 @@
 import ./config { Config }
+import ./outcome { Ending }
 import ./pig { Launch }
 import ./report { Listing, Passage, Report }
 import ./samples {
-  answer, north, sample_config, sample_launch, sample_watch, second, south, tripping_config,
-  trips_answer,
+  answer, answered, failed, north, sample_config, sample_launch, sample_report, sample_watch,
+  second, south, tripping_config, trips_answer,
 }
 import ./totalizer { Reading }
 
 fn alarm_lines(watch: Watch, now: Int) -> List<Text> {
   render(watch, second(now)).lines().filter_map(line => line.strip_prefix("ALARM ")).map(s => "{s}")
 }
+
+fn on_backup(ending: Ending) -> Ending { Ending { ..ending, is_on_backup: true } }
 
 test meters {
   0         => "0 m"
@@ -56,7 +59,7 @@ test "the board has each pig's position, expected arrival and windows" {
 test "each alarm says what's wrong, and where" {
   var watch = sample_watch()
   watch.hear(north, answer(700, readings: [(0, 0), (300, 120_000), (700, 120_000)]))
-  watch.hear(south, :failed(:unreachable("timed out")))
+  watch.hear(south, failed(:unreachable("timed out")))
   expect alarm_lines(watch, 700) == [
     "OVERDUE: P1 is late by metered flow, but not yet by speed",
     "NO FLOW: the meter has stopped with a pig in the line",
@@ -64,15 +67,15 @@ test "each alarm says what's wrong, and where" {
   ]
 
   watch.hear(north, answer(1_300, readings: [(1_300, 130_000)]))
-  watch.hear(south, :failed(:faulty("garbled")))
+  watch.hear(south, failed(:faulty("garbled")))
   expect alarm_lines(watch, 1_300)
     == ["STUCK: P1 is between the launcher (0 m) and A (1,000 m)", "FAULTY: South: garbled"]
 }
 
 test "stations on their backup links come after the waiting trips, in the file's order" {
   var watch = Watch.new(tripping_config(), second(0))
-  watch.hear(south, trips_answer(900, [("B", 800)]), is_on_backup: true)
-  watch.hear(north, :failed(:faulty("garbled")), is_on_backup: true)
+  watch.hear(south, on_backup(trips_answer(900, [("B", 800)])))
+  watch.hear(north, on_backup(failed(:faulty("garbled"))))
   expect render(watch, second(900)).ends_with("""
     B tripped at 08:13:20, not yet matched
     North is on its backup link
@@ -87,7 +90,7 @@ test "it's news when a station goes onto its backup link, or off it" {
   var watch = sample_watch()
   watch.hear(south, answer(10))
   before = watch.headlines(second(10))
-  watch.hear(south, answer(10), is_on_backup: true)
+  watch.hear(south, on_backup(answer(10)))
   expect watch.headlines(second(10)) != before
 
   watch.hear(south, answer(10))
@@ -96,8 +99,8 @@ test "it's news when a station goes onto its backup link, or off it" {
 
 test "a meter is stale once a poll is sent over 15 minutes after its newest reading" {
   var watch = sample_watch([Launch { ..sample_launch(), planned_speed: 1 }])
-  :answered(report) = answer(1_500, readings: [(0, 0), (600, 60_000)]) else panic("it's an answer")
-  watch.hear(north, :answered(Report { ..report, answered_at: second(1_509) }))
+  report = sample_report(1_500, readings: [(0, 0), (600, 60_000)])
+  watch.hear(north, answered(Report { ..report, answered_at: second(1_509) }))
   expect alarm_lines(watch, 9_000).is_empty()
 
   watch.hear(north, answer(1_501, readings: [(600, 60_000)]))
@@ -108,7 +111,7 @@ test "a meter is stale once a poll is sent over 15 minutes after its newest read
 test "a stale meter's alarm comes just before the stations', and has its date if that's not today" {
   var watch = sample_watch()
   watch.hear(north, answer(86_400, readings: [(0, 0), (600, 0)]))
-  watch.hear(south, :failed(:unreachable("timed out")))
+  watch.hear(south, failed(:unreachable("timed out")))
   expect alarm_lines(watch, 86_400) == [
     "OVERDUE: P1 is late by speed, but not yet by metered flow",
     "NO FLOW: the meter has stopped with a pig in the line",
@@ -119,14 +122,14 @@ test "a stale meter's alarm comes just before the stations', and has its date if
 
 test "a station can't put a line of its own on the board" {
   var watch = sample_watch()
-  watch.hear(south, :failed(:faulty("x\nALARM STUCK: P1")))
+  watch.hear(south, failed(:faulty("x\nALARM STUCK: P1")))
   expect alarm_lines(watch, 0).size == 1
 }
 
 test "an alarm names its own pig or station" {
   var watch = sample_watch([sample_launch(), Launch { ..sample_launch(), id: "P2" }])
   watch.hear(south, answer(1_300, [("C", "P1", 1_250)]))
-  watch.hear(north, :failed(:unreachable("timed out")))
+  watch.hear(north, failed(:unreachable("timed out")))
   expect alarm_lines(watch, 1_300) == [
     "UNCONFIRMED: P1 may not have reached C",
     "OVERDUE: P2 is late by speed, but not yet by metered flow",
@@ -165,8 +168,8 @@ test "a stale meter has an alarm while a pig is in the line, and no other meter 
         newest = max(now - age, newest else now - age)
       }
       :logs_nothing => watch.hear(north, answer(now))
-      :is_down => watch.hear(north, :failed(:unreachable("timed out")))
-      :is_garbled => watch.hear(north, :failed(:faulty("garbled")))
+      :is_down => watch.hear(north, failed(:unreachable("timed out")))
+      :is_garbled => watch.hear(north, failed(:faulty("garbled")))
       :other_logs(age) => watch.hear(south, answer(now, readings: [(now - age, 0)]))
       :pig_arrives => {
         watch.hear(south, answer(now, [("C", "P1", now)]))
@@ -202,8 +205,8 @@ test "a pig in the line is warned of just when the meter's log begins after it w
   var last_seen = launch, is_in_line = launch <= today
   if passage is some((signaler, day)) and day >= launch {
     name = signaler.name.upper_ascii()
-    outcome = answer(300_000, [(name[..], "P1"[..], 86_400 * day)])
-    watch.hear(if signaler is :a { north } else { south }, outcome)
+    ending = answer(300_000, [(name[..], "P1"[..], 86_400 * day)])
+    watch.hear(if signaler is :a { north } else { south }, ending)
     last_seen = day
     if signaler is :c { is_in_line = false }
   }
@@ -239,7 +242,7 @@ test "whatever times and totals the stations give, there's a board" (
       report.signalers[signaler.name.upper_ascii()] = Listing { passages }
     }
 
-    for station in [north, south] { watch.hear(station, :answered(report)) }
+    for station in [north, south] { watch.hear(station, answered(report)) }
     expect render(watch, now).contains("P1: ")
   }
 }

@@ -55,9 +55,7 @@ fn follow_pigs(config: Config, refresh: Duration, next_poll: fn() -> tasks.Next<
 
     if watch.has_received_all() { return }
     patience = min(alarm_check_interval, refresh_due - Clock.monotonic())
-    if tasks.limit_waits(patience, next_poll) is :ok(poll) {
-      watch.hear(poll.station, poll.ending.outcome, poll.ending.is_on_backup)
-    }
+    if tasks.limit_waits(patience, next_poll) is :ok(poll) { watch.hear(poll.station, poll.ending) }
   }
 }
 

@@ -6,7 +6,7 @@ import ./rig {
   Line, Stations, alarms, board_at, latest_board, today, wait_until, whereabouts, with_line,
   with_watch,
 }
-import ./samples { north, sample_watch, second }
+import ./samples { answered, north, sample_watch, second }
 import ./watch { Watch }
 
 with scenarios
@@ -90,8 +90,8 @@ fn hear_log(edit watch: Watch, log: [Logged], is_newest_first: Bool) -> Bool {
   if is_newest_first { entries.reverse() }
   body = "\{\"signalers\":\{\"A\":[]\},\"meter\":[{entries.join(",")}]\}"
   raw = RawAnswer { asked_at: second(1_000), answered_at: second(1_000), body: body.bytes }
-  watch.hear(north, :answered(Reader { first_launch: second(0) }.read(raw)))
-  watch.links[north] is :working
+  watch.hear(north, answered(Reader { first_launch: second(0) }.read(raw)))
+  watch.links[north].health is :working
 }
 
 type Minute = Int where 0 <= it <= 15

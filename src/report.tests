@@ -1,5 +1,5 @@
 import ./pig { Launch, Sighting }
-import ./samples { north, sample_launch, sample_watch, second, south }
+import ./samples { answered, north, sample_launch, sample_watch, second, south }
 
 // Reads the answer to a poll at `asked_at`, which took a second.
 fn parsed(
@@ -187,7 +187,7 @@ test "whatever a signaler lists, no entry denies a pig that it may be of, or hid
     asked_at = second(100 * (turn + 1))
     report = parsed(answer_body(entries, asked_at), asked_at: asked_at)
     before = watch.pigs
-    for station in [north, south] { watch.hear(station, :answered(report)) }
+    for station in [north, south] { watch.hear(station, answered(report)) }
     expect watch.meter.samples.last()?.at == asked_at
 
     for signaler, name in signaler_names {
@@ -197,9 +197,9 @@ test "whatever a signaler lists, no entry denies a pig that it may be of, or hid
           == modeled_sighting(before[i].sightings[signaler + 1], listed, i + 1, report)
       }
 
-      link = watch.links[if name == "A" { north } else { south }]
+      health = watch.links[if name == "A" { north } else { south }].health
       expect listed.any(entry => not entry.form.is_readable)
-        == (link is :troubled(:faulty(reason)) and reason.contains("at {name} can't be read"))
+        == (health is :troubled(:faulty(reason)) and reason.contains("at {name} can't be read"))
     }
   }
 }

@@ -3,7 +3,7 @@
 import web
 import ./config { Config }
 import ./meter { Meter }
-import ./outcome { Outcome }
+import ./outcome { Ending, Trouble }
 import ./pig { Launch, Pig }
 import ./report { Listing, Passage, Report, Trip }
 import ./route { Point, Route }
@@ -61,22 +61,36 @@ pub fn sample_watch(launches: List<Launch> = [sample_launch()]) -> Watch {
   Watch.new(sample_config(launches), second(0))
 }
 
-// Returns an answer at a time in seconds, which suits either station. Each passage is a signaler, a
+// Returns a report at a time in seconds, which suits either station. Each passage is a signaler, a
 // pig and a time, and each reading is a time and a counter.
-pub fn answer(at: Int, passages: [(Str, Str, Int)] = [], readings: [(Int, Int)] = []) -> Outcome {
+pub fn sample_report(
+  at: Int,
+  passages: [(Str, Str, Int)] = [],
+  readings: [(Int, Int)] = [],
+) -> Report {
   var signalers = Map<Text, Listing>()
   for name in ["A", "B", "C"] { signalers[name] = Listing {} }
   for (name, pig, passed_at) in passages {
     signalers.get_or_insert(name, Listing {}).passages.push(Passage { pig, at: second(passed_at) })
   }
 
-  :answered(Report {
+  Report {
     asked_at: second(at),
     answered_at: second(at),
     signalers,
     readings: readings.map(((read_at, liters)) => Reading { at: second(read_at), liters }),
     is_meter_sound: true,
-  })
+  }
+}
+
+pub fn with_listing(take report: Report, signaler: Str, listing: Listing) -> Report {
+  report.signalers[signaler] = listing
+  report
+}
+
+pub fn without_listing(take report: Report, signaler: Str) -> Report {
+  _ = report.signalers.swap_remove(signaler)
+  report
 }
 
 // Returns the sample line with signalers that only trip, and a pig for each launch time in seconds.
@@ -90,16 +104,29 @@ pub fn tripping_config(launches: [Int] = [0]) -> Config {
   Config { ..sample_config(pigs), route: Route { ..route, points } }
 }
 
-// Returns an answer at a time in seconds, which suits either station. Each trip is a signaler and a
+// Returns a report at a time in seconds, which suits either station. Each trip is a signaler and a
 // time. The meter's log shows 1 m/s from the launch until `logged_until`, or else until the answer.
-pub fn trips_answer(at: Int, trips: [(Str, Int)] = [], logged_until: Int? = none) -> Outcome {
+pub fn trips_report(at: Int, trips: [(Str, Int)] = [], logged_until: Int? = none) -> Report {
   until = logged_until else at
-  :answered(quiet) = answer(at, readings: [(0, 0), (until, until * 100)]) else panic("it's one")
-  var report = quiet
+  var report = sample_report(at, readings: [(0, 0), (until, until * 100)])
   for (name, tripped_at) in trips {
     trip = Trip { listed_at: second(tripped_at), at: second(tripped_at) }
     report.signalers.get_or_insert(name, Listing {}).trips.push(trip)
   }
 
-  :answered(report)
+  report
+}
+
+// ## How a poll can end
+
+pub fn answered(take report: Report) -> Ending { Ending { outcome: :answered(report) } }
+
+pub fn failed(take trouble: Trouble) -> Ending { Ending { outcome: :failed(trouble) } }
+
+pub fn answer(at: Int, passages: [(Str, Str, Int)] = [], readings: [(Int, Int)] = []) -> Ending {
+  answered(sample_report(at, passages, readings))
+}
+
+pub fn trips_answer(at: Int, trips: [(Str, Int)] = [], logged_until: Int? = none) -> Ending {
+  answered(trips_report(at, trips, logged_until))
 }

@@ -160,7 +160,7 @@ test "a clock that's steadily slow, and shows it, gives the passages that a righ
   })
 
   var watch = sample_watch([launch])
-  watch.hear(north, seen.outcomes[0])
+  watch.hear(north, Ending { outcome: seen.outcomes[0] })
   sighting = watch.pigs[0].sightings[1]
   if has_passed {
     expect seen.outcomes is [:answered(report)]
@@ -170,7 +170,8 @@ test "a clock that's steadily slow, and shows it, gives the passages that a righ
     expect sighting is :not_yet(_)
   }
 
-  expect watch.links[north] is :troubled(:faulty(reason)) and reason.contains("its clock is slow")
+  expect watch.links[north].health is :troubled(:faulty(reason))
+    and reason.contains("its clock is slow")
 }
 
 test "a Date that's missing, unreadable or ahead shows no slow clock" {

@@ -1,11 +1,14 @@
 // These tests give a watch the answers of signalers that only trip. A is at 1,000 m, B at 3,000 m
 // and C at 4,000 m, and the flow moves pigs at 1 m/s.
 import ./board
-import ./outcome { Outcome }
+import ./outcome { Ending }
 import ./pig { Launch }
 import ./report { Listing }
 import ./route { Route }
-import ./samples { answer, north, second, south, tripping_config, trips_answer }
+import ./samples {
+  answer, answered, failed, north, second, south, tripping_config, trips_answer, trips_report,
+  with_listing, without_listing,
+}
 import ./watch { Watch }
 
 fn new_watch(launches: [Int] = [0]) -> Watch { Watch.new(tripping_config(launches), second(0)) }
@@ -15,13 +18,6 @@ fn notices(watch: Watch, now: Int) -> List<Text> {
   text = board.render(watch, second(now))
   lines = text.lines().filter(line => line.starts_with("ALARM") or line.contains(" tripped at "))
   lines.map(line => "{line}")
-}
-
-fn with_listing(outcome: Outcome, signaler: Str, listing: Listing) -> Outcome {
-  :answered(given) = outcome else panic("it's an answer")
-  var report = given
-  report.signalers[signaler] = listing
-  :answered(report)
 }
 
 // ## Waiting
@@ -48,7 +44,7 @@ test "a signaler denies nothing while it has a waiting trip or an unreadable ent
     south,
     each(
       trips_answer(200, [("B", 150)]),
-      with_listing(trips_answer(200), "B", Listing { has_nameless_entry: true }),
+      answered(with_listing(trips_report(200), "B", Listing { has_nameless_entry: true })),
     ),
   )
   expect watch.pigs[0].sightings[2..] == [:not_yet(second(100)), :not_yet(second(200))]
@@ -69,7 +65,7 @@ test "a trip keeps the time that it had when it was first heard, even if that's 
   var watch = new_watch()
   for at in [first, 499, 501] {
     trips: List<Trip> = [Trip { listed_at: second(-700), at: second(at) }]
-    watch.hear(south, with_listing(trips_answer(600), "B", Listing { trips }))
+    watch.hear(south, answered(with_listing(trips_report(600), "B", Listing { trips })))
   }
 
   expect watch.trip_logs[2].waiting_times() == if first < 0 { [] } else { [second(500)] }
@@ -92,7 +88,7 @@ fn passages(watch: Watch, point: Size) -> List<Int?> {
 test "a trip waits until every station has been polled, even in vain, and then for an answer" {
   var watch = new_watch()
   watch.hear(north, trips_answer(1_100, [("A", 1_000)]))
-  watch.hear(south, :failed(:unreachable("timed out")))
+  watch.hear(south, failed(:unreachable("timed out")))
   expect passages(watch, 1) == [none]
 
   watch.hear(each(north, south), trips_answer(1_110))
@@ -156,19 +152,18 @@ test "only its own station's list for that signaler withdraws a trip" {
   var watch = polled_watch()
   watch.hear(south, trips_answer(100, [("B", 9_000)]))
   watch.hear(north, trips_answer(200))
-  watch.hear(south, :failed(each(:unreachable("timed out"), :faulty("it's garbled"))))
-
-  :answered(whole) = trips_answer(300) else panic("it's an answer")
-  var report = whole
-  _ = report.signalers.swap_remove("B")
-  watch.hear(south, :answered(report))
+  watch.hear(south, failed(each(:unreachable("timed out"), :faulty("it's garbled"))))
+  watch.hear(south, answered(without_listing(trips_report(300), "B")))
   expect watch.trip_logs[2].waiting_times() == [second(9_000)]
 }
 
 test "a list with an unreadable entry withdraws a trip, but denies nothing" {
   var watch = polled_watch()
   watch.hear(south, trips_answer(100, [("B", 9_000)]))
-  watch.hear(south, with_listing(trips_answer(200), "B", Listing { has_nameless_entry: true }))
+  watch.hear(south, answered(with_listing(trips_report(200), "B", Listing {
+    has_nameless_entry: true,
+  })))
+
   expect notices(watch, 200) == ["ALARM FAULTY: South: a passage at B can't be read"]
   expect watch.pigs[0].sightings[2] == :not_yet(second(0))
 }
@@ -197,7 +192,9 @@ test "a trip counts for one pig, however often it's listed, and however its corr
   var watch = polled_watch([0, 0])
   for at in [1_000, 1_000, 1_100] {
     trip = Trip { listed_at: second(-700), at: second(at) }
-    watch.hear(north, with_listing(trips_answer(1_200), "A", Listing { trips: [trip, trip] }))
+    watch.hear(north, answered(with_listing(trips_report(1_200), "A", Listing {
+      trips: [trip, trip],
+    })))
   }
 
   expect passages(watch, 1) == [1_000, none]
@@ -212,9 +209,9 @@ test "the gap runs from a trip that went to a pig, and not from one that was ign
 // From its launch the pig would be due at C, but from B it's early.
 test "trips are judged oldest first across the line, whichever station answered first" {
   var watch = new_watch()
-  outcome =
+  ending =
     trips_answer(3_500, [("C", 3_300), ("B", 3_001), ("B", 3_000), ("A", 1_000)], logged_until: 0)
-  for station in each([north, south], [south, north]) { watch.hear(station, outcome) }
+  for station in each([north, south], [south, north]) { watch.hear(station, ending) }
   watch.hear(north, trips_answer(3_500))
   expect [1, 2, 3].flat_map(point => passages(watch, point)) == [1_000, 3_000, none]
 }
@@ -249,7 +246,7 @@ test "however pigs lag, and whenever the station before is down, each gets its o
   var watch = lagging_watch(launches)
   for now in 0..at_a[headways.size] + 3_200 by 200 {
     if 0 <= now - 600 * outage_begins < 1_500 * outage_length {
-      watch.hear(north, :failed(:unreachable("timed out")))
+      watch.hear(north, failed(:unreachable("timed out")))
     } else {
       for i, at in at_a {
         if at <= now { watch.hear(north, answer(now, [("A", "P{i + 1}", at)])) }
@@ -273,7 +270,7 @@ test "each signaler's latest stray trip comes after the stations' alarms, in ord
   watch.hear(north, trips_answer(600))
   watch.hear(south, trips_answer(600, [("C", 100), ("B", 300), ("B", 500)]))
   watch.hear(south, trips_answer(610, [("B", 400)]))
-  watch.hear(north, :failed(:unreachable("timed out")))
+  watch.hear(north, failed(:unreachable("timed out")))
   expect notices(watch, 610) == [
     "ALARM UNREACHABLE: North: timed out",
     "ALARM STRAY TRIP: B at 08:08:20",
@@ -349,9 +346,9 @@ type ErrorMs = Int where -10_000 <= it < 1_000
 type ApartMs = Int where 1 <= it <= 45_000
 
 // Returns an answer from A, whose clock is slow, with a trip that really was at this time.
-fn slow_answer(at: Moment, lag: Duration, error: Duration, logged_until: Int) -> Outcome {
+fn slow_answer(at: Moment, lag: Duration, error: Duration, logged_until: Int) -> Ending {
   trips: List<Trip> = [Trip { listed_at: at - lag, at: at + error }]
-  with_listing(trips_answer(1_100, logged_until: logged_until), "A", Listing { trips })
+  answered(with_listing(trips_report(1_100, logged_until: logged_until), "A", Listing { trips }))
 }
 
 test "a steadily slow clock gives a second pig a trip just when a right one would" (

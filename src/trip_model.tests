@@ -3,7 +3,7 @@
 import ./config { Config }
 import ./report { Listing, Passage, Report, Trip }
 import ./route { Point, Route }
-import ./samples { north, second, south, tripping_config }
+import ./samples { answered, failed, north, second, south, tripping_config }
 import ./totalizer { Reading }
 import ./watch { Alarm, Watch }
 
@@ -196,9 +196,9 @@ test "whatever trips are listed, and whenever, the watch judges them as the mode
     model.polled.add(station)
     before = watch.pigs
     if poll.is_down {
-      watch.hear(station, :failed(:unreachable("timed out")))
+      watch.hear(station, failed(:unreachable("timed out")))
     } else {
-      watch.hear(station, :answered(model.hear(poll, naming, now)))
+      watch.hear(station, answered(model.hear(poll, naming, now)))
     }
 
     expect_same(watch, model, now)

@@ -1,14 +1,14 @@
 // These tests are about a pig whose passage has no usable time, and so gets its answer's.
 import server/scenarios { Peers, set_peer }
 import ./config { Config }
-import ./outcome { Outcome }
+import ./outcome { Ending }
 import ./pig { Launch }
 import ./report { Listing, Passage, Trip }
 import ./rig {
   Line, LinePig, Stations, alarms, board_at, pass, today, trip, wait_until, whereabouts, with_watch,
 }
 import ./route { Route }
-import ./samples { north, sample_config, sample_launch, second, south, trips_answer }
+import ./samples { answered, north, sample_config, sample_launch, second, south, trips_report }
 import ./watch { Watch }
 
 with scenarios
@@ -119,9 +119,8 @@ fn Run.config(self) -> Config {
   config
 }
 
-fn Run.answer(self, now: Int) -> Outcome {
-  :answered(quiet) = trips_answer(now) else panic("it's an answer")
-  var report = quiet
+fn Run.answer(self, now: Int) -> Ending {
+  var report = trips_report(now)
   for i, name in ["A", "B", "C"] {
     if @passes_at(i + 1) > now { continue }
     at = second(@passes_at(i + 1))
@@ -133,7 +132,7 @@ fn Run.answer(self, now: Int) -> Outcome {
     }
   }
 
-  :answered(report)
+  answered(report)
 }
 
 test "whenever a passage with no usable time is heard, a steady pig gets its trips and isn't stuck" (

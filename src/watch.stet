@@ -2,29 +2,29 @@
 import ./arrival { Doubt, Progress }
 import ./config { Config }
 import ./meter { Meter }
-import ./outcome { Outcome, Trouble, fault_reason }
+import ./outcome { Ending, Trouble, fault_reason }
 import ./pig { Launch, Pig, Sighting }
 import ./report { Listing, Passage, Report, Trip, slow_clock_fault }
 import ./route { Point }
 import ./station { Station }
 import ./trip_log { TripLog }
 
-// How a station's latest poll went.
-pub type Link = not_polled | working | troubled(Trouble)
+pub type Health = not_polled | working | troubled(Trouble)
 
-// `links` and `is_on_backup` have an entry for each of the configured stations, and `trip_logs` for
-// each of the route's points. While the meter is stale, `meter_stale_since` is the time of its
-// newest reading.
+// How a station's latest poll went.
+pub data Link { health: Health = :not_polled, is_on_backup: Bool = false }
+
+// `links` has an entry for each of the configured stations, and `trip_logs` for each of the route's
+// points. While the meter is stale, `meter_stale_since` is the time of its newest reading.
 pub type Watch {
   pub readonly config: Config,
   pub readonly links: List<Link>,
-  pub readonly is_on_backup: List<Bool>,
   pub readonly meter: Meter,
   pub readonly meter_stale_since: Moment? = none,
   pub readonly pigs: List<Pig>,
   pub readonly trip_logs: List<TripLog>,
 }
-  claim @trip_logs.size == @config.route.points.size and @is_on_backup.size == @links.size
+  claim @trip_logs.size == @config.route.points.size
   claim @links.size == @config.stations.size and @pigs.size == @config.launches.size
   claim every i in 0..@pigs.size {
     @pigs[i].launch == @config.launches[i] and @pigs[i].route == @config.route
@@ -53,8 +53,7 @@ pub fn Watch.new(config: Config, now: Moment) -> Watch {
 
   Watch {
     config,
-    links: List.filled(config.stations.size, Link.not_polled),
-    is_on_backup: List.filled(config.stations.size, false),
+    links: List.filled(config.stations.size, Link {}),
     meter: Meter.new(config.route.max_flow()),
     pigs: config.launches.map(launch => Pig.new(launch, config.route, now)),
     trip_logs: List.filled(config.route.points.size, TripLog.new()),
@@ -156,13 +155,13 @@ spec fn is_placed(pig: Pig, before: Pig, meter: Meter, is_meter_read: Bool) -> B
   pig.position == if is_meter_read { before.estimate(meter) } else { before.position }
 }
 
-// Takes in the outcome of a poll, which counts the same whichever address gave it.
-pub fn Watch.hear(edit self, station: Size, outcome: Outcome, is_on_backup: Bool = false) {
+// Takes in the ending of a poll, which counts the same whichever address gave it.
+pub fn Watch.hear(edit self, station: Size, ending: Ending) {
   // A poll that failed says nothing about any pig.
-  claim if outcome is :failed(trouble) {
+  claim if ending.outcome is :failed(trouble) {
     @pigs == old @pigs
       and @meter == old @meter
-      and @links[station] == :troubled(trouble)
+      and @links[station].health == :troubled(trouble)
       and @trip_logs == old @trip_logs
   }
 
@@ -171,7 +170,7 @@ pub fn Watch.hear(edit self, station: Size, outcome: Outcome, is_on_backup: Bool
   claim every i in 0..@pigs.size { @pigs[i].position >= (old @pigs)[i].position }
 
   // Of the signalers that name pigs, an answer speaks for its station's own, and for no others.
-  claim if outcome is :answered(report) {
+  claim if ending.outcome is :answered(report) {
     every i in 0..@pigs.size, point in 0..@config.route.points.size {
       if @config.route.points[point].names_pigs {
         @pigs[i].sightings[point]
@@ -186,13 +185,13 @@ pub fn Watch.hear(edit self, station: Size, outcome: Outcome, is_on_backup: Bool
 
   // One that only trips keeps each passage, and gives none until every station has been polled. It
   // denies the other pigs just when its own station answers, and it's then clear.
-  claim if outcome is :answered(report) {
+  claim if ending.outcome is :answered(report) {
     every i in 0..@pigs.size, point in 0..@config.route.points.size {
       (signaler, before, after) =
         (@config.route.points[point], (old @pigs)[i].sightings[point], @pigs[i].sightings[point])
       if not signaler.names_pigs {
         if after is :passed(_) and before is not :passed(_) {
-          not @links.has(:not_polled)
+          every link in @links { link.health is not :not_polled }
         } else if before is not :passed(_)
             and @config.stations[station].signalers.has(point)
             and is_clear(signaler, @trip_logs[point], report) {
@@ -206,14 +205,14 @@ pub fn Watch.hear(edit self, station: Size, outcome: Outcome, is_on_backup: Bool
 
   // A pig that's reported farther on is put exactly there, and otherwise only the meter moves a
   // pig.
-  claim if outcome is :answered(_) {
+  claim if ending.outcome is :answered(_) {
     every i in 0..@pigs.size {
       is_placed(@pigs[i], (old @pigs)[i], @meter, @config.stations[station].has_meter)
     }
   }
 
   // Whatever time a signaler puts on a pig's passage, it's no longer taken to deny one.
-  claim if outcome is :answered(report) {
+  claim if ending.outcome is :answered(report) {
     every pig in @pigs, point in @config.stations[station].signalers {
       not (is_reported(report, pig, point) and pig.is_denied_at(point))
     }
@@ -221,7 +220,7 @@ pub fn Watch.hear(edit self, station: Size, outcome: Outcome, is_on_backup: Bool
 
   // Only a denial makes a pig stuck, and none comes from a signaler while it lists an unreadable
   // entry that may be that pig's.
-  claim if outcome is :answered(report) {
+  claim if ending.outcome is :answered(report) {
     every i in 0..@pigs.size, point in 0..@pigs[i].sightings.size {
       if may_be_reported(report, @pigs[i], point) and @pigs[i].sightings[point] is :not_yet(_) {
         @pigs[i].sightings[point] == (old @pigs)[i].sightings[point]
@@ -230,7 +229,7 @@ pub fn Watch.hear(edit self, station: Size, outcome: Outcome, is_on_backup: Bool
   }
 
   // The meter is brought up to date by its own station's readings, and by nothing else.
-  claim if outcome is :answered(report) and @config.stations[station].has_meter {
+  claim if ending.outcome is :answered(report) and @config.stations[station].has_meter {
     every reading in report.readings {
       @meter.samples.last() is some(latest) and latest.at >= reading.at
     }
@@ -239,14 +238,14 @@ pub fn Watch.hear(edit self, station: Size, outcome: Outcome, is_on_backup: Bool
   }
 
   // No reading is skipped without making its answer faulty.
-  claim if outcome is :answered(report)
+  claim if ending.outcome is :answered(report)
       and @config.stations[station].has_meter
       and not is_all_counted(report, @meter) {
-    @links[station] is :troubled(:faulty(_))
+    @links[station].health is :troubled(:faulty(_))
   }
 
   // Each answer from the meter's station settles whether it's stale, and nothing else does.
-  claim if outcome is :answered(report) and @config.stations[station].has_meter {
+  claim if ending.outcome is :answered(report) and @config.stations[station].has_meter {
     if @meter.samples.last() is some(latest)
         and report.asked_at - latest.at > @config.meter_stale_after {
       @meter_stale_since == latest.at
@@ -258,20 +257,22 @@ pub fn Watch.hear(edit self, station: Size, outcome: Outcome, is_on_backup: Bool
   }
 
   // A station that answers is no longer unreachable, and no other station's alarm changes.
-  claim if outcome is :answered(_) { @links[station] is :working | :troubled(:faulty(_)) }
+  claim if ending.outcome is :answered(_) {
+    @links[station].health is :working | :troubled(:faulty(_))
+  }
+
   claim every other in 0..@links.size { other == station or @links[other] == (old @links)[other] }
 
   // Whether a station is on its backup link goes by its own latest poll.
-  claim every other in 0..@is_on_backup.size {
-    @is_on_backup[other] == if other == station { is_on_backup } else { (old @is_on_backup)[other] }
-  }
+  claim @links[station].is_on_backup == ending.is_on_backup
 
   // A slow clock never goes without an alarm.
-  claim if outcome is :answered(report) and report.clock_lag is not none {
-    @links[station] is :troubled(:faulty(_))
+  claim if ending.outcome is :answered(report) and report.clock_lag is not none {
+    @links[station].health is :troubled(:faulty(_))
   }
 
-  @links[station] = match outcome {
+  @links[station].is_on_backup = ending.is_on_backup
+  @links[station].health = match ending.outcome {
     :failed(trouble) => :troubled(trouble)
     :answered(report) => {
       var faults = @apply_report(@config.stations[station], report)
@@ -285,12 +286,10 @@ pub fn Watch.hear(edit self, station: Size, outcome: Outcome, is_on_backup: Bool
   }
 
   // This station now counts as polled, and a trip that needn't wait holds back no denial.
-  if outcome is :answered(report) {
-    if not @links.has(:not_polled) { @judge_trips(report) }
+  if ending.outcome is :answered(report) {
+    if not @is_catching_up() { @judge_trips(report) }
     @hear_absences(@config.stations[station], report)
   }
-
-  @is_on_backup[station] = is_on_backup
 }
 
 // Uses the parts of a report that are sound, and returns what was wrong with the rest.
@@ -485,6 +484,9 @@ fn Watch.hear_absences(edit self, station: Station, report: Report) {
   }
 }
 
+// Returns true until every station has been polled, even in vain.
+pub fn Watch.is_catching_up(self) -> Bool { @links.any(link => link.health is :not_polled) }
+
 // Returns the time of each point's oldest waiting trip, if it has one.
 pub fn Watch.oldest_waiting_trips(self) -> List<Moment?> {
   @trip_logs.map(log => log.waiting_times().min())
@@ -566,7 +568,7 @@ pub fn Watch.alarms(self, now: Moment) -> List<Alarm> {
 
   // Each station whose latest poll went wrong has its own alarm, and no other does.
   claim every index: Size, trouble: Trouble {
-    result.has(:station(index, trouble)) == (@links.get(index) == :troubled(trouble))
+    result.has(:station(index, trouble)) == (@links.get(index)?.health == :troubled(trouble))
   }
 
   // There's no flow just when a pig is in the line, and 5 minutes of readings have added nothing.
@@ -600,7 +602,7 @@ pub fn Watch.alarms(self, now: Moment) -> List<Alarm> {
   if is_pig_in_line and @meter_stale_since is some(since) { alarms.push(:stale_meter(since)) }
 
   for index, link in @links {
-    if link is :troubled(trouble) { alarms.push(:station(index, trouble)) }
+    if link.health is :troubled(trouble) { alarms.push(:station(index, trouble)) }
   }
 
   for point, log in @trip_logs {
@@ -624,7 +626,7 @@ pub fn Watch.headlines(self, now: Moment) -> Headlines {
     alarms: @alarms(now),
     last_points: @pigs.map(pig => pig.last),
     oldest_waiting_trips: @oldest_waiting_trips(),
-    is_on_backup: @is_on_backup,
-    is_catching_up: @links.has(:not_polled),
+    is_on_backup: @links.map(link => link.is_on_backup),
+    is_catching_up: @is_catching_up(),
   }
 }

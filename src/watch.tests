@@ -1,6 +1,9 @@
 import ./pig { Launch }
 import ./report { Listing }
-import ./samples { answer, north, sample_launch, sample_watch, second, south }
+import ./samples {
+  answer, answered, failed, north, sample_launch, sample_report, sample_watch, second, south,
+  with_listing, without_listing,
+}
 
 // Returns a watch whose pig passed A at 1,000 s. Both of its windows for B have lapsed by 3,500 s.
 fn watch_past_a() -> Watch {
@@ -29,7 +32,7 @@ test "each pig takes only its own passages, from this run and from the signaler'
 test "an unreachable station raises its own alarm, and the pig is stuck only once it answers" {
   var watch = watch_past_a()
   watch.hear(south, answer(3_000))
-  watch.hear(south, :failed(:unreachable("timed out")))
+  watch.hear(south, failed(:unreachable("timed out")))
   expect watch.alarms(second(9_000))
     == [:overdue(0, :signaler_not_heard), :station(south, :unreachable("timed out"))]
 
@@ -40,16 +43,13 @@ test "an unreachable station raises its own alarm, and the pig is stuck only onc
 test "a stuck pig's alarm outlasts an outage" {
   var watch = watch_past_a()
   watch.hear(south, answer(3_600))
-  watch.hear(south, :failed(:unreachable("timed out")))
+  watch.hear(south, failed(:unreachable("timed out")))
   expect watch.alarms(second(3_700)) == [:stuck(0), :station(south, :unreachable("timed out"))]
 }
 
 test "a signaler that's left out of an answer hasn't denied the passage" {
   var watch = watch_past_a()
-  :answered(whole) = answer(3_600) else panic("it's an answer")
-  var report = whole
-  _ = report.signalers.swap_remove("B")
-  watch.hear(south, :answered(report))
+  watch.hear(south, answered(without_listing(sample_report(3_600), "B")))
   expect watch.alarms(second(3_600))
     == [:overdue(0, :signaler_not_heard), :station(south, :faulty("it left out the signaler B"))]
 }
@@ -74,11 +74,8 @@ test "a stuck pig that comes free is no longer stuck, though its signaler's cloc
 }
 
 // Returns an answer in which this signaler lists an entry whose pig can't be read.
-fn nameless_answer(at: Int, signaler: Str) -> Outcome {
-  :answered(sound) = answer(at) else panic("it's an answer")
-  var report = sound
-  report.signalers[signaler] = Listing { has_nameless_entry: true }
-  :answered(report)
+fn nameless_answer(at: Int, signaler: Str) -> Ending {
+  answered(with_listing(sample_report(at), signaler, Listing { has_nameless_entry: true }))
 }
 
 test "an entry that may be any pig's renews no denial, and takes none back" {
@@ -102,8 +99,8 @@ test "an unreadable entry of a signaler that isn't the station's own is a fault,
 
 test "a meter that's left out is a fault, and the station's signalers still count" {
   var watch = sample_watch()
-  :answered(report) = answer(900, [("A", "P1", 900)]) else panic("it's an answer")
-  watch.hear(north, :answered(Report { ..report, is_meter_sound: false }))
+  report = sample_report(900, [("A", "P1", 900)])
+  watch.hear(north, answered(Report { ..report, is_meter_sound: false }))
   expect watch.pigs[0].last == 1
   expect watch.alarms(second(900))
     == [:station(north, :faulty("its meter's readings are missing or impossible"))]
@@ -158,15 +155,15 @@ test "a pig that passes a signaler during a long dip isn't moved on by flow from
 
 test "a slow answer denies a passage only up to when it was asked" {
   var watch = watch_past_a()
-  :answered(report) = answer(3_495) else panic("it's an answer")
-  watch.hear(south, :answered(Report { ..report, answered_at: second(3_504) }))
+  report = sample_report(3_495)
+  watch.hear(south, answered(Report { ..report, answered_at: second(3_504) }))
   expect watch.alarms(second(3_504)) == [:overdue(0, :signaler_not_heard)]
 }
 
 test "a signaler that trips again has still seen the pig at its earliest time" {
   var watch = sample_watch()
   watch.hear(north, answer(1_100, [950, 900, 999_999, 1_000].map(at => ("A"[..], "P1"[..], at))))
-  expect watch.pigs[0].last_seen_at() == second(900) and watch.links[north] == :working
+  expect watch.pigs[0].last_seen_at() == second(900) and watch.links[north].health == :working
 }
 
 test "each alarm names its own pig, and the watch goes on until the last is received" {
