@@ -64,8 +64,8 @@ fn last_pace(pig: Pig) -> Pace {
   }
 
   claim every i in 0..pig.last {
-    if pig.sightings[i] is :passed(at)
-        and every j in i + 1..pig.last { pig.sightings[j] is not :passed(_) } {
+    if pig.sightings[i] is :passed(at, _)
+        and every j in i + 1..pig.last { pig.sightings[j] is not :passed(_, _) } {
       direct = pace_from(pig, Start { point: i, at })
       across = pace_from(pig, pig.last_timed_before(pig.last))
       is_slower = across.distance * direct.time.micros() < direct.distance * across.time.micros()
@@ -73,14 +73,10 @@ fn last_pace(pig: Pig) -> Pace {
     }
   }
 
-  for i in reverse 0..pig.last {
-    :passed(at) = pig.sightings[i] else continue
-    direct = pace_from(pig, Start { point: i, at })
-    across = pace_from(pig, pig.last_timed_before(pig.last))
-    return if across.is_slower_than(direct) { across } else { direct }
-  }
-
-  planned_pace(pig)
+  if pig.last == 0 { return planned_pace(pig) }
+  direct = pace_from(pig, pig.last_report_before(pig.last))
+  across = pace_from(pig, pig.last_timed_before(pig.last))
+  if across.is_slower_than(direct) { across } else { direct }
 }
 
 // Returns true if, at its last speed, the pig would have gone more than this percentage of its
@@ -197,8 +193,8 @@ spec fn was_segment_swept(pig: Pig, meter: Meter, tolerance: Int, by: Moment) ->
   }
 }
 
-// `may_have_tripped` is true if the next signaler has an unmatched trip since the pig's last
-// report.
+// `may_have_tripped` is true if the next signaler has a waiting or stray trip from after the pig's
+// last report, or after its last timed one.
 pub fn progress(
   pig: Pig,
   meter: Meter,

@@ -39,8 +39,7 @@ test "reports at the same time, or out of order, give no speed" {
 test "the speed is taken across an untimed passage only if that's slower" {
   for (heard_at, expected) in [(2_900, 4_000), (600, 4_200), (3_100, 4_000)] {
     var pig = pig_after([(2, 3_000)])
-    pig.record_absence(1, second(0))
-    pig.record_untimed_passage(1, second(heard_at))
+    pig.record_passage(1, second(heard_at), :untimed)
     expect window_by_speed(pig, 20)?.expected == second(expected)
   }
 }

@@ -9,7 +9,7 @@ type Timing = early | due | late
 // Returns true if a point has reported the pig, or a later one did before this time.
 spec fn was_beyond(pig: Pig, point: Int, at: Moment) -> Bool {
   any i in max(point, 0)..pig.sightings.size {
-    pig.sightings[i] is :passed(passed_at) and (i == point or passed_at < at)
+    pig.sightings[i] is :passed(passed_at, _) and (i == point or passed_at < at)
   }
 }
 
@@ -24,7 +24,7 @@ spec fn excess_flow(
   meter: Meter,
   percent: Int,
 ) -> Int? {
-  some(:passed(since)) = pig.sightings.get(from) else return none
+  some(:passed(since, _)) = pig.sightings.get(from) else return none
   if not meter.samples.any(sample => sample.at <= since) { return none }
   liters = (try meter.volume_at(at)) - (try meter.volume_at(since))
   length = (try pig.route.points.get(point)).chainage - pig.route.points[from].chainage
@@ -44,7 +44,7 @@ pub spec fn is_shown_early(pig: Pig, point: Int, at: Moment, meter: Meter, toler
 fn start_for(pig: Pig, point: Size, at: Moment) -> Start? {
   require 0 < point < pig.sightings.size
   claim every from in 0..point {
-    if pig.is_last_timed_before(from, point) and pig.sightings[from] is :passed(since) {
+    if pig.is_last_timed_before(from, point) and pig.sightings[from] is :passed(since, _) {
       result
         == if was_beyond(pig, point, at) or since > at {
           none
@@ -56,9 +56,9 @@ fn start_for(pig: Pig, point: Size, at: Moment) -> Start? {
 
   claim if result is some(start) { pig.is_last_timed_before(start.point, point) }
 
-  if pig.sightings[point] is :passed(_) { return none }
+  if pig.sightings[point] is :passed(_, _) { return none }
   for i in point + 1..pig.last + 1 {
-    if pig.sightings[i] is :passed(passed_at) and passed_at < at { return none }
+    if pig.sightings[i] is :passed(passed_at, _) and passed_at < at { return none }
   }
 
   start = pig.last_timed_before(point)
@@ -69,7 +69,7 @@ fn start_for(pig: Pig, point: Size, at: Moment) -> Start? {
 fn timing(pig: Pig, point: Size, at: Moment, meter: Meter, tolerance: Tolerance) -> Timing? {
   require 0 < point < pig.sightings.size
   claim every from in 0..point {
-    if pig.is_last_timed_before(from, point) and pig.sightings[from] is :passed(since) {
+    if pig.is_last_timed_before(from, point) and pig.sightings[from] is :passed(since, _) {
       if was_beyond(pig, point, at) or since > at {
         result is none
       } else if (excess_flow(pig, from, point, at, meter, 100 - tolerance) else 0) < 0 {
@@ -83,7 +83,8 @@ fn timing(pig: Pig, point: Size, at: Moment, meter: Meter, tolerance: Tolerance)
   }
 
   claim if result is some(:due | :late) {
-    pig.sightings[point] is not :passed(_) and not is_shown_early(pig, point, at, meter, tolerance)
+    pig.sightings[point] is not :passed(_, _)
+      and not is_shown_early(pig, point, at, meter, tolerance)
   }
 
   start = try start_for(pig, point, at)
@@ -163,7 +164,7 @@ pub fn pig_for_trip(
   // Whichever pig gets the trip has no passage there, and the meter doesn't show it to be early.
   claim if result is some(index) {
     index < pigs.size
-      and pigs[index].sightings[point] is not :passed(_)
+      and pigs[index].sightings[point] is not :passed(_, _)
       and not is_shown_early(pigs[index], point, at, meter, tolerance)
   }
 

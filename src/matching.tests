@@ -82,8 +82,7 @@ test "a due pig comes before a late one only if the signaler just before has rep
 // Returns the pig with a passage that has no usable time, and was heard at this one.
 fn with_untimed(before: Pig, point: Size, heard_at: Int) -> Pig {
   var pig = before
-  pig.record_absence(point, pig.launch.at)
-  pig.record_untimed_passage(point, second(heard_at))
+  pig.record_passage(point, second(heard_at), :untimed)
   pig
 }
 

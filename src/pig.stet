@@ -6,28 +6,30 @@ pub type MillimetersPerSecond = Int where 1 <= it <= top_speed
 
 pub data Launch { id: Text, at: Moment, planned_speed: MillimetersPerSecond }
 
+// A passage is untimed if its own time can't be used. It then has the time of its answer, so the
+// pig may have gone by long before.
+pub type Stamp = timed | untimed
+
 // What a point has said of the pig. `not_yet` holds when the latest answered poll was sent.
-pub type Sighting = unheard | not_yet(Moment) | passed(Moment)
+pub type Sighting = unheard | not_yet(Moment) | passed(Moment, Stamp)
 
 // A report, or the launch, from which a pig's way is measured.
 pub data Start { point: Size, at: Moment }
 
 // `sightings` has an entry for each of the route's points, and `last` is the farthest of them that
-// has reported the pig. A passage at one of `untimed_points` has the time of its answer, so the pig
-// may have gone by long before. `watched_since` is when this run of the watch began.
+// has reported the pig. `watched_since` is when this run of the watch began.
 pub type Pig {
   pub readonly launch: Launch,
   pub readonly route: Route,
   pub readonly watched_since: Moment,
   pub readonly sightings: List<Sighting>,
-  pub readonly untimed_points: Set<Size> = Set(),
   pub readonly last: Size,
   pub readonly position: Millimeters,
 }
   claim @sightings.size == @route.points.size and @last < @sightings.size
-  claim @sightings[0] == :passed(@launch.at) and not @untimed_points.has(0)
-  claim @sightings[@last] is :passed(_)
-  claim every i in @last + 1..@sightings.size { @sightings[i] is not :passed(_) }
+  claim @sightings[0] == :passed(@launch.at, :timed)
+  claim @sightings[@last] is :passed(_, _)
+  claim every i in @last + 1..@sightings.size { @sightings[i] is not :passed(_, _) }
 
   // The estimate lies between the farthest report and the next signaler, or is at the receiver.
   claim @position >= @route.points[@last].chainage
@@ -41,7 +43,7 @@ pub type Pig {
 
 pub fn Pig.new(launch: Launch, route: Route, watched_since: Moment) -> Pig {
   var sightings = List.filled(route.points.size, Sighting.unheard)
-  sightings[0] = :passed(launch.at)
+  sightings[0] = :passed(launch.at, :timed)
   Pig { launch, route, watched_since, sightings, last: 0, position: route.points[0].chainage }
 }
 
@@ -51,17 +53,15 @@ pub fn Pig.last_point(self) -> read Point { @route.points[@last] }
 pub fn Pig.next_point(self) -> read Point? { @route.points.get(@last + 1) }
 
 pub fn Pig.last_seen_at(self) -> Moment {
-  claim @sightings[@last] == :passed(result)
+  claim @sightings[@last] is :passed(at, _) and at == result
 
-  :passed(at) = @sightings[@last] else panic("the last point has reported the pig")
+  :passed(at, _) = @sightings[@last] else panic("the last point has reported the pig")
   at
 }
 
 // Returns true if a point has reported the pig, with a time of its own.
 pub spec fn Pig.is_timed_at(self, point: Int) -> Bool {
-  0 <= point < @sightings.size
-    and @sightings[point] is :passed(_)
-    and not @untimed_points.has(point)
+  0 <= point < @sightings.size and @sightings[point] is :passed(_, :timed)
 }
 
 // Returns true if `from` is the pig's farthest timed report, or its launch, short of a point.
@@ -72,19 +72,35 @@ pub spec fn Pig.is_last_timed_before(self, from: Int, point: Int) -> Bool {
 pub fn Pig.last_timed_before(self, point: Size) -> Start {
   require point > 0
   claim @is_last_timed_before(result.point, point)
-    and @sightings[result.point] == :passed(result.at)
+    and @sightings[result.point] == :passed(result.at, :timed)
 
   for i in reverse 0..min(point, @last + 1) {
-    if @sightings[i] is :passed(at) and not @untimed_points.has(i) { return Start { point: i, at } }
+    if @sightings[i] is :passed(at, :timed) { return Start { point: i, at } }
   }
 
   panic("the launcher has reported the pig")
 }
 
-// Returns the time of the last report, or of the last timed one if that's earlier.
+// Returns the pig's farthest report short of a point, timed or not, or else its launch.
+pub fn Pig.last_report_before(self, point: Size) -> Start {
+  require 0 < point <= @sightings.size
+  claim result.point < point and @sightings[result.point] is :passed(at, _) and at == result.at
+  claim every i in result.point + 1..point { @sightings[i] is not :passed(_, _) }
+
+  for i in reverse 0..point {
+    if @sightings[i] is :passed(at, _) { return Start { point: i, at } }
+  }
+
+  panic("the launcher has reported the pig")
+}
+
+// Returns the time after which a trip at the next signaler may be this pig's. If the last report is
+// untimed, the pig may have left at any time since the timed one before it. But that one can be
+// dated later still, by a clock that's fast, and a trip from after the last report has to count
+// even then (rule 13 in NOTES.md). So this is the earlier of the two.
 pub fn Pig.earliest_departure(self) -> Moment {
   claim every from in 0..=@last {
-    if @is_last_timed_before(from, @last + 1) and @sightings[from] is :passed(at) {
+    if @is_last_timed_before(from, @last + 1) and @sightings[from] is :passed(at, _) {
       result == min(at, @last_seen_at())
     }
   }
@@ -97,12 +113,12 @@ pub fn Pig.earliest_departure(self) -> Moment {
 pub fn Pig.has_surely_arrived(self) -> Bool {
   claim result
     == (@last + 1 == @route.points.size and every point in max(@last - 1, 1)..=@last {
-      @sightings[point] is :passed(at) and at <= @last_seen_at()
+      @sightings[point] is :passed(at, _) and at <= @last_seen_at()
     })
 
   receiver = @sightings.size - 1
-  :passed(arrived_at) = @sightings[receiver] else return false
-  receiver == 1 or (@sightings[receiver - 1] is :passed(at) and at <= arrived_at)
+  :passed(arrived_at, _) = @sightings[receiver] else return false
+  receiver == 1 or (@sightings[receiver - 1] is :passed(at, _) and at <= arrived_at)
 }
 
 // Returns true if a point's latest word is that the pig, though launched, hadn't come.
@@ -112,7 +128,7 @@ pub fn Pig.is_denied_at(self, point: Size) -> Bool {
 
 // Takes a signaler's report of a passage. Only its first report counts, and one that comes after a
 // later signaler's doesn't pull the estimate back.
-pub fn Pig.record_passage(edit self, point: Size, at: Moment) {
+pub fn Pig.record_passage(edit self, point: Size, at: Moment, stamp: Stamp = :timed) {
   require point < @sightings.size
   claim if point > old @last {
     @last == point and @position == @route.points[point].chainage
@@ -120,23 +136,20 @@ pub fn Pig.record_passage(edit self, point: Size, at: Moment) {
 
   claim if point <= old @last { @last == old @last and @position == old @position }
   claim @sightings[point]
-    == if (old @sightings)[point] is :passed(first) { :passed(first) } else { :passed(at) }
+    == if (old @sightings)[point] is :passed(_, _) {
+      (old @sightings)[point]
+    } else {
+      :passed(at, stamp)
+    }
+
   claim every i in 0..@sightings.size { i == point or @sightings[i] == (old @sightings)[i] }
 
-  if @sightings[point] is :passed(_) { return }
-  @sightings[point] = :passed(at)
+  if @sightings[point] is :passed(_, _) { return }
+  @sightings[point] = :passed(at, stamp)
   if point > @last {
     @last = point
     @position = @route.points[point].chainage
   }
-}
-
-// Takes a passage whose own time can't be used, and gives it the time of its answer.
-pub fn Pig.record_untimed_passage(edit self, point: Size, answered_at: Moment) {
-  require @is_denied_at(point)
-
-  @untimed_points.add(point)
-  @record_passage(point, answered_at)
 }
 
 // Notes that a signaler, when it was asked at this time, hadn't seen the pig.
@@ -144,10 +157,15 @@ pub fn Pig.record_absence(edit self, point: Size, asked_at: Moment) {
   require point < @sightings.size
   claim @last == old @last and @position == old @position
   claim @sightings[point]
-    == if (old @sightings)[point] is :passed(at) { :passed(at) } else { :not_yet(asked_at) }
+    == if (old @sightings)[point] is :passed(_, _) {
+      (old @sightings)[point]
+    } else {
+      :not_yet(asked_at)
+    }
+
   claim every i in 0..@sightings.size { i == point or @sightings[i] == (old @sightings)[i] }
 
-  if @sightings[point] is not :passed(_) { @sightings[point] = :not_yet(asked_at) }
+  if @sightings[point] is not :passed(_, _) { @sightings[point] = :not_yet(asked_at) }
 }
 
 // Returns the last report's chainage plus the volume since then divided by the cross-section,
@@ -173,7 +191,7 @@ pub fn Pig.advance(edit self, meter: Meter) {
 pub fn Pig.skipped_points(self) -> List<Point> {
   var skipped = List<Point>()
   for i in 0..@last {
-    if @sightings[i] is not :passed(_) { skipped.push(@route.points[i]) }
+    if @sightings[i] is not :passed(_, _) { skipped.push(@route.points[i]) }
   }
 
   skipped

@@ -29,13 +29,13 @@ pub data Trip { listed_at: Moment, at: Moment }
 pub data Listing {
   passages: List<Passage> = [],
   trips: List<Trip> = [],
-  untimed_pigs: List<Text> = [],
+  pigs_with_unreadable_time: List<Text> = [],
   has_nameless_entry: Bool = false,
 }
 
 // Passages, the meter's entries and their totals are read one by one. A bad one stays in its log
 // for good, so it mustn't spoil the rest.
-data UntimedPassage is Json { pig: Text }
+data NamedEntry is Json { pig: Text }
 data TripEntry is Json { at: Moment }
 data Total is Json { at: Moment, total_m3: RawJson? }
 data Answer is Json { signalers: Map<Text, List<RawJson>> = Map(), meter: List<RawJson>? }
@@ -104,15 +104,17 @@ pub proof fn steady_lag_is_undone(
   claim report.asked_at - report.answered_at <= report.corrected(listed_at) - passed_at < 1s
 }
 
-pub fn Listing.is_readable(self) -> Bool { @untimed_pigs.is_empty() and not @has_nameless_entry }
+pub fn Listing.is_readable(self) -> Bool {
+  @pigs_with_unreadable_time.is_empty() and not @has_nameless_entry
+}
 
 fn Report.read_passages(self, entries: [RawJson]) -> Listing {
   var listing = Listing {}
   for entry in entries {
     if json.try_decode<Passage>(entry.text()) is some(passage) {
       listing.passages.push(Passage { ..passage, at: @corrected(passage.at) })
-    } else if json.try_decode<UntimedPassage>(entry.text()) is some(untimed) {
-      listing.untimed_pigs.push(untimed.pig)
+    } else if json.try_decode<NamedEntry>(entry.text()) is some(named) {
+      listing.pigs_with_unreadable_time.push(named.pig)
     } else {
       listing.has_nameless_entry = true
     }

@@ -168,11 +168,11 @@ fn modeled_sighting(
   pig: PigNumber,
   report: Report,
 ) -> Sighting {
-  if known is :passed(_) { return known }
+  if known is :passed(_, _) { return known }
   own = entries.filter(entry => entry.pig == pig).map(entry => entry.form.meaning)
-  if own.has(:sound) { return :passed(second(50)) }
+  if own.has(:sound) { return :passed(second(50), :timed) }
   if own.has(:untimed) {
-    return if known is :unheard { known } else { :passed(report.answered_at) }
+    return if known is :unheard { known } else { :passed(report.answered_at, :untimed) }
   }
 
   if entries.any(entry => entry.form.meaning is :nameless) { return known }

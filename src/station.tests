@@ -164,7 +164,7 @@ test "a clock that's steadily slow, and shows it, gives the passages that a righ
   sighting = watch.pigs[0].sightings[1]
   if has_passed {
     expect seen.outcomes is [:answered(report)]
-      and sighting is :passed(at)
+      and sighting is :passed(at, :timed)
       and report.asked_at - report.answered_at <= at - passed_at < 1s
   } else {
     expect sighting is :not_yet(_)

@@ -163,7 +163,7 @@ pub fn TripLog.judge(
       or (@matches.get(i) is some(trip)
         and trip.listed_at == listed_at
         and (old @waiting).get(listed_at)?.at == trip.at
-        and before.sightings[point] is not :passed(_)
+        and before.sightings[point] is not :passed(_, _)
         and pigs[i] == passed(before, point, trip.at)
         and not is_shown_early(before, point, trip.at, meter, config.tolerance))
   }

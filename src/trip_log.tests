@@ -81,7 +81,7 @@ fn polled_watch(launches: [Int] = [0]) -> Watch {
 // Returns the time in seconds at which a point has reported each pig.
 fn passages(watch: Watch, point: Size) -> List<Int?> {
   watch.pigs.map(pig => {
-    if pig.sightings[point] is :passed(at) { some((at - second(0)).seconds()) } else { none }
+    if pig.sightings[point] is :passed(at, _) { some((at - second(0)).seconds()) } else { none }
   })
 }
 
@@ -185,7 +185,7 @@ test "a trip that's judged at once lets its signaler deny the other pigs in the 
   var watch = polled_watch([0, 600])
   watch.hear(north, trips_answer(1_100, [("A", 1_000)]))
   expect watch.pigs.map(pig => pig.sightings[1])
-    == [:passed(second(1_000)), :not_yet(second(1_100))]
+    == [:passed(second(1_000), :timed), :not_yet(second(1_100))]
 }
 
 test "a trip counts for one pig, however often it's listed, and however its correction varies" {

@@ -163,7 +163,7 @@ fn expect_same(watch: Watch, model: Model, now: Int) {
     == [0, 1, 2, 3].map(point => model.times(point, :waiting).min().map(at => second(at)))
 
   for i, pig in watch.pigs {
-    expect pig.sightings.map(sighting => if sighting is :passed(at) { some(at) } else { none })
+    expect pig.sightings.map(sighting => if sighting is :passed(at, _) { some(at) } else { none })
       == model.reports[i].map(report => report.map(at => second(at)))
 
     (last, since) = model.last_report(i, 4)
@@ -207,7 +207,7 @@ test "whatever trips are listed, and whenever, the watch judges them as the mode
         and (point == 1) == poll.is_north
         and model.times(point, :waiting).is_empty()
       for i, pig in watch.pigs {
-        if pig.sightings[point] is :passed(_) { continue }
+        if pig.sightings[point] is :passed(_, _) { continue }
         expect pig.sightings[point]
           == if is_denying { :not_yet(second(now)) } else { before[i].sightings[point] }
       }

@@ -127,7 +127,7 @@ fn Run.answer(self, now: Int) -> Ending {
     report.signalers[name] = match @entries[i] {
       :sound => Listing { passages: [Passage { pig: "P1", at }] }
       :trip => Listing { trips: [Trip { listed_at: at, at }] }
-      :unreadable => Listing { untimed_pigs: ["P1"] }
+      :unreadable => Listing { pigs_with_unreadable_time: ["P1"] }
       :future => Listing { passages: [Passage { pig: "P1", at: at + 24h }] }
     }
   }
@@ -152,7 +152,7 @@ test "whenever a passage with no usable time is heard, a steady pig gets its tri
 
   for i, entry in run.entries {
     if entry is :sound | :trip {
-      expect watch.pigs[0].sightings[i + 1] == :passed(second(run.passes_at(i + 1)))
+      expect watch.pigs[0].sightings[i + 1] == :passed(second(run.passes_at(i + 1)), :timed)
     }
   }
 }

@@ -32,7 +32,7 @@ pub type Watch {
 
   // Each passage at a signaler that only trips is the trip that its log has given to that pig.
   claim every i in 0..@pigs.size, point in 1..@trip_logs.size {
-    if not @config.route.points[point].names_pigs and @pigs[i].sightings[point] is :passed(at) {
+    if not @config.route.points[point].names_pigs and @pigs[i].sightings[point] is :passed(at, _) {
       @trip_logs[point].matches.get(i)?.at == at
     }
   }
@@ -83,16 +83,16 @@ fn first_passage(passages: [Passage], launch: Launch) -> Moment? {
 // Returns what's known of a pig at a point, once the passages in its own station's report are in.
 spec fn sighting_after(report: Report, pig: Pig, point: Int) -> Sighting {
   known = pig.sightings.get(point) else return :unheard
-  if known is :passed(_) or not pig.route.points[point].names_pigs { return known }
+  if known is :passed(_, _) or not pig.route.points[point].names_pigs { return known }
   listing = report.signalers.get(pig.route.points[point].name) else return known
   if first_passage(listing.passages, pig.launch) is some(at) {
-    if at.micros() <= report.answered_at.micros() + 60_000_000 { return :passed(at) }
-  } else if not listing.untimed_pigs.has(pig.launch.id) {
+    if at.micros() <= report.answered_at.micros() + 60_000_000 { return :passed(at, :timed) }
+  } else if not listing.pigs_with_unreadable_time.has(pig.launch.id) {
     return if listing.has_nameless_entry { known } else { :not_yet(report.asked_at) }
   }
 
   if known is :not_yet(asked_at) and asked_at >= pig.launch.at {
-    :passed(report.answered_at)
+    :passed(report.answered_at, :untimed)
   } else {
     known
   }
@@ -102,14 +102,14 @@ spec fn is_reported(report: Report, pig: Pig, point: Int) -> Bool {
   name = pig.route.points.get(point)?.name else return false
   listing = report.signalers.get(name) else return false
   pig.route.points[point].names_pigs
-    and (listing.untimed_pigs.has(pig.launch.id)
+    and (listing.pigs_with_unreadable_time.has(pig.launch.id)
       or any passage in listing.passages { is_own(passage, pig.launch) })
 }
 
 spec fn may_be_reported(report: Report, pig: Pig, point: Int) -> Bool {
   name = pig.route.points.get(point)?.name else return false
   listing = report.signalers.get(name) else return false
-  listing.has_nameless_entry or listing.untimed_pigs.has(pig.launch.id)
+  listing.has_nameless_entry or listing.pigs_with_unreadable_time.has(pig.launch.id)
 }
 
 // Returns true if `pig` knows what `before` did, and what a report says of these points.
@@ -129,7 +129,7 @@ spec fn is_clear(signaler: Point, log: TripLog, report: Report) -> Bool {
   not signaler.names_pigs
     and log.waiting.is_empty()
     and report.signalers.get(signaler.name) is some(listing)
-    and listing.untimed_pigs.is_empty()
+    and listing.pigs_with_unreadable_time.is_empty()
     and not listing.has_nameless_entry
 }
 
@@ -138,8 +138,8 @@ spec fn has_only_tripped(pig: Pig, before: Pig) -> Bool {
   pig.sightings.size == before.sightings.size and every point in 0..pig.sightings.size {
     pig.sightings[point] == before.sightings[point]
       or (not pig.route.points[point].names_pigs
-        and pig.sightings[point] is :passed(_)
-        and before.sightings[point] is not :passed(_))
+        and pig.sightings[point] is :passed(_, _)
+        and before.sightings[point] is not :passed(_, _))
   }
 }
 
@@ -190,9 +190,9 @@ pub fn Watch.hear(edit self, station: Size, ending: Ending) {
       (signaler, before, after) =
         (@config.route.points[point], (old @pigs)[i].sightings[point], @pigs[i].sightings[point])
       if not signaler.names_pigs {
-        if after is :passed(_) and before is not :passed(_) {
+        if after is :passed(_, _) and before is not :passed(_, _) {
           every link in @links { link.health is not :not_polled }
-        } else if before is not :passed(_)
+        } else if before is not :passed(_, _)
             and @config.stations[station].signalers.has(point)
             and is_clear(signaler, @trip_logs[point], report) {
           after == :not_yet(report.asked_at)
@@ -373,17 +373,6 @@ fn hear_signaler(edit pig: Pig, point: Size, listing: Listing, report: Report) -
     pig.sightings[point] == sighting_after(report, old pig, point)
   }
 
-  // A passage is untimed just when its own time couldn't be used.
-  claim every other: Size {
-    pig.untimed_points.has(other)
-      == ((old pig).untimed_points.has(other)
-        or (other == point
-          and pig.sightings[point] is :passed(_)
-          and (old pig).sightings[point] is not :passed(_)
-          and not (first_passage(listing.passages, pig.launch) is some(at)
-            and at <= report.answered_at + 60s)))
-  }
-
   claim every i in 0..pig.sightings.size {
     i == point or pig.sightings[i] == (old pig.sightings)[i]
   }
@@ -400,10 +389,10 @@ fn hear_signaler(edit pig: Pig, point: Size, listing: Listing, report: Report) -
     return true
   }
 
-  if first is not none or listing.untimed_pigs.has(pig.launch.id) {
+  if first is not none or listing.pigs_with_unreadable_time.has(pig.launch.id) {
     // After a denial the passage is a new one, and only its time is wrong. Without one, it may be
     // from an earlier run.
-    if pig.is_denied_at(point) { pig.record_untimed_passage(point, report.answered_at) }
+    if pig.is_denied_at(point) { pig.record_passage(point, report.answered_at, :untimed) }
   } else if not listing.has_nameless_entry {
     pig.record_absence(point, report.asked_at)
   }
@@ -467,7 +456,7 @@ fn Watch.hear_absences(edit self, station: Station, report: Report) {
     known = (old @pigs)[i].sightings[point]
     @pigs[i].sightings[point]
       == if station.signalers.has(point)
-          and known is not :passed(_)
+          and known is not :passed(_, _)
           and is_clear(@config.route.points[point], @trip_logs[point], report) {
             :not_yet(report.asked_at)
           } else {
@@ -509,7 +498,7 @@ pub fn Watch.has_received_all(self) -> Bool {
   // If the line has another signaler, the watch never ends on the receiver's word alone.
   claim if result and @config.route.points.size > 2 {
     every pig in @pigs {
-      any i in 1..pig.sightings.size - 1 { pig.sightings[i] is :passed(_) }
+      any i in 1..pig.sightings.size - 1 { pig.sightings[i] is :passed(_, _) }
     }
   }
 
@@ -549,7 +538,7 @@ pub fn Watch.alarms(self, now: Moment) -> List<Alarm> {
   claim every index: Size {
     result.has(:unconfirmed(index))
       == (@pigs.get(index) is some(pig)
-        and pig.sightings.last() is some(:passed(_))
+        and pig.sightings.last() is some(:passed(_, _))
         and not pig.has_surely_arrived())
   }
 
