@@ -162,13 +162,9 @@ fn has_lapsed_by_speed(pig: Pig, tolerance: Tolerance, by: Moment) -> Bool {
 // signaler has said so, or too little had flowed for a window there to open.
 fn was_short_of(pig: Pig, meter: Meter, tolerance: Tolerance, point: Size, at: Moment) -> Bool {
   if pig.sightings[point] is :not_yet(asked_at) and asked_at >= at { return true }
-  start = meter.volume_at(pig.last_seen_at()) else return false
-  end = meter.volume_at(at) else return false
-
-  // Any amount may have flowed before the log begins.
-  if meter.samples[0].at > pig.last_seen_at() { return false }
+  liters = meter.volume_during(pig.last_seen_at(), at) else return false
   length = pig.route.points[point].chainage - pig.last_point().chainage
-  pig.route.distance_for(end - start) * 100 < length * (100 - tolerance)
+  pig.route.distance_for(liters) * 100 < length * (100 - tolerance)
 }
 
 // The next signaler may have missed the pig, and a later one may hold a passage that we haven't

@@ -9,7 +9,8 @@ import ./station { request_timeout }
 // A Date gives a slow clock's lag only to within a second and its poll's delay.
 const max_correction_error = 1s + request_timeout
 
-pub data Waiting { at: Moment, heard_at: Moment }
+// A trip that has yet to be judged, and when it was first heard.
+pub data Waiting { trip: Trip, heard_at: Moment }
 
 // A trip is known by its listed time, which is the key of `heard` and `waiting`. `matches` has
 // the trip that went to each pig, by the pig's index.
@@ -24,7 +25,9 @@ pub type TripLog {
     every other_pig, other in @matches { pig == other_pig or trip.listed_at != other.listed_at }
   }
 
-  claim every listed_at, _ in @waiting { @heard.has(listed_at) }
+  claim every listed_at, held in @waiting {
+    held.trip.listed_at == listed_at and @heard.has(listed_at)
+  }
   claim every _, trip in @matches {
     @heard.has(trip.listed_at) and not @waiting.has(trip.listed_at)
   }
@@ -39,14 +42,14 @@ pub fn TripLog.hear(edit self, trip: Trip, now: Moment, first_launch: Moment) {
       == if listed_at == trip.listed_at
           and not (old @heard).has(listed_at)
           and trip.at >= first_launch {
-            Waiting { at: trip.at, heard_at: now }
+            Waiting { trip, heard_at: now }
           } else {
             (old @waiting).get(listed_at)
           }
   }
 
   if @heard.add(trip.listed_at) and trip.at >= first_launch {
-    @waiting[trip.listed_at] = Waiting { at: trip.at, heard_at: now }
+    @waiting[trip.listed_at] = Waiting { trip, heard_at: now }
   }
 }
 
@@ -56,7 +59,7 @@ pub fn TripLog.forget_withdrawn(edit self, listed: [Trip], report: Report) {
   claim @matches == old @matches
   claim every listed_at: Moment {
     if (old @waiting).get(listed_at) is some(held)
-        and held.at > report.answered_at + 60s
+        and held.trip.at > report.answered_at + 60s
         and not listed.any(trip => trip.listed_at == listed_at) {
       not @waiting.has(listed_at) and not @heard.has(listed_at)
     } else {
@@ -67,14 +70,14 @@ pub fn TripLog.forget_withdrawn(edit self, listed: [Trip], report: Report) {
 
   var withdrawn = Set<Moment>()
   for listed_at, held in @waiting {
-    if report.is_in_future(held.at) { withdrawn.add(listed_at) }
+    if report.is_in_future(held.trip.at) { withdrawn.add(listed_at) }
   }
 
   for done, trip in listed {
     invariant every at: Moment {
       withdrawn.has(at)
         == (@waiting.get(at) is some(held)
-          and report.is_in_future(held.at)
+          and report.is_in_future(held.trip.at)
           and not listed[..done].any(earlier => earlier.listed_at == at))
     }
 
@@ -96,33 +99,33 @@ pub fn TripLog.forget_withdrawn(edit self, listed: [Trip], report: Report) {
 }
 
 // Returns the times of the trips that are waiting, in no order.
-pub fn TripLog.waiting_times(self) -> List<Moment> { @waiting.map((_, trip) => trip.at) }
+pub fn TripLog.waiting_times(self) -> List<Moment> { @waiting.map((_, held) => held.trip.at) }
 
 // Returns true if a trip needn't wait any longer for the meter, or for its time to come.
 fn Waiting.is_ready(self, report: Report, meter: Meter, patience: Duration) -> Bool {
   claim result
-    == (@at <= report.answered_at + 60s
-      and (meter.samples.any(sample => sample.at >= @at)
+    == (@trip.at <= report.answered_at + 60s
+      and (meter.samples.any(sample => sample.at >= @trip.at)
         or report.answered_at - @heard_at >= patience))
 
-  is_metered = meter.samples.last() is some(latest) and latest.at >= @at
-  not report.is_in_future(@at) and (is_metered or report.answered_at - @heard_at >= patience)
+  is_metered = meter.samples.last() is some(latest) and latest.at >= @trip.at
+  not report.is_in_future(@trip.at) and (is_metered or report.answered_at - @heard_at >= patience)
 }
 
 pub fn TripLog.ready_trips(self, report: Report, meter: Meter, patience: Duration) -> List<Trip> {
   claim every trip in result {
     @waiting.get(trip.listed_at) is some(held)
-      and held.at == trip.at
+      and held.trip == trip
       and held.is_ready(report, meter, patience)
   }
 
-  claim every listed_at, held in @waiting {
-    if held.is_ready(report, meter, patience) { result.has(Trip { listed_at, at: held.at }) }
+  claim every _, held in @waiting {
+    if held.is_ready(report, meter, patience) { result.has(held.trip) }
   }
 
   var ready = List<Trip>()
-  for listed_at, held in @waiting {
-    if held.is_ready(report, meter, patience) { ready.push(Trip { listed_at, at: held.at }) }
+  for _, held in @waiting {
+    if held.is_ready(report, meter, patience) { ready.push(held.trip) }
   }
 
   ready
@@ -162,14 +165,13 @@ pub fn TripLog.judge(
     (pigs[i] == before and @matches.get(i) == (old @matches).get(i))
       or (@matches.get(i) is some(trip)
         and trip.listed_at == listed_at
-        and (old @waiting).get(listed_at)?.at == trip.at
+        and (old @waiting).get(listed_at)?.trip == trip
         and before.sightings[point] is not :passed(_, _)
         and pigs[i] == passed(before, point, trip.at)
         and not is_shown_early(before, point, trip.at, meter, config.tolerance))
   }
 
-  waiting = @waiting.swap_remove(listed_at) else panic("the trip is waiting")
-  trip = Trip { listed_at, at: waiting.at }
+  trip = @waiting.swap_remove(listed_at)?.trip else panic("the trip is waiting")
   if @matches.any((_, matched) => is_repeat(trip, matched, config.trip_gap)) { return }
   if pig_for_trip(pigs, point, trip.at, meter, config.tolerance) is some(index) {
     @matches[index] = trip
@@ -187,5 +189,5 @@ pub fn TripLog.standing_stray(self) -> Moment? {
 
 // Returns true if a trip from after this time is waiting, or has the stray trip's alarm.
 pub fn TripLog.has_unmatched_after(self, at: Moment) -> Bool {
-  @waiting.any((_, trip) => trip.at > at) or (@standing_stray() is some(stray) and stray > at)
+  @waiting.any((_, held) => held.trip.at > at) or (@standing_stray() is some(stray) and stray > at)
 }

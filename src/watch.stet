@@ -484,7 +484,7 @@ pub fn Watch.oldest_waiting_trips(self) -> List<Moment?> {
 fn Watch.may_have_tripped_next(self, pig: Pig) -> Bool {
   claim result
     == (@trip_logs.get(pig.last + 1) is some(log)
-      and ((any _, trip in log.waiting { trip.at > pig.earliest_departure() })
+      and ((any _, held in log.waiting { held.trip.at > pig.earliest_departure() })
         or (log.standing_stray() is some(stray) and stray > pig.earliest_departure())))
 
   @trip_logs.get(pig.last + 1) is some(log) and log.has_unmatched_after(pig.earliest_departure())
@@ -545,7 +545,7 @@ pub fn Watch.alarms(self, now: Moment) -> List<Alarm> {
   // No pig is stuck while a trip from after its last report waits at its next signaler.
   claim every index, pig in @pigs {
     if result.has(:stuck(index)) {
-      every _, trip in @trip_logs[pig.last + 1].waiting { trip.at <= pig.last_seen_at() }
+      every _, held in @trip_logs[pig.last + 1].waiting { held.trip.at <= pig.last_seen_at() }
     }
   }
 
