@@ -19,7 +19,8 @@ pub type Doubt =
   | may_be_farther_on
   | may_have_tripped
 
-pub type Progress = awaiting_launch | on_time | overdue(Doubt) | stuck | unconfirmed | received
+// A pig that the receiver has reported is *received*, and is either `unconfirmed` or `confirmed`.
+pub type Progress = awaiting_launch | on_time | overdue(Doubt) | stuck | unconfirmed | confirmed
 
 // Returns the length of the segment that the pig is in, or none once it has been received.
 fn segment_length(pig: Pig) -> Millimeters? {
@@ -258,7 +259,7 @@ pub fn progress(
         or has_lapsed_by_speed(pig, tolerance, now)))
 
   next = pig.sightings.get(pig.last + 1) else {
-    return if pig.has_surely_arrived() { :received } else { :unconfirmed }
+    return if pig.is_arrival_confirmed() { :confirmed } else { :unconfirmed }
   }
 
   if now < pig.launch.at { return :awaiting_launch }

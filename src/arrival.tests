@@ -144,7 +144,7 @@ test "a passage clears a stuck pig" {
   expect progress(pig, meter, 20, second(99_000)) == :unconfirmed
 
   pig.record_passage(2, second(4_000))
-  expect progress(pig, meter, 20, second(99_000)) == :received
+  expect progress(pig, meter, 20, second(99_000)) == :confirmed
 }
 
 test "whatever the times and readings, a window's times are in order" (

@@ -53,7 +53,7 @@ fn follow_pigs(config: Config, refresh: Duration, next_poll: fn() -> tasks.Next<
       shown = headlines
     }
 
-    if watch.has_received_all() { return }
+    if watch.are_all_arrivals_confirmed() { return }
     patience = min(alarm_check_interval, refresh_due - Clock.monotonic())
     if tasks.limit_waits(patience, next_poll) is :ok(poll) { watch.hear(poll.station, poll.ending) }
   }

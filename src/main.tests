@@ -58,7 +58,7 @@ const three_pigs: List<LinePig> = [
   LinePig { id: "P3", launch: 420 },
 ]
 
-test "several pigs are each shown where they are, until the last is received" {
+test "several pigs are each shown where they are, until the last is confirmed" {
   with_line(short_line(three_pigs), () => {
     watch = start_command("line.json --refresh 1s")
     for second in 50..800 by 50 {

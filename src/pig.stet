@@ -110,7 +110,7 @@ pub fn Pig.earliest_departure(self) -> Moment {
 
 // Returns true if the receiver has reported the pig, and so has any signaler just before it, at a
 // time that's no later.
-pub fn Pig.has_surely_arrived(self) -> Bool {
+pub fn Pig.is_arrival_confirmed(self) -> Bool {
   claim result
     == (@last + 1 == @route.points.size and every point in max(@last - 1, 1)..=@last {
       @sightings[point] is :passed(at, _) and at <= @last_seen_at()

@@ -71,7 +71,7 @@ test "only the signaler just before the receiver confirms it, at a time that's n
     watch.hear(station, answer(4_100, [(signaler[..], "P1"[..], at), ("C", "P1", 4_000)]))
   }
 
-  expect watch.has_received_all() == is_confirmed
+  expect watch.are_all_arrivals_confirmed() == is_confirmed
   expect watch.alarms(second(4_100)) == if is_confirmed { [] } else { [:unconfirmed(0)] }
 }
 
@@ -80,5 +80,5 @@ test "on a line with one signaler, its word is enough" {
   route = Route { ..config.route, points: config.route.points[..2] }
   var watch = Watch.new(Config { ..config, route, stations: config.stations[..1] }, second(0))
   watch.hear(north, answer(20, [("A", "P1", 10)]))
-  expect watch.has_received_all() and watch.alarms(second(20)).is_empty()
+  expect watch.are_all_arrivals_confirmed() and watch.alarms(second(20)).is_empty()
 }

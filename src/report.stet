@@ -59,10 +59,21 @@ pub data Report {
 
 pub fn Report.is_in_future(self, at: Moment) -> Bool { at > @answered_at + max_clock_lead }
 
+// The claims use these two in place of the constants, so that a slip in one can't change both.
+// A station's clock may lead ours by 60 s, so a time that's any further past its answer's is wrong.
+pub spec fn Report.exceeds_allowed_lead(self, at: Moment) -> Bool { at > @answered_at + 60s }
+
+// It may also lag by 60 s, before it's called slow.
+spec fn exceeds_allowed_lag(date: Moment, asked_at: Moment) -> Bool { asked_at - date > 60s }
+
 // Returns how far a station's clock is behind, if its answer's Date shows that it's slow.
 pub fn slow_clock_lag(date: Moment?, asked_at: Moment) -> Duration? {
   claim result
-    == if date is some(shown) and asked_at - shown > 60s { asked_at - shown } else { none }
+    == if date is some(shown) and exceeds_allowed_lag(shown, asked_at) {
+      asked_at - shown
+    } else {
+      none
+    }
 
   lag = asked_at - (try date)
   if lag > max_clock_lag { lag } else { none }
@@ -74,7 +85,7 @@ pub fn RawAnswer.clock_lag(self) -> Duration? {
 
 // Returns the time by our clock of a passage that the station lists at this time.
 fn Report.corrected(self, listed_at: Moment) -> Moment {
-  claim if @clock_lag is some(lag) and listed_at + lag <= @answered_at + 60s {
+  claim if @clock_lag is some(lag) and not @exceeds_allowed_lead(listed_at + lag) {
     result == listed_at + lag
   } else {
     result == listed_at
@@ -98,7 +109,7 @@ pub proof fn steady_lag_is_undone(
   spec lag = passed_at - listed_at
 
   require report.asked_at <= dated_at <= report.answered_at and passed_at <= report.answered_at
-  require 0s <= (dated_at - date) - lag < 1s and report.asked_at - date > 60s
+  require 0s <= (dated_at - date) - lag < 1s and exceeds_allowed_lag(date, report.asked_at)
   require report.clock_lag == slow_clock_lag(date, report.asked_at)
 
   claim report.asked_at - report.answered_at <= report.corrected(listed_at) - passed_at < 1s

@@ -59,7 +59,7 @@ pub fn TripLog.forget_withdrawn(edit self, listed: [Trip], report: Report) {
   claim @matches == old @matches
   claim every listed_at: Moment {
     if (old @waiting).get(listed_at) is some(held)
-        and held.trip.at > report.answered_at + 60s
+        and report.exceeds_allowed_lead(held.trip.at)
         and not listed.any(trip => trip.listed_at == listed_at) {
       not @waiting.has(listed_at) and not @heard.has(listed_at)
     } else {
@@ -104,7 +104,7 @@ pub fn TripLog.waiting_times(self) -> List<Moment> { @waiting.map((_, held) => h
 // Returns true if a trip needn't wait any longer for the meter, or for its time to come.
 fn Waiting.is_ready(self, report: Report, meter: Meter, patience: Duration) -> Bool {
   claim result
-    == (@trip.at <= report.answered_at + 60s
+    == (not report.exceeds_allowed_lead(@trip.at)
       and (meter.samples.any(sample => sample.at >= @trip.at)
         or report.answered_at - @heard_at >= patience))
 

@@ -86,7 +86,7 @@ spec fn sighting_after(report: Report, pig: Pig, point: Int) -> Sighting {
   if known is :passed(_, _) or not pig.route.points[point].names_pigs { return known }
   listing = report.signalers.get(pig.route.points[point].name) else return known
   if first_passage(listing.passages, pig.launch) is some(at) {
-    if at.micros() <= report.answered_at.micros() + 60_000_000 { return :passed(at, :timed) }
+    if not report.exceeds_allowed_lead(at) { return :passed(at, :timed) }
   } else if not listing.pigs_with_unreadable_time.has(pig.launch.id) {
     return if listing.has_nameless_entry { known } else { :not_yet(report.asked_at) }
   }
@@ -494,7 +494,7 @@ pub fn Watch.progress(self, pig: Pig, now: Moment) -> Progress {
   arrival.progress(pig, @meter, @config.tolerance, now, @may_have_tripped_next(pig))
 }
 
-pub fn Watch.has_received_all(self) -> Bool {
+pub fn Watch.are_all_arrivals_confirmed(self) -> Bool {
   // If the line has another signaler, the watch never ends on the receiver's word alone.
   claim if result and @config.route.points.size > 2 {
     every pig in @pigs {
@@ -502,9 +502,9 @@ pub fn Watch.has_received_all(self) -> Bool {
     }
   }
 
-  claim result == every pig in @pigs { pig.has_surely_arrived() }
+  claim result == every pig in @pigs { pig.is_arrival_confirmed() }
 
-  @pigs.all(pig => pig.has_surely_arrived())
+  @pigs.all(pig => pig.is_arrival_confirmed())
 }
 
 // Returns the alarms that stand at this time, with those about pigs first.
@@ -539,7 +539,7 @@ pub fn Watch.alarms(self, now: Moment) -> List<Alarm> {
     result.has(:unconfirmed(index))
       == (@pigs.get(index) is some(pig)
         and pig.sightings.last() is some(:passed(_, _))
-        and not pig.has_surely_arrived())
+        and not pig.is_arrival_confirmed())
   }
 
   // No pig is stuck while a trip from after its last report waits at its next signaler.
@@ -581,7 +581,7 @@ pub fn Watch.alarms(self, now: Moment) -> List<Alarm> {
       :stuck => alarms.push(:stuck(index))
       :overdue(doubt) => alarms.push(:overdue(index, doubt))
       :unconfirmed => alarms.push(:unconfirmed(index))
-      :awaiting_launch | :on_time | :received => {}
+      :awaiting_launch | :on_time | :confirmed => {}
     }
   }
 

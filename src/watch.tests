@@ -115,7 +115,7 @@ test "a flow that stops raises an alarm while a pig is in the line, but never a 
   expect watch.alarms(second(9_000)) == [:overdue(0, :flow_window_open), :no_flow]
 
   watch.hear(south, answer(9_100, [("B", "P1", 9_040), ("C", "P1", 9_050)]))
-  expect watch.alarms(second(9_100)).is_empty() and watch.has_received_all()
+  expect watch.alarms(second(9_100)).is_empty() and watch.are_all_arrivals_confirmed()
 }
 
 test "a coarse counter that hasn't moved yet isn't a stopped flow until 5 minutes have passed" {
@@ -166,7 +166,7 @@ test "a signaler that trips again has still seen the pig at its earliest time" {
   expect watch.pigs[0].last_seen_at() == second(900) and watch.links[north].health == :working
 }
 
-test "each alarm names its own pig, and the watch goes on until the last is received" {
+test "each alarm names its own pig, and the watch goes on until the last is confirmed" {
   launches = [("P1"[..], 0), ("P2", 0), ("P3", 2_000)].map(((id, at)) => {
     Launch { ..sample_launch(), id, at: second(at) }
   })
@@ -175,11 +175,11 @@ test "each alarm names its own pig, and the watch goes on until the last is rece
   watch.hear(south, answer(3_100, [("B", "P1", 3_000), ("C", "P1", 3_050)]))
   watch.hear(north, answer(3_100, readings: [(0, 0), (2_000, 200_000), (3_000, 350_000)]))
   expect watch.alarms(second(3_100)) == [:stuck(1), :overdue(2, :speed_window_open)]
-  expect not watch.has_received_all()
+  expect not watch.are_all_arrivals_confirmed()
 
   watch.hear(south, answer(4_000, [("B", "P2", 3_900), ("B", "P3", 3_950)]))
   watch.hear(south, answer(5_000, [("C", "P1", 3_050), ("C", "P2", 4_900), ("C", "P3", 4_950)]))
-  expect watch.has_received_all()
+  expect watch.are_all_arrivals_confirmed()
 }
 
 test "a passage at the very time of the launch belongs to this run" {
