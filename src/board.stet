@@ -1,11 +1,12 @@
 // Writes out what the controller sees. All times are in UTC.
 import printf
 import time
+import ./alarm { Alarm, progress_of, standing_alarms }
 import ./arrival { Doubt, Window }
 import ./meter { Meter }
 import ./pig { Pig }
 import ./route { Millimeters, Point }
-import ./watch { Alarm, Watch }
+import ./watch { Watch }
 
 type Thousandths = Decimal(3)
 
@@ -40,7 +41,7 @@ fn window_text(window: Window?, now: Moment) -> Text {
 fn pig_lines(watch: Watch, pig: Pig, now: Moment) -> List<Text> {
   id = pig.launch.id
   last_seen = "{pig.last_point().name} at {when(pig.last_seen_at(), now)}"
-  if watch.progress(pig, now) is :awaiting_launch { return ["{id}: to leave {last_seen}"] }
+  if progress_of(watch, pig, now) is :awaiting_launch { return ["{id}: to leave {last_seen}"] }
 
   var lines = List<Text>()
   if pig.next_point() is some(next) {
@@ -135,6 +136,6 @@ pub fn render(watch: Watch, now: Moment) -> Text {
     if watch.links[index].is_on_backup { lines.push("{station.name} is on its backup link") }
   }
 
-  for alarm in watch.alarms(now) { lines.push("ALARM {alarm_text(watch, alarm, now)}") }
+  for alarm in standing_alarms(watch, now) { lines.push("ALARM {alarm_text(watch, alarm, now)}") }
   "{lines.join("\n")}\n\n"
 }

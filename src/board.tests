@@ -1,3 +1,4 @@
+import ./alarm { Headlines }
 import ./config { Config }
 import ./outcome { Ending }
 import ./pig { Launch }
@@ -89,12 +90,13 @@ test "stations on their backup links come after the waiting trips, in the file's
 test "it's news when a station goes onto its backup link, or off it" {
   var watch = sample_watch()
   watch.hear(south, answer(10))
-  before = watch.headlines(second(10))
+  before = Headlines.of(watch, second(10))
   watch.hear(south, on_backup(answer(10)))
-  expect watch.headlines(second(10)) != before
+  expect Headlines.of(watch, second(10)) != before
 
   watch.hear(south, answer(10))
-  expect watch.headlines(second(10)) == before and not render(watch, second(10)).contains("backup")
+  expect Headlines.of(watch, second(10)) == before
+    and not render(watch, second(10)).contains("backup")
 }
 
 test "a meter is stale once a poll is sent over 15 minutes after its newest reading" {

@@ -8,10 +8,11 @@ import io
 import queue
 import settings
 import tasks
+import ./alarm { Headlines }
 import ./board
 import ./config as line_file { Config }
 import ./outcome { Ending }
-import ./watch { Headlines, Watch }
+import ./watch { Watch }
 
 // Follows the pigs in the file LINE until each one's arrival is confirmed.
 data Options {
@@ -46,7 +47,7 @@ fn follow_pigs(config: Config, refresh: Duration, next_poll: fn() -> tasks.Next<
   var shown: Headlines? = none, refresh_due = Clock.monotonic()
   while not tasks.is_canceled() {
     now = Clock.now()
-    headlines = watch.headlines(now)
+    headlines = Headlines.of(watch, now)
     if shown != headlines or Clock.monotonic() >= refresh_due {
       refresh_due = Clock.monotonic() + refresh
       io.write_stdout(board.render(watch, now))

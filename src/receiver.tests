@@ -1,5 +1,6 @@
 // These tests are about when a pig's arrival is believed, and the watch ends.
 import server/scenarios { Peers, set_peer }
+import ./alarm { standing_alarms }
 import ./config { Config }
 import ./route { Route }
 import ./samples { answer, north, sample_config, sample_watch, second, south }
@@ -72,7 +73,7 @@ test "only the signaler just before the receiver confirms it, at a time that's n
   }
 
   expect watch.are_all_arrivals_confirmed() == is_confirmed
-  expect watch.alarms(second(4_100)) == if is_confirmed { [] } else { [:unconfirmed(0)] }
+  expect standing_alarms(watch, second(4_100)) == if is_confirmed { [] } else { [:unconfirmed(0)] }
 }
 
 test "on a line with one signaler, its word is enough" {
@@ -80,5 +81,5 @@ test "on a line with one signaler, its word is enough" {
   route = Route { ..config.route, points: config.route.points[..2] }
   var watch = Watch.new(Config { ..config, route, stations: config.stations[..1] }, second(0))
   watch.hear(north, answer(20, [("A", "P1", 10)]))
-  expect watch.are_all_arrivals_confirmed() and watch.alarms(second(20)).is_empty()
+  expect watch.are_all_arrivals_confirmed() and standing_alarms(watch, second(20)).is_empty()
 }

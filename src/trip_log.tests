@@ -1,5 +1,6 @@
 // These tests give a watch the answers of signalers that only trip. A is at 1,000 m, B at 3,000 m
 // and C at 4,000 m, and the flow moves pigs at 1 m/s.
+import ./alarm { Headlines, standing_alarms }
 import ./board
 import ./outcome { Ending }
 import ./pig { Launch }
@@ -24,11 +25,11 @@ fn notices(watch: Watch, now: Int) -> List<Text> {
 
 test "the board has each signaler's oldest waiting trip, in order of chainage" {
   var watch = new_watch()
-  before = watch.headlines(second(900))
+  before = Headlines.of(watch, second(900))
   watch.hear(south, trips_answer(900, [("C", 100), ("B", 800), ("B", 0), ("B", -1), ("A", 50)]))
   expect notices(watch, 900)
     == ["B tripped at 08:00:00, not yet matched", "C tripped at 08:01:40, not yet matched"]
-  expect watch.headlines(second(900)) != before
+  expect Headlines.of(watch, second(900)) != before
 }
 
 test "a trip is ignored only if it's before the first launch, wherever that is in the file" {
@@ -256,7 +257,7 @@ test "however pigs lag, and whenever the station before is down, each gets its o
     }
 
     watch.hear(south, trips_answer(now, trips.filter(trip => trip.1 <= now)))
-    expect not watch.alarms(second(now)).any(alarm => alarm is :stuck(_))
+    expect not standing_alarms(watch, second(now)).any(alarm => alarm is :stuck(_))
   }
 
   expect passages(watch, 2) == at_a.map(at => some(at + 2_000))
@@ -326,17 +327,17 @@ test "a stray trip casts doubt only if it's at the next signaler, and after the 
 test "any waiting trip from after the last report casts doubt, and not just the one that's shown" {
   var watch = new_watch()
   watch.hear(north, trips_answer(1_300, [("A", 0)], logged_until: 1_250))
-  expect watch.alarms(second(1_300)) == [:overdue(0, :signaler_not_heard)]
+  expect standing_alarms(watch, second(1_300)) == [:overdue(0, :signaler_not_heard)]
 
   watch.hear(north, trips_answer(1_310, [("A", 0), ("A", 1)]))
-  expect watch.alarms(second(1_310)) == [:overdue(0, :may_have_tripped)]
+  expect standing_alarms(watch, second(1_310)) == [:overdue(0, :may_have_tripped)]
 }
 
 test "a trip casts no doubt until both windows have lapsed" {
   var watch = new_watch()
   watch.hear(north, trips_answer(1_100, [("A", 1_000)]))
-  expect watch.alarms(second(1_200)).is_empty()
-  expect watch.alarms(second(1_201)) == [:overdue(0, :flow_window_open)]
+  expect standing_alarms(watch, second(1_200)).is_empty()
+  expect standing_alarms(watch, second(1_201)) == [:overdue(0, :flow_window_open)]
 }
 
 // ## A slow clock

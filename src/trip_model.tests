@@ -1,11 +1,12 @@
 // Compares the watch with a slow model of the rules for trips, which shares none of its code. Times
 // are in seconds and chainages in meters, and the flow moves pigs at 1 m/s.
+import ./alarm { Alarm, progress_of, standing_alarms }
 import ./config { Config }
 import ./report { Listing, Passage, Report, Trip }
 import ./route { Point, Route }
 import ./samples { answered, failed, north, second, south, tripping_config }
 import ./totalizer { Reading }
-import ./watch { Alarm, Watch }
+import ./watch { Watch }
 
 const names: [Str] = ["the launcher", "A", "B", "C"]
 const chainages = [0, 1_000, 3_000, 4_000]
@@ -156,7 +157,7 @@ fn Model.hear(edit self, poll: Poll, naming: Signaler?, now: Int) -> Report {
 }
 
 fn expect_same(watch: Watch, model: Model, now: Int) {
-  alarms = watch.alarms(second(now))
+  alarms = standing_alarms(watch, second(now))
   strays = [1, 2, 3].filter_map(point => Alarm.stray_trip(point, second(try model.stray(point))))
   expect alarms.filter(alarm => alarm is :stray_trip(_, _)) == strays
   expect watch.oldest_waiting_trips()
@@ -171,7 +172,7 @@ fn expect_same(watch: Watch, model: Model, now: Int) {
       or (model.stray(last + 1) else -1) > since
     if alarms.has(:overdue(i, :may_have_tripped)) { expect may_have_tripped }
     if may_have_tripped {
-      expect watch.progress(pig, second(now)) is not :stuck
+      expect progress_of(watch, pig, second(now)) is not :stuck
         | :overdue(:signaler_not_heard | :may_be_farther_on)
     }
   }

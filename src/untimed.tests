@@ -1,5 +1,6 @@
 // These tests are about a pig whose passage has no usable time, and so gets its answer's.
 import server/scenarios { Peers, set_peer }
+import ./alarm { standing_alarms }
 import ./config { Config }
 import ./outcome { Ending }
 import ./pig { Launch }
@@ -146,7 +147,8 @@ test "whenever a passage with no usable time is heard, a steady pig gets its tri
 
     // A pig that's slower than planned is rightly stuck before A, if A is heard to deny it.
     if run.is_speed_planned or watch.pigs[0].last > 0 {
-      expect not watch.alarms(second(now)).any(alarm => alarm is :stuck(_) | :stray_trip(_, _))
+      expect not standing_alarms(watch, second(now))
+        .any(alarm => alarm is :stuck(_) | :stray_trip(_, _))
     }
   }
 

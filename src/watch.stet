@@ -1,5 +1,4 @@
-// All that the watch knows, and the alarms that follow. Nothing here waits or reads a clock.
-import ./arrival { Doubt, Progress }
+// All that the watch knows, and how each poll adds to it. Nothing here waits or reads a clock.
 import ./config { Config }
 import ./meter { Meter }
 import ./outcome { Ending, Trouble, fault_reason }
@@ -36,16 +35,6 @@ pub type Watch {
       @trip_logs[point].matches.get(i)?.at == at
     }
   }
-
-// `pig`, `station` and `point` are indexes into the watch's lists.
-pub type Alarm =
-  | stuck(pig: Size)
-  | overdue(pig: Size, doubt: Doubt)
-  | unconfirmed(pig: Size)
-  | station(station: Size, trouble: Trouble)
-  | no_flow
-  | stale_meter(since: Moment)
-  | stray_trip(point: Size, at: Moment)
 
 pub fn Watch.new(config: Config, now: Moment) -> Watch {
   claim every pig in result.pigs { pig.watched_since == now }
@@ -481,19 +470,6 @@ pub fn Watch.oldest_waiting_trips(self) -> List<Moment?> {
   @trip_logs.map(log => log.waiting_times().min())
 }
 
-fn Watch.may_have_tripped_next(self, pig: Pig) -> Bool {
-  claim result
-    == (@trip_logs.get(pig.last + 1) is some(log)
-      and ((any _, held in log.waiting { held.trip.at > pig.earliest_departure() })
-        or (log.standing_stray() is some(stray) and stray > pig.earliest_departure())))
-
-  @trip_logs.get(pig.last + 1) is some(log) and log.has_unmatched_after(pig.earliest_departure())
-}
-
-pub fn Watch.progress(self, pig: Pig, now: Moment) -> Progress {
-  arrival.progress(pig, @meter, @config.tolerance, now, @may_have_tripped_next(pig))
-}
-
 pub fn Watch.are_all_arrivals_confirmed(self) -> Bool {
   // If the line has another signaler, the watch never ends on the receiver's word alone.
   claim if result and @config.route.points.size > 2 {
@@ -505,117 +481,4 @@ pub fn Watch.are_all_arrivals_confirmed(self) -> Bool {
   claim result == every pig in @pigs { pig.is_arrival_confirmed() }
 
   @pigs.all(pig => pig.is_arrival_confirmed())
-}
-
-// Returns the alarms that stand at this time, with those about pigs first.
-pub fn Watch.alarms(self, now: Moment) -> List<Alarm> {
-  // Each pig that's judged stuck or overdue is named in that alarm, and no other pig is.
-  claim every index: Size {
-    result.has(:stuck(index))
-      == (index < @pigs.size
-        and arrival.progress(
-          @pigs[index],
-          @meter,
-          @config.tolerance,
-          now,
-          @may_have_tripped_next(@pigs[index]),
-        ) is :stuck)
-  }
-
-  claim every index: Size, doubt: Doubt {
-    result.has(:overdue(index, doubt))
-      == (index < @pigs.size
-        and arrival.progress(
-          @pigs[index],
-          @meter,
-          @config.tolerance,
-          now,
-          @may_have_tripped_next(@pigs[index]),
-        ) == :overdue(doubt))
-  }
-
-  // A pig that the receiver has reported has an alarm for as long as it keeps the watch running.
-  claim every index: Size {
-    result.has(:unconfirmed(index))
-      == (@pigs.get(index) is some(pig)
-        and pig.sightings.last() is some(:passed(_, _))
-        and not pig.is_arrival_confirmed())
-  }
-
-  // No pig is stuck while a trip from after its last report waits at its next signaler.
-  claim every index, pig in @pigs {
-    if result.has(:stuck(index)) {
-      every _, held in @trip_logs[pig.last + 1].waiting { held.trip.at <= pig.last_seen_at() }
-    }
-  }
-
-  // Each signaler's standing stray trip has an alarm, and no other trip does.
-  claim every point: Size, at: Moment {
-    result.has(:stray_trip(point, at))
-      == (point < @trip_logs.size and @trip_logs[point].standing_stray() == at)
-  }
-
-  // Each station whose latest poll went wrong has its own alarm, and no other does.
-  claim every index: Size, trouble: Trouble {
-    result.has(:station(index, trouble)) == (@links.get(index)?.health == :troubled(trouble))
-  }
-
-  // There's no flow just when a pig is in the line, and 5 minutes of readings have added nothing.
-  claim result.has(:no_flow)
-    == (@pigs.any(pig => pig.launch.at <= now and pig.last + 1 < pig.sightings.size)
-      and @meter.samples.last() is some(latest)
-      and any sample in @meter.samples {
-        sample.volume == latest.volume and latest.at - sample.at >= 5m
-      })
-
-  // A stale meter has an alarm just when a pig is in the line.
-  claim every since: Moment {
-    result.has(:stale_meter(since))
-      == (@meter_stale_since == since
-        and @pigs.any(pig => pig.launch.at <= now and pig.last + 1 < pig.sightings.size))
-  }
-
-  var alarms = List<Alarm>()
-  for index, pig in @pigs {
-    match @progress(pig, now) {
-      :stuck => alarms.push(:stuck(index))
-      :overdue(doubt) => alarms.push(:overdue(index, doubt))
-      :unconfirmed => alarms.push(:unconfirmed(index))
-      :awaiting_launch | :on_time | :confirmed => {}
-    }
-  }
-
-  // A pig that blocks the line stops the flow, perhaps long before either window lapses.
-  is_pig_in_line = @pigs.any(pig => pig.launch.at <= now and pig.next_point() is not none)
-  if is_pig_in_line and @meter.has_stopped() { alarms.push(:no_flow) }
-  if is_pig_in_line and @meter_stale_since is some(since) { alarms.push(:stale_meter(since)) }
-
-  for index, link in @links {
-    if link.health is :troubled(trouble) { alarms.push(:station(index, trouble)) }
-  }
-
-  for point, log in @trip_logs {
-    if log.standing_stray() is some(at) { alarms.push(:stray_trip(point, at)) }
-  }
-
-  alarms
-}
-
-// What a controller should see as soon as it changes. `last_points` has an entry for each pig.
-pub data Headlines {
-  alarms: List<Alarm>,
-  last_points: List<Size>,
-  oldest_waiting_trips: List<Moment?>,
-  is_on_backup: List<Bool>,
-  is_catching_up: Bool,
-}
-
-pub fn Watch.headlines(self, now: Moment) -> Headlines {
-  Headlines {
-    alarms: @alarms(now),
-    last_points: @pigs.map(pig => pig.last),
-    oldest_waiting_trips: @oldest_waiting_trips(),
-    is_on_backup: @links.map(link => link.is_on_backup),
-    is_catching_up: @is_catching_up(),
-  }
 }

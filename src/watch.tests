@@ -1,3 +1,4 @@
+import ./alarm { Alarm, Headlines, standing_alarms }
 import ./pig { Launch }
 import ./report { Listing }
 import ./samples {
@@ -33,24 +34,25 @@ test "an unreachable station raises its own alarm, and the pig is stuck only onc
   var watch = watch_past_a()
   watch.hear(south, answer(3_000))
   watch.hear(south, failed(:unreachable("timed out")))
-  expect watch.alarms(second(9_000))
+  expect standing_alarms(watch, second(9_000))
     == [:overdue(0, :signaler_not_heard), :station(south, :unreachable("timed out"))]
 
   watch.hear(south, answer(9_000))
-  expect watch.alarms(second(9_000)) == [:stuck(0)]
+  expect standing_alarms(watch, second(9_000)) == [:stuck(0)]
 }
 
 test "a stuck pig's alarm outlasts an outage" {
   var watch = watch_past_a()
   watch.hear(south, answer(3_600))
   watch.hear(south, failed(:unreachable("timed out")))
-  expect watch.alarms(second(3_700)) == [:stuck(0), :station(south, :unreachable("timed out"))]
+  expect standing_alarms(watch, second(3_700))
+    == [:stuck(0), :station(south, :unreachable("timed out"))]
 }
 
 test "a signaler that's left out of an answer hasn't denied the passage" {
   var watch = watch_past_a()
   watch.hear(south, answered(without_listing(sample_report(3_600), "B")))
-  expect watch.alarms(second(3_600))
+  expect standing_alarms(watch, second(3_600))
     == [:overdue(0, :signaler_not_heard), :station(south, :faulty("it left out the signaler B"))]
 }
 
@@ -59,17 +61,18 @@ test "a passage in the future that may be an earlier run's is neither believed n
   if each(false, true) { watch.hear(south, answer(-1)) }
   watch.hear(south, answer(3_600, [("B", "P1", 999_999), ("C", "P9", 999_999)]))
   fault = Trouble.faulty("B gives P1 a passage in the future")
-  expect watch.alarms(second(3_600)) == [:overdue(0, :signaler_not_heard), :station(south, fault)]
+  expect standing_alarms(watch, second(3_600))
+    == [:overdue(0, :signaler_not_heard), :station(south, fault)]
 }
 
 test "a stuck pig that comes free is no longer stuck, though its signaler's clock is fast" {
   var watch = watch_past_a()
   watch.hear(south, answer(3_600))
-  expect watch.alarms(second(3_600)) == [:stuck(0)]
+  expect standing_alarms(watch, second(3_600)) == [:stuck(0)]
 
   watch.hear(south, answer(3_700, [("B", "P1", 3_690 + each(120, 3_600))]))
   fault = Trouble.faulty("B gives P1 a passage in the future")
-  expect watch.alarms(second(3_700)) == [:station(south, fault)]
+  expect standing_alarms(watch, second(3_700)) == [:station(south, fault)]
   expect watch.pigs[0].position == 3_000_000 and watch.pigs[0].last_seen_at() == second(3_700)
 }
 
@@ -83,17 +86,17 @@ test "an entry that may be any pig's renews no denial, and takes none back" {
   unreadable = Alarm.station(south, :faulty("a passage at B can't be read"))
   watch.hear(south, answer(3_000))
   watch.hear(south, nameless_answer(3_600, "B"))
-  expect watch.alarms(second(3_600)) == [:overdue(0, :signaler_not_heard), unreadable]
+  expect standing_alarms(watch, second(3_600)) == [:overdue(0, :signaler_not_heard), unreadable]
 
   watch.hear(south, answer(3_700))
   watch.hear(south, nameless_answer(3_800, "B"))
-  expect watch.alarms(second(3_800)) == [:stuck(0), unreadable]
+  expect standing_alarms(watch, second(3_800)) == [:stuck(0), unreadable]
 }
 
 test "an unreadable entry of a signaler that isn't the station's own is a fault, and no more" {
   var watch = watch_past_a()
   watch.hear(south, nameless_answer(3_600, "Z"))
-  expect watch.alarms(second(3_600))
+  expect standing_alarms(watch, second(3_600))
     == [:stuck(0), :station(south, :faulty("a passage at Z can't be read"))]
 }
 
@@ -102,31 +105,31 @@ test "a meter that's left out is a fault, and the station's signalers still coun
   report = sample_report(900, [("A", "P1", 900)])
   watch.hear(north, answered(Report { ..report, is_meter_sound: false }))
   expect watch.pigs[0].last == 1
-  expect watch.alarms(second(900))
+  expect standing_alarms(watch, second(900))
     == [:station(north, :faulty("its meter's readings are missing or impossible"))]
 }
 
 test "a flow that stops raises an alarm while a pig is in the line, but never a stuck pig" {
   var watch = sample_watch()
   watch.hear(north, answer(400, readings: [(0, 0), (100, 10_000), (400, 10_000)]))
-  expect watch.alarms(second(400)) == [:no_flow]
+  expect standing_alarms(watch, second(400)) == [:no_flow]
 
   watch.hear(north, answer(9_000, readings: [(9_000, 10_000)]))
-  expect watch.alarms(second(9_000)) == [:overdue(0, :flow_window_open), :no_flow]
+  expect standing_alarms(watch, second(9_000)) == [:overdue(0, :flow_window_open), :no_flow]
 
   watch.hear(south, answer(9_100, [("B", "P1", 9_040), ("C", "P1", 9_050)]))
-  expect watch.alarms(second(9_100)).is_empty() and watch.are_all_arrivals_confirmed()
+  expect standing_alarms(watch, second(9_100)).is_empty() and watch.are_all_arrivals_confirmed()
 }
 
 test "a coarse counter that hasn't moved yet isn't a stopped flow until 5 minutes have passed" {
   var watch = sample_watch()
   for at in [5, 299] {
     watch.hear(north, answer(at, readings: [(0, 7_000), (at, 7_000)]))
-    expect watch.alarms(second(at)).is_empty()
+    expect standing_alarms(watch, second(at)).is_empty()
   }
 
   watch.hear(north, answer(300, readings: [(300, 7_000)]))
-  expect watch.alarms(second(300)) == [:no_flow]
+  expect standing_alarms(watch, second(300)) == [:no_flow]
 }
 
 // Returns a reading for each 10 s until `end`, of a meter whose total would be 7,000 m3 at the
@@ -139,7 +142,7 @@ test "a pig that's carried back for a quarter of an hour isn't stuck on its way 
   readings = meter_log(2_500, at => 100 * (at - 2 * (at - 300).clamp(0, 900)))
   var watch = sample_watch()
   watch.hear(north, answer(2_500, readings: readings))
-  expect watch.alarms(second(2_500)) == [:overdue(0, :flow_window_open)]
+  expect standing_alarms(watch, second(2_500)) == [:overdue(0, :flow_window_open)]
   expect watch.pigs[0].position == 700_000
 }
 
@@ -157,7 +160,7 @@ test "a slow answer denies a passage only up to when it was asked" {
   var watch = watch_past_a()
   report = sample_report(3_495)
   watch.hear(south, answered(Report { ..report, answered_at: second(3_504) }))
-  expect watch.alarms(second(3_504)) == [:overdue(0, :signaler_not_heard)]
+  expect standing_alarms(watch, second(3_504)) == [:overdue(0, :signaler_not_heard)]
 }
 
 test "a signaler that trips again has still seen the pig at its earliest time" {
@@ -174,7 +177,7 @@ test "each alarm names its own pig, and the watch goes on until the last is conf
   var watch = sample_watch(launches)
   watch.hear(south, answer(3_100, [("B", "P1", 3_000), ("C", "P1", 3_050)]))
   watch.hear(north, answer(3_100, readings: [(0, 0), (2_000, 200_000), (3_000, 350_000)]))
-  expect watch.alarms(second(3_100)) == [:stuck(1), :overdue(2, :speed_window_open)]
+  expect standing_alarms(watch, second(3_100)) == [:stuck(1), :overdue(2, :speed_window_open)]
   expect not watch.are_all_arrivals_confirmed()
 
   watch.hear(south, answer(4_000, [("B", "P2", 3_900), ("B", "P3", 3_950)]))
@@ -192,16 +195,17 @@ test "a stopped flow is an alarm if any pig is in the line, and not before a lau
   later = Launch { ..sample_launch(), id: "P2", at: second(1_000) }
   var watch = sample_watch([sample_launch(), later])
   watch.hear(north, answer(400, readings: [(0, 0), (400, 0)]))
-  expect watch.alarms(second(400)) == [:no_flow]
+  expect standing_alarms(watch, second(400)) == [:no_flow]
 
   watch.hear(south, answer(500, [("B", "P1", 440), ("C", "P1", 450)]))
-  expect watch.alarms(second(999)).is_empty() and watch.alarms(second(1_000)) == [:no_flow]
+  expect standing_alarms(watch, second(999)).is_empty()
+    and standing_alarms(watch, second(1_000)) == [:no_flow]
 }
 
 test "it's news when the last station has been polled" {
   var watch = sample_watch()
   watch.hear(north, answer(10))
-  before = watch.headlines(second(10))
+  before = Headlines.of(watch, second(10))
   watch.hear(south, answer(10))
-  expect watch.headlines(second(10)) != before
+  expect Headlines.of(watch, second(10)) != before
 }
