@@ -119,6 +119,19 @@ pub fn Listing.is_readable(self) -> Bool {
   @pigs_with_unreadable_time.is_empty() and not @has_nameless_entry
 }
 
+// Returns the faults that an answer shows by itself, whichever station gave it.
+pub fn Report.faults(self) -> List<Text> {
+  claim if @clock_lag is not none { not result.is_empty() }
+
+  var faults = List<Text>()
+  if @clock_lag is not none { faults.push(slow_clock_fault) }
+  for name, listing in @signalers {
+    if not listing.is_readable() { faults.push("a passage at {name} can't be read") }
+  }
+
+  faults
+}
+
 fn Report.read_passages(self, entries: [RawJson]) -> Listing {
   var listing = Listing {}
   for entry in entries {

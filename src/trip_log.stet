@@ -35,7 +35,7 @@ pub type TripLog {
 pub fn TripLog.new() -> TripLog { TripLog {} }
 
 // Takes in a listed trip. Only the first time counts, since a slow clock's correction varies.
-pub fn TripLog.hear(edit self, trip: Trip, now: Moment, first_launch: Moment) {
+fn TripLog.hear(edit self, trip: Trip, now: Moment, first_launch: Moment) {
   claim @matches == old @matches and @heard.has(trip.listed_at)
   claim every listed_at: Moment {
     @waiting.get(listed_at)
@@ -55,7 +55,7 @@ pub fn TripLog.hear(edit self, trip: Trip, now: Moment, first_launch: Moment) {
 
 // Forgets each waiting trip that's still in the future as of an answer, unless it's in `listed`,
 // which is that answer's list for this signaler.
-pub fn TripLog.forget_withdrawn(edit self, listed: [Trip], report: Report) {
+fn TripLog.forget_withdrawn(edit self, listed: [Trip], report: Report) {
   claim @matches == old @matches
   claim every listed_at: Moment {
     if (old @waiting).get(listed_at) is some(held)
@@ -96,6 +96,18 @@ pub fn TripLog.forget_withdrawn(edit self, listed: [Trip], report: Report) {
     _ = @waiting.swap_remove(listed_at)
     @heard.swap_remove(listed_at)
   }
+}
+
+// Takes in this signaler's whole list, as an answer gives it.
+pub fn TripLog.hear_list(edit self, listed: [Trip], report: Report, first_launch: Moment) {
+  claim @matches == old @matches
+
+  @forget_withdrawn(listed, report)
+  for trip in listed { @hear(trip, report.answered_at, first_launch) }
+}
+
+pub fn TripLog.has_future_trip(self, report: Report) -> Bool {
+  @waiting.any((_, held) => report.is_in_future(held.trip.at))
 }
 
 // Returns the times of the trips that are waiting, in no order.

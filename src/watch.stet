@@ -2,10 +2,10 @@
 import ./config { Config }
 import ./meter { Meter }
 import ./outcome { Ending, Trouble, fault_reason }
-import ./pig { Launch, Pig, Sighting }
-import ./report { Listing, Passage, Report, Trip, slow_clock_fault }
+import ./passages { hear_passages, is_reported, may_be_reported, sighting_after }
+import ./pig { Pig }
+import ./report { Report, Trip }
 import ./route { Point }
-import ./station { Station }
 import ./trip_log { TripLog }
 
 pub type Health = not_polled | working | troubled(Trouble)
@@ -49,58 +49,6 @@ pub fn Watch.new(config: Config, now: Moment) -> Watch {
   }
 }
 
-// A passage from before the launch belongs to an earlier run of the same pig.
-spec fn is_own(passage: Passage, launch: Launch) -> Bool {
-  passage.pig == launch.id and passage.at >= launch.at
-}
-
-fn first_passage(passages: [Passage], launch: Launch) -> Moment? {
-  claim if result is some(at) {
-    any passage in passages { is_own(passage, launch) and passage.at == at }
-  }
-
-  claim every passage in passages {
-    if is_own(passage, launch) { result is some(at) and at <= passage.at }
-  }
-
-  passages
-    .filter(passage => passage.pig == launch.id and passage.at >= launch.at)
-    .map(passage => passage.at)
-    .min()
-}
-
-// Returns what's known of a pig at a point, once the passages in its own station's report are in.
-spec fn sighting_after(report: Report, pig: Pig, point: Int) -> Sighting {
-  known = pig.sightings.get(point) else return :unheard
-  if known is :passed(_, _) or not pig.route.points[point].names_pigs { return known }
-  listing = report.signalers.get(pig.route.points[point].name) else return known
-  if first_passage(listing.passages, pig.launch) is some(at) {
-    if not report.exceeds_allowed_lead(at) { return :passed(at, :timed) }
-  } else if not listing.pigs_with_unreadable_time.has(pig.launch.id) {
-    return if listing.has_nameless_entry { known } else { :not_yet(report.asked_at) }
-  }
-
-  if known is :not_yet(asked_at) and asked_at >= pig.launch.at {
-    :passed(report.answered_at, :untimed)
-  } else {
-    known
-  }
-}
-
-spec fn is_reported(report: Report, pig: Pig, point: Int) -> Bool {
-  name = pig.route.points.get(point)?.name else return false
-  listing = report.signalers.get(name) else return false
-  pig.route.points[point].names_pigs
-    and (listing.pigs_with_unreadable_time.has(pig.launch.id)
-      or any passage in listing.passages { is_own(passage, pig.launch) })
-}
-
-spec fn may_be_reported(report: Report, pig: Pig, point: Int) -> Bool {
-  name = pig.route.points.get(point)?.name else return false
-  listing = report.signalers.get(name) else return false
-  listing.has_nameless_entry or listing.pigs_with_unreadable_time.has(pig.launch.id)
-}
-
 // Returns true if `pig` knows what `before` did, and what a report says of these points.
 spec fn has_heard(pig: Pig, before: Pig, report: Report, points: [Size]) -> Bool {
   pig.sightings.size == before.sightings.size and every point in 0..pig.sightings.size {
@@ -113,10 +61,9 @@ spec fn has_heard(pig: Pig, before: Pig, report: Report, points: [Size]) -> Bool
   }
 }
 
-// Returns true if a signaler that only trips has answered, and holds nothing that may go to a pig.
-spec fn is_clear(signaler: Point, log: TripLog, report: Report) -> Bool {
+// Returns true if a signaler only trips, and a report has its list, with no unreadable entry.
+spec fn has_readable_trips(signaler: Point, report: Report) -> Bool {
   not signaler.names_pigs
-    and log.waiting.is_empty()
     and report.signalers.get(signaler.name) is some(listing)
     and listing.pigs_with_unreadable_time.is_empty()
     and not listing.has_nameless_entry
@@ -173,7 +120,8 @@ pub fn Watch.hear(edit self, station: Size, ending: Ending) {
   }
 
   // One that only trips keeps each passage, and gives none until every station has been polled. It
-  // denies the other pigs just when its own station answers, and it's then clear.
+  // denies the other pigs just when its own station gives a readable list, and no trip is left
+  // waiting.
   claim if ending.outcome is :answered(report) {
     every i in 0..@pigs.size, point in 0..@config.route.points.size {
       (signaler, before, after) =
@@ -183,7 +131,8 @@ pub fn Watch.hear(edit self, station: Size, ending: Ending) {
           every link in @links { link.health is not :not_polled }
         } else if before is not :passed(_, _)
             and @config.stations[station].signalers.has(point)
-            and is_clear(signaler, @trip_logs[point], report) {
+            and has_readable_trips(signaler, report)
+            and @trip_logs[point].waiting.is_empty() {
           after == :not_yet(report.asked_at)
         } else {
           after == before
@@ -261,159 +210,113 @@ pub fn Watch.hear(edit self, station: Size, ending: Ending) {
   }
 
   @links[station].is_on_backup = ending.is_on_backup
-  @links[station].health = match ending.outcome {
-    :failed(trouble) => :troubled(trouble)
+  match ending.outcome {
+    :failed(trouble) => @links[station].health = :troubled(trouble)
     :answered(report) => {
-      var faults = @apply_report(@config.stations[station], report)
-      faults.append(@hear_trips(@config.stations[station], report))
-      if @config.stations[station].has_meter {
-        @meter_stale_since = @meter.stale_since(report.asked_at, @config.meter_stale_after)
-      }
+      var faults = report.faults()
 
-      if faults.is_empty() { :working } else { :troubled(:faulty(fault_reason(faults.join("; ")))) }
+      // The flow comes first, so that a passage in the same report leaves the pig at its signaler.
+      if @config.stations[station].has_meter { faults.append(@hear_meter(report)) }
+      heard = @hear_signalers(@config.stations[station].signalers, report)
+      faults.append(heard.faults)
+      @links[station].health = health_after_answer(faults)
+
+      // This station now counts as polled, and a trip that needn't wait holds back no denial.
+      if not @is_catching_up() { @judge_trips(report) }
+      @deny_unmatched(heard.readable_trip_lists, report.asked_at)
     }
-  }
-
-  // This station now counts as polled, and a trip that needn't wait holds back no denial.
-  if ending.outcome is :answered(report) {
-    if not @is_catching_up() { @judge_trips(report) }
-    @hear_absences(@config.stations[station], report)
   }
 }
 
-// Uses the parts of a report that are sound, and returns what was wrong with the rest.
-fn Watch.apply_report(edit self, station: Station, report: Report) -> List<Text> {
+fn health_after_answer(faults: [Text]) -> Health {
+  if faults.is_empty() { :working } else { :troubled(:faulty(fault_reason(faults.join("; ")))) }
+}
+
+// Counts the readings that are sound, and moves the pigs on. Returns what's wrong with the rest.
+fn Watch.hear_meter(edit self, report: Report) -> List<Text> {
   claim @config == old @config and @links == old @links and @trip_logs == old @trip_logs
   claim before Meter.record(_, recorded) { report.readings.has(recorded) }
-  claim if station.has_meter {
-    every reading in report.readings {
-      @meter.samples.last() is some(latest) and latest.at >= reading.at
-    }
-  } else {
-    @meter == old @meter
+  claim every reading in report.readings {
+    @meter.samples.last() is some(latest) and latest.at >= reading.at
   }
 
   claim every i in 0..@pigs.size {
-    has_heard(@pigs[i], (old @pigs)[i], report, station.signalers)
-      and is_placed(@pigs[i], (old @pigs)[i], @meter, station.has_meter)
+    (pig, before) = (@pigs[i], (old @pigs)[i])
+    pig.sightings == before.sightings
+      and pig.last == before.last
+      and pig.position == before.estimate(@meter)
+  }
+
+  claim result.is_empty() == is_all_counted(report, @meter)
+
+  for reading in report.readings { @meter.record(reading) }
+  @meter_stale_since = @meter.stale_since(report.asked_at, @config.meter_stale_after)
+  for edit pig in @pigs { pig.advance(@meter) }
+
+  // A reading can be in order in its own answer, and yet be older than one from an earlier answer.
+  is_sound = report.is_meter_sound and report.readings.all(reading => @meter.has_counted(reading))
+  if is_sound { [] } else { ["its meter's readings are missing or impossible"] }
+}
+
+// `readable_trip_lists` has the points that only trip, and whose whole lists could be read.
+data Heard { faults: List<Text>, readable_trip_lists: List<Size> }
+
+// Takes in the passages and trips that an answer lists at these points, which are its station's
+// own.
+fn Watch.hear_signalers(edit self, points: [Size], report: Report) -> Heard {
+  claim identical(self, Watch { ..old self, pigs: @pigs, trip_logs: @trip_logs })
+  claim every i in 0..@pigs.size {
+    has_heard(@pigs[i], (old @pigs)[i], report, points)
+      and is_placed(@pigs[i], (old @pigs)[i], @meter, false)
   }
 
   claim every i in 0..@pigs.size { @pigs[i].position >= (old @pigs)[i].position }
-  claim if report.clock_lag is not none { not result.is_empty() }
-  claim if station.has_meter and not is_all_counted(report, @meter) { not result.is_empty() }
-
-  var faults = List<Text>()
-  if report.clock_lag is not none { faults.push(slow_clock_fault) }
-  for name, listing in report.signalers {
-    if not listing.is_readable() { faults.push("a passage at {name} can't be read") }
+  claim every point: Size {
+    result.readable_trip_lists.has(point)
+      == (points.has(point) and has_readable_trips(@config.route.points[point], report))
   }
 
-  // The flow comes first, so that a passage in the same report leaves the pig at its signaler.
-  if station.has_meter {
-    for reading in report.readings { @meter.record(reading) }
-
-    // A reading can be in order in its own answer, and yet be older than one from an earlier
-    // answer.
-    if not (report.is_meter_sound and report.readings.all(reading => @meter.has_counted(reading))) {
-      faults.push("its meter's readings are missing or impossible")
+  // The faults of trips are given after all of the others.
+  var faults = List<Text>(), trip_faults = List<Text>(), readable_trip_lists = List<Size>()
+  for done, point in points {
+    invariant every i in 0..@pigs.size {
+      has_heard(@pigs[i], (old @pigs)[i], report, points[..done])
     }
 
-    for edit pig in @pigs { pig.advance(@meter) }
-  }
-
-  for done, point in station.signalers {
-    invariant every i in 0..@pigs.size {
-      has_heard(@pigs[i], (old @pigs)[i], report, station.signalers[..done])
-    }
-
-    // Stated so that the prover needn't search for it.
-    invariant every i in 0..@pigs.size {
-      is_placed(@pigs[i], (old @pigs)[i], @meter, station.has_meter)
+    invariant every i in 0..@pigs.size { is_placed(@pigs[i], (old @pigs)[i], @meter, false) }
+    invariant every other: Size {
+      readable_trip_lists.has(other)
+        == (points[..done].has(other) and has_readable_trips(@config.route.points[other], report))
     }
 
     prove every other: Size {
-      station.signalers[..done + 1].has(other)
-        == (other == point or station.signalers[..done].has(other))
+      points[..done + 1].has(other) == (other == point or points[..done].has(other))
     }
 
-    name = @config.route.points[point].name
-    listing = report.signalers.get(name) else {
-      faults.push("it left out the signaler {name}")
-      continue
-    }
-
-    if not @config.route.points[point].names_pigs { continue }
-    for edit pig in @pigs {
-      if not hear_signaler(edit pig, point, listing, report) {
-        faults.push("{name} gives {pig.launch.id} a passage in the future")
+    signaler = @config.route.points[point]
+    match report.signalers.get(signaler.name) {
+      none => faults.push("it left out the signaler {signaler.name}")
+      some(listing) if signaler.names_pigs => {
+        for id in hear_passages(edit @pigs, point, listing, report) {
+          faults.push("{signaler.name} gives {id} a passage in the future")
+        }
       }
-    }
-  }
-
-  faults
-}
-
-// Tells a pig what one signaler has said. Returns false if its passage is in the future.
-fn hear_signaler(edit pig: Pig, point: Size, listing: Listing, report: Report) -> Bool {
-  require point < pig.sightings.size and pig.route.points[point].names_pigs
-  claim pig.launch == old pig.launch and pig.route == old pig.route
-  claim if report.signalers.get(pig.route.points[point].name) is some(listed)
-      and listed == listing {
-    pig.sightings[point] == sighting_after(report, old pig, point)
-  }
-
-  claim every i in 0..pig.sightings.size {
-    i == point or pig.sightings[i] == (old pig.sightings)[i]
-  }
-
-  claim if pig.last == old pig.last {
-    pig.position == old pig.position
-  } else {
-    pig.last > old pig.last and pig.position == pig.route.points[pig.last].chainage
-  }
-
-  first = first_passage(listing.passages, pig.launch)
-  if first is some(at) and not report.is_in_future(at) {
-    pig.record_passage(point, at)
-    return true
-  }
-
-  if first is not none or listing.pigs_with_unreadable_time.has(pig.launch.id) {
-    // After a denial the passage is a new one, and only its time is wrong. Without one, it may be
-    // from an earlier run.
-    if pig.is_denied_at(point) { pig.record_passage(point, report.answered_at, :untimed) }
-  } else if not listing.has_nameless_entry {
-    pig.record_absence(point, report.asked_at)
-  }
-
-  first is none
-}
-
-// Takes in the trips that a station's own signalers list, and returns what's wrong with them.
-fn Watch.hear_trips(edit self, station: Station, report: Report) -> List<Text> {
-  claim identical(self, Watch { ..old self, trip_logs: @trip_logs })
-
-  var faults = List<Text>()
-  for point in station.signalers {
-    if @config.route.points[point].names_pigs { continue }
-    name = @config.route.points[point].name
-    if report.signalers.get(name) is some(listing) {
-      @trip_logs[point].forget_withdrawn(listing.trips, report)
-      first_launch = @config.first_launch()
-      for trip in listing.trips {
-        @trip_logs[point].hear(trip, report.answered_at, first_launch)
+      some(listing) => {
+        @trip_logs[point].hear_list(listing.trips, report, @config.first_launch())
+        if listing.is_readable() { readable_trip_lists.push(point) }
       }
     }
 
-    if @trip_logs[point].waiting_times().any(at => report.is_in_future(at)) {
-      faults.push("{name} gives a trip in the future")
+    if @trip_logs[point].has_future_trip(report) {
+      trip_faults.push("{signaler.name} gives a trip in the future")
     }
   }
 
-  faults
+  Heard { faults: faults + trip_faults, readable_trip_lists }
 }
 
-// Judges the trips that are done waiting as of an answer, oldest first across the line.
+// Judges the trips that are done waiting as of an answer, oldest first across the line. That's by
+// their corrected times, since the listed ones are by different clocks.
 fn Watch.judge_trips(edit self, report: Report) {
   claim every i in 0..@pigs.size { @pigs[i].position >= (old @pigs)[i].position }
   claim every i in 0..@pigs.size {
@@ -434,9 +337,9 @@ fn Watch.judge_trips(edit self, report: Report) {
   }
 }
 
-// A signaler that only trips denies every pig that it hasn't been matched with, unless it has a
-// trip that may yet go to one, or an entry that can't be read.
-fn Watch.hear_absences(edit self, station: Station, report: Report) {
+// Each of these signalers, which only trip, denies every pig that it hasn't been matched with,
+// unless it has a trip that may yet go to one.
+fn Watch.deny_unmatched(edit self, points: [Size], asked_at: Moment) {
   claim every i in 0..@pigs.size {
     @pigs[i].last == (old @pigs)[i].last and @pigs[i].position == (old @pigs)[i].position
   }
@@ -444,21 +347,18 @@ fn Watch.hear_absences(edit self, station: Station, report: Report) {
   claim every i in 0..@pigs.size, point in 0..@trip_logs.size {
     known = (old @pigs)[i].sightings[point]
     @pigs[i].sightings[point]
-      == if station.signalers.has(point)
+      == if points.has(point)
           and known is not :passed(_, _)
-          and is_clear(@config.route.points[point], @trip_logs[point], report) {
-            :not_yet(report.asked_at)
+          and @trip_logs[point].waiting.is_empty() {
+            :not_yet(asked_at)
           } else {
             known
           }
   }
 
-  for point in station.signalers {
-    if @config.route.points[point].names_pigs { continue }
-    listing = report.signalers.get(@config.route.points[point].name) else continue
-    if listing.is_readable() and @trip_logs[point].waiting.is_empty() {
-      for edit pig in @pigs { pig.record_absence(point, report.asked_at) }
-    }
+  for point in points {
+    if not @trip_logs[point].waiting.is_empty() { continue }
+    for edit pig in @pigs { pig.record_absence(point, asked_at) }
   }
 }
 

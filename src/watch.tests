@@ -1,9 +1,10 @@
 import ./alarm { Alarm, Headlines, standing_alarms }
 import ./pig { Launch }
 import ./report { Listing }
+import ./route { Route }
 import ./samples {
-  answer, answered, failed, north, sample_launch, sample_report, sample_watch, second, south,
-  with_listing, without_listing,
+  sample_config, answer, answered, failed, north, sample_launch, sample_report, sample_watch,
+  second, south, with_listing, without_listing,
 }
 
 // Returns a watch whose pig passed A at 1,000 s. Both of its windows for B have lapsed by 3,500 s.
@@ -98,6 +99,29 @@ test "an unreadable entry of a signaler that isn't the station's own is a fault,
   watch.hear(south, nameless_answer(3_600, "Z"))
   expect standing_alarms(watch, second(3_600))
     == [:stuck(0), :station(south, :faulty("a passage at Z can't be read"))]
+}
+
+test "an answer's faults are given in a fixed order, with those of its trips last" {
+  var config = sample_config()
+  var points = config.route.points
+  points[1].names_pigs = false
+  config.route = Route { ..config.route, points }
+  config.stations[north].signalers = [1, 2, 3]
+
+  var report = without_listing(sample_report(10, [("B", "P1", 900)]), "C")
+  report.signalers["A"] = Listing { trips: [Trip { listed_at: second(900), at: second(900) }] }
+  report.signalers["Z"] = Listing { has_nameless_entry: true }
+  var watch = Watch.new(config, second(0))
+  watch.hear(north, answered(Report { ..report, clock_lag: 1h, is_meter_sound: false }))
+  expect watch.links[north].health is :troubled(:faulty(reason))
+    and reason.split_text("; ").list() == [
+      "its clock is slow",
+      "a passage at Z can't be read",
+      "its meter's readings are missing or impossible",
+      "B gives P1 a passage in the future",
+      "it left out the signaler C",
+      "A gives a trip in the future",
+    ]
 }
 
 test "a meter that's left out is a fault, and the station's signalers still count" {
