@@ -25,14 +25,6 @@ fn may_have_tripped_next(watch: Watch, pig: Pig) -> Bool {
 }
 
 pub fn progress_of(watch: Watch, pig: Pig, now: Moment) -> Progress {
-  claim result == arrival.progress(
-    pig,
-    watch.meter,
-    watch.config.tolerance,
-    now,
-    may_have_tripped_next(watch, pig),
-  )
-
   arrival.progress(pig, watch.meter, watch.config.tolerance, now, may_have_tripped_next(watch, pig))
 }
 
@@ -41,12 +33,26 @@ pub fn standing_alarms(watch: Watch, now: Moment) -> List<Alarm> {
   // Each pig that's judged stuck or overdue is named in that alarm, and no other pig is.
   claim every index: Size {
     result.has(:stuck(index))
-      == (index < watch.pigs.size and progress_of(watch, watch.pigs[index], now) is :stuck)
+      == (index < watch.pigs.size
+        and arrival.progress(
+          watch.pigs[index],
+          watch.meter,
+          watch.config.tolerance,
+          now,
+          may_have_tripped_next(watch, watch.pigs[index]),
+        ) is :stuck)
   }
 
   claim every index: Size, doubt: Doubt {
     result.has(:overdue(index, doubt))
-      == (index < watch.pigs.size and progress_of(watch, watch.pigs[index], now) == :overdue(doubt))
+      == (index < watch.pigs.size
+        and arrival.progress(
+          watch.pigs[index],
+          watch.meter,
+          watch.config.tolerance,
+          now,
+          may_have_tripped_next(watch, watch.pigs[index]),
+        ) == :overdue(doubt))
   }
 
   // A pig that the receiver has reported has an alarm for as long as it keeps the watch running.

@@ -258,6 +258,10 @@ pub fn progress(
       and (has_lapsed_by_flow(pig, meter, tolerance, now)
         or has_lapsed_by_speed(pig, tolerance, now)))
 
+  // A pig is unconfirmed just when the receiver has reported it, and nothing confirms that.
+  claim (result is :unconfirmed)
+    == (pig.sightings.last() is some(:passed(_, _)) and not pig.is_arrival_confirmed())
+
   next = pig.sightings.get(pig.last + 1) else {
     return if pig.is_arrival_confirmed() { :confirmed } else { :unconfirmed }
   }
