@@ -1,36 +1,24 @@
-#!/usr/bin/env python3
+#!/usr/bin/env -S python3 -B
 """Runs the built watch against 200 stations whose `url` refuses connections.
 
 The first station's backup fills its 16 MiB with trips in the future, and then withdraws them.
 """
-import os
 import socket
-import sys
 import time
-from pathlib import Path
 
-sys.dont_write_bytecode = True
-sys.path.insert(0, str(Path(__file__).resolve().parent.parent / "demo"))
-from pipeline import Pipeline, timestamp
+from harness import MOST_TRIPS, PROGRAM, TrippingPipeline, timestamp
 
 STATION_COUNT = 200
-
-# Each is written in 37 bytes, and the meter's log takes less than 100,000.
-TRIP_COUNT = (16 * 2**20 - 100_000) // 37
 TOMORROW = int(time.time()) + 86_400
-TRIPS = [{"at": timestamp(TOMORROW + second)} for second in range(TRIP_COUNT)]
+TRIPS = [{"at": timestamp(TOMORROW + second)} for second in range(MOST_TRIPS)]
 
 
-class BackupPipeline(Pipeline):
-    def status(self, station, query):
-        answer = super().status(station, query)
-        if station == 0 and len(self.arrivals[0]) <= 2:
-            answer["signalers"]["S0"] = TRIPS
-        return answer
+class BackupPipeline(TrippingPipeline):
+    def trips(self):
+        return TRIPS if len(self.arrivals[0]) <= 2 else []
 
     def line_file(self, port):
         line = super().line_file(port)
-        line["stations"][0]["signalers"][0]["names_pigs"] = False
         for n, station in enumerate(line["stations"]):
             station["backup_url"] = station["url"]
             station["url"] = f"http://127.0.0.1:{dead_link.getsockname()[1]}/{n}"
@@ -43,7 +31,7 @@ pipeline = BackupPipeline(chainages, {"P1": time.time() - 300}, 1, (8, 2), lodge
 with socket.socket() as dead_link:
     dead_link.bind(("127.0.0.1", 0))  # It never listens.
     boards, _ = pipeline.watch(
-        os.environ["PROGRAM"],
+        PROGRAM,
         seconds=90,
         until=lambda board: "STUCK" in board and board.count("backup link") == STATION_COUNT,
     )

@@ -1,17 +1,11 @@
-#!/usr/bin/env python3
+#!/usr/bin/env -S python3 -B
 """Runs the built watch against 16 MiB of unknown signalers, and 16 MiB of a misdated log."""
-import os
-import sys
 import time
-from pathlib import Path
 
-sys.dont_write_bytecode = True
-sys.path.insert(0, str(Path(__file__).resolve().parent.parent / "demo"))
-from pipeline import CUBIC_METERS_PER_METER, Pipeline, timestamp
+from harness import CUBIC_METERS_PER_METER, PROGRAM, Pipeline, most_entries, positions, timestamp
 
-# These are written in at most 16 and 60 bytes, and the rest of an answer in less than 10,000.
-SIGNALER_COUNT = (16 * 2**20 - 10_000) // 16
-READING_COUNT = (16 * 2**20 - 10_000) // 60
+SIGNALER_COUNT = most_entries(entry_bytes=16)
+READING_COUNT = most_entries(entry_bytes=60)
 
 LAUNCH = int(time.time()) - READING_COUNT
 YEAR_2000 = 946_684_800
@@ -37,14 +31,11 @@ class DamagedPipeline(Pipeline):
 
 
 pipeline = DamagedPipeline([1_000_000, 2_000_000], {"P1": LAUNCH}, speed=1, allowance=(4, 2))
-boards, _ = pipeline.watch(
-    os.environ["PROGRAM"], seconds=60, until=lambda board: board.count("FAULTY") == 2
-)
+boards, _ = pipeline.watch(PROGRAM, seconds=60, until=lambda board: board.count("FAULTY") == 2)
 
 *_, meter_alarm, signalers_alarm = boards[-1].strip().splitlines()
 assert meter_alarm == "ALARM FAULTY: Station 0: its meter's readings are missing or impossible"
 reason = signalers_alarm.removeprefix("ALARM FAULTY: Station 1: ")
 assert len(reason) == 503 and reason.endswith("..."), reason[:1_000]
 
-position = float(boards[-1].split("P1: at ")[1].split(" m")[0].replace(",", ""))
-assert abs(position - READING_COUNT) < 5, boards[-1]
+assert abs(positions(boards[-1:], "P1")[0] - READING_COUNT) < 5, boards[-1]

@@ -1,22 +1,9 @@
-#!/usr/bin/env python3
+#!/usr/bin/env -S python3 -B
 """Runs the built watch over real sockets and in real time, on a short line and on a large one."""
-import os
-import re
-import sys
 import time
 from concurrent.futures import ThreadPoolExecutor
-from pathlib import Path
 
-sys.dont_write_bytecode = True
-sys.path.insert(0, str(Path(__file__).resolve().parent.parent / "demo"))
-from pipeline import Pipeline, short_line
-
-PROGRAM = os.environ["PROGRAM"]
-
-
-def positions(boards, pig):
-    found = re.findall(rf"^{pig}: at ([\d,.]+) m", "".join(boards), re.MULTILINE)
-    return [float(text.replace(",", "")) for text in found]
+from harness import PROGRAM, Pipeline, positions, short_line
 
 
 def check_rules(pipeline, boards):
