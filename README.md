@@ -1,48 +1,62 @@
 # Pig Passage Watch
 
-Follows cleaning and inspection pigs along a pipeline. It polls the trackside signalers over HTTP,
-estimates each pig's position between them from the metered flow, and predicts two arrival windows at
-the next signaler: one by flow, and one by the pig's speed over its last segment. It prints a board
-whenever a pig is reported farther on, or its alarms, waiting trips or backup links change, and
-otherwise every 30 seconds.
+A *pig* is a tool that's sent through a pipeline with the flow, to clean or inspect it. This program
+tells a pipeline's controller where each pig is, when it should reach the next point on the line,
+and whether it has lodged on the way.
 
-```text
-2027-01-15 08:15:10 UTC, flow 360.0 m3/h at 08:15:00
-P2: at 1,300 m, left A at 08:10:00
-  next      B (3,000 m)
-  expected  08:43:20
-  by flow   08:36:40 to 08:50:00
-  by speed  08:26:00 to 08:34:00
-ALARM UNREACHABLE: South: it answered with status 503
+A pig is only seen at a *signaler*, which is a detector beside the pipe that records each *passage*.
+A signaler's *chainage* is its distance along the pipe. The run begins at the *launcher*, and ends
+at the farthest signaler, which is the *receiver*. Signalers are connected to *stations*, which the
+watch polls over HTTP, never more often than a station allows. One station also has the flow meter.
+
+Between signalers, the watch estimates a pig's position from the volume that has flowed. It predicts
+two *windows* for the pig's arrival at the next signaler. One goes by the flow, and the other by the
+pig's speed over its last segment, or at first by its planned speed. A signaler *denies* a pig when
+its answer shows that the pig hasn't passed. The watch calls a pig stuck only if the next signaler
+denies it after both windows have lapsed.
+
+## Trying it
+
+You need `stet` to build the watch, and Python 3 for the demo. In this folder, run:
+
+```sh
+stet build
+python3 demo/pipeline.py tmp/main
 ```
 
-| Alarm | Meaning |
-|-|-|
-| STUCK | Both windows have lapsed, and the next signaler has answered since with no passage, as has any later one that the pig could have reached |
-| OVERDUE | One window has lapsed, or both have and one of those signalers hasn't denied a passage since, or the pig may have tripped the next one |
-| UNCONFIRMED | The receiver has reported the pig, but the signaler just before it hasn't, or did so at a later time |
-| NO FLOW | The meter hasn't moved in its last 5 minutes of readings, and a pig is in the line |
-| STALE METER | When its station last answered, the meter's newest usable reading was more than `meter_stale_after_s` before the poll, and a pig is in the line |
-| UNREACHABLE | A station's latest poll got no answer within 10 s, one over 16 MiB, or a status other than 200, and so did its backup, if that was asked |
-| FAULTY | A station's latest answer was garbled, incomplete or impossible, or showed that its clock is slow |
-| STRAY TRIP | A signaler tripped when no pig was due or late there, and no later trip there has gone to a pig |
+The demo starts three simulated stations, and runs the watch while the pig CP-7 goes past their
+signalers, at 30, 60 and 90 m. That takes about 20 seconds, in which the watch prints a *board*
+every few seconds. Here are one from the middle and the last. Your times will differ, and so will
+the estimate and the flow, slightly.
 
-A FAULTY reason of over 500 characters is cut to its first 500, followed by `...`.
+```text
+2027-01-07 17:42:50 UTC, flow 3534.3 m3/h at 17:42:49
+CP-7: at 37.71 m, left S0 at 17:42:47
+  next      S1 (60 m)
+  expected  17:42:53
+  by flow   17:42:52 to 17:42:54
+  by speed  17:42:52 to 17:42:54
 
-If the meter's first usable reading is later than the last report, or the launch, of a pig in the
-line, that pig's lines end with a warning such as `flow before 08:40:00 is unknown`. The pig may
-then be farther on than shown.
+2027-01-07 17:42:59 UTC, flow 3534.2 m3/h at 17:42:59
+CP-7: at 90 m, received by S2 at 17:42:59
+```
 
-## Running it
+To see the pig lodge at 40 m, run `python3 demo/pipeline.py tmp/main --lodge`. The estimate goes on
+with the flow as far as the next signaler, and waits there. The last board is like this:
 
-    stet build                                  # writes tmp/main
-    python3 demo/pipeline.py tmp/main           # watches a simulated pig arrive, in 20 s
-    python3 demo/pipeline.py tmp/main --lodge   # watches one get stuck
-    tmp/main line.json --refresh 10s            # watches your own line
+```text
+2027-01-07 17:42:55 UTC, flow 3534.2 m3/h at 17:42:55
+CP-7: at 60 m, left S0 at 17:42:47
+  next      S1 (60 m)
+  expected  17:42:54
+  by flow   17:42:53 to 17:42:55
+  by speed  17:42:52 to 17:42:54
+ALARM STUCK: CP-7 is between S0 (30 m) and S1 (60 m)
+```
 
-It exits with 0 once every pig has been received and none is UNCONFIRMED, with 2 for a bad command
-line or file, and with 3 if the board can't be printed. It saves nothing, so to add a pig, edit the
-file and start it again.
+## Watching your own line
+
+Describe the line and its pigs in a file such as line.json, with your own stations' addresses:
 
 ```json
 {
@@ -74,11 +88,52 @@ file and start it again.
 }
 ```
 
-`bore_mm` is the pipe's inside diameter, `window_percent` is how far a window reaches to each side,
-`meter_stale_after_s` is a whole number from 1 to 86,400, and `trip_gap_s` is one from 0 to 3,600.
-Those last three and `launcher_chainage_m` may be left out, and are shown with their defaults.
-`names_pigs` is true if it's left out, and `backup_url` is optional. Exactly one station has the
-meter, and the farthest signaler is the receiver.
+- `bore_mm` is the pipe's inside diameter.
+- `window_percent` is how far a window reaches to each side of the prediction.
+- `meter_stale_after_s` is how old the meter's newest reading may be before there's an alarm. It's a
+  whole number from 1 to 86,400.
+- `trip_gap_s` is how long a signaler may go on tripping for one pig. It's a whole number from 0 to
+  3,600.
+- Those last three and `launcher_chainage_m` may be left out, and are shown with their defaults.
+- A station's `allowance` is the most requests that it takes in any period of that many seconds.
+  Exactly one station has the meter, and [`backup_url`](#a-backup-address) is optional.
+- `names_pigs` is true if it's left out. Make it false for a signaler that
+  [only trips](#signalers-that-only-trip), and so can't tell which pig has passed.
+
+Then start the watch:
+
+```sh
+tmp/main line.json
+```
+
+It prints a board whenever a pig is reported farther on, or its alarms, waiting trips or backup
+links change, and otherwise every 30 seconds. Add `--refresh 10s`, or any time from `1s` up, to
+change that. It saves nothing, so to add a pig, edit the file and start it again.
+
+It exits with 0 once every pig's arrival is *confirmed*, which is when the receiver has reported it,
+and so has any signaler just before that, at a time that's no later. It exits with 2 for a bad
+command line or file, and with 3 if the board can't be printed.
+
+## The alarms
+
+Alarms come at the end of the board. Before you act on one, see [Limits](#limits).
+
+| Alarm | Meaning |
+|-|-|
+| STUCK | Both windows have lapsed, and the next signaler has answered since with no passage, as has any later one that the pig could have reached |
+| OVERDUE | One window has lapsed, or both have and one of those signalers hasn't denied a passage since, or the pig may have tripped the next one |
+| UNCONFIRMED | The receiver has reported the pig, but the signaler just before it hasn't, or did so at a later time |
+| NO FLOW | The meter hasn't moved in its last 5 minutes of readings, and a pig is in the line |
+| STALE METER | When its station last answered, the meter's newest usable reading was more than `meter_stale_after_s` before the poll, and a pig is in the line |
+| UNREACHABLE | A station's latest poll got no answer within 10 s, one over 16 MiB, or a status other than 200, and so did its backup, if that was asked |
+| FAULTY | A station's latest answer was garbled, incomplete or impossible, or showed that its clock is slow |
+| STRAY TRIP | A signaler tripped when no pig was due or late there, and no later trip there has gone to a pig |
+
+A FAULTY reason of over 500 characters is cut to its first 500, followed by `...`.
+
+If the meter's first usable reading is later than the last report, or the launch, of a pig in the
+line, that pig's lines end with a warning such as `flow before 08:40:00 is unknown`. The pig may
+then be farther on than shown.
 
 ## What a station has to answer
 
@@ -92,9 +147,13 @@ A poll is `GET URL/status`, and the meter's station also gets `?meter_since=TIME
 ```
 
 - `signalers` has each of the station's signalers, with all of its passages since the launch, or
-  `[]`.
-- `meter` has the totalizer's log, from its last reading at or before `meter_since`. An answer can
-  be up to 16 MiB, so if the log is long, send its oldest part, and the next poll asks for the rest.
+  `[]`. A passage from before a pig's launch is taken for an earlier run's, and ignored.
+- If a passage's time can't be read, or is over a minute in the future, it counts only if that
+  signaler has denied the pig since the launch. It then gets the time of its answer, and is
+  *untimed*. Otherwise it may be an earlier run's, so one in the future waits until its time comes.
+- `meter` has the log of the meter's running total, from its last reading at or before
+  `meter_since`. An answer can be up to 16 MiB, so if the log is long, send its oldest part, and the
+  next poll asks for the rest.
 - The log is taken to be newest first if its times fall more often than they rise. Put oldest first,
   it loses any reading from before the first launch that follows one from since. The watch then
   keeps as many readings as it can with their times rising, and of two such choices, the one that
@@ -142,11 +201,9 @@ The trip is a passage of the first launched pig that's due, if the signaler just
 that pig, or this is the line's first signaler. Otherwise it goes to the first launched pig that's
 due or late. With neither, it's stray.
 
-A passage that gets the time of its answer, since its own can't be used, is *untimed*. Trips farther
-on are judged as if it hadn't been reported.
-
-A pig isn't STUCK while its next signaler has a waiting trip, or a STRAY TRIP, from after the pig's
-last report, or its last timed one:
+Trips farther on are judged as if an untimed passage hadn't been reported. A pig isn't STUCK while
+its next signaler has a waiting trip, or a STRAY TRIP, from after the pig's last report, or its last
+timed one:
 
 ```text
 B tripped at 10:29:50, not yet matched
@@ -156,74 +213,110 @@ ALARM STRAY TRIP: B at 09:47:50
 
 ## Limits
 
+The watch knows only what the stations tell it, so it can be wrong in these ways.
+
+| If you doubt | See |
+|-|-|
+| a STUCK alarm | [STUCK](#when-not-to-trust-stuck), and [STUCK or a position](#when-not-to-trust-either-stuck-or-a-position) |
+| where a pig is shown | [A position](#when-not-to-trust-a-position), and [STUCK or a position](#when-not-to-trust-either-stuck-or-a-position) |
+| that a pig has arrived, or when it's expected | [An arrival](#when-not-to-trust-an-arrival) |
+| a station's alarm, or how often it's asked | [Stations and their links](#stations-and-their-links) |
+
+### When not to trust STUCK
+
+A moving pig can be STUCK because of what a signaler lists:
 - A pig that a signaler misses can't be told from a lodged one. It's STUCK from when its windows
   lapse until a later signaler reports it.
-- If the signaler just before the receiver misses a pig, it stays UNCONFIRMED, and the watch keeps
-  running. So it does if that passage is dated after the receiver's, or has no usable time and is
-  heard after it.
-- A false report at the receiver still ends the watch if the pig has passed the signaler just before
-  it, or if the line has no other signaler.
+- Pigs that travel together count as one at a signaler that only trips, and the others can be STUCK.
+- A passage that's dated before the launch is taken for an earlier run's, even if a clock is just
+  30 s slow, or the date is 1970. One whose `pig` is blank, or differs in case or spacing, is taken
+  for another pig's. Either can get a moving pig called STUCK, with nothing FAULTY.
+- An old answer from a cache denies pigs like a new one, so it can get one called STUCK. Its Date
+  passes for a slow clock.
+
+It can be STUCK because of a clock or the meter:
+- A clock that's under a minute fast can date a passage after the pig's real trip just beyond it.
+  The trip is then stray, and the pig STUCK.
+- A slow clock isn't noticed if its station sends no Date. Its passages then seem early, or from
+  before the launch, so a moving pig can be called STUCK.
+- If the meter's clock is fast, or its log has a long gap around a passage, flow from before the
+  passage can count as after it. A pig can then be STUCK when the pumps have only stopped.
+- The line is supposed to flow at no more than 100 m/s. A total that wrongly leaps up by less than
+  that allows is believed: 500 m between readings 5 s apart, and more after a stop. That can make a
+  moving pig STUCK, if it's late by speed. A total that's set back by as little is taken for
+  backflow, and gives NO FLOW until it's made up.
+
+A pig can also have lodged, and not be STUCK:
 - A lodged pig that blocks the flow, or whose meter is stale, is only OVERDUE, since its window by
   flow doesn't lapse. NO FLOW or STALE METER says why.
+
+### When not to trust either STUCK or a position
+
+These come from signalers that only trip:
 - A missed, false or close trip can go to the wrong pig, and so can the trips that follow it. A pig
   can then be shown where it isn't, or be STUCK though it's moving.
 - While the signaler just before hasn't reported a due pig, a late pig that was launched earlier
   takes that pig's trip, even if it has lodged or was missed here. The late pig is then shown as
   having just passed, and the due one can be STUCK though it's moving. That's so whether the station
   before is down, missed the due pig, or gave it an untimed passage.
-- A trip can go to a pig that the signaler just before is still denying. At the line's first
-  signaler, two pigs that lag the flow can still be swapped.
-- Pigs that travel together count as one at a signaler that only trips, and the others can be STUCK.
-- If any signaler only trips, every pig in the line has to be in the file. Another's trips are taken
-  for those of a pig that is, or are stray.
-- A trip is judged by the flow that has been counted so far, so a real one can be stray if it comes
-  while the meter's total has dipped. A restarted watch judges every trip anew.
 - If the meter's station is down for longer than a trip waits, the trip is judged without the meter,
   and every pig that could have made it counts as due. A false trip then goes to a pig, which can be
   STUCK in the next segment though it's moving. The wait can also run out with a working meter:
   while the trip is in the future, between slow polls, or while a long log is being fetched.
+
+These can happen on any line:
 - A spurious entry that names a pig is believed like any false report. After a denial, that's so
   even if its time can't be read. The pig is then shown too far on, and can be STUCK in the next
   segment.
-- A passage that's dated before the launch is taken for an earlier run's, even if a clock is just
-  30 s slow, or the date is 1970. One whose `pig` is blank, or differs in case or spacing, is taken
-  for another pig's. Either can get a moving pig called STUCK, with nothing FAULTY.
-- A clock that's under a minute fast can date a passage after the pig's real trip just beyond it.
-  The trip is then stray, and the pig STUCK.
-- An old answer from a cache denies pigs like a new one, so it can get one called STUCK. Its Date
-  passes for a slow clock.
-- A slow clock isn't noticed if its station sends no Date. Its passages then seem early, or from
-  before the launch, so a moving pig can be called STUCK.
 - A Date shows only how slow the clock is now. If the clock was changed after a passage, that
   passage can get the wrong time, and so be taken for an earlier run's, or one of those for this
   run's. A passage that the watch has already taken keeps its time.
-- If the slow clock is the meter's, its flow seems early. The estimate then falls behind after each
+- Backflow that takes the total below half passes for a reset, and the refill then counts as flow,
+  which can make a moving pig STUCK. A pig that's launched before backflow has been made up is shown
+  behind by the rest of it.
+
+### When not to trust a position
+
+These come from signalers that only trip:
+- A trip can go to a pig that the signaler just before is still denying. At the line's first
+  signaler, two pigs that lag the flow can still be swapped.
+- If any signaler only trips, every pig in the line has to be in the file. Another's trips are taken
+  for those of a pig that is, or are stray.
+- A trip is judged by the flow that has been counted so far, so a real one can be stray if it comes
+  while the meter's total has dipped. A restarted watch judges every trip anew.
+
+These come from the meter:
+- If the meter's clock is slow, its flow seems early. The estimate then falls behind after each
   passage, the meter may be called stale, and a real trip can be stray.
-- If the meter's clock is fast, or its log has a long gap around a passage, flow from before the
-  passage can count as after it. A pig can then be STUCK when the pumps have only stopped.
 - A total that freezes and then catches up counts all at once. A pig that passed a signaler
   meanwhile is shown too far on, with no alarm, or its trip is stray.
 - Flow during a gap in the log that ends in a reset is lost, with no warning. Pigs are then shown
   behind, and their trips can be stray.
-- Once the flow has been metered, the expected arrival and the window by flow show the times of
-  readings. After a gap in the log, a late pig can look just due.
 - A log can't always show which readings are misdated. If they're as many as the sound ones that
   they clash with, the sound ones may be skipped instead. If they're still in order, as at the start
   of the log, they're believed with no alarm, and so are two readings alone that pass for newest
   first. The flow around them can then be lost or mistimed.
-- An answer that isn't JSON, or in which a signaler's passages or the meter's log aren't a list,
-  can't be read at all, and none of it counts.
-- The line is supposed to flow at no more than 100 m/s. A total that wrongly leaps up by less than
-  that allows is believed: 500 m between readings 5 s apart, and more after a stop. That can make a
-  moving pig STUCK, if it's late by speed. A total that's set back by as little is taken for
-  backflow, and gives NO FLOW until it's made up.
-- Backflow that takes the total below half passes for a reset, and the refill then counts as flow,
-  which can make a moving pig STUCK. A pig that's launched before backflow has been made up is shown
-  behind by the rest of it.
+
+The board can also be behind what the stations know:
 - A restarted watch shows each pig at the launcher, perhaps OVERDUE, until the stations' logs have
   caught it up. Its board warns of that until every station has been polled, even in vain.
 - A passage that's heard after a later signaler's may print no board, so `not reported by` can stand
   until the next one.
+
+### When not to trust an arrival
+
+- A false report at the receiver still ends the watch if the pig has passed the signaler just before
+  it, or if the line has no other signaler.
+- If the signaler just before the receiver misses a pig, it stays UNCONFIRMED, and the watch keeps
+  running. So it does if that passage is dated after the receiver's, or has no usable time and is
+  heard after it.
+- Once the flow has been metered, the expected arrival and the window by flow show the times of
+  readings. After a gap in the log, a late pig can look just due.
+
+### Stations and their links
+
+- An answer that isn't JSON, or in which a signaler's passages or the meter's log aren't a list,
+  can't be read at all, and none of it counts.
 - While `url` is down, each poll takes two of a station's requests. So the station is heard half as
   often, and if its backup is down too, UNREACHABLE comes one request later.
 - A backup is only asked when it's needed, so one that has died isn't noticed until then.
@@ -235,9 +328,12 @@ ALARM STRAY TRIP: B at 09:47:50
 
 ## What's proved, and what's tested
 
+In short, the main rules for a pig's position and its alarms are proved. Reading the file and the
+stations' answers, keeping to an allowance in real time, and printing the board are only tested.
+`stet prove` checks the proofs, and `stet test --scripts` runs the tests.
+
 The rules under Proved hold for every input, though a proof says nothing of a call that panics. They
-start from the file and the answers as the watch has read them, and end at its list of alarms. Here,
-a signaler *denies* a pig when the watch takes its answer to mean that the pig hasn't passed.
+start from the file and the answers as the watch has read them, and end at its list of alarms.
 
 The proofs go by the times and volumes that the watch has worked out, which may not be the true
 ones. So a moving pig can still be called STUCK. Limits gives the known cases.
@@ -284,8 +380,9 @@ Signalers that name pigs:
 - A signaler gives a pig its earliest passage since the launch. If it lists none, it denies the pig
   up to when the poll was sent. That's so even if it lists one from just before the launch.
 - A passage whose time is in the future, or can't be read, is never taken for a denial. If the
-  signaler has denied the pig since the launch, the passage gets the answer's time, and otherwise it
-  changes nothing. That it doesn't get a moving pig called STUCK farther on is only tested.
+  signaler has denied the pig since the launch, the passage gets the answer's time and is marked as
+  untimed, and otherwise it changes nothing. No other passage is marked so. That it doesn't get a
+  moving pig called STUCK farther on is only tested.
 - A signaler gives no new denial while it lists an entry with no readable pig.
 
 Signalers that only trip:
@@ -329,15 +426,15 @@ Polls:
 - A poll asks `url` first. If there's a backup, it's asked once, for the same readings, just when
   `url` was unreachable and asked for no pause.
 - A poll ends as unreachable just when every address that it asked was. Otherwise it passes on the
-  answer unchanged, and notes whether that came from the backup.
+  answer unchanged to be read, and notes whether that came from the backup.
 
 ### Only tested
 
+These have tests, but no proof:
 - Reading the file, and reading and timing the stations' answers. That includes the cross-section,
   the top flow, the window's width, the meter's age limit and where the meter's log is fetched from.
 - Handing each poll's result to the watch, under the right station and with its backup link noted.
 - That the watch exits when its work is done, and not before.
-- That it keeps track of which passages are untimed.
 - Which replies count as unreachable or ask for a pause, and the two reasons in an alarm.
 - That stations really get no more than their allowance, at both addresses together, through delays,
   failures and restarts.
