@@ -17,7 +17,7 @@ pub type Alarm =
 fn may_have_tripped_next(watch: Watch, pig: Pig) -> Bool {
   claim result
     == (watch.trip_logs.get(pig.last + 1) is some(log)
-      and ((any _, held in log.waiting { held.trip.at > pig.earliest_departure() })
+      and ((any trip, _ in log.waiting { trip.at > pig.earliest_departure() })
         or (log.standing_stray() is some(stray) and stray > pig.earliest_departure())))
 
   watch.trip_logs.get(pig.last + 1) is some(log)
@@ -66,7 +66,7 @@ pub fn standing_alarms(watch: Watch, now: Moment) -> List<Alarm> {
   // No pig is stuck while a trip from after its last report waits at its next signaler.
   claim every index, pig in watch.pigs {
     if result.has(:stuck(index)) {
-      every _, held in watch.trip_logs[pig.last + 1].waiting { held.trip.at <= pig.last_seen_at() }
+      every trip, _ in watch.trip_logs[pig.last + 1].waiting { trip.at <= pig.last_seen_at() }
     }
   }
 

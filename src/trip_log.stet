@@ -9,14 +9,12 @@ import ./station { request_timeout }
 // A Date gives a slow clock's lag only to within a second and its poll's delay.
 const max_correction_error = 1s + request_timeout
 
-// A trip that has yet to be judged, and when it was first heard.
-pub data Waiting { trip: Trip, heard_at: Moment }
-
-// A trip is known by its listed time, which is the key of `heard` and `waiting`. `matches` has
-// the trip that went to each pig, by the pig's index.
+// A trip is known by its listed time, and `heard` has those times. `waiting` has when each trip
+// that's yet to be judged was first heard. `matches` has the trip that went to each pig, by the
+// pig's index.
 pub type TripLog {
   pub readonly heard: Set<Moment> = Set(),
-  pub readonly waiting: Map<Moment, Waiting> = Map(),
+  pub readonly waiting: Map<Trip, Moment> = Map(),
   pub readonly matches: Map<Size, Trip> = Map(),
   latest_stray: Moment? = none,
 }
@@ -25,11 +23,14 @@ pub type TripLog {
     every other_pig, other in @matches { pig == other_pig or trip.listed_at != other.listed_at }
   }
 
-  claim every listed_at, held in @waiting {
-    held.trip.listed_at == listed_at and @heard.has(listed_at)
+  // Nor does one wait twice, or after it has gone to a pig.
+  claim every trip, _ in @waiting {
+    @heard.has(trip.listed_at)
+      and every other, _ in @waiting { other == trip or other.listed_at != trip.listed_at }
   }
+
   claim every _, trip in @matches {
-    @heard.has(trip.listed_at) and not @waiting.has(trip.listed_at)
+    @heard.has(trip.listed_at) and every other, _ in @waiting { other.listed_at != trip.listed_at }
   }
 
 pub fn TripLog.new() -> TripLog { TripLog {} }
@@ -37,63 +38,70 @@ pub fn TripLog.new() -> TripLog { TripLog {} }
 // Takes in a listed trip. Only the first time counts, since a slow clock's correction varies.
 fn TripLog.hear(edit self, trip: Trip, now: Moment, first_launch: Moment) {
   claim @matches == old @matches and @heard.has(trip.listed_at)
-  claim every listed_at: Moment {
-    @waiting.get(listed_at)
-      == if listed_at == trip.listed_at
-          and not (old @heard).has(listed_at)
-          and trip.at >= first_launch {
-            Waiting { trip, heard_at: now }
-          } else {
-            (old @waiting).get(listed_at)
-          }
+  claim every other: Trip {
+    is_new = other == trip and not (old @heard).has(trip.listed_at) and trip.at >= first_launch
+    @waiting.get(other) == if is_new { some(now) } else { (old @waiting).get(other) }
   }
 
-  if @heard.add(trip.listed_at) and trip.at >= first_launch {
-    @waiting[trip.listed_at] = Waiting { trip, heard_at: now }
-  }
+  if @heard.add(trip.listed_at) and trip.at >= first_launch { @waiting[trip] = now }
+}
+
+spec fn is_withdrawn(trip: Trip, listed: [Trip], report: Report) -> Bool {
+  report.exceeds_allowed_lead(trip.at)
+    and not listed.any(other => other.listed_at == trip.listed_at)
 }
 
 // Forgets each waiting trip that's still in the future as of an answer, unless it's in `listed`,
 // which is that answer's list for this signaler.
 fn TripLog.forget_withdrawn(edit self, listed: [Trip], report: Report) {
   claim @matches == old @matches
+  claim every trip: Trip {
+    @waiting.get(trip)
+      == if is_withdrawn(trip, listed, report) { none } else { (old @waiting).get(trip) }
+  }
+
   claim every listed_at: Moment {
-    if (old @waiting).get(listed_at) is some(held)
-        and report.exceeds_allowed_lead(held.trip.at)
-        and not listed.any(trip => trip.listed_at == listed_at) {
-      not @waiting.has(listed_at) and not @heard.has(listed_at)
-    } else {
-      @waiting.get(listed_at) == (old @waiting).get(listed_at)
-        and @heard.has(listed_at) == (old @heard).has(listed_at)
-    }
+    @heard.has(listed_at)
+      == ((old @heard).has(listed_at) and every trip, _ in old @waiting {
+        trip.listed_at != listed_at or not is_withdrawn(trip, listed, report)
+      })
   }
 
-  var withdrawn = Set<Moment>()
-  for listed_at, held in @waiting {
-    if report.is_in_future(held.trip.at) { withdrawn.add(listed_at) }
-  }
-
-  for done, trip in listed {
-    invariant every at: Moment {
-      withdrawn.has(at)
-        == (@waiting.get(at) is some(held)
-          and report.is_in_future(held.trip.at)
-          and not listed[..done].any(earlier => earlier.listed_at == at))
+  var withdrawn = Map<Moment, Trip>()
+  for trip, _ in @waiting {
+    invariant every at, held in withdrawn {
+      held.listed_at == at and @waiting.has(held) and report.is_in_future(held.at)
     }
 
-    withdrawn.swap_remove(trip.listed_at)
-  }
-
-  for listed_at in withdrawn {
-    invariant every at: Moment {
-      if withdrawn.has(at) and not _rest.has(at) {
-        not @waiting.has(at) and not @heard.has(at)
-      } else {
-        @waiting.get(at) == (old @waiting).get(at) and @heard.has(at) == (old @heard).has(at)
+    invariant every held, _ in @waiting {
+      if not _rest.has(held) and report.is_in_future(held.at) {
+        withdrawn.get(held.listed_at) == held
       }
     }
 
-    _ = @waiting.swap_remove(listed_at)
+    if report.is_in_future(trip.at) { withdrawn[trip.listed_at] = trip }
+  }
+
+  for done, trip in listed {
+    invariant every at, held in withdrawn { held.listed_at == at and @waiting.has(held) }
+    invariant every held, _ in @waiting {
+      withdrawn.has(held.listed_at) == is_withdrawn(held, listed[..done], report)
+    }
+
+    _ = withdrawn.swap_remove(trip.listed_at)
+  }
+
+  for listed_at, trip in withdrawn {
+    invariant every at: Moment {
+      @heard.has(at) == ((old @heard).has(at) and (_rest.has(at) or not withdrawn.has(at)))
+    }
+
+    invariant every held: Trip {
+      is_gone = withdrawn.has(held.listed_at) and not _rest.has(held.listed_at)
+      @waiting.get(held) == if is_gone { none } else { (old @waiting).get(held) }
+    }
+
+    _ = @waiting.swap_remove(trip)
     @heard.swap_remove(listed_at)
   }
 }
@@ -107,37 +115,46 @@ pub fn TripLog.hear_list(edit self, listed: [Trip], report: Report, first_launch
 }
 
 pub fn TripLog.has_future_trip(self, report: Report) -> Bool {
-  @waiting.any((_, held) => report.is_in_future(held.trip.at))
+  @waiting.any((trip, _) => report.is_in_future(trip.at))
 }
 
-// Returns the times of the trips that are waiting, in no order.
-pub fn TripLog.waiting_times(self) -> List<Moment> { @waiting.map((_, held) => held.trip.at) }
+// Returns the time of the oldest waiting trip. It's asked for after every poll, so it builds no
+// list.
+pub fn TripLog.oldest_waiting(self) -> Moment? {
+  var oldest: Moment? = none
+  for trip, _ in @waiting { oldest = min(trip.at, oldest else trip.at) }
+  oldest
+}
 
 // Returns true if a trip needn't wait any longer for the meter, or for its time to come.
-fn Waiting.is_ready(self, report: Report, meter: Meter, patience: Duration) -> Bool {
+fn is_ready(
+  trip: Trip,
+  heard_at: Moment,
+  report: Report,
+  meter: Meter,
+  patience: Duration,
+) -> Bool {
   claim result
-    == (not report.exceeds_allowed_lead(@trip.at)
-      and (meter.samples.any(sample => sample.at >= @trip.at)
-        or report.answered_at - @heard_at >= patience))
+    == (not report.exceeds_allowed_lead(trip.at)
+      and (meter.samples.any(sample => sample.at >= trip.at)
+        or report.answered_at - heard_at >= patience))
 
-  is_metered = meter.samples.last() is some(latest) and latest.at >= @trip.at
-  not report.is_in_future(@trip.at) and (is_metered or report.answered_at - @heard_at >= patience)
+  is_metered = meter.samples.last() is some(latest) and latest.at >= trip.at
+  not report.is_in_future(trip.at) and (is_metered or report.answered_at - heard_at >= patience)
 }
 
 pub fn TripLog.ready_trips(self, report: Report, meter: Meter, patience: Duration) -> List<Trip> {
   claim every trip in result {
-    @waiting.get(trip.listed_at) is some(held)
-      and held.trip == trip
-      and held.is_ready(report, meter, patience)
+    @waiting.get(trip) is some(heard_at) and is_ready(trip, heard_at, report, meter, patience)
   }
 
-  claim every _, held in @waiting {
-    if held.is_ready(report, meter, patience) { result.has(held.trip) }
+  claim every trip, heard_at in @waiting {
+    if is_ready(trip, heard_at, report, meter, patience) { result.has(trip) }
   }
 
   var ready = List<Trip>()
-  for _, held in @waiting {
-    if held.is_ready(report, meter, patience) { ready.push(held.trip) }
+  for trip, heard_at in @waiting {
+    if is_ready(trip, heard_at, report, meter, patience) { ready.push(trip) }
   }
 
   ready
@@ -162,28 +179,27 @@ fn passed(before: Pig, point: Size, at: Moment) -> Pig {
 // Judges a waiting trip once and for all. `point` is where this log's signaler is.
 pub fn TripLog.judge(
   edit self,
-  listed_at: Moment,
+  trip: Trip,
   point: Size,
   edit pigs: List<Pig>,
   meter: Meter,
   config: Config,
 ) {
   require point < config.route.points.size and not config.route.points[point].names_pigs
-  claim pigs.size == (old pigs).size and not @waiting.has(listed_at)
+  claim pigs.size == (old pigs).size and not @waiting.has(trip)
 
   // A pig is left as it was, unless this very trip goes to it, and the meter doesn't show it early.
   claim every i in 0..pigs.size {
     before = (old pigs)[i]
     (pigs[i] == before and @matches.get(i) == (old @matches).get(i))
-      or (@matches.get(i) is some(trip)
-        and trip.listed_at == listed_at
-        and (old @waiting).get(listed_at)?.trip == trip
+      or (@matches.get(i) == trip
+        and (old @waiting).has(trip)
         and before.sightings[point] is not :passed(_, _)
         and pigs[i] == passed(before, point, trip.at)
         and not is_shown_early(before, point, trip.at, meter, config.tolerance))
   }
 
-  trip = @waiting.swap_remove(listed_at)?.trip else panic("the trip is waiting")
+  _ = @waiting.swap_remove(trip) else panic("the trip is waiting")
   if @matches.any((_, matched) => is_repeat(trip, matched, config.trip_gap)) { return }
   if pig_for_trip(pigs, point, trip.at, meter, config.tolerance) is some(index) {
     @matches[index] = trip
@@ -201,5 +217,5 @@ pub fn TripLog.standing_stray(self) -> Moment? {
 
 // Returns true if a trip from after this time is waiting, or has the stray trip's alarm.
 pub fn TripLog.has_unmatched_after(self, at: Moment) -> Bool {
-  @waiting.any((_, held) => held.trip.at > at) or (@standing_stray() is some(stray) and stray > at)
+  @waiting.any((trip, _) => trip.at > at) or (@standing_stray() is some(stray) and stray > at)
 }

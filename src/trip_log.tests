@@ -21,6 +21,9 @@ fn notices(watch: Watch, now: Int) -> List<Text> {
   lines.map(line => "{line}")
 }
 
+// Returns the times of the trips that are waiting, in no order.
+fn TripLog.waiting_times(self) -> List<Moment> { @waiting.map((trip, _) => trip.at) }
+
 // ## Waiting
 
 test "the board has each signaler's oldest waiting trip, in order of chainage" {

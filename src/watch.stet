@@ -333,7 +333,7 @@ fn Watch.judge_trips(edit self, report: Report) {
 
   ready.sort_by(((_, trip)) => trip.at)
   for (point, trip) in ready {
-    @trip_logs[point].judge(trip.listed_at, point, edit @pigs, @meter, @config)
+    @trip_logs[point].judge(trip, point, edit @pigs, @meter, @config)
   }
 }
 
@@ -367,7 +367,7 @@ pub fn Watch.is_catching_up(self) -> Bool { @links.any(link => link.health is :n
 
 // Returns the time of each point's oldest waiting trip, if it has one.
 pub fn Watch.oldest_waiting_trips(self) -> List<Moment?> {
-  @trip_logs.map(log => log.waiting_times().min())
+  @trip_logs.map(log => log.oldest_waiting())
 }
 
 pub fn Watch.are_all_arrivals_confirmed(self) -> Bool {
