@@ -31,8 +31,9 @@ pub type Watch {
 
   // Each passage at a signaler that only trips is the trip that its log has given to that pig.
   claim every i in 0..@pigs.size, point in 1..@trip_logs.size {
-    if not @config.route.points[point].names_pigs and @pigs[i].sightings[point] is :passed(at, _) {
-      @trip_logs[point].matches.get(i)?.at == at
+    if not @config.route.points[point].names_pigs
+        and @pigs[i].sightings[point] is :passed(at, stamp) {
+      @trip_logs[point].matches.get(i)?.at == at and stamp is :timed
     }
   }
 

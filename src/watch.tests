@@ -3,7 +3,7 @@ import ./pig { Launch }
 import ./report { Listing }
 import ./route { Route }
 import ./samples {
-  sample_config, answer, answered, failed, north, sample_launch, sample_report, sample_watch,
+  answer, answered, failed, north, sample_config, sample_launch, sample_report, sample_watch,
   second, south, with_listing, without_listing,
 }
 
